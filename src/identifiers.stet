@@ -1,0 +1,153 @@
+// Serial numbers, adapter addresses and host names, each reduced to one spelling so that they can
+// be compared with ==.
+import unicode
+
+pub table Kind | label: Str {
+  serial       | "serial"
+  address      | "address"
+  host         | "host name"
+}
+
+pub data Identifier { kind: Kind, value: Text }
+
+pub Identifier is Shown {
+  fn text(self) -> Text { "{@kind.label} {@value}" }
+}
+
+// What one row of the register or of a scan says about a piece of equipment.
+pub data Identifiers {
+  serial: Text? = none,
+  addresses: List<Text> = [],  // These are sorted, with no repeats.
+  host: Text? = none,
+  ignored: List<Identifier> = [],  // Placeholders and malformed values, as they were written.
+}
+
+// Reads a row's three cells, any of which may be empty.
+pub fn Identifiers.parse(serial: Str, addresses: Str, host: Str) -> Identifiers {
+  var parsed = Identifiers { serial: parse_serial(serial), host: parse_host(host) }
+  if parsed.serial is none { parsed.ignore(:serial, serial) }
+  for part in addresses.split_in(address_separators) { parsed.add_addresses(part.trim()) }
+  if parsed.host is none { parsed.ignore(:host, host) }
+  parsed.addresses.sort()
+  parsed.addresses.dedup()
+  parsed
+}
+
+const address_separators = ascii_set(",;|\r\n")
+
+// Spaces may separate addresses too, but "not available" should be ignored as one value.
+fn Identifiers.add_addresses(edit self, written: Str) {
+  if parse_address(written) is some(address) { return @addresses.push(address) }
+  if not written.words().any(word => parse_address(word) is not none) {
+    return @ignore(:address, written)
+  }
+
+  for word in written.words() {
+    if parse_address(word) is some(address) {
+      @addresses.push(address)
+    } else {
+      @ignore(:address, word)
+    }
+  }
+}
+
+fn Identifiers.ignore(edit self, kind: Kind, written: Str) {
+  value = unicode.trim(written)
+  if not value.is_empty() { @ignored.push(Identifier { kind, value }) }
+}
+
+// Returns the usable identifiers, with the most trusted kind first.
+pub fn Identifiers.list(self) -> List<Identifier> {
+  var all = List<Identifier>()
+  if @serial is some(value) { all.push(Identifier { kind: :serial, value }) }
+  for value in @addresses { all.push(Identifier { kind: :address, value }) }
+  if @host is some(value) { all.push(Identifier { kind: :host, value }) }
+  all
+}
+
+pub fn Identifiers.is_empty(self) -> Bool {
+  @serial is none and @addresses.is_empty() and @host is none
+}
+
+// Returns text in lower case, without ASCII spaces and punctuation.
+pub fn bare_word(text: Str) -> Text {
+  var word = ""
+  for c in text.chars {
+    if c is 'a'..='z' | 'A'..='Z' | '0'..='9' or Int(c) > 127 { word.push_char(c.lower_ascii()) }
+  }
+
+  word
+}
+
+// What people and scanners write in a cell when they have no value, as bare words.
+const blanks: List<Text> = [
+  "", "na", "nil", "none", "null", "unknown", "notapplicable", "notavailable", "notspecified",
+  "tbc", "tbd",
+]
+
+// What firmware reports when its maker never set a serial, as bare words.
+const firmware_serials: List<Text> = [
+  "0123456789", "123456789", "1234567890", "baseboardserialnumber", "chassisserialnumber",
+  "default", "defaultstring", "empty", "invalid", "oem", "serial", "serialnumber",
+  "systemserialnumber", "tobefilledbyoem",
+]
+
+// Names that devices have until someone chooses one.
+const factory_hosts: List<Text> = [
+  "android", "debian", "ipad", "iphone", "localhost", "macbook-air", "macbook-pro", "raspberrypi",
+  "ubuntu",
+]
+
+// Returns a valid serial in upper case. Punctuation is kept, since dropping it could make two
+// different serials the same.
+fn parse_serial(written: Str) -> Text? {
+  serial = unicode.trim(written).upper_ascii()
+  word = bare_word(serial)
+  if blanks.has(word) or firmware_serials.has(word) { return none }
+  is_filler = word[0] is '0' | 'f' | 'x' and word.bytes.all(byte => byte == word[0])
+  is_rounded_by_spreadsheet = serial.contains("E+") and serial.to_float() is not none
+  if is_filler or is_rounded_by_spreadsheet { none } else { serial }
+}
+
+const address_punctuation = ascii_set(":-. ")
+
+// Returns a MAC address as 00:1b:44:11:3a:b7, unless it's one that no adapter can have.
+fn parse_address(written: Str) -> Text? {
+  groups = written.split_in(address_punctuation).list()
+  var digits = ""
+  for group in groups {
+    // BSD's arp leaves out leading zeros, as in 0:1b:44:11:3a:b7.
+    if groups.size == 6 and group.size == 1 { digits.push('0') }
+    digits.add(group.lower_ascii())
+  }
+
+  if digits.size != 12 { return none }
+  number = try digits.parse_digits(16)
+  is_multicast = (number >> 40) & 1 == 1
+  if number == 0 or is_multicast { return none }
+  var address: Text = digits[..2]
+  for at in 2..12 by 2 { address.add(":{digits[at..at + 2]}") }
+  address
+}
+
+// Returns a host name in lower case without its domain, which one source gives and another omits.
+fn parse_host(written: Str) -> Text? {
+  full_name = unicode.name_key(written)
+  (name, _) = full_name.cut('.')
+  if blanks.has(bare_word(name)) or factory_hosts.has(name) { return none }
+  if names_an_ip_address(full_name) { none } else { name }
+}
+
+const host_punctuation = ascii_set(".-")
+
+// Recognizes 10.0.0.5, fe80::1 and dhcp-10-0-0-5.example, which pass to whoever has the lease next.
+fn names_an_ip_address(name: Str) -> Bool {
+  var octets_in_a_row = 0
+  for part in name.split_in(host_punctuation) {
+    is_octet = part.to_u64() is some(number) and number <= 255
+    octets_in_a_row = if is_octet { octets_in_a_row + 1 } else { 0 }
+    if octets_in_a_row == 4 { return true }
+  }
+
+  name.has(':')
+}

@@ -1,0 +1,64 @@
+test "a serial is compared without case or surrounding space" {
+  expect parse_serial(each("c02x-1", " C02X-1\u{a0}")) == "C02X-1"
+  expect parse_serial("C02X1") == "C02X1"
+  expect parse_serial("111") == "111"
+  expect parse_serial("12E45") == "12E45"
+}
+
+test "a placeholder isn't a serial" {
+  expect parse_serial(each("", "-", "N/A", "To Be Filled By O.E.M.", "Default string")) is none
+  expect parse_serial(each("0", "0000-0000", "XXXXXX", "ffffffff", "1.23457E+11")) is none
+}
+
+test "an address has one spelling" {
+  written = each(
+    "00:1B:44:11:3A:B7",
+    "00-1b-44-11-3a-b7",
+    "001b.4411.3ab7",
+    "001B44113AB7",
+    "0:1b:44:11:3a:b7",
+    "00 1B 44 11 3A B7",
+  )
+  expect parse_address(written) == "00:1b:44:11:3a:b7"
+}
+
+test "an address that no adapter can have is refused" {
+  expect parse_address(each("00:00:00:00:00:00", "ff:ff:ff:ff:ff:ff", "01:00:5e:00:00:fb")) is none
+  expect parse_address(each("", "00:1b:44:11:3a", "00:1b:44:11:3a:zz", "éééééé")) is none
+  expect parse_address("192.168.100.200") is none
+}
+
+test "a host name loses its case and its domain" {
+  expect parse_host(each("LT-Ann", "lt-ann.corp.example.", " lt-ann ")) == "lt-ann"
+  expect parse_host("pc-2-14") == "pc-2-14"
+}
+
+test "a factory name or an IP address isn't a host name" {
+  expect parse_host(each("", "?", "n/a", "localhost.localdomain", "iPhone")) is none
+  expect parse_host(each("10.0.0.5", "fe80::1", "dhcp-10-0-0-5.corp.example")) is none
+}
+
+test "a cell may hold several addresses" {
+  separator = each(";", ", ", " ", "|", "\n")
+  cell = ["00:00:00:00:00:02", "00:00:00:00:00:01", "000000000002"].join(separator)
+  expect Identifiers.parse("", cell, "")
+    == Identifiers { addresses: ["00:00:00:00:00:01", "00:00:00:00:00:02"] }
+}
+
+test "values that can't be used are kept for the report" {
+  parsed = Identifiers.parse(" N/A", "not available; 000000000001 00:1b", "localhost")
+  expect parsed.list().map(each => "{each}") == ["address 00:00:00:00:00:01"]
+  expect parsed.ignored.map(each => "{each}")
+    == ["serial N/A", "address not available", "address 00:1b", "host name localhost"]
+}
+
+test "whatever the cells hold, a serial reads back as itself" (cells: [Text; 3]) {
+  parsed = Identifiers.parse(cells[0], cells[1], cells[2])
+  if parsed.serial is some(value) { expect parse_serial(value) == value }
+}
+
+test "every adapter's address is accepted" (octets: [u8; 6]) {
+  written = octets.map(octet => octet.hex(2)).join(":")
+  is_real = octets[0] % 2 == 0 and octets.any(octet => octet != 0)
+  expect parse_address(written) == if is_real { written } else { none }
+}
