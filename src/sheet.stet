@@ -1,0 +1,104 @@
+// Reads a CSV file whose columns are found by their headings, as other tools export it.
+import csv
+import ./identifiers { Identifiers, bare_word }
+
+// The other headings that a column goes by are given as bare words.
+pub table Column | other_headings: Str {
+  tag            | "assettag asset assetid"
+  status         | "state"
+  retired_on     | "retired retireddate"
+  description    | "model"
+  site           | "location"
+  time           | "seen seenat lastseen timestamp date"
+  serial         | "serialnumber serialno sn"
+  mac            | "macs macaddress macaddresses"
+  hostname       | "host computername"
+}
+
+// Why a file can't be used. No row is ever skipped, since that could make equipment look missing.
+pub data BadInput { line: Size, message: Text }
+
+pub data Row { line: Size, cells: [Text], positions: read Map<Column, Size> }
+
+// Returns the cell without the space around it, or "" if the file has no such column.
+pub fn Row.get(self, column: Column) -> Str {
+  at = @positions.get(column) else return ""
+  @cells[at].trim()
+}
+
+pub fn Row.required(self, column: Column) -> Str {
+  cell = @get(column)
+  if cell.is_empty() { fail @problem("the {column.name} is empty") }
+  cell
+}
+
+pub fn Row.identifiers(self) -> Identifiers {
+  Identifiers.parse(@get(:serial), @get(:mac), @get(:hostname))
+}
+
+pub fn Row.problem(self, message: Str) -> BadInput { BadInput { line: @line, message } }
+
+// Calls `handle` for each row that isn't blank. Besides the required columns, the file has to have
+// one for an identifier.
+pub fn each_row(text: Str, required: [Column], optional: [Column], handle: fn(Row) fails BadInput) {
+  var reader = csv.reader(text, csv.guess_separator(text))
+  if not next_row(edit reader) { fail BadInput { line: 1, message: "the file is empty" } }
+  width = reader.row.size
+  positions = find_columns(reader.row, reader.line, required, optional)
+  while next_row(edit reader) {
+    row = Row { line: reader.line, cells: reader.row, positions }
+    if row.cells.size != width {
+      fail row.problem("expected {width} cells, but found {row.cells.size}")
+    }
+
+    handle(row)
+  }
+}
+
+fn next_row(edit reader: csv.Reader) -> Bool {
+  loop {
+    has_row = reader.next() catch e {
+      fail BadInput { line: e.line, message: "{e.kind.message()}" }
+    }
+
+    if not has_row or reader.row.any(cell => not cell.is_blank()) { return has_row }
+  }
+}
+
+const identifier_columns: List<Column> = [:serial, :mac, :hostname]
+
+fn find_columns(
+  headings: [Text],
+  line: Size,
+  required: [Column],
+  optional: [Column],
+) -> Map<Column, Size> {
+  var positions = Map<Column, Size>()
+  for column in required + optional + identifier_columns {
+    match columns_headed(headings, column) {
+      [] => if required.has(column) {
+        fail BadInput { line, message: "there's no {column.name} column" }
+      }
+      [at] => positions[column] = at
+      else => fail BadInput { line, message: "there's more than one {column.name} column" }
+    }
+  }
+
+  if not identifier_columns.any(column => positions.has(column)) {
+    fail BadInput { line, message: "there's no serial, mac or hostname column" }
+  }
+
+  positions
+}
+
+// A column's own name wins, so that a file can have both "Site" and "Location".
+fn columns_headed(headings: [Text], column: Column) -> List<Size> {
+  var by_name = List<Size>(), by_other_heading = List<Size>()
+  for at, heading in headings {
+    word = bare_word(heading)
+    if word == bare_word(column.name) { by_name.push(at) }
+    if column.other_headings.words().has(word) { by_other_heading.push(at) }
+  }
+
+  if by_name.is_empty() { by_other_heading } else { by_name }
+}
