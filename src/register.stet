@@ -1,0 +1,65 @@
+// The register, which says what the company owns.
+import time
+import unicode
+import ./identifiers { Identifiers, bare_word }
+import ./sheet { Row }
+import ./sites { Site }
+
+// Stored equipment isn't expected on the network. Retired equipment shouldn't be there at all.
+pub table Status | other_names: Str {
+  active         | "inuse inservice deployed"
+  stored         | "spare instock instorage inrepair"
+  retired        | "disposed decommissioned lost stolen"
+}
+
+pub data Entry {
+  tag: Text,
+  site: Site?,
+  identifiers: Identifiers,
+  status: Status = :active,
+  retired_on: time.Date? = none,
+  description: Text = "",
+}
+
+// Returns the entries in order of their tags, so that nothing later depends on the order of rows.
+pub fn parse(text: Str) -> List<Entry> {
+  var entries = List<Entry>(), line_of_tag = Map<Text, Size>()
+  sheet.each_row(text, [:tag, :site, :status], [:retired_on, :description], row => {
+    entry = parse_entry(row)
+    key = unicode.name_key(entry.tag)
+    if line_of_tag.get(key) is some(line) {
+      fail row.problem("the tag {entry.tag} is also on line {line}")
+    }
+
+    line_of_tag[key] = row.line
+    entries.push(entry)
+  })
+
+  entries.sort_by(entry => entry.tag[..])
+  entries
+}
+
+fn parse_entry(row: Row) -> Entry {
+  site = row.get(:site)
+  Entry {
+    tag: row.required(:tag),
+    site: if site.is_empty() { none } else { Site(site) },
+    identifiers: row.identifiers(),
+    status: parse_status(row),
+    retired_on: parse_retirement(row),
+    description: row.get(:description),
+  }
+}
+
+fn parse_status(row: Row) -> Status {
+  written = row.required(:status)
+  word = bare_word(written)
+  Status.all.first_where(status => status.name == word or status.other_names.words().has(word))
+    else fail row.problem("the status \"{written}\" isn't active, stored or retired")
+}
+
+fn parse_retirement(row: Row) -> time.Date? {
+  written = row.get(:retired_on)
+  if written.is_empty() { return none }
+  time.Date.parse(written) else fail row.problem("\"{written}\" isn't a date like 2027-01-31")
+}

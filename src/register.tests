@@ -1,0 +1,36 @@
+import ./sheet { BadInput }
+
+test "entries are read in order of their tags" {
+  text = """
+    Asset tag,Model,Serial,MAC address,Host name,Site,Status,Retired on
+    B,,,,,,Disposed,2026-11-30
+    A,ThinkPad,s1,00-00-00-00-00-01,LT-Ann,Leeds,In use,
+    """
+  expect parse(text) == [
+    Entry {
+      tag: "A",
+      site: Site("Leeds"),
+      identifiers: Identifiers { serial: "S1", addresses: ["00:00:00:00:00:01"], host: "lt-ann" },
+      description: "ThinkPad",
+    },
+    Entry {
+      tag: "B",
+      site: none,
+      identifiers: Identifiers {},
+      status: :retired,
+      retired_on: time.Date.of(2026, 11, 30),
+    },
+  ]
+}
+
+test "an entry that can't be understood is refused" {
+  (row, message) = each(
+    ("a,S2,Leeds,active,", "the tag a is also on line 2"),
+    (",S2,Leeds,active,", "the tag is empty"),
+    ("B,S2,Leeds,,", "the status is empty"),
+    ("B,S2,Leeds,retird,", `the status "retird" isn't active, stored or retired`),
+    ("B,S2,Leeds,retired,2026-02-30", `"2026-02-30" isn't a date like 2027-01-31`),
+  )
+  text = "tag,serial,site,status,retired_on\nA,S1,Leeds,active,\n{row}"
+  expect parse(text) fails BadInput(e) and e == BadInput { line: 3, message }
+}
