@@ -1,0 +1,64 @@
+// Scan results, which say what has been connected, where and when.
+import time
+import ./identifiers { Identifiers }
+import ./sheet
+import ./sites { Site }
+
+// The date is the one that was written, so a scan at 23:00 belongs to that day in any time zone.
+pub data ScanTime { written: Text, date: time.Date, moment: Moment, has_time_of_day: Bool }
+
+// Reads 2027-01-04, 2027-01-04 09:30 or an RFC 3339 timestamp. With no offset, a time is in UTC.
+pub fn ScanTime.parse(written: Str) -> ScanTime? {
+  date = try time.Date.parse(written.first_bytes(10))
+  moment = try parse_moment(date, written[10..])
+  ScanTime { written, date, moment, has_time_of_day: written.size > 10 }
+}
+
+fn parse_moment(date: time.Date, after_date: Str) -> Moment? {
+  if after_date.is_empty() { return date.start_of_day() }
+  clock = try (after_date.strip_prefix("T") else after_date.strip_prefix(" "))
+  time.parse("{date}T{clock}")
+    else time.parse("{date}T{clock}Z")
+    else time.parse("{date}T{clock}:00Z")
+}
+
+pub data Sighting { time: ScanTime, site: Site, identifiers: Identifiers, file: Text, line: Size }
+
+// A row with just a time and a site records a scan that found nothing.
+pub fn Sighting.is_empty_scan(self) -> Bool {
+  @identifiers.is_empty() and @identifiers.ignored.is_empty()
+}
+
+pub fn parse(text: Str, file: Str) -> List<Sighting> {
+  var sightings = List<Sighting>()
+  sheet.each_row(text, [:time, :site], [], row => {
+    written = row.required(:time)
+    sightings.push(Sighting {
+      time: ScanTime.parse(written)
+        else fail row.problem("\"{written}\" isn't a time like 2027-01-31 or 2027-01-31T09:30:00Z"),
+      site: Site(row.required(:site)),
+      identifiers: row.identifiers(),
+      file,
+      line: row.line,
+    })
+  })
+
+  sightings
+}
+
+// Puts the oldest first, which is the order that the rest of the program expects.
+pub fn sort(edit sightings: List<Sighting>) {
+  sightings.sort_by(sighting => (sighting.time.moment, sighting.file[..], sighting.line))
+}
+
+// Both days are included.
+pub data Period { first: time.Date, last: time.Date }
+
+pub fn Period.has(self, sighting: Sighting) -> Bool { @first <= sighting.time.date <= @last }
+
+// An end that isn't given is the earliest or latest scan. Returns none if no scan is in the period.
+pub fn Period.of(sightings: [Sighting], from: time.Date?, to: time.Date?) -> Period? {
+  dates = sightings.map(sighting => sighting.time.date)
+  period = Period { first: try (from else dates.min()), last: try (to else dates.max()) }
+  if sightings.any(sighting => period.has(sighting)) { period } else { none }
+}

@@ -1,0 +1,55 @@
+import ./sheet { BadInput }
+
+fn day(n: Int) -> time.Date { time.Date.of(2027, 1, n) else panic("January has that day") }
+
+test "a time may be written in several ways" {
+  written = each(
+    "2027-01-04T09:30:00Z",
+    "2027-01-04 09:30",
+    "2027-01-04 09:30:00",
+    "2027-01-04T10:30:00.0+01:00",
+  )
+  moment = day(4).start_of_day() + 9h + 30m
+  expect ScanTime.parse(written)
+    == ScanTime { written, date: day(4), moment, has_time_of_day: true }
+}
+
+test "a date alone is the start of its day" {
+  expect ScanTime.parse("2027-01-04") is some(time)
+    and time.moment == day(4).start_of_day()
+    and not time.has_time_of_day
+}
+
+test "a scan belongs to the day that it was written with" {
+  expect ScanTime.parse("2027-01-04T23:00:00-08:00")?.date == day(4)
+}
+
+test "a time that could mean several things is refused" {
+  written = each(
+    "04/01/2027",
+    "2027-1-4",
+    "2027-01-04 9am",
+    "2027-01-04T25:00",
+    "2027-01-0é",
+    "2027-01-04x",
+  )
+  expect parse("time,site,mac\n{written},Leeds,", "a.csv") fails BadInput { line: 2, .. }
+}
+
+test "sightings are sorted by time, and keep their file and line" {
+  var sightings = parse("time,site,serial\n2027-01-05,York,S1\n2027-01-04,York,", "b.csv")
+    + parse("time,site,serial\n2027-01-05,Leeds,n/a", "a.csv")
+  sort(edit sightings)
+  expect sightings.map(each => "{each.file}:{each.line}") == ["b.csv:3", "a.csv:2", "b.csv:2"]
+  expect sightings.map(each => each.is_empty_scan()) == [true, false, false]
+}
+
+test "a period has to have a scan in it" {
+  sightings = parse("time,site,serial\n2027-01-09,York,\n2027-01-04,York,", "a.csv")
+  expect Period.of(sightings, none, none) == Period { first: day(4), last: day(9) }
+  expect Period.of(sightings, day(9), none) == Period { first: day(9), last: day(9) }
+  expect Period.of(sightings, day(1), day(4)) == Period { first: day(1), last: day(4) }
+  expect Period.of(sightings, day(5), day(8)) is none
+  expect Period.of(sightings, day(10), none) is none
+  expect Period.of([], none, none) is none
+}
