@@ -1,0 +1,94 @@
+// A union-find that refuses to join two serials or two register entries. Every merge in the
+// program goes through it, so no matching rule can break that, however the matches chain.
+
+// What makes a machine one particular machine. The entry is a position in the register.
+pub data Identity { serial: Text? = none, entry: Size? = none }
+
+pub fn Identity.conflicts_with(self, other: Identity) -> Bool {
+  (@serial is not none and other.serial is not none and @serial != other.serial)
+    or (@entry is not none and other.entry is not none and @entry != other.entry)
+}
+
+pub fn Identity.absorb(edit self, other: Identity) {
+  if @serial is none { @serial = other.serial }
+  if @entry is none { @entry = other.entry }
+}
+
+// Whether `whole` has the serial and the entry of `part`, where that has them.
+pub spec fn includes(whole: Identity, part: Identity) -> Bool {
+  (part.serial is none or whole.serial == part.serial)
+    and (part.entry is none or whole.entry == part.entry)
+}
+
+// A root's identity and size are those of its whole group.
+pub data Node { parent: Size, size: Int, identity: Identity }
+
+pub type Groups { pub readonly nodes: List<Node>, pub readonly own: List<Identity> }
+  claim @nodes.size == @own.size
+  claim every member, node in @nodes {
+    node.parent < @nodes.size
+      and includes(node.identity, @own[member])
+      and includes(@nodes[node.parent].identity, node.identity)
+  }
+
+// Each member starts in a group of its own.
+pub fn Groups.new(take own: List<Identity>) -> Groups {
+  claim result.own == old own
+
+  nodes =
+    List.filled_by(own.size, member => Node { parent: member, size: 1, identity: own[member] })
+  Groups { nodes, own }
+}
+
+// Returns the member that stands for this member's group.
+pub fn Groups.root(self, member: Size) -> Size {
+  require member < @nodes.size
+  claim result < @nodes.size and @nodes[result].parent == result
+  claim includes(@nodes[result].identity, @own[member])
+
+  var at = member
+  while @nodes[at].parent != at {
+    invariant at < @nodes.size and includes(@nodes[at].identity, @own[member])
+
+    at = @nodes[at].parent
+  }
+
+  at
+}
+
+pub fn Groups.identity(self, member: Size) -> read Identity { @nodes[@root(member)].identity }
+
+// Returns what these members' groups would be if they were one, or none if any two conflict.
+pub fn Groups.joint_identity(self, members: [Size]) -> Identity? {
+  var joint = Identity {}
+  for member in members {
+    identity = @identity(member)
+    if joint.conflicts_with(identity) { return none }
+    joint.absorb(identity)
+  }
+
+  joint
+}
+
+// Joins all of these members' groups, or returns false and joins none of them if any two conflict.
+pub fn Groups.join_all(edit self, members: [Size]) -> Bool {
+  claim @own == old @own
+
+  if @joint_identity(members) is none { return false }
+  for member in members { @join(members[0], member) }
+  true
+}
+
+// The smaller group goes below the larger, which keeps every path to a root short.
+fn Groups.join(edit self, a: Size, b: Size) {
+  claim @own == old @own
+
+  var upper = @root(a), lower = @root(b)
+  if upper == lower { return }
+  if @nodes[upper].size < @nodes[lower].size { swap(edit upper, edit lower) }
+  joining = @nodes[lower].identity
+  if @nodes[upper].identity.conflicts_with(joining) { panic("join_all looks for conflicts first") }
+  @nodes[upper].identity.absorb(joining)
+  @nodes[upper].size += @nodes[lower].size
+  @nodes[lower].parent = upper
+}
