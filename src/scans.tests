@@ -1,6 +1,5 @@
+import ./examples { day }
 import ./sheet { BadInput }
-
-fn day(n: Int) -> time.Date { time.Date.of(2027, 1, n) else panic("January has that day") }
 
 test "a time may be written in several ways" {
   written = each(

@@ -1,0 +1,35 @@
+// Builds entries and sightings for tests, from a few words.
+import time
+import ./identifiers { Identifiers }
+import ./register { Entry, Status }
+import ./scans { ScanTime, Sighting }
+import ./sites { Site }
+
+// A word such as S1 is a serial, one such as @1 is an address, and any other is a host name.
+pub fn identifiers(words: Str) -> Identifiers {
+  Identifiers.parse(
+    words.words().first_where(word => word.starts_with("S")) else "",
+    words.words()
+      .filter_map(word => word.strip_prefix("@"))
+      .map(end => end.pad_start(12, '0'))
+      .join(";"),
+    words.words().first_where(word => word[0] is 'a'..='z') else "",
+  )
+}
+
+pub fn entry(tag: Str, words: Str, site: Str = "Leeds", status: Status = :active) -> Entry {
+  Entry { tag, site: Site(site), identifiers: identifiers(words), status }
+}
+
+// `at` is a day in January 2027, such as "04" or "04 09:30".
+pub fn seen(words: Str, site: Str = "Leeds", at: Str = "04") -> Sighting {
+  Sighting {
+    time: ScanTime.parse("2027-01-{at}") else panic("a test gives a real time"),
+    site: Site(site),
+    identifiers: identifiers(words),
+    file: "scan.csv",
+    line: 2,
+  }
+}
+
+pub fn day(n: Int) -> time.Date { time.Date.of(2027, 1, n) else panic("January has that day") }
