@@ -1,0 +1,82 @@
+import ./examples { entry, seen }
+import ./register { Entry }
+import ./scans { Sighting }
+
+// Gives each machine's tag and sightings, and then the ends of the discounted identifiers.
+fn outline(entries: [Entry], sightings: [Sighting]) -> Text {
+  fleet = group(Rows { entries, sightings })
+  machines = fleet.machines.map(machine => {
+    tag = if machine.identity.entry is some(at) { entries[at].tag } else { "" }
+    "{tag}{machine.sightings}"
+  })
+
+  discounts = fleet.discounted.map(
+    (
+      identifier,
+      discount,
+    ) => "{identifier.value.replace("00:00:00:00:00:0", "@")}={discount.reason.name}"
+  )
+  (machines + discounts.sorted()).join(" ")
+}
+
+test "sightings join through any chain of identifiers" {
+  sightings = [seen("S1 @1"), seen("@1 ann"), seen("ann @2"), seen("@2"), seen("S1"), seen("@3")]
+  expect outline([], sightings) == "[0, 1, 2, 3, 4] [5]"
+}
+
+test "an entry ties together the adapters that it lists" {
+  expect outline([entry("A", "S1 @1 @2"), entry("B", "S2")], [seen("@1"), seen("@2")])
+    == "A[0, 1] B[]"
+}
+
+test "a dock that passes between laptops joins nothing" {
+  expect outline([], [seen("S1 @9"), seen("S2 @9"), seen("@9")]) == "[0] [1] @9=two_serials"
+}
+
+test "a weaker identifier still places a sighting from a shared dock" {
+  sightings = [seen("S1 @9 ann"), seen("S2 @9 bob"), seen("@9 bob")]
+  expect outline([], sightings) == "[0] [1, 2] @9=two_serials"
+}
+
+test "a recycled host name doesn't pair a new machine with the old entry" {
+  expect outline([entry("A", "S1 desk")], [seen("S2 desk")]) == "A[] [0] desk=two_serials"
+}
+
+test "an address outranks a host name" {
+  expect outline([entry("A", "@1"), entry("B", "bob")], [seen("@1 bob")])
+    == "A[0] B[] bob=two_entries"
+}
+
+test "an address in the register outranks one that was only scanned" {
+  expect outline([entry("B", "S2 @2")], [seen("S1 @1"), seen("@1 @2")]) == "B[1] [0] @1=two_serials"
+}
+
+test "equal claims on a sighting both lose, and the machines' other addresses are kept" {
+  sightings = [seen("S1 @1 @3"), seen("@1 @2"), seen("S2 @2"), seen("@3")]
+  expect outline([], sightings) == "[0, 3] [2] @1=contested @2=contested"
+}
+
+test "a long chain between two serials is cut" {
+  sightings = [
+    seen("S1 @1"),
+    seen("@1 @2"),
+    seen("@2 @3"),
+    seen("@3 @4"),
+    seen("@4 @5"),
+    seen("S2 @5"),
+  ]
+  expect outline([], sightings) == "[0, 1, 2, 3] [4, 5] @4=two_serials"
+}
+
+test "a serial that's registered twice leaves the choice to an address" {
+  entries = [entry("A", "S1 @1"), entry("B", "S1 @2")]
+  expect outline(entries, [seen("S1 @2"), seen("S1")]) == "A[] B[0] S1=two_entries"
+}
+
+test "each sighting says what ties it to its entry" {
+  entries = [entry("A", "S1 @1 ann"), entry("B", "bob")]
+  sightings = [seen("S1 ann"), seen("@1 ann"), seen("ann"), seen("S2 bob"), seen("S3"), seen("")]
+  fleet = group(Rows { entries, sightings })
+  expect fleet.matched_by == [:serial, :address, :host, :host, none, none]
+  expect fleet.machine_of == [0, 0, 0, 1, 2, none]
+}
