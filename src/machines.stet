@@ -2,12 +2,7 @@
 import ./groups { Groups, Identity }
 import ./identifiers { Identifier, Kind }
 import ./links { Link, Rank, Rows }
-
-pub table Reason | text: Str {
-  two_serials    | "goes with more than one serial"
-  two_entries    | "goes with more than one register entry"
-  contested      | "was seen with an identifier of another machine"
-}
+import ./sharing { Evidence, Reason }
 
 pub data Discount { reason: Reason, rows: List<Size> }
 
@@ -26,11 +21,14 @@ pub data Fleet {
 
 // Follows the identifiers one rank at a time, so that a weaker one is judged against the machines
 // that the stronger ones have formed. Each identifier joins all of its rows, or else none of them.
+// The sightings have to be in order of time.
 pub fn group(rows: Rows) -> Fleet {
   var groups = Groups(List.filled_by(rows.size(), row => rows.identity(row)))
   var discounted = Map<Identifier, Discount>()
   var matched_by = List<Kind?>.filled(rows.sightings.size, none)
-  for same_rank in links.find(rows).chunks_by(link => link.rank) {
+  var candidates = links.find(rows)
+  discount_shared(rows, edit candidates, edit discounted)
+  for same_rank in candidates.chunks_by(link => link.rank) {
     follow(same_rank, edit groups, edit discounted)
     for at, edit kind in matched_by {
       if kind is none and groups.identity(rows.entries.size + at).entry is not none {
@@ -44,6 +42,20 @@ pub fn group(rows: Rows) -> Fleet {
   )
   (machines, machine_of) = list_machines(groups, rows.entries.size, is_identified)
   Fleet { machines, machine_of, matched_by, discounted }
+}
+
+fn discount_shared(
+  rows: Rows,
+  edit candidates: List<Link>,
+  edit discounted: Map<Identifier, Discount>,
+) {
+  evidence = Evidence(rows, candidates)
+  for link in candidates {
+    reason = evidence.against(link) else continue
+    discounted[link.identifier] = Discount { reason, rows: link.rows }
+  }
+
+  candidates.retain(link => not discounted.has(link.identifier))
 }
 
 // Links of one rank are judged before any is followed, so that none wins just by coming first.

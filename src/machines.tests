@@ -35,7 +35,7 @@ test "a dock that passes between laptops joins nothing" {
 
 test "a weaker identifier still places a sighting from a shared dock" {
   sightings = [seen("S1 @9 ann"), seen("S2 @9 bob"), seen("@9 bob")]
-  expect outline([], sightings) == "[0] [1, 2] @9=two_serials"
+  expect outline([], sightings) == "[0] [1, 2] @9=passed_around"
 }
 
 test "a recycled host name doesn't pair a new machine with the old entry" {
@@ -79,4 +79,51 @@ test "each sighting says what ties it to its entry" {
   fleet = group(Rows { entries, sightings })
   expect fleet.matched_by == [:serial, :address, :host, :host, none, none]
   expect fleet.machine_of == [0, 0, 0, 1, 2, none]
+}
+
+test "a dock is found without serials, by the names of the laptops that use it" {
+  sightings = [seen("@9 ann"), seen("@9 bob"), seen("@1 ann"), seen("@2 bob")]
+  expect outline([], sightings) == "[0, 2] [1, 3] @9=passed_around"
+  expect outline([entry("A", "ann"), entry("B", "bob")], sightings[..2])
+    == "A[0] B[1] @9=passed_around"
+}
+
+test "a dock isn't taken for the one laptop that reported a serial" {
+  sightings = [seen("S1 @9 ann"), seen("@9 bob")]
+  expect outline([entry("B", "S2 bob")], sightings) == "B[1] [0] @9=passed_around"
+}
+
+test "a renamed machine keeps its address" {
+  expect outline([entry("A", "@1 ann")], [seen("@1 ann"), seen("@1 amy")]) == "A[0, 1]"
+  expect outline([], [seen("S1 @1 @2 ann"), seen("S1 @1 @3 amy")]) == "[0, 1]"
+}
+
+test "taking a retired machine's name doesn't make an address shared" {
+  entries = [entry("A", "@1 new"), entry("B", "@2 desk", status: :retired)]
+  expect outline(entries, [seen("@1 new"), seen("@1 desk")]) == "A[0, 1] B[] desk=two_entries"
+}
+
+test "nothing is at two sites at once" {
+  at = "04 09:00"
+  expect outline([], [seen("@1 till", "Leeds", at), seen("@2 till", "York", at)])
+    == "[0] [1] till=two_sites"
+  expect outline([], [seen("S1 @1", "Leeds", at), seen("S1 @2", "York", at)])
+    == "[0] [1] S1=two_sites"
+}
+
+test "a laptop can be at two sites in a day, or be reached by two scanners" {
+  expect outline([], [seen("S1 @1", "Leeds"), seen("S1 @2", "York")]) == "[0, 1]"
+  expect outline([], [seen("S1 @1", "Leeds", "04 09:00"), seen("S1 @2", "York", "04 14:00")])
+    == "[0, 1]"
+  expect outline([], [seen("S1 @1", "Leeds", "04 09:00"), seen("S1 @1", "York", "04 09:00")])
+    == "[0, 1]"
+}
+
+test "a cloned serial joins nothing, but still keeps other serials apart" {
+  sightings = [
+    seen("S1 @1 ann", at: "04 09:00"),
+    seen("S1 @2 bob", at: "04 09:00"),
+    seen("S2 @2", at: "05"),
+  ]
+  expect outline([], sightings) == "[0] [1] [2] @2=two_serials S1=two_names"
 }
