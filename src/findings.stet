@@ -1,5 +1,6 @@
 // Decides what to say about each register entry, and about each machine that has none.
 import ./coverage { ScannedSite }
+import ./leads { Leads }
 import ./links { Rows }
 import ./machines { Fleet }
 import ./register { Entry }
@@ -10,14 +11,22 @@ pub table Verdict | needs_attention: Bool {
   unregistered    | true
   relocated       | true
   retired_in_use  | true
+  unconfirmed     | true  // The entry may have been seen, by a discounted identifier.
+  unpaired        | true  // The machine may be registered, under a discounted identifier.
   not_scanned     | false
   untraceable     | false  // The entry has no identifier that a scan could find.
   present         | false
   dormant         | false  // It's stored or retired, and wasn't seen.
 }
 
-// The machine is a position in the fleet's list.
-pub data Finding { verdict: Verdict, machine: Size }
+// Machines, sightings and entries are given by their positions.
+pub data Finding {
+  verdict: Verdict,
+  machine: Size,
+  // Sightings that aren't the machine's, but have its entry's identifiers.
+  related: List<Size> = [],
+  possible_entry: Size? = none,
+}
 
 pub data Audit {
   rows: Rows,
@@ -31,35 +40,53 @@ pub data Audit {
 pub fn reconcile(rows: Rows, period: Period) -> Audit {
   fleet = machines.group(rows)
   scanned = coverage.scanned_sites(rows.sightings, period)
+  leads = Leads(rows, fleet, period)
   var findings = List<Finding>()
   for at, machine in fleet.machines {
+    serial = machine.identity.serial
     seen = machine.sightings
       .map(sighting => rows.sightings[sighting])
       .filter(sighting => period.has(sighting))
-    if machine.identity.entry is some(entry) {
-      findings.push(Finding { verdict: judge(rows.entries[entry], seen, scanned), machine: at })
+    if machine.identity.entry is some(position) {
+      entry = rows.entries[position]
+      possible = leads.possible_sightings(entry.identifiers, serial)
+      verdict = judge(entry, seen, possible.map(sighting => rows.sightings[sighting]), scanned)
+      related = match verdict {
+        :unconfirmed => possible
+        :missing => leads.last_sightings(entry.identifiers)
+        else => List<Size>()
+      }
+
+      findings.push(Finding { verdict, machine: at, related })
     } else if not seen.is_empty() {
-      findings.push(Finding { verdict: :unregistered, machine: at })
+      possible_entry = leads.possible_entry(machine.identifiers(rows.sightings), serial)
+      verdict: Verdict = if possible_entry is none { :unregistered } else { :unpaired }
+      findings.push(Finding { verdict, machine: at, possible_entry })
     }
   }
 
   Audit { rows, period, scanned, fleet, findings }
 }
 
-// `seen` has the sightings of the entry's machine during the period.
-fn judge(entry: Entry, seen: [Sighting], scanned: Map<Text, ScannedSite>) -> Verdict {
+// Both lists are of sightings during the period: those of the entry's machine, and others that may
+// have been.
+fn judge(
+  entry: Entry,
+  seen: [Sighting],
+  possible: [Sighting],
+  scanned: Map<Text, ScannedSite>,
+) -> Verdict {
   if entry.status == :retired {
-    return if seen.any(sighting => is_after_retirement(entry, sighting)) {
-      :retired_in_use
-    } else {
-      :dormant
-    }
+    if seen.any(sighting => is_after_retirement(entry, sighting)) { return :retired_in_use }
+    if possible.any(sighting => is_after_retirement(entry, sighting)) { return :unconfirmed }
+    return :dormant
   }
 
   if not seen.is_empty() {
     return if has_moved(entry, seen) { :relocated } else { :present }
   }
 
+  if not possible.is_empty() { return :unconfirmed }
   if entry.status == :stored { return :dormant }
   if entry.identifiers.is_empty() { return :untraceable }
   if entry.site is some(site) and scanned.has(site.key) { :missing } else { :not_scanned }

@@ -50,3 +50,34 @@ test "retired equipment is in use if it was seen after its last day" {
   expect verdicts([dated], [seen("S1", at: "05 23:00")]) == [:dormant]
   expect verdicts([dated], [seen("S1", at: "06")]) == [:retired_in_use]
 }
+
+test "entries that share a serial aren't missing when it's seen" {
+  entries = [entry("A", "S1 @1"), entry("B", "S1 @2")]
+  expect verdicts(entries, [seen("S1")]) == [:unconfirmed, :unconfirmed]
+  expect verdicts(entries, [seen("S1 @1")]) == [:present, :unconfirmed]
+  expect verdicts(entries, [seen("S1", at: "03"), seen("")]) == [:missing, :missing]
+}
+
+test "a machine that may be an entry is neither unregistered nor leaves that entry missing" {
+  entries = [entry("A", "S1 desk"), entry("B", "S2 desk", status: :retired)]
+  expect verdicts(entries, [seen("@1 desk")]) == [:unconfirmed, :unconfirmed, :unpaired]
+}
+
+test "another serial settles the doubt" {
+  expect verdicts([entry("A", "S1 @9 desk")], [seen("S2 @9 desk")]) == [:missing, :unregistered]
+  expect verdicts([entry("A", "S1 desk")], [seen("S2 @2"), seen("@2 desk")])
+    == [:missing, :unregistered]
+}
+
+test "so does another entry" {
+  expect verdicts([entry("A", "@1 desk"), entry("B", "@2 desk")], [seen("@2 desk")])
+    == [:missing, :present]
+}
+
+test "a later sighting that's ruled out doesn't hide an earlier one that isn't" {
+  rows = Rows { entries: [entry("A", "S1 @9")], sightings: [seen("@9"), seen("S2 @9", at: "05")] }
+  expect reconcile(rows, Period { first: day(4), last: day(5) }).findings[0]
+    == Finding { verdict: :unconfirmed, machine: 0, related: [0] }
+  expect reconcile(rows, Period { first: day(5), last: day(5) }).findings[0]
+    == Finding { verdict: :missing, machine: 0, related: [1] }
+}

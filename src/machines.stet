@@ -2,12 +2,20 @@
 import ./groups { Groups, Identity }
 import ./identifiers { Identifier, Kind }
 import ./links { Link, Rank, Rows }
+import ./scans { Sighting }
 import ./sharing { Evidence, Reason }
 
 pub data Discount { reason: Reason, rows: List<Size> }
 
 // The sightings are positions in the list of all sightings, in ascending order.
 pub data Machine { identity: Identity, sightings: List<Size> = [] }
+
+// Returns the identifiers that the machine was seen with, with the most trusted kind first.
+pub fn Machine.identifiers(self, all_sightings: [Sighting]) -> List<Identifier> {
+  var found = Set<Identifier>()
+  for at in @sightings { found.extend(all_sightings[at].identifiers.list()) }
+  found.keys().sorted_by(identifier => (Int(identifier.kind), identifier.value[..]))
+}
 
 pub data Fleet {
   // There's one for each register entry, in the same order, and then those that have no entry.

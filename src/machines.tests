@@ -1,6 +1,5 @@
 import ./examples { entry, seen }
 import ./register { Entry }
-import ./scans { Sighting }
 
 // Gives each machine's tag and sightings, and then the ends of the discounted identifiers.
 fn outline(entries: [Entry], sightings: [Sighting]) -> Text {

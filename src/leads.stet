@@ -1,0 +1,70 @@
+// A discounted identifier joins nothing, but it still leaves a doubt. An entry whose identifier was
+// seen may not be missing, and a machine that has an entry's identifier may not be unregistered.
+import ./identifiers { Identifier, Identifiers }
+import ./links { Rows }
+import ./machines { Fleet }
+import ./scans { Period }
+
+// Keeps the last position that was added for each identifier, and for each serial that it had.
+type Index {
+  last: Map<Identifier, Size> = Map(),
+  last_with_serial: Map<(Identifier, Text?), Size> = Map(),
+}
+
+fn Index.add(edit self, identifier: Identifier, serial: Text?, position: Size) {
+  @last[identifier] = position
+  @last_with_serial[(identifier, serial)] = position
+}
+
+// Returns the last position that a different serial doesn't rule out.
+fn Index.find(self, identifier: Identifier, serial: Text?) -> Size? {
+  if serial is none { return @last.get(identifier) }
+  [serial, none].filter_map(other => @last_with_serial.get((identifier, other))).max()
+}
+
+pub type Leads { entries: Index, open_sightings: Index, last_sighting: Map<Identifier, Size> }
+
+pub fn Leads.new(rows: Rows, fleet: Fleet, period: Period) -> Leads {
+  var leads = Leads { entries: Index {}, open_sightings: Index {}, last_sighting: Map() }
+  for identifier, discount in fleet.discounted {
+    for row in discount.rows {
+      if row < rows.entries.size {
+        leads.entries.add(identifier, fleet.machines[row].identity.serial, row)
+        continue
+      }
+
+      at = row - rows.entries.size
+      if not period.has(rows.sightings[at]) { continue }
+      leads.last_sighting[identifier] = at
+      identity = if fleet.machine_of[at] is some(machine) {
+        fleet.machines[machine].identity
+      } else {
+        rows.identity(row)
+      }
+
+      // A machine that has its own entry is accounted for, unless the register repeats its serial.
+      if identity.entry is none or identifier.kind == :serial {
+        leads.open_sightings.add(identifier, identity.serial, at)
+      }
+    }
+  }
+
+  leads
+}
+
+// For each of an entry's identifiers, returns the period's last sighting that could be that entry.
+pub fn Leads.possible_sightings(self, identifiers: Identifiers, serial: Text?) -> List<Size> {
+  in_order(identifiers.list().filter_map(identifier => @open_sightings.find(identifier, serial)))
+}
+
+// The same, but including sightings that are known to be of other machines.
+pub fn Leads.last_sightings(self, identifiers: Identifiers) -> List<Size> {
+  in_order(identifiers.list().filter_map(identifier => @last_sighting.get(identifier)))
+}
+
+// Returns an entry that a machine with these identifiers could be, going by the most trusted one.
+pub fn Leads.possible_entry(self, identifiers: [Identifier], serial: Text?) -> Size? {
+  identifiers.filter_map(identifier => @entries.find(identifier, serial)).first()
+}
+
+fn in_order(sightings: [Size]) -> List<Size> { Set.of(sightings).keys().sorted() }
