@@ -36,6 +36,16 @@ pub data Audit {
   findings: List<Finding>,
 }
 
+pub fn Audit.entry(self, finding: Finding) -> read Entry? {
+  @rows.entries[try @fleet.machines[finding.machine].identity.entry]
+}
+
+// Returns the machine's last sighting during the period.
+pub fn Audit.last_seen(self, finding: Finding) -> read Sighting? {
+  own = @fleet.machines[finding.machine].sightings
+  @rows.sightings[try own.last_where(at => @period.has(@rows.sightings[at]))]
+}
+
 // The sightings have to be in order of time.
 pub fn reconcile(rows: Rows, period: Period) -> Audit {
   fleet = machines.group(rows)

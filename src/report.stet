@@ -1,0 +1,159 @@
+// The report that a person reads.
+import printf
+import unicode
+import ./findings { Audit, Finding, Verdict }
+import ./register { Entry }
+import ./scans { Sighting }
+
+// How many sightings are listed in one place, unless the report is full.
+const brief_count = 5
+
+table Section    | title: Str {
+  missing        | "Missing"
+  unregistered   | "Unregistered"
+  relocated      | "Relocated"
+  retired_in_use | "Retired, but still seen"
+  unconfirmed    | "Unconfirmed"
+  not_checked    | "Not checked"
+  in_order       | "In order"
+}
+
+table section_of(verdict: Verdict) -> Section {
+  :missing                     => :missing
+  :unregistered                => :unregistered
+  :relocated                   => :relocated
+  :retired_in_use              => :retired_in_use
+  :unconfirmed or :unpaired    => :unconfirmed
+  :not_scanned or :untraceable => :not_checked
+  :present or :dormant         => :in_order
+}
+
+type Report { audit: read Audit, is_full: Bool, text: Text = "" }
+
+// A full report has every sighting, and the equipment that's in order too.
+pub fn render(audit: Audit, is_full: Bool) -> Text {
+  var report = Report { audit, is_full }
+  report.add_summary()
+  for section in Section.all {
+    if section != :in_order or is_full { report.add_section(section) }
+  }
+
+  report.text
+}
+
+// Cells come from the network, so they mustn't be able to forge a line or control the terminal.
+fn Report.add_line(edit self, line: Str) { @text.add("{printf.replace_control_chars(line)}\n") }
+
+fn Report.add_table(edit self, indent: Str, rows: [List<Text>]) {
+  for line in unicode.format_table(rows, []).lines() { @add_line("{indent}{line}") }
+}
+
+fn Report.add_heading(edit self, title: Str, count: Int) { @text.add("\n{title} ({count})\n") }
+
+fn Report.add_summary(edit self) {
+  @add_line("Sites scanned from {@audit.period.first} to {@audit.period.last}")
+  @add_table("  ", @audit.scanned.values().sorted_by(site => site.name[..]).map(site => [
+    site.name,
+    site.days.size.with_noun("day", "days"),
+    site.sightings.with_noun("sighting", "sightings"),
+  ]))
+  @add_line("")
+  counts = Section.all.map(section => {
+    count = @audit.findings.count(finding => section_of(finding.verdict) == section)
+    "{count} {section.name.replace("_", " ")}"
+  })
+
+  @add_line(counts.join(", "))
+}
+
+fn Report.add_section(edit self, section: Section) {
+  listed = @audit.findings.filter(finding => section_of(finding.verdict) == section)
+  if listed.is_empty() { return }
+  @add_heading(section.title, listed.size)
+  for finding in listed {
+    @add_line("  {subject(@audit, finding)}: {explanation(@audit, finding)}")
+    own = @audit.fleet.machines[finding.machine].sightings
+    shown = if @is_full { own } else { most_telling(@audit, own) }
+    rows = (shown + finding.related).sorted()
+      .map(at => sighting_cells(@audit.rows.sightings[at]) + [note(@audit, finding, at)])
+    @add_table("    ", rows)
+    @add_rest("    ", own.size - shown.size)
+  }
+}
+
+fn Report.add_rest(edit self, indent: Str, count: Int) {
+  if count > 0 { @add_line("{indent}and {count} more, which --all lists") }
+}
+
+// Chooses the period's latest sightings, or if it has none, the nearest on each side of it.
+fn most_telling(audit: Audit, own: [Size]) -> List<Size> {
+  during = own.filter(at => audit.period.has(audit.rows.sightings[at]))
+  if not during.is_empty() { return copy during.last_items(brief_count) }
+  before = own.filter(at => audit.rows.sightings[at].time.date < audit.period.first)
+  after = own.filter(at => audit.rows.sightings[at].time.date > audit.period.last)
+  before.last_items(1) + after.first_items(1)
+}
+
+fn sighting_cells(sighting: Sighting) -> List<Text> {
+  values = sighting.identifiers.list().map(identifier => identifier.value).join(" ")
+  ["{sighting.file}:{sighting.line}", sighting.time.written, sighting.site.name, values]
+}
+
+// Says what a sighting has to do with the finding that it's listed under.
+fn note(audit: Audit, finding: Finding, at: Size) -> Text {
+  if finding.related.has(at) {
+    return if finding.verdict == :missing { "another machine" } else { "possibly this one" }
+  }
+
+  var notes = List<Text>()
+  if audit.fleet.matched_by[at] is some(kind) { notes.push("matched by {kind.label}") }
+  if not audit.period.has(audit.rows.sightings[at]) { notes.push("outside the period") }
+  notes.join(", ")
+}
+
+fn subject(audit: Audit, finding: Finding) -> Text {
+  if audit.entry(finding) is some(entry) {
+    return if entry.description.is_empty() {
+      entry.tag
+    } else {
+      "{entry.tag} ({entry.description})"
+    }
+  }
+
+  best = audit.fleet.machines[finding.machine].identifiers(audit.rows.sightings)
+      .first_where(identifier => not audit.fleet.discounted.has(identifier))
+    else panic("a machine with no entry has an identifier that's trusted")
+  "{best}"
+}
+
+fn explanation(audit: Audit, finding: Finding) -> Text {
+  last_seen = if audit.last_seen(finding) is some(last) {
+    "last seen at {last.site.name} on {last.time.date}"
+  } else {
+    "not seen"
+  }
+
+  entry = audit.entry(finding) else {
+    other = finding.possible_entry else return last_seen
+    return "{last_seen}, and may be {audit.rows.entries[other].tag}"
+  }
+
+  match finding.verdict {
+    :missing => "{standing(entry)}, but no scan in the period found it"
+    :relocated | :retired_in_use => "{standing(entry)}, but {last_seen}"
+    :unconfirmed => "{standing(entry)}, and only a discounted identifier was seen"
+    :not_scanned if entry.site is none => "has no site in the register, and wasn't seen"
+    :not_scanned => "{standing(entry)}, which wasn't scanned"
+    :untraceable => "has no usable serial, address or host name in the register"
+    :present | :dormant | :unregistered | :unpaired => "{standing(entry)}, and {last_seen}"
+  }
+}
+
+fn standing(entry: Entry) -> Text {
+  place = if entry.site is some(site) { " at {site.name}" } else { "" }
+  match entry.status {
+    :active => "registered{place}"
+    :stored => "stored{place}"
+    :retired => if entry.retired_on is some(date) { "retired on {date}" } else { "retired" }
+  }
+}

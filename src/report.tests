@@ -1,0 +1,49 @@
+import ./examples { day, entry, seen }
+import ./links { Rows }
+import ./scans { Period }
+
+fn report_on(entries: [Entry], sightings: [Sighting], is_full: Bool = false) -> Text {
+  render(
+    findings.reconcile(Rows { entries, sightings }, Period { first: day(4), last: day(20) }),
+    is_full,
+  )
+}
+
+test "missing equipment is shown with its nearest sightings, and whatever has its name now" {
+  sightings = [seen("S1", at: "01"), seen("S1", at: "02"), seen("S2 desk"), seen("S1", at: "21")]
+  expect report_on([entry("A", "S1 desk")], sightings).contains("""
+    Missing (1)
+      A: registered at Leeds, but no scan in the period found it
+        scan.csv:2  2027-01-02  Leeds  S1       matched by serial, outside the period
+        scan.csv:2  2027-01-04  Leeds  S2 desk  another machine
+        scan.csv:2  2027-01-21  Leeds  S1       matched by serial, outside the period
+        and 1 more, which --all lists
+    """)
+}
+
+test "a brief report has the latest sightings, and a full one has them all" {
+  sightings = List.filled_by(7, n => seen("S1", at: "{10 + n}"))
+  brief = report_on([entry("A", "S1", "York")], sightings)
+  expect brief.contains(
+    "A: registered at York, but last seen at Leeds on 2027-01-16\n    scan.csv:2  2027-01-12"
+  )
+  expect brief.count("scan.csv") == 5 and brief.contains("and 2 more")
+  expect report_on([entry("A", "S1", "York")], sightings, is_full: true).count("scan.csv") == 7
+}
+
+test "equipment that's in order is only listed in a full report" {
+  entries = [entry("A", "S1"), entry("B", "S2", status: :stored)]
+  expect not report_on(entries, [seen("S1")]).contains("In order")
+  expect report_on(entries, [seen("S1")], is_full: true).ends_with("""
+    In order (2)
+      A: registered at Leeds, and last seen at Leeds on 2027-01-04
+        scan.csv:2  2027-01-04  Leeds  S1  matched by serial
+      B: stored at Leeds, and not seen
+
+    """)
+}
+
+test "a cell can't forge a line or control the terminal" {
+  text = report_on([entry("A\nMissing (0)", "S1")], [seen("evil\u{1b}[2J")])
+  expect not text.contains("\u{1b}") and not text.contains("\nMissing (0)")
+}
