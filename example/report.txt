@@ -24,3 +24,13 @@ Retired, but still seen (1)
 
 Not checked (1)
   PR-01 (Printer): registered at Bath, which wasn't scanned
+
+Sightings with no identifier to trust (1)
+  scans.csv:9  2027-01-05 14:00  Leeds  80:6d:97:00:00:09
+
+Discounted identifiers (2)
+  address 80:6d:97:00:00:09 passed between machines with different host names
+  host name reception goes with more than one serial
+
+Ignored as placeholders or malformed (1)
+  serial "To Be Filled By O.E.M.", 1 time

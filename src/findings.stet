@@ -1,5 +1,6 @@
 // Decides what to say about each register entry, and about each machine that has none.
 import ./coverage { ScannedSite }
+import ./identifiers { Identifier }
 import ./leads { Leads }
 import ./links { Rows }
 import ./machines { Fleet }
@@ -44,6 +45,30 @@ pub fn Audit.entry(self, finding: Finding) -> read Entry? {
 pub fn Audit.last_seen(self, finding: Finding) -> read Sighting? {
   own = @fleet.machines[finding.machine].sightings
   @rows.sightings[try own.last_where(at => @period.has(@rows.sightings[at]))]
+}
+
+// Returns the period's sightings that belong to no machine.
+pub fn Audit.unidentified(self) -> List<Size> {
+  var found = List<Size>()
+  for at, sighting in @rows.sightings {
+    if @fleet.machine_of[at] is none and @period.has(sighting) and not sighting.is_empty_scan() {
+      found.push(at)
+    }
+  }
+
+  found
+}
+
+// Returns each value that wasn't used as an identifier, with the number of times that it appears.
+pub fn Audit.ignored_values(self) -> List<(Identifier, Int)> {
+  var counts = Map<Identifier, Int>()
+  for row in 0..@rows.size() {
+    for value in @rows.identifiers(row).ignored { counts.increment(value) }
+  }
+
+  counts
+    .map((value, count) => (value, count))
+    .sorted_by(((value, count)) => (-count, Int(value.kind), value.value[..]))
 }
 
 // The sightings have to be in order of time.

@@ -5,7 +5,7 @@ import ./findings { Audit, Finding, Verdict }
 import ./register { Entry }
 import ./scans { Sighting }
 
-// How many sightings are listed in one place, unless the report is full.
+// How many sightings or values are listed in one place, unless the report is full.
 const brief_count = 5
 
 table Section    | title: Str {
@@ -38,6 +38,9 @@ pub fn render(audit: Audit, is_full: Bool) -> Text {
     if section != :in_order or is_full { report.add_section(section) }
   }
 
+  report.add_unidentified()
+  report.add_discounted()
+  report.add_ignored()
   report.text
 }
 
@@ -79,6 +82,42 @@ fn Report.add_section(edit self, section: Section) {
     @add_table("    ", rows)
     @add_rest("    ", own.size - shown.size)
   }
+}
+
+fn Report.add_unidentified(edit self) {
+  all = @audit.unidentified()
+  if all.is_empty() { return }
+  @add_heading("Sightings with no identifier to trust", all.size)
+  shown = all.last_items(@limit(all.size))
+  @add_table("  ", shown.map(at => sighting_cells(@audit.rows.sightings[at])))
+  @add_rest("  ", all.size - shown.size)
+}
+
+fn Report.add_discounted(edit self) {
+  discounted = @audit.fleet.discounted
+  if discounted.is_empty() { return }
+  @add_heading("Discounted identifiers", discounted.size)
+  for line in discounted
+      .map((identifier, discount) => "{identifier} {discount.reason.text}")
+      .sorted() {
+    @add_line("  {line}")
+  }
+}
+
+fn Report.add_ignored(edit self) {
+  all = @audit.ignored_values()
+  if all.is_empty() { return }
+  @add_heading("Ignored as placeholders or malformed", all.size)
+  shown = all.first_items(@limit(all.size))
+  for (value, count) in shown {
+    @add_line("  {value.kind.label} \"{value.value}\", {count.with_noun("time", "times")}")
+  }
+
+  @add_rest("  ", all.size - shown.size)
+}
+
+fn Report.limit(self, count: Size) -> Size {
+  if @is_full { count } else { brief_count }
 }
 
 fn Report.add_rest(edit self, indent: Str, count: Int) {

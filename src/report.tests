@@ -47,3 +47,34 @@ test "a cell can't forge a line or control the terminal" {
   text = report_on([entry("A\nMissing (0)", "S1")], [seen("evil\u{1b}[2J")])
   expect not text.contains("\u{1b}") and not text.contains("\nMissing (0)")
 }
+
+test "a doubt is shown with the sightings and the identifier that cause it" {
+  entries = [entry("A", "S1 desk"), entry("B", "S2 desk", status: :retired)]
+  text =
+    report_on(entries, [seen("desk", at: "03"), seen("desk"), seen("@1 desk", at: "05"), seen("")])
+  expect text.ends_with("""
+    Unconfirmed (3)
+      A: registered at Leeds, and only a discounted identifier was seen
+        scan.csv:2  2027-01-05  Leeds  00:00:00:00:00:01 desk  possibly this one
+      B: retired, and only a discounted identifier was seen
+        scan.csv:2  2027-01-05  Leeds  00:00:00:00:00:01 desk  possibly this one
+      address 00:00:00:00:00:01: last seen at Leeds on 2027-01-05, and may be B
+        scan.csv:2  2027-01-05  Leeds  00:00:00:00:00:01 desk
+
+    Sightings with no identifier to trust (1)
+      scan.csv:2  2027-01-04  Leeds  desk
+
+    Discounted identifiers (1)
+      host name desk goes with more than one serial
+
+    """)
+}
+
+test "ignored values are counted, with the commonest first" {
+  expect report_on([entry("A", "@zz localhost")], [seen("S1 localhost")]).ends_with("""
+    Ignored as placeholders or malformed (2)
+      host name "localhost", 2 times
+      address "0000000000zz", 1 time
+
+    """)
+}
