@@ -24,6 +24,8 @@ pub table Verdict | needs_attention: Bool {
 pub data Finding {
   verdict: Verdict,
   machine: Size,
+  // The machine's sightings at any date, and for a dock, those of the machines that used it.
+  sightings: List<Size> = [],
   // Sightings that aren't the machine's, but have its entry's identifiers.
   related: List<Size> = [],
   possible_entry: Size? = none,
@@ -41,10 +43,9 @@ pub fn Audit.entry(self, finding: Finding) -> read Entry? {
   @rows.entries[try @fleet.machines[finding.machine].identity.entry]
 }
 
-// Returns the machine's last sighting during the period.
+// Returns the finding's last sighting during the period.
 pub fn Audit.last_seen(self, finding: Finding) -> read Sighting? {
-  own = @fleet.machines[finding.machine].sightings
-  @rows.sightings[try own.last_where(at => @period.has(@rows.sightings[at]))]
+  @rows.sightings[try finding.sightings.last_where(at => @period.has(@rows.sightings[at]))]
 }
 
 // Returns the period's sightings that belong to no machine.
@@ -79,9 +80,9 @@ pub fn reconcile(rows: Rows, period: Period) -> Audit {
   var findings = List<Finding>()
   for at, machine in fleet.machines {
     serial = machine.identity.serial
-    seen = machine.sightings
-      .map(sighting => rows.sightings[sighting])
-      .filter(sighting => period.has(sighting))
+    sightings = if rows.is_dock(at) { dock_sightings(rows, fleet, at) } else { machine.sightings }
+    seen =
+      sightings.map(sighting => rows.sightings[sighting]).filter(sighting => period.has(sighting))
     if machine.identity.entry is some(position) {
       entry = rows.entries[position]
       possible = leads.possible_sightings(entry.identifiers, serial)
@@ -92,15 +93,27 @@ pub fn reconcile(rows: Rows, period: Period) -> Audit {
         else => List<Size>()
       }
 
-      findings.push(Finding { verdict, machine: at, related })
+      findings.push(Finding { verdict, machine: at, sightings, related })
     } else if not seen.is_empty() {
       possible_entry = leads.possible_entry(machine.identifiers(rows.sightings), serial)
       verdict: Verdict = if possible_entry is none { :unregistered } else { :unpaired }
-      findings.push(Finding { verdict, machine: at, possible_entry })
+      findings.push(Finding { verdict, machine: at, sightings, possible_entry })
     }
   }
 
   Audit { rows, period, scanned, fleet, findings }
+}
+
+// A dock is wherever its address is seen, though those sightings belong to other machines.
+fn dock_sightings(rows: Rows, fleet: Fleet, entry: Size) -> List<Size> {
+  var found = Set.of(fleet.machines[entry].sightings)
+  for value in rows.entries[entry].identifiers.addresses {
+    for row in fleet.discounted[Identifier { kind: :address, value }].rows {
+      if row >= rows.entries.size { _ = found.add(row - rows.entries.size) }
+    }
+  }
+
+  found.keys().sorted()
 }
 
 // Both lists are of sightings during the period: those of the entry's machine, and others that may

@@ -81,3 +81,11 @@ test "a later sighting that's ruled out doesn't hide an earlier one that isn't" 
   expect reconcile(rows, Period { first: day(5), last: day(5) }).findings[0]
     == Finding { verdict: :missing, machine: 0, related: [1] }
 }
+
+test "a registered dock is wherever its address is, and is never taken for a laptop" {
+  dock = Entry { ..entry("D", "S9 @9"), is_dock: true }
+  expect verdicts([dock, entry("A", "S1")], [seen("S1 @9")]) == [:present, :present]
+  expect verdicts([dock], [seen("@9"), seen("@9 guest", "York", "05")])
+    == [:relocated, :unregistered]
+  expect verdicts([dock], [seen("@9", at: "03"), seen("")]) == [:missing]
+}

@@ -29,6 +29,8 @@ pub fn Leads.new(rows: Rows, fleet: Fleet, period: Period) -> Leads {
   for identifier, discount in fleet.discounted {
     for row in discount.rows {
       if row < rows.entries.size {
+        // A machine that used a dock isn't that dock.
+        if discount.reason == :dock and rows.is_dock(row) { continue }
         leads.entries.add(identifier, fleet.machines[row].identity.serial, row)
         continue
       }

@@ -10,6 +10,8 @@ pub data Rows { entries: [Entry], sightings: [Sighting] }
 
 pub fn Rows.size(self) -> Size { @entries.size + @sightings.size }
 
+pub fn Rows.is_dock(self, row: Size) -> Bool { row < @entries.size and @entries[row].is_dock }
+
 pub fn Rows.sighting(self, row: Size) -> read Sighting? { @sightings.get(row - @entries.size) }
 
 pub fn Rows.identifiers(self, row: Size) -> read Identifiers {

@@ -19,12 +19,13 @@ pub data Entry {
   status: Status = :active,
   retired_on: time.Date? = none,
   description: Text = "",
+  is_dock: Bool = false,  // A dock lends its address to whatever is plugged into it.
 }
 
 // Returns the entries in order of their tags, so that nothing later depends on the order of rows.
 pub fn parse(text: Str) -> List<Entry> {
   var entries = List<Entry>(), line_of_tag = Map<Text, Size>()
-  sheet.each_row(text, [:tag, :site, :status], [:retired_on, :description], row => {
+  sheet.each_row(text, [:tag, :site, :status], [:retired_on, :description, :kind], row => {
     entry = parse_entry(row)
     key = unicode.name_key(entry.tag)
     if line_of_tag.get(key) is some(line) {
@@ -48,6 +49,7 @@ fn parse_entry(row: Row) -> Entry {
     status: parse_status(row),
     retired_on: parse_retirement(row),
     description: row.get(:description),
+    is_dock: bare_word(row.get(:kind)) is "dock" | "dockingstation",
   }
 }
 

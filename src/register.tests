@@ -34,3 +34,8 @@ test "an entry that can't be understood is refused" {
   text = "tag,serial,site,status,retired_on\nA,S1,Leeds,active,\n{row}"
   expect parse(text) fails BadInput(e) and e == BadInput { line: 3, message }
 }
+
+test "the kind column marks docks" {
+  text = "tag,mac,site,status,Type\nA,,,active,Laptop\nB,,,active,Docking station\nC,,,active,dock"
+  expect parse(text).map(entry => entry.is_dock) == [false, true, true]
+}

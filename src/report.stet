@@ -75,12 +75,11 @@ fn Report.add_section(edit self, section: Section) {
   @add_heading(section.title, listed.size)
   for finding in listed {
     @add_line("  {subject(@audit, finding)}: {explanation(@audit, finding)}")
-    own = @audit.fleet.machines[finding.machine].sightings
-    shown = if @is_full { own } else { most_telling(@audit, own) }
+    shown = if @is_full { finding.sightings } else { most_telling(@audit, finding.sightings) }
     rows = (shown + finding.related).sorted()
       .map(at => sighting_cells(@audit.rows.sightings[at]) + [note(@audit, finding, at)])
     @add_table("    ", rows)
-    @add_rest("    ", own.size - shown.size)
+    @add_rest("    ", finding.sightings.size - shown.size)
   }
 }
 
@@ -145,7 +144,12 @@ fn note(audit: Audit, finding: Finding, at: Size) -> Text {
   }
 
   var notes = List<Text>()
-  if audit.fleet.matched_by[at] is some(kind) { notes.push("matched by {kind.label}") }
+  if audit.fleet.machine_of[at] != finding.machine {
+    notes.push("used this dock")
+  } else if audit.fleet.matched_by[at] is some(kind) {
+    notes.push("matched by {kind.label}")
+  }
+
   if not audit.period.has(audit.rows.sightings[at]) { notes.push("outside the period") }
   notes.join(", ")
 }

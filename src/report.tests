@@ -78,3 +78,12 @@ test "ignored values are counted, with the commonest first" {
 
     """)
 }
+
+test "a dock is shown with the sightings of what used it" {
+  dock = Entry { ..entry("D", "@9", "York"), is_dock: true }
+  expect report_on([dock], [seen("S1 @9")]).contains("""
+      D: registered at York, but last seen at Leeds on 2027-01-04
+        scan.csv:2  2027-01-04  Leeds  S1 00:00:00:00:00:09  used this dock
+
+    """)
+}

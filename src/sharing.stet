@@ -9,6 +9,7 @@ pub table Reason | text: Str {
   two_sites      | "was at two sites at the same moment"
   two_names      | "had two host names at the same moment"
   passed_around  | "passed between machines with different host names"
+  dock           | "belongs to a registered dock"
 }
 
 pub type Evidence { rows: Rows, established_hosts: Set<Text> }
@@ -34,6 +35,7 @@ pub fn Evidence.new(rows: Rows, links: [Link]) -> Evidence {
 
 // Returns none if nothing here shows that the link's identifier is shared.
 pub fn Evidence.against(self, link: Link) -> Reason? {
+  if link.identifier.kind == :address and link.rows.any(row => @rows.is_dock(row)) { return :dock }
   sightings = sightings_of(link, @rows)
 
   // A date alone doesn't show that two sightings were simultaneous.

@@ -8,6 +8,7 @@ pub table Column | other_headings: Str {
   status         | "state"
   retired_on     | "retired retireddate"
   description    | "model"
+  kind           | "type"
   site           | "location"
   time           | "seen seenat lastseen timestamp date"
   serial         | "serialnumber serialno sn"
