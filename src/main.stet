@@ -5,6 +5,7 @@ import cli
 import io
 import system
 import time
+import ./export
 import ./findings
 import ./links { Rows }
 import ./register { Entry }
@@ -20,6 +21,7 @@ data Options {
   from: time.Date?,  // the period's first day (the earliest scan's, by default)
   to: time.Date?,    // the period's last day (the latest scan's, by default)
   all: Bool,         // list every sighting, and the equipment that's in order too
+  json: Bool,        // print everything as JSON
 } where not (from is some(first) and to is some(last) and first > last), "--from is after --to"
 
 type ScanFiles = List<cli.File> where it.size > 0
@@ -64,7 +66,7 @@ fn run(options: Options) -> Bool {
   period = Period.of(sightings, options.from, options.to)
     else fail Failure.bad_input("there are no scans in the period")
   audit = findings.reconcile(Rows { entries, sightings }, period)
-  output = report.render(audit, options.all)
+  output = if options.json { export.render(audit) } else { report.render(audit, options.all) }
   io.with_stdout(printer => printer(output)) catch e {
     fail Failure.write_failed("the report is incomplete: {e.text()}")
   }

@@ -1,4 +1,5 @@
 // These tests run the real main on a simulated machine.
+import json
 import server/scenarios { CommandResult, run_command, start_command, write_file }
 
 const example_register: [u8] = embed "../example/register.csv"
@@ -21,6 +22,16 @@ test "the example" with scenarios {
   with_tool(() => {
     expect run_command("register.csv scans.csv --from 2027-01-01")
       == CommandResult { exit_code: 1, stdout: example_report.utf8_lossy() }
+  })
+}
+
+test "the example as JSON" with scenarios {
+  with_tool(() => {
+    result = run_command("register.csv scans.csv --from 2027-01-01 --json")
+    document = json.parse(result.stdout)
+    expect result.exit_code == 1
+    expect document.at("findings").item(2).at("verdict").text() == "relocated"
+    expect document.at("unidentified").item(0).at("line").int() == 9
   })
 }
 

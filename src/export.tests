@@ -1,0 +1,24 @@
+import ./examples { day, entry, seen }
+import ./links { Rows }
+import ./scans { Period }
+
+test "the JSON has every part of the report" {
+  entries = [entry("A", "S1 desk"), entry("B", "S2 localhost", "York")]
+  sightings = [seen("S2 @1 desk")]
+  audit = findings.reconcile(Rows { entries, sightings }, Period { first: day(4), last: day(8) })
+  sighting = `"file":"scan.csv","line":2,"time":"2027-01-04","in_period":true,"site":"Leeds",`
+    + `"serial":"S2","addresses":["00:00:00:00:00:01"],"host":"desk"`
+  expect render(audit)
+    == [
+      `{"from":"2027-01-04","to":"2027-01-08","scanned_sites":["Leeds"],"findings":[`,
+      `{"verdict":"missing","tag":"A","registered_site":"Leeds","sightings":[],"related":[{`,
+      sighting,
+      `}]},{"verdict":"relocated","tag":"B","registered_site":"York","last_seen_site":"Leeds",`,
+      `"sightings":[{`,
+      sighting,
+      `,"matched_by":"serial"}],"related":[]}],"unidentified":[],`,
+      `"discounted":[{"kind":"host","value":"desk","reason":"two_serials"}],`,
+      `"ignored":[{"kind":"host","value":"localhost","count":1}]}`,
+      "\n",
+    ].join("")
+}
