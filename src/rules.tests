@@ -1,0 +1,198 @@
+// Tries the rules in NOTES.md on generated registers and scans. There are few values of each kind,
+// so identifiers are shared and chained far more often than in real life.
+import ./examples { day, entry, seen }
+import ./export
+import ./findings { Audit, reconcile }
+import ./identifiers { Identifier }
+import ./links { Rows }
+import ./register { Entry, Status }
+import ./report
+import ./scans { Period, Sighting }
+
+type Few = Int where 1 <= it <= 3
+type Several = Int where 1 <= it <= 5
+type Place = leeds | york
+type Marks { serial: Few?, wired: Several?, wireless: Several?, host: Few? }
+type DrawnEntry { marks: Marks, place: Place, status: Status, kind: Several }
+type DrawnSighting { marks: Marks, place: Place, day: Several, has_time: Bool }
+
+fn Marks.words(self) -> Text {
+  [
+    @serial.map(n => "S{n}"),
+    @wired.map(n => "@{n}"),
+    @wireless.map(n => "@{n}"),
+    @host.map(n => "pc{n}"),
+  ]
+    .filter_map(word => word)
+    .join(" ")
+}
+
+fn entries_from(drawn: [DrawnEntry]) -> List<Entry> {
+  List.filled_by(drawn.size, at => Entry {
+    ..entry("T{at}", drawn[at].marks.words(), drawn[at].place.name, drawn[at].status),
+    is_dock: drawn[at].kind == 5,
+  })
+}
+
+// A sighting's line is its position in `drawn`.
+fn sightings_from(drawn: [DrawnSighting]) -> List<Sighting> {
+  var sightings = List.filled_by(drawn.size, at => {
+    time = "0{drawn[at].day}" + if drawn[at].has_time { " 09:00" } else { "" }
+    Sighting { ..seen(drawn[at].marks.words(), drawn[at].place.name, time), line: at }
+  })
+
+  scans.sort(edit sightings)
+  sightings
+}
+
+fn audit_of(entries: [Entry], sightings: [Sighting]) -> Audit {
+  reconcile(Rows { entries, sightings }, Period { first: day(2), last: day(4) })
+}
+
+fn is_in_period(sighting: Sighting) -> Bool { sighting.time.date.day is 2..=4 }
+
+test "a machine has one serial and one entry, and a sighting has one machine" (
+  register: List<DrawnEntry>,
+  scanned: List<DrawnSighting>,
+) {
+  entries = entries_from(register)
+  sightings = sightings_from(scanned)
+  fleet = audit_of(entries, sightings).fleet
+  var counted = Set<Size>()
+  for at, machine in fleet.machines {
+    expect machine.identity.entry == Size.of(if at < entries.size { at } else { -1 })
+    var serials = Set.of(machine.sightings.filter_map(each => sightings[each].identifiers.serial))
+    if entries.get(at)?.identifiers.serial is some(serial) { _ = serials.add(serial) }
+    expect serials.size <= 1
+    for sighting in machine.sightings { expect counted.add(sighting) }
+  }
+}
+
+// Gives each row the lowest number that it can reach through identifiers that aren't discounted.
+fn slow_labels(carried: [List<Identifier>]) -> List<Int> {
+  var labels = List.filled_by(carried.size, row => Int(row)), has_changed = true
+  while has_changed {
+    has_changed = false
+    for a in 0..carried.size {
+      for b in 0..carried.size {
+        if labels[b] < labels[a] and carried[a].any(identifier => carried[b].has(identifier)) {
+          labels[a] = labels[b]
+          has_changed = true
+        }
+      }
+    }
+  }
+
+  labels
+}
+
+test "rows are together exactly when a chain of trusted identifiers joins them" (
+  register: List<DrawnEntry>,
+  scanned: List<DrawnSighting>,
+) {
+  entries = entries_from(register)
+  sightings = sightings_from(scanned)
+  fleet = audit_of(entries, sightings).fleet
+  carried = (entries.map(each => each.identifiers) + sightings.map(each => each.identifiers)).map(
+    each => each.list().filter(identifier => not fleet.discounted.has(identifier))
+  )
+  labels = slow_labels(carried)
+  machine_of = List.filled_by(entries.size, at => Size.of(at)) + fleet.machine_of
+  for a, machine in machine_of {
+    expect (machine is none) == (a >= entries.size and carried[a].is_empty())
+    if machine is none { continue }
+    for b in 0..a {
+      expect (machine == machine_of[b]) == (labels[a] == labels[b])
+    }
+  }
+}
+
+test "an identifier that goes with two serials is discounted" (scanned: List<DrawnSighting>) {
+  sightings = sightings_from(scanned)
+  fleet = audit_of([], sightings).fleet
+  for a in sightings {
+    for b in sightings {
+      if a.identifiers.serial is some(one)
+          and b.identifiers.serial is some(other)
+          and one != other {
+        for identifier in a.identifiers.list() {
+          if b.identifiers.list().has(identifier) { expect fleet.discounted.has(identifier) }
+        }
+      }
+    }
+  }
+}
+
+test "nothing is missing if its site wasn't scanned, or if its serial was seen" (
+  register: List<DrawnEntry>,
+  scanned: List<DrawnSighting>,
+) {
+  entries = entries_from(register)
+  sightings = sightings_from(scanned)
+  audit = audit_of(entries, sightings)
+  during = sightings.filter(sighting => is_in_period(sighting))
+  for finding in audit.findings {
+    if finding.verdict != :missing { continue }
+    lost = entries[finding.machine]
+    expect during.any(sighting => sighting.site == lost.site)
+    if lost.identifiers.serial is some(serial) {
+      expect not during.any(sighting => sighting.identifiers.serial == serial)
+    }
+  }
+}
+
+test "nothing is unregistered if the register has its serial" (
+  register: List<DrawnEntry>,
+  scanned: List<DrawnSighting>,
+) {
+  entries = entries_from(register)
+  sightings = sightings_from(scanned)
+  for finding in audit_of(entries, sightings).findings {
+    if finding.verdict != :unregistered { continue }
+    for serial in finding.sightings.filter_map(at => sightings[at].identifiers.serial) {
+      expect not entries.any(each => each.identifiers.serial == serial)
+    }
+  }
+}
+
+test "every entry, and every sighting in the period, is in the full report" (
+  register: List<DrawnEntry>,
+  scanned: List<DrawnSighting>,
+) {
+  entries = entries_from(register)
+  sightings = sightings_from(scanned)
+  audit = audit_of(entries, sightings)
+  text = report.render(audit, true)
+  document = export.render(audit)
+  for each in entries {
+    expect text.count("\n  {each.tag}: ") == 1 and document.count("\"tag\":\"{each.tag}\"") == 1
+  }
+
+  for each in sightings {
+    if not is_in_period(each) or each.identifiers.is_empty() { continue }
+    expect text.contains("scan.csv:{each.line} ") and document.contains("\"line\":{each.line},")
+  }
+}
+
+// Describes each finding without saying where its sightings were in the file.
+fn conclusions(audit: Audit) -> List<Text> {
+  audit.findings
+    .map(finding => {
+      behind = finding.sightings.map(at => {
+        sighting = audit.rows.sightings[at]
+        "{sighting.time.written} {sighting.site.name} {sighting.identifiers.list()}"
+      })
+
+      "{finding.verdict.name} {audit.entry(finding)?.tag else ""} {behind.sorted()}"
+    })
+    .sorted()
+}
+
+test "the order of the rows doesn't change a finding" (
+  register: List<DrawnEntry>,
+  scanned: List<DrawnSighting>,
+) {
+  entries = entries_from(register)
+  expect conclusions(audit_of(entries, sightings_from(scanned)))
+    == conclusions(audit_of(entries.reversed(), sightings_from(scanned.reversed())))
+}
