@@ -1,0 +1,48 @@
+#!/bin/sh
+# Runs the built program on a company whose true state is known, and on a worst case for chains.
+# LAPTOPS, a multiple of 100, sets the size.
+set -eu
+laptops=${LAPTOPS:-10000}
+
+# For 20 days, laptops use a different dock each day, and all have the same VPN adapter. One scan in
+# five reports serials. Of every hundred laptops, one is stolen and has its name reused by an
+# unregistered one, one moves, and one is retired but kept.
+awk -v laptops="$laptops" '
+  function mac(maker, n) { return sprintf("%s:%02x:%02x:%02x", maker, n / 65536, n / 256 % 256, n % 256) }
+  BEGIN {
+    print "tag,serial,mac,hostname,site,status" > "register.csv"
+    print "time,site,serial,mac,hostname" > "scans.csv"
+    for (n = 0; n < laptops; n++) {
+      status = n % 100 == 2 ? "retired" : "active"
+      printf "T%d,SN%d,%s;00:05:9a:3c:7a:00,lt-%d,site%d,%s\n", n, n, mac("3c:22:fb", n), n, n % 7, status > "register.csv"
+    }
+    for (day = 1; day <= 20; day++) for (n = 0; n < laptops; n++) {
+      owner = n % 100 == 0 ? laptops + n : n
+      site = (n % 100 == 1 && day > 10 ? n + 1 : n) % 7
+      serial = day % 5 == 1 ? "SN" owner : ""
+      macs = mac("3c:22:fb", owner) ";" mac("80:6d:97", (n + 7 * day) % laptops) ";00:05:9a:3c:7a:00"
+      printf "2027-01-%02d 09:00,site%d,%s,%s,lt-%d\n", day, site, serial, macs, n > "scans.csv"
+    }
+  }'
+
+expect_summary() {
+  code=0
+  "$PROGRAM" "$1" "$2" > out || code=$?
+  [ "$code" = 1 ] || { echo "$2: expected exit code 1, but got $code"; exit 1; }
+  grep -qxF "$3" out || { echo "$2: expected '$3', but got: $(head -20 out)"; exit 1; }
+}
+
+each=$((laptops / 100))
+expect_summary register.csv scans.csv "$each missing, $each unregistered, $each relocated, \
+$each retired in use, 0 unconfirmed, 0 not checked, $((laptops - 3 * each)) in order"
+
+# Each sighting shares an address with the next, and the two ends have different serials.
+awk -v links=$((laptops * 10)) 'BEGIN {
+  print "time,site,serial,mac"
+  for (n = 1; n <= links; n++) {
+    printf "2027-01-04,Leeds,%s,%012x;%012x\n", n == 1 ? "S1" : n == links ? "S2" : "", n, n + 1
+  }
+}' > chain.csv
+echo tag,serial,site,status > empty.csv
+expect_summary empty.csv chain.csv \
+  "0 missing, 2 unregistered, 0 relocated, 0 retired in use, 0 unconfirmed, 0 not checked, 0 in order"
