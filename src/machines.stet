@@ -1,5 +1,5 @@
 // Groups sightings into machines, and pairs the machines with register entries.
-import ./groups { Groups, Identity }
+import ./groups { Groups, Identity, includes }
 import ./identifiers { Identifier, Kind }
 import ./links { Link, Rank, Rows }
 import ./scans { Sighting }
@@ -27,10 +27,48 @@ pub data Fleet {
   discounted: Map<Identifier, Discount>,
 }
 
+spec fn are_different(a: Text?, b: Text?) -> Bool { a is not none and b is not none and a != b }
+
+// No machine has two sightings with different valid serials.
+pub spec fn keeps_serials_apart(machines: [Machine], sightings: [Sighting]) -> Bool {
+  every machine in machines {
+    every a in machine.sightings {
+      every b in machine.sightings {
+        a < sightings.size
+          and b < sightings.size
+          and not are_different(sightings[a].identifiers.serial, sightings[b].identifiers.serial)
+      }
+    }
+  }
+}
+
+// No sighting is in two machines.
+pub spec fn shares_no_sighting(machines: [Machine]) -> Bool {
+  every i, one in machines {
+    every j, other in machines {
+      i == j or every sighting in one.sightings { not other.sightings.has(sighting) }
+    }
+  }
+}
+
+// Each entry has a machine to itself, and none of that machine's sightings has another serial.
+pub spec fn pairs_each_entry(machines: [Machine], rows: Rows) -> Bool {
+  machines.size >= rows.entries.size and every at, entry in rows.entries {
+    machines[at].identity.entry == at and every sighting in machines[at].sightings {
+      sighting < rows.sightings.size
+        and not are_different(entry.identifiers.serial, rows.sightings[sighting].identifiers.serial)
+    }
+  }
+}
+
 // Follows the identifiers one rank at a time, so that a weaker one is judged against the machines
 // that the stronger ones have formed. Each identifier joins all of its rows, or else none of them.
 // The sightings have to be in order of time.
 pub fn group(rows: Rows) -> Fleet {
+  claim keeps_serials_apart(result.machines, rows.sightings)
+  claim shares_no_sighting(result.machines)
+  claim pairs_each_entry(result.machines, rows)
+
   var groups = Groups(List.filled_by(rows.size(), row => rows.identity(row)))
   var discounted = Map<Identifier, Discount>()
   var matched_by = List<Kind?>.filled(rows.sightings.size, none)
@@ -68,6 +106,8 @@ fn discount_shared(
 
 // Links of one rank are judged before any is followed, so that none wins just by coming first.
 fn follow(same_rank: [Link], edit groups: Groups, edit discounted: Map<Identifier, Discount>) {
+  claim groups.own == old groups.own
+
   contested = contested_roots(same_rank, groups)
   objections = same_rank.map(link => objection(link, groups, contested))
   for at, link in same_rank {
@@ -108,21 +148,62 @@ fn conflict_in(link: Link, groups: Groups) -> Reason {
   if serials.size > 1 { :two_serials } else { :two_entries }
 }
 
+// Each listed sighting points back to its machine, which has that sighting's serial.
+spec fn are_listed(
+  machines: [Machine],
+  machine_of: [Size?],
+  own: [Identity],
+  entry_count: Int,
+) -> Bool {
+  every at, machine in machines {
+    every sighting in machine.sightings {
+      sighting < machine_of.size
+        and machine_of[sighting] == at
+        and 0 <= entry_count + sighting < own.size
+        and includes(machine.identity, own[entry_count + sighting])
+    }
+  }
+}
+
 fn list_machines(
   groups: Groups,
   entry_count: Size,
   is_identified: [Bool],
 ) -> (List<Machine>, List<Size?>) {
+  require groups.own.size == entry_count + is_identified.size
+  claim result.0.size >= entry_count
+  claim every row in 0..entry_count { includes(result.0[row].identity, groups.own[row]) }
+  claim are_listed(result.0, result.1, groups.own, entry_count)
+
   var machines = List<Machine>(), machine_at_root = Map<Size, Size>()
   for row in 0..entry_count {
+    invariant every machine in machines { machine.sightings.is_empty() }
+    invariant every root, at in machine_at_root {
+      root < groups.nodes.size
+        and at < machines.size
+        and machines[at].identity == groups.nodes[root].identity
+    }
+
     root = groups.root(row)
     machine_at_root[root] = machines.size
     machines.push(Machine { identity: groups.nodes[root].identity })
   }
 
-  var machine_of = List<Size?>.filled(is_identified.size, none)
+  var machine_of = List<Size?>()
   for sighting in 0..is_identified.size {
-    if not is_identified[sighting] { continue }
+    invariant machine_of.size == sighting
+      and are_listed(machines, machine_of, groups.own, entry_count)
+    invariant every root, at in machine_at_root {
+      root < groups.nodes.size
+        and at < machines.size
+        and machines[at].identity == groups.nodes[root].identity
+    }
+
+    if not is_identified[sighting] {
+      machine_of.push(none)
+      continue
+    }
+
     root = groups.root(entry_count + sighting)
     if not machine_at_root.has(root) {
       machine_at_root[root] = machines.size
@@ -131,7 +212,7 @@ fn list_machines(
 
     machine = machine_at_root[root]
     machines[machine].sightings.push(sighting)
-    machine_of[sighting] = machine
+    machine_of.push(machine)
   }
 
   (machines, machine_of)
