@@ -1,5 +1,5 @@
 // Decides what to say about each register entry, and about each machine that has none.
-import ./coverage { ScannedSite }
+import ./coverage { ScannedSite, was_scanned }
 import ./identifiers { Identifier }
 import ./leads { Leads }
 import ./links { Rows }
@@ -72,40 +72,66 @@ pub fn Audit.ignored_values(self) -> List<(Identifier, Int)> {
     .sorted_by(((value, count)) => (-count, Int(value.kind), value.value[..]))
 }
 
+// The finding is about an entry whose site was scanned during the period, and whose machine has no
+// sighting in it.
+spec fn is_fairly_missing(finding: Finding, rows: Rows, period: Period, fleet: Fleet) -> Bool {
+  finding.machine < rows.entries.size
+    and finding.machine < fleet.machines.size
+    and rows.entries[finding.machine].site is some(site)
+    and was_scanned(site.key, rows.sightings, period)
+    and every at in fleet.machines[finding.machine].sightings {
+      at < rows.sightings.size and not (period.first <= rows.sightings[at].time.date <= period.last)
+    }
+}
+
 // The sightings have to be in order of time.
 pub fn reconcile(rows: Rows, period: Period) -> Audit {
+  claim machines.keeps_serials_apart(result.fleet.machines, rows.sightings)
+  claim machines.shares_no_sighting(result.fleet.machines)
+  claim machines.pairs_each_entry(result.fleet.machines, rows)
+  claim every finding in result.findings {
+    if finding.verdict == :missing { is_fairly_missing(finding, rows, period, result.fleet) }
+  }
+
   fleet = machines.group(rows)
   scanned = coverage.scanned_sites(rows.sightings, period)
   leads = Leads(rows, fleet, period)
   var findings = List<Finding>()
-  for at, machine in fleet.machines {
-    serial = machine.identity.serial
-    sightings = if rows.is_dock(at) { dock_sightings(rows, fleet, at) } else { machine.sightings }
-    seen =
-      sightings.map(sighting => rows.sightings[sighting]).filter(sighting => period.has(sighting))
-    if machine.identity.entry is some(position) {
-      entry = rows.entries[position]
-      possible = leads.possible_sightings(entry.identifiers, serial)
-      verdict = judge(entry, seen, possible.map(sighting => rows.sightings[sighting]), scanned)
-      related = match verdict {
-        :unconfirmed => possible
-        :missing => leads.last_sightings(entry.identifiers)
-        else => List<Size>()
-      }
-
-      findings.push(Finding { verdict, machine: at, sightings, related })
-    } else if not seen.is_empty() {
-      possible_entry = leads.possible_entry(machine.identifiers(rows.sightings), serial)
-      verdict: Verdict = if possible_entry is none { :unregistered } else { :unpaired }
-      findings.push(Finding { verdict, machine: at, sightings, possible_entry })
+  for at, entry in rows.entries {
+    machine = fleet.machines[at]
+    sightings = if entry.is_dock { dock_sightings(rows, fleet, at) } else { machine.sightings }
+    seen = sightings.filter(sighting => period.has(rows.sightings[sighting]))
+    possible = leads.possible_sightings(entry.identifiers, machine.identity.serial)
+    verdict = judge(entry, look_up(seen, rows), look_up(possible, rows), scanned)
+    related = match verdict {
+      :unconfirmed => possible
+      :missing => leads.last_sightings(entry.identifiers)
+      else => List<Size>()
     }
+
+    findings.push(Finding { verdict, machine: at, sightings, related })
+  }
+
+  for at in rows.entries.size..fleet.machines.size {
+    machine = fleet.machines[at]
+    if not machine.sightings.any(sighting => period.has(rows.sightings[sighting])) { continue }
+    possible_entry =
+      leads.possible_entry(machine.identifiers(rows.sightings), machine.identity.serial)
+    verdict: Verdict = if possible_entry is none { :unregistered } else { :unpaired }
+    findings.push(Finding { verdict, machine: at, sightings: machine.sightings, possible_entry })
   }
 
   Audit { rows, period, scanned, fleet, findings }
 }
 
+fn look_up(positions: [Size], rows: Rows) -> List<Sighting> {
+  positions.map(at => rows.sightings[at])
+}
+
 // A dock is wherever its address is seen, though those sightings belong to other machines.
 fn dock_sightings(rows: Rows, fleet: Fleet, entry: Size) -> List<Size> {
+  claim every at in fleet.machines[entry].sightings { result.has(at) }
+
   var found = Set.of(fleet.machines[entry].sightings)
   for value in rows.entries[entry].identifiers.addresses {
     for row in fleet.discounted[Identifier { kind: :address, value }].rows {
