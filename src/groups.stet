@@ -48,6 +48,7 @@ pub fn Groups.root(self, member: Size) -> Size {
 
   var at = member
   while @nodes[at].parent != at {
+    // Each step up keeps the serial and the entry, which is why a whole group agrees on them.
     invariant at < @nodes.size and includes(@nodes[at].identity, @own[member])
 
     at = @nodes[at].parent

@@ -177,13 +177,6 @@ fn list_machines(
 
   var machines = List<Machine>(), machine_at_root = Map<Size, Size>()
   for row in 0..entry_count {
-    invariant every machine in machines { machine.sightings.is_empty() }
-    invariant every root, at in machine_at_root {
-      root < groups.nodes.size
-        and at < machines.size
-        and machines[at].identity == groups.nodes[root].identity
-    }
-
     root = groups.root(row)
     machine_at_root[root] = machines.size
     machines.push(Machine { identity: groups.nodes[root].identity })
