@@ -9,6 +9,12 @@ SPEC.md is a brief, so these were decided without the owner.
   keeps them apart from sightings with any other serial. That is the safer reading of rule 1.
 - **Do sightings outside the period count?** They help to tell machines apart, and show when
   something was last seen. They never make equipment present, unregistered or relocated.
+- **Should an entry be missing if the scans don't report its kind of identifier?** It is today. An
+  entry with only a serial, at a site whose scans give only addresses, is missing, and its machine is
+  unregistered.
+- **Are two addresses under one host name one machine?** They are, unless something shows the name
+  to be shared, since a laptop has a wired and a wireless address. The report says "matched by host
+  name" where that's all there is.
 
 ## Rules that must always hold
 1. Two sightings with different valid serial numbers are never called one machine, even through a
@@ -19,3 +25,22 @@ SPEC.md is a brief, so these were decided without the owner.
 5. A machine is never paired with two register entries, or with an entry that has another serial.
 6. An identifier that proves to be shared or recycled joins nothing.
 7. The order of the rows and of the files doesn't change a finding.
+
+## Other rules
+- A malformed row, an unknown status or a repeated tag stops the run. So does a period with no scans.
+- A malformed address or a placeholder doesn't stop it, and is listed at the end of the report.
+- Serials are compared without case, but with their punctuation. Sites and tags ignore case too.
+- Host names are compared without their domains. One that spells out an IP address is ignored.
+- Multicast and all-zero addresses are ignored.
+- A time with no offset is in UTC, and a date alone is the start of its day, though never "the same
+  moment" as another sighting. A sighting is in the period if the date that it was written with is.
+- A discounted identifier is discounted for all dates, and not just from when it changed hands.
+- An address has "passed between machines" if it was seen without a serial, and under two host names
+  that are each either in the register and not retired, or the only name of some serial or address.
+- A long chain of addresses between two machines is cut at one link, chosen by the addresses' order.
+- A sighting with no identifier left to trust belongs to no machine, and is listed by itself.
+- If the latest sightings are a tie and one is at the registered site, it's not relocated.
+- An entry with no site is never missing or relocated. Stored equipment is never missing.
+- "Lost", "stolen", "disposed" and "decommissioned" mean retired. "Spare", "in stock", "in storage"
+  and "in repair" mean stored. "In use", "in service" and "deployed" mean active.
+- Unconfirmed findings make the exit code 1. Unchecked equipment and unidentified sightings don't.
