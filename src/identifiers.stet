@@ -69,6 +69,11 @@ pub fn Identifiers.is_empty(self) -> Bool {
   @serial is none and @addresses.is_empty() and @host is none
 }
 
+// Two rows have the same key only if they have the same usable identifiers, as none is ever empty.
+pub fn Identifiers.sort_key(self) -> (Str, [Text], Str) {
+  (@serial else "", @addresses, @host else "")
+}
+
 // Returns text in lower case, without ASCII spaces and punctuation.
 pub fn bare_word(text: Str) -> Text {
   var word = ""

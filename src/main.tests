@@ -1,6 +1,8 @@
 // These tests run the real main on a simulated machine.
 import json
+import random
 import server/scenarios { CommandResult, run_command, start_command, write_file }
+import ./drawn { DrawnEntry, Few, Marks }
 
 const example_register: [u8] = embed "../example/register.csv"
 const example_scans: [u8] = embed "../example/scans.csv"
@@ -94,5 +96,87 @@ test "a reader that goes away ends the tool with 141" with scenarios {
     process = start_command("register.csv scans.csv")
     process.close_output()
     expect process.wait_for_exit(1m) == 141
+  })
+}
+
+const register_heading = "tag,serial,mac,hostname,site,status,kind"
+const scan_heading = "time,site,serial,mac,hostname"
+
+fn write_csv(name: Str, heading: Str, rows: [Text]) {
+  write_file(name, "{heading}\n{rows.join("\n")}\n")
+}
+
+// Returns the brief, full and JSON reports on these scan files, without the files' names and lines.
+fn reports_on(files: [Text]) -> List<Text> {
+  ["", "--all", "--json"].map(option => {
+    result = run_command("register.csv {files.join(" ")} --from 2027-01-04 {option}")
+    kept = result.stdout.replace(",", ", ")
+      .words()
+      .filter(word => not word.contains(".csv") and not word.starts_with(`"line":`))
+    "{result.exit_code} {kept.join(" ")} {result.stderr}"
+  })
+}
+
+test "two sites on the same day give one answer, in either order and either file" with scenarios {
+  with_tool(() => {
+    write_csv("register.csv", register_heading, ["A,S1,,,Leeds,active,"])
+    (one, other) = each(("York", "Bath"), ("Bath", "York"))
+    rows: List<Text> = ["2027-01-04,{one},S1,,", "2027-01-04,{other},S1,,"]
+    split = each(0..=2)
+    write_csv("a.csv", scan_heading, rows[..split])
+    write_csv("b.csv", scan_heading, rows[split..])
+    expect run_command("register.csv {each("a.csv b.csv", "b.csv a.csv")}").stdout
+      .contains("A: registered at Leeds, but last seen at York on 2027-01-04")
+  })
+}
+
+// Most of these tie with another, though they're written differently.
+table When     | written: Str {
+  before       | "2027-01-03"
+  date_only    | "2027-01-04"
+  midnight     | "2027-01-04 00:00"
+  late         | "2027-01-04 23:30"
+  late_in_utc  | "2027-01-04T23:30:00Z"
+  late_in_east | "2027-01-05T00:30:00+01:00"
+}
+
+table Where | written: Str {
+  leeds     | "Leeds"
+  shouted   | "LEEDS"
+  york      | "York"
+  bath      | "Bath"
+}
+
+type ScanRow { when: When, place: Where, marks: Marks }
+type ScanRows = List<ScanRow> where it.size <= 16
+type RegisterRows = List<DrawnEntry> where it.size <= 6
+
+test "the order of the rows and of the files changes nothing but a sighting's file and line" (
+  register: RegisterRows,
+  scanned: ScanRows,
+  file_count: Few,
+  seed: u32,
+) with scenarios {
+  with_tool(() => {
+    var entry_rows = List.filled_by(register.size, at => {
+      entry = register[at]
+      kind = if entry.kind == 5 { "dock" } else { "laptop" }
+      "T{at},{entry.marks.cells()},{entry.place.name},{entry.status.name},{kind}"
+    })
+
+    var scan_rows = scanned.map(row => "{row.when.written},{row.place.written},{row.marks.cells()}")
+    write_csv("register.csv", register_heading, entry_rows)
+    write_csv("scans.csv", scan_heading, scan_rows)
+    expected = reports_on(["scans.csv"])
+
+    var rng = random.new(seed), files = List.filled_by(file_count, n => "scan{n}.csv")
+    rng.shuffle(edit entry_rows)
+    rng.shuffle(edit scan_rows)
+    rng.shuffle(edit files)
+    write_csv("register.csv", register_heading, entry_rows)
+    var dealt = List.filled(file_count, List<Text>())
+    for row in scan_rows { dealt[rng.below(file_count)].push(row) }
+    for at, file in files { write_csv(file, scan_heading, dealt[at]) }
+    expect reports_on(files) == expected
   })
 }

@@ -1,31 +1,13 @@
-// Tries the rules in NOTES.md on generated registers and scans. There are few values of each kind,
-// so identifiers are shared and chained far more often than in real life.
+// Tries the rules in NOTES.md on generated registers and scans.
+import ./drawn { DrawnEntry, DrawnSighting }
 import ./examples { day, entry, seen }
 import ./export
 import ./findings { Audit, reconcile }
 import ./identifiers { Identifier }
 import ./links { Rows }
-import ./register { Entry, Status }
+import ./register { Entry }
 import ./report
 import ./scans { Period, Sighting }
-
-type Few = Int where 1 <= it <= 3
-type Several = Int where 1 <= it <= 5
-type Place = leeds | york
-type Marks { serial: Few?, wired: Several?, wireless: Several?, host: Few? }
-type DrawnEntry { marks: Marks, place: Place, status: Status, kind: Several }
-type DrawnSighting { marks: Marks, place: Place, day: Several, has_time: Bool }
-
-fn Marks.words(self) -> Text {
-  [
-    @serial.map(n => "S{n}"),
-    @wired.map(n => "@{n}"),
-    @wireless.map(n => "@{n}"),
-    @host.map(n => "pc{n}"),
-  ]
-    .filter_map(word => word)
-    .join(" ")
-}
 
 fn entries_from(drawn: [DrawnEntry]) -> List<Entry> {
   List.filled_by(drawn.size, at => Entry {

@@ -46,9 +46,19 @@ pub fn parse(text: Str, file: Str) -> List<Sighting> {
   sightings
 }
 
-// Puts the oldest first, which is the order that the rest of the program expects.
+// Puts the oldest first, which is the order that the rest of the program expects. Ties go by what
+// the rows say, so where a row was written only orders it among rows that say the same.
 pub fn sort(edit sightings: List<Sighting>) {
-  sightings.sort_by(sighting => (sighting.time.moment, sighting.file[..], sighting.line))
+  sightings.sort_by(
+    sighting => (
+      sighting.time.moment,
+      sighting.identifiers.sort_key(),
+      sighting.site.name[..],
+      sighting.time.written[..],
+      sighting.file[..],
+      sighting.line,
+    )
+  )
 }
 
 // Both days are included.
