@@ -84,8 +84,8 @@ spec fn is_fairly_missing(finding: Finding, rows: Rows, period: Period, fleet: F
     }
 }
 
-// The sightings have to be in order of time.
 pub fn reconcile(rows: Rows, period: Period) -> Audit {
+  proved require scans.is_in_time_order(rows.sightings)
   claim machines.keeps_serials_apart(result.fleet.machines, rows.sightings)
   claim machines.shares_no_sighting(result.fleet.machines)
   claim machines.pairs_each_entry(result.fleet.machines, rows)

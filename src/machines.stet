@@ -63,8 +63,8 @@ pub spec fn pairs_each_entry(machines: [Machine], rows: Rows) -> Bool {
 
 // Follows the identifiers one rank at a time, so that a weaker one is judged against the machines
 // that the stronger ones have formed. Each identifier joins all of its rows, or else none of them.
-// The sightings have to be in order of time.
 pub fn group(rows: Rows) -> Fleet {
+  proved require scans.is_in_time_order(rows.sightings)
   claim keeps_serials_apart(result.machines, rows.sightings)
   claim shares_no_sighting(result.machines)
   claim pairs_each_entry(result.machines, rows)

@@ -47,6 +47,8 @@ fn read_register(file: cli.File) -> List<Entry> {
 }
 
 fn read_scans(files: [cli.File]) -> List<Sighting> {
+  claim if succeeds { scans.is_in_time_order(result) }
+
   var sightings = List<Sighting>()
   for file in files {
     text = read_text(file)

@@ -130,6 +130,16 @@ test "two sites on the same day give one answer, in either order and either file
   })
 }
 
+test "a scan from another time zone is later by its moment, and not by its clock" with scenarios {
+  with_tool(() => {
+    write_csv("register.csv", register_heading, ["A,S1,,,Leeds,active,"])
+    write_csv("leeds.csv", scan_heading, ["2027-01-04T17:00:00Z,Leeds,S1,,"])
+    write_csv("boston.csv", scan_heading, ["2027-01-04T16:00:00-05:00,Boston,S1,,"])
+    expect run_command("register.csv {each("leeds.csv boston.csv", "boston.csv leeds.csv")}").stdout
+      .contains("A: registered at Leeds, but last seen at Boston on 2027-01-04")
+  })
+}
+
 // Most of these tie with another, though they're written differently.
 table When     | written: Str {
   before       | "2027-01-03"

@@ -46,9 +46,19 @@ pub fn parse(text: Str, file: Str) -> List<Sighting> {
   sightings
 }
 
+pub spec fn is_in_time_order(sightings: [Sighting]) -> Bool {
+  every later in 0..sightings.size {
+    every earlier in 0..later {
+      sightings[earlier].time.moment <= sightings[later].time.moment
+    }
+  }
+}
+
 // Puts the oldest first, which is the order that the rest of the program expects. Ties go by what
 // the rows say, so where a row was written only orders it among rows that say the same.
 pub fn sort(edit sightings: List<Sighting>) {
+  claim is_in_time_order(sightings) and is_permutation(sightings, old sightings)
+
   sightings.sort_by(
     sighting => (
       sighting.time.moment,

@@ -43,6 +43,21 @@ test "sightings are sorted by time, and keep their file and line" {
   expect sightings.map(each => each.is_empty_scan()) == [true, false, false]
 }
 
+test "sightings are sorted by the moment, and not by how it's written" {
+  (earlier, later) = each(
+    ("2027-01-04T09:00", "2027-01-04 10:00"),
+    ("2027-01-04T10:00:00+02:00", "2027-01-04T09:00:00Z"),
+    ("2027-01-05T00:30:00+01:00", "2027-01-04T23:00:00-08:00"),
+    ("2027-01-04T00:30:00+01:00", "2027-01-04"),
+    ("2027-01-04T09:00:00Z", "2027-01-04T09:00:00.5Z"),
+    ("2027-01-04", "9999-12-31 23:59"),
+  )
+  rows = each("{earlier},York,\n{later},York,", "{later},York,\n{earlier},York,")
+  var sightings = parse("time,site,serial\n{rows}", "a.csv")
+  sort(edit sightings)
+  expect sightings.map(each => each.time.written) == [earlier, later]
+}
+
 test "a period has to have a scan in it" {
   sightings = parse("time,site,serial\n2027-01-09,York,\n2027-01-04,York,", "a.csv")
   expect Period.of(sightings, none, none) == Period { first: day(4), last: day(9) }
