@@ -56,8 +56,18 @@ fn Identifiers.ignore(edit self, kind: Kind, written: Str) {
   if not value.is_empty() { @ignored.push(Identifier { kind, value }) }
 }
 
+pub spec fn Identifiers.has(self, identifier: Identifier) -> Bool {
+  match identifier.kind {
+    :serial => @serial == identifier.value
+    :address => @addresses.has(identifier.value)
+    :host => @host == identifier.value
+  }
+}
+
 // Returns the usable identifiers, with the most trusted kind first.
 pub fn Identifiers.list(self) -> List<Identifier> {
+  claim every identifier: Identifier { result.has(identifier) == @has(identifier) }
+
   var all = List<Identifier>()
   if @serial is some(value) { all.push(Identifier { kind: :serial, value }) }
   for value in @addresses { all.push(Identifier { kind: :address, value }) }

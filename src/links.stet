@@ -22,6 +22,23 @@ pub fn Rows.identifiers(self, row: Size) -> read Identifiers {
   }
 }
 
+pub spec fn Rows.carries(self, row: Int, identifier: Identifier) -> Bool {
+  if row < @entries.size {
+    row >= 0 and @entries[row].identifiers.has(identifier)
+  } else {
+    row - @entries.size < @sightings.size
+      and @sightings[row - @entries.size].identifiers.has(identifier)
+  }
+}
+
+// The list has every row that carries the identifier, and no other.
+pub spec fn Rows.are_carriers(self, found: [Size], identifier: Identifier) -> Bool {
+  every row in found { @carries(row, identifier) }
+    and every row in 0..@entries.size + @sightings.size {
+      if @carries(row, identifier) { found.has(row) }
+    }
+}
+
 pub fn Rows.identity(self, row: Size) -> Identity {
   Identity { serial: @identifiers(row).serial, entry: if row < @entries.size { row } else { none } }
 }
@@ -38,11 +55,54 @@ pub table Rank        | kind: Kind {
 // The rows are those that carry the identifier, in ascending order.
 pub data Link { identifier: Identifier, rank: Rank, rows: List<Size> }
 
+pub spec fn are_distinct(links: [Link]) -> Bool {
+  every i, one in links {
+    every j, other in links { i == j or one.identifier != other.identifier }
+  }
+}
+
 // Returns a link for each identifier, in an order that doesn't depend on the order of the rows.
 pub fn find(rows: Rows) -> List<Link> {
+  claim are_distinct(result)
+  claim every link in result { rows.are_carriers(link.rows, link.identifier) }
+  claim every row: Size {
+    every identifier: Identifier {
+      if rows.carries(row, identifier) {
+        any link in result { link.identifier == identifier }
+      }
+    }
+  }
+
   var carriers = Map<Identifier, List<Size>>()
   for row in 0..rows.size() {
-    for identifier in rows.identifiers(row).list() {
+    invariant every identifier, found in carriers {
+      every each in found { rows.carries(each, identifier) }
+    }
+
+    invariant every each in 0..row {
+      every identifier: Identifier {
+        if rows.carries(each, identifier) {
+          carriers.has(identifier) and carriers[identifier].has(each)
+        }
+      }
+    }
+
+    carried = rows.identifiers(row).list()
+    for at, identifier in carried {
+      invariant every key, found in carriers {
+        every each in found { rows.carries(each, key) }
+      }
+
+      invariant every each in 0..row {
+        every key: Identifier {
+          if rows.carries(each, key) { carriers.has(key) and carriers[key].has(each) }
+        }
+      }
+
+      invariant every done in 0..at {
+        carriers.has(carried[done]) and carriers[carried[done]].has(row)
+      }
+
       carriers.get_or_insert(identifier, []).push(row)
     }
   }
