@@ -1,7 +1,9 @@
 // Groups sightings into machines, and pairs the machines with register entries.
-import ./groups { Groups, Identity, includes }
-import ./identifiers { Identifier, Kind }
-import ./links { Link, Rank, Rows }
+part machine_rules
+
+import ./groups { Groups, Identity, are_together, includes, splits, splits_no_group, stay_together }
+import ./identifiers { Identifier, Identifiers, Kind }
+import ./links { Link, Rank, Rows, are_distinct }
 import ./scans { Sighting }
 import ./sharing { Evidence, Reason }
 
@@ -27,38 +29,27 @@ pub data Fleet {
   discounted: Map<Identifier, Discount>,
 }
 
-spec fn are_different(a: Text?, b: Text?) -> Bool { a is not none and b is not none and a != b }
-
-// No machine has two sightings with different valid serials.
-pub spec fn keeps_serials_apart(machines: [Machine], sightings: [Sighting]) -> Bool {
-  every machine in machines {
-    every a in machine.sightings {
-      every b in machine.sightings {
-        a < sightings.size
-          and b < sightings.size
-          and not are_different(sightings[a].identifiers.serial, sightings[b].identifiers.serial)
+// The first `count` links have each been followed or discounted, and nothing else has been.
+spec fn has_followed(
+  links: [Link],
+  count: Int,
+  roots: [Size],
+  discounted: Map<Identifier, Discount>,
+) -> Bool {
+  every at, link in links {
+    if at < count {
+      discounted.has(link.identifier) or are_together(link.rows, roots)
+    } else {
+      not discounted.has(link.identifier)
+    }
+  }
+    and every side: Set<Size> {
+      if every at, link in links {
+        at >= count or discounted.has(link.identifier) or not splits(side, link.rows)
+      } {
+        splits_no_group(side, roots)
       }
     }
-  }
-}
-
-// No sighting is in two machines.
-pub spec fn shares_no_sighting(machines: [Machine]) -> Bool {
-  every i, one in machines {
-    every j, other in machines {
-      i == j or every sighting in one.sightings { not other.sightings.has(sighting) }
-    }
-  }
-}
-
-// Each entry has a machine to itself, and none of that machine's sightings has another serial.
-pub spec fn pairs_each_entry(machines: [Machine], rows: Rows) -> Bool {
-  machines.size >= rows.entries.size and every at, entry in rows.entries {
-    machines[at].identity.entry == at and every sighting in machines[at].sightings {
-      sighting < rows.sightings.size
-        and not are_different(entry.identifiers.serial, rows.sightings[sighting].identifiers.serial)
-    }
-  }
 }
 
 // Follows the identifiers one rank at a time, so that a weaker one is judged against the machines
@@ -68,26 +59,57 @@ pub fn group(rows: Rows) -> Fleet {
   claim keeps_serials_apart(result.machines, rows.sightings)
   claim shares_no_sighting(result.machines)
   claim pairs_each_entry(result.machines, rows)
+  claim lists_its_sightings(result.machines, result.machine_of)
+  claim drops_no_sighting(result, rows)
+  claim joins_by_trusted(result, rows)
+  claim joins_only_by_trusted(result, rows)
+  claim records_carriers(result.discounted, rows)
 
   var groups = Groups(List.filled_by(rows.size(), row => rows.identity(row)))
   var discounted = Map<Identifier, Discount>()
   var matched_by = List<Kind?>.filled(rows.sightings.size, none)
   var candidates = links.find(rows)
   discount_shared(rows, edit candidates, edit discounted)
-  for same_rank in candidates.chunks_by(link => link.rank) {
-    follow(same_rank, edit groups, edit discounted)
+  spec own = groups.own
+  var start: Size = 0
+  while start < candidates.size {
+    invariant start <= candidates.size and groups.own == own
+    invariant has_followed(candidates, start, groups.roots, discounted)
+    invariant records_carriers(discounted, rows)
+    invariant covers(candidates, discounted, rows)
+
+    rank = candidates[start].rank
+    end = start
+      + (candidates[start..].find_where(link => link.rank != rank) else candidates.size - start)
+    follow(candidates, start, end, edit groups, edit discounted)
+    start = end
     for at, edit kind in matched_by {
       if kind is none and groups.identity(rows.entries.size + at).entry is not none {
-        kind = same_rank[0].rank.kind
+        kind = rank.kind
       }
     }
   }
 
-  is_identified = rows.sightings.map(
-    sighting => sighting.identifiers.list().any(identifier => not discounted.has(identifier))
-  )
+  is_identified = rows.sightings.map(sighting => has_trusted(sighting.identifiers, discounted))
   (machines, machine_of) = list_machines(groups, rows.entries.size, is_identified)
   Fleet { machines, machine_of, matched_by, discounted }
+}
+
+fn has_trusted(carried: Identifiers, discounted: Map<Identifier, Discount>) -> Bool {
+  claim (not result) == are_all_discounted(carried, discounted)
+
+  carried.list().any(identifier => not discounted.has(identifier))
+}
+
+// Every identifier that a row carries has a link, or is discounted.
+spec fn covers(links: [Link], discounted: Map<Identifier, Discount>, rows: Rows) -> Bool {
+  every row: Size {
+    every identifier: Identifier {
+      if rows.carries(row, identifier) {
+        discounted.has(identifier) or any link in links { link.identifier == identifier }
+      }
+    }
+  }
 }
 
 fn discount_shared(
@@ -95,6 +117,17 @@ fn discount_shared(
   edit candidates: List<Link>,
   edit discounted: Map<Identifier, Discount>,
 ) {
+  proved require discounted.is_empty()
+    and are_distinct(candidates)
+    and covers(candidates, discounted, rows)
+  proved require every link in candidates { rows.are_carriers(link.rows, link.identifier) }
+  claim are_distinct(candidates)
+    and covers(candidates, discounted, rows)
+    and records_carriers(discounted, rows)
+  claim every link in candidates {
+    rows.are_carriers(link.rows, link.identifier) and not discounted.has(link.identifier)
+  }
+
   evidence = Evidence(rows, candidates)
   for link in candidates {
     reason = evidence.against(link) else continue
@@ -105,12 +138,29 @@ fn discount_shared(
 }
 
 // Links of one rank are judged before any is followed, so that none wins just by coming first.
-fn follow(same_rank: [Link], edit groups: Groups, edit discounted: Map<Identifier, Discount>) {
+fn follow(
+  links: [Link],
+  start: Size,
+  end: Size,
+  edit groups: Groups,
+  edit discounted: Map<Identifier, Discount>,
+) {
+  require start <= end <= links.size
+  proved require are_distinct(links) and has_followed(links, start, groups.roots, discounted)
   claim groups.own == old groups.own
+  claim has_followed(links, end, groups.roots, discounted)
+  claim every identifier, _ in old discounted { discounted.has(identifier) }
+  claim every identifier, discount in discounted {
+    (old discounted).get(identifier) == discount
+      or any link in links { link.identifier == identifier and link.rows == discount.rows }
+  }
 
+  same_rank = links[start..end]
   contested = contested_roots(same_rank, groups)
   objections = same_rank.map(link => objection(link, groups, contested))
   for at, link in same_rank {
+    invariant has_followed(links, start + at, groups.roots, discounted)
+
     if objections[at] is none and groups.join_all(link.rows) { continue }
 
     // With no objection, it was the last step in a chain from one machine to another.
@@ -173,10 +223,33 @@ fn list_machines(
   require groups.own.size == entry_count + is_identified.size
   claim result.0.size >= entry_count
   claim every row in 0..entry_count { includes(result.0[row].identity, groups.own[row]) }
+  proved require every row, identity in groups.own {
+    identity.entry == if row < entry_count { row } else { none }
+  }
+
   claim are_listed(result.0, result.1, groups.own, entry_count)
+  claim lists_its_sightings(result.0, result.1)
+  claim result.1.size == is_identified.size
+    and every at, machine in result.1 { (machine is not none) == is_identified[at] }
+  claim every a in 0..groups.own.size {
+    every b in 0..groups.own.size {
+      if machine_at(a, entry_count, result.1) is some(one)
+          and machine_at(b, entry_count, result.1) is some(other) {
+        (one == other) == (groups.roots[a] == groups.roots[b])
+      }
+    }
+  }
 
   var machines = List<Machine>(), machine_at_root = Map<Size, Size>()
   for row in 0..entry_count {
+    invariant machines.size == row and every at, machine in machines {
+      machine.sightings.is_empty()
+        and machine.identity == groups.nodes[groups.roots[at]].identity
+        and machine_at_root.get(groups.roots[at]) == at
+    }
+
+    invariant every root, at in machine_at_root { at < row and groups.roots[at] == root }
+
     root = groups.root(row)
     machine_at_root[root] = machines.size
     machines.push(Machine { identity: groups.nodes[root].identity })
@@ -190,6 +263,17 @@ fn list_machines(
       root < groups.nodes.size
         and at < machines.size
         and machines[at].identity == groups.nodes[root].identity
+    }
+
+    invariant lists_its_sightings(machines, machine_of)
+    invariant every at, machine in machine_of { (machine is not none) == is_identified[at] }
+    invariant every a, one in machine_at_root {
+      every b, other in machine_at_root { a == b or one != other }
+    }
+
+    invariant every row in 0..entry_count { machine_at_root.get(groups.roots[row]) == row }
+    invariant every at, machine in machine_of {
+      machine is none or machine_at_root.get(groups.roots[entry_count + at]) == machine
     }
 
     if not is_identified[sighting] {

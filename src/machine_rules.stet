@@ -1,0 +1,128 @@
+// What's claimed of a fleet. None of this runs, and none of it uses the code that builds one.
+part of machines
+
+spec fn are_different(a: Text?, b: Text?) -> Bool { a is not none and b is not none and a != b }
+
+// No machine has two sightings with different valid serials.
+pub spec fn keeps_serials_apart(machines: [Machine], sightings: [Sighting]) -> Bool {
+  every machine in machines {
+    every a in machine.sightings {
+      every b in machine.sightings {
+        a < sightings.size
+          and b < sightings.size
+          and not are_different(sightings[a].identifiers.serial, sightings[b].identifiers.serial)
+      }
+    }
+  }
+}
+
+// No sighting is in two machines.
+pub spec fn shares_no_sighting(machines: [Machine]) -> Bool {
+  every i, one in machines {
+    every j, other in machines {
+      i == j or every sighting in one.sightings { not other.sightings.has(sighting) }
+    }
+  }
+}
+
+// Each entry has a machine to itself, and none of that machine's sightings has another serial.
+pub spec fn pairs_each_entry(machines: [Machine], rows: Rows) -> Bool {
+  machines.size >= rows.entries.size and every at, entry in rows.entries {
+    machines[at].identity.entry == at and every sighting in machines[at].sightings {
+      sighting < rows.sightings.size
+        and not are_different(entry.identifiers.serial, rows.sightings[sighting].identifiers.serial)
+    }
+  }
+}
+
+// Each machine lists exactly the sightings that point to it.
+pub spec fn lists_its_sightings(machines: [Machine], machine_of: [Size?]) -> Bool {
+  every at, machine in machines {
+    every sighting in machine.sightings {
+      sighting < machine_of.size and machine_of[sighting] == at
+    }
+  }
+    and every sighting, machine in machine_of {
+      if machine is some(at) { at < machines.size and machines[at].sightings.has(sighting) }
+    }
+}
+
+pub spec fn are_all_discounted(
+  carried: Identifiers,
+  discounted: Map<Identifier, Discount>,
+) -> Bool {
+  every identifier: Identifier {
+    if carried.has(identifier) { discounted.has(identifier) }
+  }
+}
+
+// A sighting is left without a machine only if all of its identifiers are discounted.
+pub spec fn drops_no_sighting(fleet: Fleet, rows: Rows) -> Bool {
+  fleet.machine_of.size == rows.sightings.size and every at, sighting in rows.sightings {
+    (fleet.machine_of[at] is none) == are_all_discounted(sighting.identifiers, fleet.discounted)
+  }
+}
+
+// The machine that an entry or a sighting belongs to.
+pub spec fn machine_at(row: Size, entry_count: Int, machine_of: [Size?]) -> Size? {
+  if row < entry_count { row } else { machine_of.get(row - entry_count) else none }
+}
+
+// Rows that share an identifier are one machine, unless that identifier is discounted.
+pub spec fn joins_by_trusted(fleet: Fleet, rows: Rows) -> Bool {
+  every identifier: Identifier {
+    every a: Size {
+      every b: Size {
+        if not fleet.discounted.has(identifier)
+            and rows.carries(a, identifier)
+            and rows.carries(b, identifier) {
+          machine_at(a, rows.entries.size, fleet.machine_of) is not none
+            and machine_at(a, rows.entries.size, fleet.machine_of)
+              == machine_at(b, rows.entries.size, fleet.machine_of)
+        }
+      }
+    }
+  }
+}
+
+// Every identifier that's carried both by a row in `side` and by one outside it is discounted.
+pub spec fn only_discounted_cross(
+  side: Set<Size>,
+  discounted: Map<Identifier, Discount>,
+  rows: Rows,
+) -> Bool {
+  every identifier: Identifier {
+    every a: Size {
+      every b: Size {
+        if rows.carries(a, identifier)
+            and rows.carries(b, identifier)
+            and side.has(a)
+            and not side.has(b) {
+          discounted.has(identifier)
+        }
+      }
+    }
+  }
+}
+
+// However the rows are divided in two, a machine has rows on both sides only if an identifier that
+// isn't discounted does. So a machine's rows are tied by a chain of identifiers that are trusted.
+pub spec fn joins_only_by_trusted(fleet: Fleet, rows: Rows) -> Bool {
+  every side: Set<Size> {
+    if only_discounted_cross(side, fleet.discounted, rows) {
+      every a: Size {
+        every b: Size {
+          if machine_at(a, rows.entries.size, fleet.machine_of) is some(machine)
+              and machine_at(b, rows.entries.size, fleet.machine_of) == machine {
+            side.has(a) == side.has(b)
+          }
+        }
+      }
+    }
+  }
+}
+
+// Each discount has the rows that carry its identifier.
+pub spec fn records_carriers(discounted: Map<Identifier, Discount>, rows: Rows) -> Bool {
+  every identifier, discount in discounted { rows.are_carriers(discount.rows, identifier) }
+}
