@@ -107,10 +107,25 @@ pub fn Groups.root(self, member: Size) -> Size {
 
 pub fn Groups.identity(self, member: Size) -> read Identity { @nodes[@root(member)].identity }
 
+// Whether `whole` has the serial and the entry of each of these members' groups.
+pub spec fn Groups.fit(self, members: [Size], whole: Identity) -> Bool {
+  every member in members {
+    member < @roots.size and includes(whole, @nodes[@roots[member]].identity)
+  }
+}
+
 // Returns what these members' groups would be if they were one, or none if any two conflict.
 pub fn Groups.joint_identity(self, members: [Size]) -> Identity? {
+  claim every whole: Identity {
+    if @fit(members, whole) { result is some(joint) and includes(whole, joint) }
+  }
+
   var joint = Identity {}
   for member in members {
+    invariant every whole: Identity {
+      if @fit(members, whole) { includes(whole, joint) }
+    }
+
     identity = @identity(member)
     if joint.conflicts_with(identity) { return none }
     joint.absorb(identity)
@@ -124,6 +139,9 @@ pub fn Groups.join_all(edit self, members: [Size]) -> Bool {
   claim @own == old @own
   claim if result { are_together(members, @roots) } else { @roots == old @roots }
   claim stay_together(old @roots, @roots)
+  claim every whole: Identity {
+    if (old self).fit(members, whole) { result }
+  }
 
   // Nothing else is joined.
   claim every side: Set<Size> {

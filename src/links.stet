@@ -61,9 +61,16 @@ pub spec fn are_distinct(links: [Link]) -> Bool {
   }
 }
 
+pub spec fn are_ranked(links: [Link]) -> Bool {
+  every later, link in links {
+    link.identifier.kind == link.rank.kind
+      and every earlier in 0..later { Int(links[earlier].rank) <= Int(link.rank) }
+  }
+}
+
 // Returns a link for each identifier, in an order that doesn't depend on the order of the rows.
 pub fn find(rows: Rows) -> List<Link> {
-  claim are_distinct(result)
+  claim are_distinct(result) and are_ranked(result)
   claim every link in result { rows.are_carriers(link.rows, link.identifier) }
   claim every row: Size {
     every identifier: Identifier {

@@ -126,3 +126,46 @@ pub spec fn joins_only_by_trusted(fleet: Fleet, rows: Rows) -> Bool {
 pub spec fn records_carriers(discounted: Map<Identifier, Discount>, rows: Rows) -> Bool {
   every identifier, discount in discounted { rows.are_carriers(discount.rows, identifier) }
 }
+
+// `side` has every row that the identifier leads to, by itself or through other identifiers of its
+// kind or a more trusted one.
+pub spec fn holds_all_in_reach(side: Set<Size>, identifier: Identifier, rows: Rows) -> Bool {
+  every row: Size {
+    if rows.carries(row, identifier) { side.has(row) }
+  }
+    and every other: Identifier {
+      every a: Size {
+        every b: Size {
+          if Int(other.kind) <= Int(identifier.kind)
+              and rows.carries(a, other)
+              and rows.carries(b, other) {
+            side.has(a) == side.has(b)
+          }
+        }
+      }
+    }
+}
+
+// The rows that the identifier leads to have two serials or two entries, so no one identity fits.
+pub spec fn leads_to_conflict(identifier: Identifier, rows: Rows) -> Bool {
+  every side: Set<Size> {
+    every whole: Identity {
+      if holds_all_in_reach(side, identifier, rows) {
+        any row in 0..rows.entries.size + rows.sightings.size {
+          side.has(row) and not includes(whole, rows.identity(row))
+        }
+      }
+    }
+  }
+}
+
+// No identifier is discounted without cause.
+pub spec fn discounts_with_cause(discounted: Map<Identifier, Discount>, rows: Rows) -> Bool {
+  every identifier, discount in discounted {
+    if discount.reason is :two_serials | :two_entries | :contested {
+      leads_to_conflict(identifier, rows)
+    } else {
+      sharing.is_shown(discount.reason, identifier, rows)
+    }
+  }
+}

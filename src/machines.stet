@@ -3,7 +3,7 @@ part machine_rules
 
 import ./groups { Groups, Identity, are_together, includes, splits, splits_no_group, stay_together }
 import ./identifiers { Identifier, Identifiers, Kind }
-import ./links { Link, Rank, Rows, are_distinct }
+import ./links { Link, Rank, Rows, are_distinct, are_ranked }
 import ./scans { Sighting }
 import ./sharing { Evidence, Reason }
 
@@ -64,6 +64,7 @@ pub fn group(rows: Rows) -> Fleet {
   claim joins_by_trusted(result, rows)
   claim joins_only_by_trusted(result, rows)
   claim records_carriers(result.discounted, rows)
+  claim discounts_with_cause(result.discounted, rows)
 
   var groups = Groups(List.filled_by(rows.size(), row => rows.identity(row)))
   var discounted = Map<Identifier, Discount>()
@@ -76,6 +77,7 @@ pub fn group(rows: Rows) -> Fleet {
     invariant start <= candidates.size and groups.own == own
     invariant has_followed(candidates, start, groups.roots, discounted)
     invariant records_carriers(discounted, rows)
+    invariant discounts_with_cause(discounted, rows)
     invariant covers(candidates, discounted, rows)
 
     rank = candidates[start].rank
@@ -128,6 +130,9 @@ fn discount_shared(
     rows.are_carriers(link.rows, link.identifier) and not discounted.has(link.identifier)
   }
 
+  proved require are_ranked(candidates)
+  claim are_ranked(candidates) and discounts_with_cause(discounted, rows)
+
   evidence = Evidence(rows, candidates)
   for link in candidates {
     reason = evidence.against(link) else continue
@@ -135,6 +140,22 @@ fn discount_shared(
   }
 
   candidates.retain(link => not discounted.has(link.identifier))
+}
+
+// None of the first `count` links leads out of `side`, and `whole` fits every member in it.
+spec fn is_calm(
+  side: Set<Size>,
+  whole: Identity,
+  links: [Link],
+  count: Int,
+  own: [Identity],
+) -> Bool {
+  every at, link in links { at >= count or not splits(side, link.rows) }
+    and every member, identity in own { not side.has(member) or includes(whole, identity) }
+}
+
+spec fn is_inside(link: Link, side: Set<Size>) -> Bool {
+  every row in link.rows { side.has(row) }
 }
 
 // Links of one rank are judged before any is followed, so that none wins just by coming first.
@@ -152,14 +173,54 @@ fn follow(
   claim every identifier, _ in old discounted { discounted.has(identifier) }
   claim every identifier, discount in discounted {
     (old discounted).get(identifier) == discount
-      or any link in links { link.identifier == identifier and link.rows == discount.rows }
+      or (discount.reason is :two_serials | :two_entries | :contested and any at in start..end {
+        links[at].identifier == identifier and links[at].rows == discount.rows
+      })
+  }
+
+  proved require every link in links {
+    every row in link.rows { row < groups.own.size }
+  }
+
+  claim every side: Set<Size> {
+    every whole: Identity {
+      every at in start..end {
+        if is_calm(side, whole, links, end, groups.own) and is_inside(links[at], side) {
+          not discounted.has(links[at].identifier)
+        }
+      }
+    }
   }
 
   same_rank = links[start..end]
   contested = contested_roots(same_rank, groups)
   objections = same_rank.map(link => objection(link, groups, contested))
+  prove every side: Set<Size> {
+    every whole: Identity {
+      every at, link in same_rank {
+        if is_calm(side, whole, links, end, groups.own) and is_inside(link, side) {
+          objections[at] is none
+        }
+      }
+    }
+  } by {
+    prove if is_calm(side, whole, links, end, groups.own) {
+      splits_no_group(side, groups.roots)
+        and is_calm(side, whole, same_rank, same_rank.size, groups.own)
+    }
+  }
+
   for at, link in same_rank {
     invariant has_followed(links, start + at, groups.roots, discounted)
+    invariant every side: Set<Size> {
+      every whole: Identity {
+        every done in start..end {
+          if is_calm(side, whole, links, end, groups.own) and is_inside(links[done], side) {
+            not discounted.has(links[done].identifier)
+          }
+        }
+      }
+    }
 
     if objections[at] is none and groups.join_all(link.rows) { continue }
 
@@ -171,10 +232,43 @@ fn follow(
 
 // Finds the groups that two of these links would give to different machines.
 fn contested_roots(same_rank: [Link], groups: Groups) -> Set<Size> {
+  proved require every link in same_rank {
+    every row in link.rows { row < groups.own.size }
+  }
+
+  claim every side: Set<Size> {
+    every whole: Identity {
+      if is_calm(side, whole, same_rank, same_rank.size, groups.own)
+          and splits_no_group(side, groups.roots) {
+        every root in result { not side.has(root) }
+      }
+    }
+  }
+
   var offers = Map<Size, Identity>(), contested = Set<Size>()
   for link in same_rank {
+    invariant every side: Set<Size> {
+      every whole: Identity {
+        if is_calm(side, whole, same_rank, same_rank.size, groups.own)
+            and splits_no_group(side, groups.roots) {
+          every root in contested { not side.has(root) }
+            and every root, offered in offers { not side.has(root) or includes(whole, offered) }
+        }
+      }
+    }
+
     joint = groups.joint_identity(link.rows) else continue
     for row in link.rows {
+      invariant every side: Set<Size> {
+        every whole: Identity {
+          if is_calm(side, whole, same_rank, same_rank.size, groups.own)
+              and splits_no_group(side, groups.roots) {
+            every root in contested { not side.has(root) }
+              and every root, offered in offers { not side.has(root) or includes(whole, offered) }
+          }
+        }
+      }
+
       root = groups.root(row)
       edit offered = offers.get_or_insert(root, Identity {})
       if offered.conflicts_with(joint) { _ = contested.add(root) } else { offered.absorb(joint) }

@@ -1,4 +1,5 @@
 // Evidence that an identifier is shared, for when there are no conflicting serials to show it.
+import ./identifiers { Identifier }
 import ./links { Link, Rows }
 import ./scans { Sighting }
 
@@ -12,7 +13,40 @@ pub table Reason | text: Str {
   dock           | "belongs to a registered dock"
 }
 
-pub type Evidence { rows: Rows, established_hosts: Set<Text> }
+spec fn are_simultaneous(a: Sighting, b: Sighting) -> Bool {
+  a.time.has_time_of_day and b.time.has_time_of_day and a.time.moment == b.time.moment
+}
+
+spec fn have_different_names(a: Sighting, b: Sighting) -> Bool {
+  a.identifiers.host is not none
+    and b.identifiers.host is not none
+    and a.identifiers.host != b.identifiers.host
+}
+
+// Whether two sightings of an identifier are what this reason says they are.
+pub spec fn is_shown_by(reason: Reason, identifier: Identifier, a: Sighting, b: Sighting) -> Bool {
+  a.identifiers.has(identifier) and b.identifiers.has(identifier) and match reason {
+    :two_sites => are_simultaneous(a, b) and a.site.key != b.site.key
+    :two_names =>
+      identifier.kind == :serial and are_simultaneous(a, b) and have_different_names(a, b)
+    :passed_around => identifier.kind == :address and have_different_names(a, b)
+    :two_serials | :two_entries | :contested | :dock => false
+  }
+}
+
+// The register or the scans have rows that bear out this reason.
+pub spec fn is_shown(reason: Reason, identifier: Identifier, rows: Rows) -> Bool {
+  if reason == :dock {
+    identifier.kind == :address
+      and any entry in rows.entries { entry.is_dock and entry.identifiers.has(identifier) }
+  } else {
+    any a in rows.sightings {
+      any b in rows.sightings { is_shown_by(reason, identifier, a, b) }
+    }
+  }
+}
+
+pub type Evidence { pub readonly rows: Rows, established_hosts: Set<Text> }
 
 // A host name is established if it's known to stand for a machine: either the register lists it
 // for equipment that isn't retired, or some serial or address was seen with that name alone.
@@ -35,12 +69,27 @@ pub fn Evidence.new(rows: Rows, links: [Link]) -> Evidence {
 
 // Returns none if nothing here shows that the link's identifier is shared.
 pub fn Evidence.against(self, link: Link) -> Reason? {
+  proved require @rows.are_carriers(link.rows, link.identifier)
+  claim if result is some(reason) { is_shown(reason, link.identifier, @rows) }
+
   if link.identifier.kind == :address and link.rows.any(row => @rows.is_dock(row)) { return :dock }
   sightings = sightings_of(link, @rows)
 
   // A date alone doesn't show that two sightings were simultaneous.
   timed = sightings.filter(sighting => sighting.time.has_time_of_day)
   moments = timed.chunks_by(sighting => sighting.time.moment).filter(at_once => at_once.size > 1)
+  prove every at_once in moments {
+    every a in at_once {
+      @rows.sightings.has(a)
+        and a.identifiers.has(link.identifier)
+        and every b in at_once { are_simultaneous(a, b) }
+    }
+  }
+
+  prove every at_once in moments {
+    if is_at_two_sites(at_once) { is_shown(:two_sites, link.identifier, @rows) }
+  }
+
   if moments.any(at_once => is_at_two_sites(at_once)) { return :two_sites }
   match link.identifier.kind {
     :serial if moments.any(at_once => hosts_of(at_once).size > 1) => :two_names
@@ -51,6 +100,12 @@ pub fn Evidence.against(self, link: Link) -> Reason? {
 
 // Identical rows from two sites are more likely to be one machine that two scanners can reach.
 fn is_at_two_sites(at_once: [read Sighting]) -> Bool {
+  claim if result {
+    any a in at_once {
+      any b in at_once { a.site.key != b.site.key }
+    }
+  }
+
   first = at_once[0]
   at_once.any(other => other.site.key != first.site.key)
     and at_once.any(other => other.identifiers.list() != first.identifiers.list())
@@ -59,15 +114,37 @@ fn is_at_two_sites(at_once: [read Sighting]) -> Bool {
 // One new name is just a machine that was renamed. And if every sighting has a serial, those say
 // how many machines there are.
 fn Evidence.is_passed_around(self, sightings: [read Sighting]) -> Bool {
+  claim if result {
+    any a in sightings {
+      any b in sightings { have_different_names(a, b) }
+    }
+  }
+
   hosts_of(sightings).count(host => @established_hosts.has(host)) > 1
     and sightings.any(sighting => sighting.identifiers.serial is none)
 }
 
 fn sightings_of(link: Link, rows: Rows) -> List<read Sighting> {
+  claim if rows.are_carriers(link.rows, link.identifier) {
+    every sighting in result {
+      rows.sightings.has(sighting) and sighting.identifiers.has(link.identifier)
+    }
+  }
+
   link.rows.filter_map(row => rows.sighting(row))
 }
 
 fn hosts_of(sightings: [read Sighting]) -> Set<Text> {
+  claim every host in result {
+    any sighting in sightings { sighting.identifiers.host == host }
+  }
+
+  claim if result.size > 1 {
+    any a in sightings {
+      any b in sightings { have_different_names(a, b) }
+    }
+  }
+
   var hosts = Set<Text>()
   for sighting in sightings {
     if sighting.identifiers.host is some(host) and not hosts.has(host) { _ = hosts.add(host) }
