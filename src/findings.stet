@@ -1,9 +1,11 @@
 // Decides what to say about each register entry, and about each machine that has none.
+part finding_rules
+
 import ./coverage { ScannedSite, was_scanned }
 import ./identifiers { Identifier }
 import ./leads { Leads }
 import ./links { Rows }
-import ./machines { Fleet }
+import ./machines { Fleet, is_ascending }
 import ./register { Entry }
 import ./scans { Period, Sighting }
 
@@ -72,23 +74,12 @@ pub fn Audit.ignored_values(self) -> List<(Identifier, Int)> {
     .sorted_by(((value, count)) => (-count, Int(value.kind), value.value[..]))
 }
 
-// The finding is about an entry whose site was scanned during the period, and whose machine has no
-// sighting in it.
-spec fn is_fairly_missing(finding: Finding, rows: Rows, period: Period, fleet: Fleet) -> Bool {
-  finding.machine < rows.entries.size
-    and finding.machine < fleet.machines.size
-    and rows.entries[finding.machine].site is some(site)
-    and was_scanned(site.key, rows.sightings, period)
-    and every at in fleet.machines[finding.machine].sightings {
-      at < rows.sightings.size and not (period.first <= rows.sightings[at].time.date <= period.last)
-    }
-}
-
 pub fn reconcile(rows: Rows, period: Period) -> Audit {
   proved require scans.is_in_time_order(rows.sightings)
-  claim machines.keeps_serials_apart(result.fleet.machines, rows.sightings)
-  claim machines.shares_no_sighting(result.fleet.machines)
-  claim machines.pairs_each_entry(result.fleet.machines, rows)
+  claim identical(result.rows, rows) and result.period == period
+  claim machines.is_grouping_of(result.fleet, rows)
+  claim reports_each_once(result.findings, rows, period, result.fleet)
+  claim every finding in result.findings { lists_its_machine(finding, rows, result.fleet) }
   claim every finding in result.findings {
     if finding.verdict == :missing { is_fairly_missing(finding, rows, period, result.fleet) }
   }
@@ -97,57 +88,110 @@ pub fn reconcile(rows: Rows, period: Period) -> Audit {
   scanned = coverage.scanned_sites(rows.sightings, period)
   leads = Leads(rows, fleet, period)
   var findings = List<Finding>()
-  for at, entry in rows.entries {
-    machine = fleet.machines[at]
-    sightings = if entry.is_dock { dock_sightings(rows, fleet, at) } else { machine.sightings }
-    seen = sightings.filter(sighting => period.has(rows.sightings[sighting]))
-    possible = leads.possible_sightings(entry.identifiers, machine.identity.serial)
-    verdict = judge(entry, look_up(seen, rows), look_up(possible, rows), scanned)
-    related = match verdict {
-      :unconfirmed => possible
-      :missing => leads.last_sightings(entry.identifiers)
-      else => List<Size>()
+  for at, machine in fleet.machines {
+    invariant every later, finding in findings {
+      finding.machine < at
+        and every earlier in 0..later { findings[earlier].machine < finding.machine }
     }
 
-    findings.push(Finding { verdict, machine: at, sightings, related })
-  }
+    invariant every done in 0..at {
+      (any finding in findings { finding.machine == done })
+        == (done < rows.entries.size
+          or any sighting in fleet.machines[done].sightings { is_during(sighting, rows, period) })
+    }
 
-  for at in rows.entries.size..fleet.machines.size {
-    machine = fleet.machines[at]
-    if not machine.sightings.any(sighting => period.has(rows.sightings[sighting])) { continue }
-    possible_entry =
-      leads.possible_entry(machine.identifiers(rows.sightings), machine.identity.serial)
-    verdict: Verdict = if possible_entry is none { :unregistered } else { :unpaired }
-    findings.push(Finding { verdict, machine: at, sightings: machine.sightings, possible_entry })
+    if at < rows.entries.size {
+      findings.push(entry_finding(at, rows, period, fleet, leads, scanned))
+    } else if machine.sightings.any(sighting => period.has(rows.sightings[sighting])) {
+      findings.push(stranger_finding(at, rows, fleet, leads))
+    }
   }
 
   Audit { rows, period, scanned, fleet, findings }
 }
 
-fn look_up(positions: [Size], rows: Rows) -> List<Sighting> {
+fn entry_finding(
+  at: Size,
+  rows: Rows,
+  period: Period,
+  fleet: Fleet,
+  leads: Leads,
+  scanned: Map<Text, ScannedSite>,
+) -> Finding {
+  proved require machines.is_grouping_of(fleet, rows)
+  proved require every key: Text { scanned.has(key) == was_scanned(key, rows.sightings, period) }
+  claim result.machine == at and lists_its_machine(result, rows, fleet)
+  claim if result.verdict == :missing { is_fairly_missing(result, rows, period, fleet) }
+
+  entry = rows.entries[at]
+  machine = fleet.machines[at]
+  sightings = if entry.is_dock { dock_sightings(rows, fleet, at) } else { machine.sightings }
+  seen = sightings.filter(sighting => period.has(rows.sightings[sighting]))
+  possible = leads.possible_sightings(entry.identifiers, machine.identity.serial)
+  verdict = judge(entry, look_up(seen, rows), look_up(possible, rows), scanned)
+  related = match verdict {
+    :unconfirmed => possible
+    :missing => leads.last_sightings(entry.identifiers)
+    else => List<Size>()
+  }
+
+  Finding { verdict, machine: at, sightings, related }
+}
+
+// The finding for a machine that has no entry.
+fn stranger_finding(at: Size, rows: Rows, fleet: Fleet, leads: Leads) -> Finding {
+  machine = fleet.machines[at]
+  possible_entry =
+    leads.possible_entry(machine.identifiers(rows.sightings), machine.identity.serial)
+  verdict: Verdict = if possible_entry is none { :unregistered } else { :unpaired }
+  Finding { verdict, machine: at, sightings: machine.sightings, possible_entry }
+}
+
+fn look_up(positions: [Size], rows: Rows) -> List<read Sighting> {
   positions.map(at => rows.sightings[at])
 }
 
 // A dock is wherever its address is seen, though those sightings belong to other machines.
 fn dock_sightings(rows: Rows, fleet: Fleet, entry: Size) -> List<Size> {
-  claim every at in fleet.machines[entry].sightings { result.has(at) }
+  proved require machines.records_carriers(fleet.discounted, rows)
+    and entry < rows.entries.size
+    and entry < fleet.machines.size
+  claim is_ascending(result)
+  claim every at: Size {
+    result.has(at)
+      == (fleet.machines[entry].sightings.has(at)
+        or has_any_address(at, rows.entries[entry].identifiers.addresses, rows))
+  }
 
+  addresses = rows.entries[entry].identifiers.addresses
   var found = Set.of(fleet.machines[entry].sightings)
-  for value in rows.entries[entry].identifiers.addresses {
-    for row in fleet.discounted[Identifier { kind: :address, value }].rows {
-      if row >= rows.entries.size { _ = found.add(row - rows.entries.size) }
+  for done, value in addresses {
+    invariant every at: Size {
+      found.has(at)
+        == (fleet.machines[entry].sightings.has(at) or has_any_address(at, addresses[..done], rows))
     }
+
+    carriers = fleet.discounted[Identifier { kind: :address, value }].rows
+    found.extend(sightings_among(carriers, rows))
   }
 
   found.keys().sorted()
+}
+
+fn sightings_among(carriers: [Size], rows: Rows) -> List<Size> {
+  claim every at: Size {
+    result.has(at) == any row in carriers { row == rows.entries.size + at }
+  }
+
+  carriers.filter_map(row => Size.of(row - rows.entries.size))
 }
 
 // Both lists are of sightings during the period: those of the entry's machine, and others that may
 // have been.
 fn judge(
   entry: Entry,
-  seen: [Sighting],
-  possible: [Sighting],
+  seen: [read Sighting],
+  possible: [read Sighting],
   scanned: Map<Text, ScannedSite>,
 ) -> Verdict {
   if entry.status == :retired {
@@ -173,7 +217,7 @@ fn is_after_retirement(entry: Entry, sighting: Sighting) -> Bool {
 }
 
 // Only the latest sighting counts, so a visit isn't a move. In a tie, the register is believed.
-fn has_moved(entry: Entry, seen: [Sighting]) -> Bool {
+fn has_moved(entry: Entry, seen: [read Sighting]) -> Bool {
   home = entry.site else return false
   latest = seen[seen.size - 1].time.moment
   not seen.any(sighting => sighting.time.moment == latest and sighting.site.key == home.key)

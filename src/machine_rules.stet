@@ -35,10 +35,16 @@ pub spec fn pairs_each_entry(machines: [Machine], rows: Rows) -> Bool {
   }
 }
 
-// Each machine lists exactly the sightings that point to it.
+pub spec fn is_ascending(positions: [Size]) -> Bool {
+  every later, position in positions {
+    every earlier in 0..later { positions[earlier] < position }
+  }
+}
+
+// Each machine lists exactly the sightings that point to it, each once and in order.
 pub spec fn lists_its_sightings(machines: [Machine], machine_of: [Size?]) -> Bool {
   every at, machine in machines {
-    every sighting in machine.sightings {
+    is_ascending(machine.sightings) and every sighting in machine.sightings {
       sighting < machine_of.size and machine_of[sighting] == at
     }
   }
@@ -168,4 +174,17 @@ pub spec fn discounts_with_cause(discounted: Map<Identifier, Discount>, rows: Ro
       sharing.is_shown(discount.reason, identifier, rows)
     }
   }
+}
+
+// All of the rules above.
+pub spec fn is_grouping_of(fleet: Fleet, rows: Rows) -> Bool {
+  keeps_serials_apart(fleet.machines, rows.sightings)
+    and shares_no_sighting(fleet.machines)
+    and pairs_each_entry(fleet.machines, rows)
+    and lists_its_sightings(fleet.machines, fleet.machine_of)
+    and drops_no_sighting(fleet, rows)
+    and joins_by_trusted(fleet, rows)
+    and joins_only_by_trusted(fleet, rows)
+    and records_carriers(fleet.discounted, rows)
+    and discounts_with_cause(fleet.discounted, rows)
 }
