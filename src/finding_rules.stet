@@ -49,3 +49,98 @@ spec fn reports_each_once(findings: [Finding], rows: Rows, period: Period, fleet
           or any sighting in machine.sightings { is_during(sighting, rows, period) })
     }
 }
+
+// No other sighting in the list is both in the period and later.
+spec fn is_latest(at: Size, listed: [Size], rows: Rows, period: Period) -> Bool {
+  listed.has(at) and is_during(at, rows, period) and every other in listed {
+    not is_during(other, rows, period)
+      or rows.sightings[other].time.moment <= rows.sightings[at].time.moment
+  }
+}
+
+spec fn is_at_home(entry: Entry, sighting: Sighting) -> Bool {
+  entry.site is some(home) and sighting.site.key == home.key
+}
+
+// A sighting that would show an entry to be in use.
+spec fn counts_for(entry: Entry, at: Size, rows: Rows, period: Period) -> Bool {
+  is_during(at, rows, period)
+    and not (entry.status == :retired
+      and entry.retired_on is some(last_day)
+      and rows.sightings[at].time.date <= last_day)
+}
+
+// The verdict that an entry's own sightings call for, if nothing leaves a doubt.
+spec fn due_verdict(entry: Entry, listed: [Size], rows: Rows, period: Period) -> Verdict {
+  if any at in listed { counts_for(entry, at, rows, period) } {
+    if entry.status == :retired { return :retired_in_use }
+    if entry.site is none { return :present }
+    if any at in listed {
+      is_latest(at, listed, rows, period) and is_at_home(entry, rows.sightings[at])
+    } {
+      return :present
+    }
+
+    return :relocated
+  }
+
+  if entry.status != :active { return :dormant }
+  if entry.identifiers.serial is none
+      and entry.identifiers.addresses.size == 0
+      and entry.identifiers.host is none {
+    return :untraceable
+  }
+
+  if entry.site is some(site) and was_scanned(site.key, rows.sightings, period) {
+    :missing
+  } else {
+    :not_scanned
+  }
+}
+
+// The sighting has one of these identifiers, and that one is discounted.
+spec fn shares_discounted(carried: Identifiers, at: Size, rows: Rows, fleet: Fleet) -> Bool {
+  at < rows.sightings.size and any identifier, _ in fleet.discounted {
+    carried.has(identifier) and rows.sightings[at].identifiers.has(identifier)
+  }
+}
+
+// An entry gets the verdict that's due. It's unconfirmed instead only if it wasn't seen, and the
+// finding shows a sighting that would count for it, and that has a discounted identifier of its.
+spec fn has_due_verdict(
+  finding: Finding,
+  entry: Entry,
+  rows: Rows,
+  period: Period,
+  fleet: Fleet,
+) -> Bool {
+  if finding.verdict == :unconfirmed {
+    every at in finding.sightings { not counts_for(entry, at, rows, period) }
+      and any at in finding.related {
+        counts_for(entry, at, rows, period)
+          and shares_discounted(entry.identifiers, at, rows, fleet)
+      }
+  } else {
+    finding.verdict == due_verdict(entry, finding.sightings, rows, period)
+  }
+}
+
+// A machine with no entry is unregistered, unless the finding names an entry that it shares a
+// discounted identifier with.
+spec fn is_due_to_stranger(finding: Finding, rows: Rows, fleet: Fleet) -> Bool {
+  if finding.possible_entry is some(entry) {
+    finding.verdict == :unpaired and entry < rows.entries.size and any at in finding.sightings {
+      shares_discounted(rows.entries[entry].identifiers, at, rows, fleet)
+    }
+  } else {
+    finding.verdict == :unregistered
+  }
+}
+
+spec fn is_judged_rightly(finding: Finding, rows: Rows, period: Period, fleet: Fleet) -> Bool {
+  if finding.machine < rows.entries.size {
+    has_due_verdict(finding, rows.entries[finding.machine], rows, period, fleet)
+  } else {
+    is_due_to_stranger(finding, rows, fleet)
+  }
+}

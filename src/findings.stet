@@ -2,7 +2,7 @@
 part finding_rules
 
 import ./coverage { ScannedSite, was_scanned }
-import ./identifiers { Identifier }
+import ./identifiers { Identifier, Identifiers }
 import ./leads { Leads }
 import ./links { Rows }
 import ./machines { Fleet, is_ascending }
@@ -80,6 +80,7 @@ pub fn reconcile(rows: Rows, period: Period) -> Audit {
   claim machines.is_grouping_of(result.fleet, rows)
   claim reports_each_once(result.findings, rows, period, result.fleet)
   claim every finding in result.findings { lists_its_machine(finding, rows, result.fleet) }
+  claim every finding in result.findings { is_judged_rightly(finding, rows, period, result.fleet) }
   claim every finding in result.findings {
     if finding.verdict == :missing { is_fairly_missing(finding, rows, period, result.fleet) }
   }
@@ -120,15 +121,23 @@ fn entry_finding(
 ) -> Finding {
   proved require machines.is_grouping_of(fleet, rows)
   proved require every key: Text { scanned.has(key) == was_scanned(key, rows.sightings, period) }
+  proved require scans.is_in_time_order(rows.sightings) and leads.are_real(rows, fleet)
+  claim is_judged_rightly(result, rows, period, fleet)
   claim result.machine == at and lists_its_machine(result, rows, fleet)
   claim if result.verdict == :missing { is_fairly_missing(result, rows, period, fleet) }
 
   entry = rows.entries[at]
   machine = fleet.machines[at]
   sightings = if entry.is_dock { dock_sightings(rows, fleet, at) } else { machine.sightings }
-  seen = sightings.filter(sighting => period.has(rows.sightings[sighting]))
   possible = leads.possible_sightings(entry.identifiers, machine.identity.serial)
-  verdict = judge(entry, look_up(seen, rows), look_up(possible, rows), scanned)
+  in_doubt =
+    not is_in_use(entry, sightings, rows, period) and is_in_use(entry, possible, rows, period)
+  verdict: Verdict = if in_doubt {
+    :unconfirmed
+  } else {
+    judge(entry, sightings, rows, period, scanned)
+  }
+
   related = match verdict {
     :unconfirmed => possible
     :missing => leads.last_sightings(entry.identifiers)
@@ -140,15 +149,16 @@ fn entry_finding(
 
 // The finding for a machine that has no entry.
 fn stranger_finding(at: Size, rows: Rows, fleet: Fleet, leads: Leads) -> Finding {
+  proved require machines.is_grouping_of(fleet, rows) and leads.are_real(rows, fleet)
+  proved require at >= rows.entries.size
+  claim result.machine == at and lists_its_machine(result, rows, fleet)
+  claim is_due_to_stranger(result, rows, fleet)
+
   machine = fleet.machines[at]
   possible_entry =
     leads.possible_entry(machine.identifiers(rows.sightings), machine.identity.serial)
   verdict: Verdict = if possible_entry is none { :unregistered } else { :unpaired }
   Finding { verdict, machine: at, sightings: machine.sightings, possible_entry }
-}
-
-fn look_up(positions: [Size], rows: Rows) -> List<read Sighting> {
-  positions.map(at => rows.sightings[at])
 }
 
 // A dock is wherever its address is seen, though those sightings belong to other machines.
@@ -186,28 +196,36 @@ fn sightings_among(carriers: [Size], rows: Rows) -> List<Size> {
   carriers.filter_map(row => Size.of(row - rows.entries.size))
 }
 
-// Both lists are of sightings during the period: those of the entry's machine, and others that may
-// have been.
+// Goes by the entry's own sightings, which may be of any date.
 fn judge(
   entry: Entry,
-  seen: [read Sighting],
-  possible: [read Sighting],
+  listed: [Size],
+  rows: Rows,
+  period: Period,
   scanned: Map<Text, ScannedSite>,
 ) -> Verdict {
-  if entry.status == :retired {
-    if seen.any(sighting => is_after_retirement(entry, sighting)) { return :retired_in_use }
-    if possible.any(sighting => is_after_retirement(entry, sighting)) { return :unconfirmed }
-    return :dormant
+  proved require scans.is_in_time_order(rows.sightings) and is_ascending(listed)
+  proved require every key: Text { scanned.has(key) == was_scanned(key, rows.sightings, period) }
+  claim result == due_verdict(entry, listed, rows, period)
+
+  if is_in_use(entry, listed, rows, period) {
+    if entry.status == :retired { return :retired_in_use }
+    return if has_moved(entry, listed, rows, period) { :relocated } else { :present }
   }
 
-  if not seen.is_empty() {
-    return if has_moved(entry, seen) { :relocated } else { :present }
-  }
-
-  if not possible.is_empty() { return :unconfirmed }
-  if entry.status == :stored { return :dormant }
+  if entry.status != :active { return :dormant }
   if entry.identifiers.is_empty() { return :untraceable }
   if entry.site is some(site) and scanned.has(site.key) { :missing } else { :not_scanned }
+}
+
+// Whether any of these sightings is in the period, and after the entry's retirement if it has one.
+fn is_in_use(entry: Entry, listed: [Size], rows: Rows, period: Period) -> Bool {
+  claim result == any at in listed { counts_for(entry, at, rows, period) }
+
+  listed.any(at => {
+    sighting = rows.sightings[at]
+    period.has(sighting) and (entry.status != :retired or is_after_retirement(entry, sighting))
+  })
 }
 
 // Equipment may still be connected on the day that it's retired.
@@ -217,8 +235,11 @@ fn is_after_retirement(entry: Entry, sighting: Sighting) -> Bool {
 }
 
 // Only the latest sighting counts, so a visit isn't a move. In a tie, the register is believed.
-fn has_moved(entry: Entry, seen: [read Sighting]) -> Bool {
+fn has_moved(entry: Entry, listed: [Size], rows: Rows, period: Period) -> Bool {
   home = entry.site else return false
-  latest = seen[seen.size - 1].time.moment
-  not seen.any(sighting => sighting.time.moment == latest and sighting.site.key == home.key)
+  seen = listed.filter(at => period.has(rows.sightings[at]))
+  latest = rows.sightings[seen[seen.size - 1]].time.moment
+  not seen.any(
+    at => rows.sightings[at].time.moment == latest and rows.sightings[at].site.key == home.key
+  )
 }

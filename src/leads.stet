@@ -11,23 +11,70 @@ type Index {
   last_with_serial: Map<(Identifier, Text?), Size> = Map(),
 }
 
+// Whether `find` could return this position for the identifier.
+spec fn Index.offers(self, identifier: Identifier, position: Size) -> Bool {
+  @last.get(identifier) == position
+    or any serial: Text? { @last_with_serial.get((identifier, serial)) == position }
+}
+
 fn Index.add(edit self, identifier: Identifier, serial: Text?, position: Size) {
+  claim every other: Identifier {
+    every at: Size {
+      if @offers(other, at) {
+        (old self).offers(other, at) or (other == identifier and at == position)
+      }
+    }
+  }
+
   @last[identifier] = position
   @last_with_serial[(identifier, serial)] = position
 }
 
 // Returns the last position that a different serial doesn't rule out.
 fn Index.find(self, identifier: Identifier, serial: Text?) -> Size? {
+  claim if result is some(position) { @offers(identifier, position) }
+
   if serial is none { return @last.get(identifier) }
   [serial, none].filter_map(other => @last_with_serial.get((identifier, other))).max()
 }
 
 pub type Leads { entries: Index, open_sightings: Index, last_sighting: Map<Identifier, Size> }
 
+pub spec fn Leads.offer_entry(self, identifier: Identifier, at: Size) -> Bool {
+  @entries.offers(identifier, at)
+}
+
+pub spec fn Leads.offer_sighting(self, identifier: Identifier, at: Size) -> Bool {
+  @open_sightings.offers(identifier, at)
+}
+
+// Each lead is a row that carries a discounted identifier.
+pub spec fn Leads.are_real(self, rows: Rows, fleet: Fleet) -> Bool {
+  every identifier: Identifier {
+    every at: Size {
+      (not @offer_entry(identifier, at)
+          or (fleet.discounted.has(identifier)
+            and at < rows.entries.size
+            and rows.entries[at].identifiers.has(identifier)))
+        and (not @offer_sighting(identifier, at)
+          or (fleet.discounted.has(identifier)
+            and at < rows.sightings.size
+            and rows.sightings[at].identifiers.has(identifier)))
+    }
+  }
+}
+
 pub fn Leads.new(rows: Rows, fleet: Fleet, period: Period) -> Leads {
+  proved require machines.records_carriers(fleet.discounted, rows)
+  claim result.are_real(rows, fleet)
+
   var leads = Leads { entries: Index {}, open_sightings: Index {}, last_sighting: Map() }
   for identifier, discount in fleet.discounted {
+    invariant leads.are_real(rows, fleet)
+
     for row in discount.rows {
+      invariant leads.are_real(rows, fleet)
+
       if row < rows.entries.size {
         // A machine that used a dock isn't that dock.
         if discount.reason == :dock and rows.is_dock(row) { continue }
@@ -56,6 +103,12 @@ pub fn Leads.new(rows: Rows, fleet: Fleet, period: Period) -> Leads {
 
 // For each of an entry's identifiers, returns the period's last sighting that could be that entry.
 pub fn Leads.possible_sightings(self, identifiers: Identifiers, serial: Text?) -> List<Size> {
+  claim every at in result {
+    any identifier: Identifier {
+      identifiers.has(identifier) and @offer_sighting(identifier, at)
+    }
+  }
+
   in_order(identifiers.list().filter_map(identifier => @open_sightings.find(identifier, serial)))
 }
 
@@ -66,6 +119,10 @@ pub fn Leads.last_sightings(self, identifiers: Identifiers) -> List<Size> {
 
 // Returns an entry that a machine with these identifiers could be, going by the most trusted one.
 pub fn Leads.possible_entry(self, identifiers: [Identifier], serial: Text?) -> Size? {
+  claim if result is some(at) {
+    any identifier in identifiers { @offer_entry(identifier, at) }
+  }
+
   identifiers.filter_map(identifier => @entries.find(identifier, serial)).first()
 }
 

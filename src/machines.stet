@@ -14,8 +14,23 @@ pub data Machine { identity: Identity, sightings: List<Size> = [] }
 
 // Returns the identifiers that the machine was seen with, with the most trusted kind first.
 pub fn Machine.identifiers(self, all_sightings: [Sighting]) -> List<Identifier> {
+  claim every identifier: Identifier {
+    result.has(identifier) == any at in @sightings {
+      at < all_sightings.size and all_sightings[at].identifiers.has(identifier)
+    }
+  }
+
   var found = Set<Identifier>()
-  for at in @sightings { found.extend(all_sightings[at].identifiers.list()) }
+  for done, sighting in @sightings {
+    invariant every identifier: Identifier {
+      found.has(identifier) == any at in @sightings[..done] {
+        at < all_sightings.size and all_sightings[at].identifiers.has(identifier)
+      }
+    }
+
+    found.extend(all_sightings[sighting].identifiers.list())
+  }
+
   found.keys().sorted_by(identifier => (Int(identifier.kind), identifier.value[..]))
 }
 
