@@ -144,3 +144,35 @@ spec fn is_judged_rightly(finding: Finding, rows: Rows, period: Period, fleet: F
     is_due_to_stranger(finding, rows, fleet)
   }
 }
+
+// Nobody is sent to look for equipment that was seen. A sighting in the period never has its
+// serial, and has another of its identifiers only if it's of a machine with another serial or
+// another entry.
+spec fn was_really_not_seen(entry: Size, rows: Rows, period: Period, fleet: Fleet) -> Bool {
+  entry < rows.entries.size
+    and entry < fleet.machines.size
+    and every at, sighting in rows.sightings {
+      every identifier: Identifier {
+        if is_during(at, rows, period)
+            and sighting.identifiers.has(identifier)
+            and rows.entries[entry].identifiers.has(identifier) {
+          identifier.kind != :serial
+            and (is_of_an_entry(at, rows, fleet)
+              or are_different(
+                fleet.machines[entry].identity.serial,
+                serial_behind(at, rows, fleet),
+              ))
+        }
+      }
+    }
+}
+
+// Nobody is told that a machine is a stranger when the register has its serial.
+spec fn has_no_registered_serial(finding: Finding, rows: Rows) -> Bool {
+  every at in finding.sightings {
+    at < rows.sightings.size and every entry in rows.entries {
+      entry.identifiers.serial is none
+        or entry.identifiers.serial != rows.sightings[at].identifiers.serial
+    }
+  }
+}

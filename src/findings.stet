@@ -3,9 +3,9 @@ part finding_rules
 
 import ./coverage { ScannedSite, was_scanned }
 import ./identifiers { Identifier, Identifiers }
-import ./leads { Leads }
+import ./leads { Leads, is_of_an_entry, serial_behind }
 import ./links { Rows }
-import ./machines { Fleet, is_ascending }
+import ./machines { Fleet, are_different, is_ascending, machine_at }
 import ./register { Entry }
 import ./scans { Period, Sighting }
 
@@ -85,6 +85,16 @@ pub fn reconcile(rows: Rows, period: Period) -> Audit {
     if finding.verdict == :missing { is_fairly_missing(finding, rows, period, result.fleet) }
   }
 
+  claim every finding in result.findings {
+    if finding.verdict == :missing {
+      was_really_not_seen(finding.machine, rows, period, result.fleet)
+    }
+  }
+
+  claim every finding in result.findings {
+    if finding.verdict == :unregistered { has_no_registered_serial(finding, rows) }
+  }
+
   fleet = machines.group(rows)
   scanned = coverage.scanned_sites(rows.sightings, period)
   leads = Leads(rows, fleet, period)
@@ -104,7 +114,7 @@ pub fn reconcile(rows: Rows, period: Period) -> Audit {
     if at < rows.entries.size {
       findings.push(entry_finding(at, rows, period, fleet, leads, scanned))
     } else if machine.sightings.any(sighting => period.has(rows.sightings[sighting])) {
-      findings.push(stranger_finding(at, rows, fleet, leads))
+      findings.push(stranger_finding(at, rows, period, fleet, leads))
     }
   }
 
@@ -121,10 +131,14 @@ fn entry_finding(
 ) -> Finding {
   proved require machines.is_grouping_of(fleet, rows)
   proved require every key: Text { scanned.has(key) == was_scanned(key, rows.sightings, period) }
-  proved require scans.is_in_time_order(rows.sightings) and leads.are_real(rows, fleet)
+  proved require scans.is_in_time_order(rows.sightings)
+    and leads.are_real(rows, fleet, period)
+    and leads.are_complete(rows, fleet, period)
   claim is_judged_rightly(result, rows, period, fleet)
   claim result.machine == at and lists_its_machine(result, rows, fleet)
   claim if result.verdict == :missing { is_fairly_missing(result, rows, period, fleet) }
+  claim if result.verdict == :missing { was_really_not_seen(at, rows, period, fleet) }
+  claim result.verdict != :unregistered
 
   entry = rows.entries[at]
   machine = fleet.machines[at]
@@ -138,25 +152,52 @@ fn entry_finding(
     judge(entry, sightings, rows, period, scanned)
   }
 
+  prove if verdict == :missing { possible.size == 0 }
   related = match verdict {
     :unconfirmed => possible
     :missing => leads.last_sightings(entry.identifiers)
     else => List<Size>()
   }
 
+  prove if verdict == :missing { was_really_not_seen(at, rows, period, fleet) } by {
+    unseen_without_a_lead(at, rows, period, fleet, leads)
+  }
+
   Finding { verdict, machine: at, sightings, related }
 }
 
 // The finding for a machine that has no entry.
-fn stranger_finding(at: Size, rows: Rows, fleet: Fleet, leads: Leads) -> Finding {
-  proved require machines.is_grouping_of(fleet, rows) and leads.are_real(rows, fleet)
+fn stranger_finding(at: Size, rows: Rows, period: Period, fleet: Fleet, leads: Leads) -> Finding {
+  proved require machines.is_grouping_of(fleet, rows)
+    and leads.are_real(rows, fleet, period)
+    and leads.are_complete(rows, fleet, period)
   proved require at >= rows.entries.size
   claim result.machine == at and lists_its_machine(result, rows, fleet)
   claim is_due_to_stranger(result, rows, fleet)
+  claim if result.verdict == :unregistered { has_no_registered_serial(result, rows) }
 
   machine = fleet.machines[at]
-  possible_entry =
-    leads.possible_entry(machine.identifiers(rows.sightings), machine.identity.serial)
+  carried = machine.identifiers(rows.sightings)
+  possible_entry = leads.possible_entry(carried, machine.identity.serial)
+  prove every sighting in machine.sightings {
+    every row, entry in rows.entries {
+      if entry.identifiers.serial is some(value)
+          and rows.sightings[sighting].identifiers.serial == value {
+        possible_entry is not none
+      }
+    }
+  } by {
+    if entry.identifiers.serial is some(value) {
+      serial = Identifier { kind: :serial, value }
+      prove rows.carries(row, serial) and rows.carries(rows.entries.size + sighting, serial)
+      prove machine_at(row, rows.entries.size, fleet.machine_of) == row
+        and machine_at(rows.entries.size + sighting, rows.entries.size, fleet.machine_of) == at
+      prove fleet.discounted.has(serial) and fleet.discounted[serial].rows.has(row)
+      prove fleet.machines[row].identity.serial == value and machine.identity.serial == value
+      prove carried.has(serial) and leads.have_entry(serial, value)
+    }
+  }
+
   verdict: Verdict = if possible_entry is none { :unregistered } else { :unpaired }
   Finding { verdict, machine: at, sightings: machine.sightings, possible_entry }
 }
@@ -242,4 +283,50 @@ fn has_moved(entry: Entry, listed: [Size], rows: Rows, period: Period) -> Bool {
   not seen.any(
     at => rows.sightings[at].time.moment == latest and rows.sightings[at].site.key == home.key
   )
+}
+
+// An entry whose machine wasn't seen, and that has no lead, wasn't seen under any other machine.
+proof fn unseen_without_a_lead(
+  entry: Size,
+  rows: Rows,
+  period: Period,
+  fleet: Fleet,
+  leads: Leads,
+) {
+  require machines.is_grouping_of(fleet, rows) and leads.are_complete(rows, fleet, period)
+  require entry < rows.entries.size
+  require every at in fleet.machines[entry].sightings { not is_during(at, rows, period) }
+  require every identifier: Identifier {
+    every serial: Text? {
+      if rows.entries[entry].identifiers.has(identifier)
+          and leads.have_sighting(identifier, serial) {
+        are_different(fleet.machines[entry].identity.serial, serial)
+      }
+    }
+  }
+
+  claim was_really_not_seen(entry, rows, period, fleet)
+
+  prove every at, sighting in rows.sightings {
+    every identifier: Identifier {
+      if is_during(at, rows, period)
+          and sighting.identifiers.has(identifier)
+          and rows.entries[entry].identifiers.has(identifier) {
+        identifier.kind != :serial
+          and (is_of_an_entry(at, rows, fleet)
+            or are_different(fleet.machines[entry].identity.serial, serial_behind(at, rows, fleet)))
+      }
+    }
+  } by {
+    row = rows.entries.size + at
+    prove rows.carries(entry, identifier) and rows.carries(row, identifier)
+    prove machine_at(entry, rows.entries.size, fleet.machine_of) == entry
+      and machine_at(row, rows.entries.size, fleet.machine_of) != entry
+    prove fleet.discounted.has(identifier) and fleet.discounted[identifier].rows.has(row)
+    prove leads.cover(identifier, row, rows, fleet, period)
+    prove if identifier.kind == :serial {
+      fleet.machines[entry].identity.serial == identifier.value
+        and serial_behind(at, rows, fleet) == identifier.value
+    }
+  }
 }

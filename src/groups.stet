@@ -68,11 +68,11 @@ pub spec fn are_together(members: [Size], roots: [Size]) -> Bool {
 }
 
 // Whether some of the members are in `side`, and some aren't.
-pub spec fn splits(side: Set<Size>, members: [Size]) -> Bool {
+pub spec fn splits(side: SpecSet<Size>, members: [Size]) -> Bool {
   any member in members { side.has(member) } and any member in members { not side.has(member) }
 }
 
-pub spec fn splits_no_group(side: Set<Size>, roots: [Size]) -> Bool {
+pub spec fn splits_no_group(side: SpecSet<Size>, roots: [Size]) -> Bool {
   every member, root in roots { side.has(member) == side.has(root) }
 }
 
@@ -144,7 +144,7 @@ pub fn Groups.join_all(edit self, members: [Size]) -> Bool {
   }
 
   // Nothing else is joined.
-  claim every side: Set<Size> {
+  claim every side: SpecSet<Size> {
     if splits_no_group(side, old @roots) and not splits(side, members) {
       splits_no_group(side, @roots)
     }
@@ -157,7 +157,7 @@ pub fn Groups.join_all(edit self, members: [Size]) -> Bool {
       members[done] < @roots.size and @roots[members[done]] == @roots[members[0]]
     }
 
-    invariant every side: Set<Size> {
+    invariant every side: SpecSet<Size> {
       if splits_no_group(side, old @roots) and not splits(side, members) {
         splits_no_group(side, @roots)
       }
@@ -176,7 +176,7 @@ fn Groups.join(edit self, a: Size, b: Size) {
     and b < @roots.size
     and @roots[a] == @roots[b]
     and stay_together(old @roots, @roots)
-  claim every side: Set<Size> {
+  claim every side: SpecSet<Size> {
     if splits_no_group(side, old @roots) and side.has(a) == side.has(b) {
       splits_no_group(side, @roots)
     }

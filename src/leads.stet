@@ -2,7 +2,7 @@
 // seen may not be missing, and a machine that has an entry's identifier may not be unregistered.
 import ./identifiers { Identifier, Identifiers }
 import ./links { Rows }
-import ./machines { Fleet }
+import ./machines { Fleet, are_different }
 import ./scans { Period }
 
 // Keeps the last position that was added for each identifier, and for each serial that it had.
@@ -17,7 +17,16 @@ spec fn Index.offers(self, identifier: Identifier, position: Size) -> Bool {
     or any serial: Text? { @last_with_serial.get((identifier, serial)) == position }
 }
 
+spec fn Index.has(self, identifier: Identifier, serial: Text?) -> Bool {
+  @last.has(identifier) and @last_with_serial.has((identifier, serial))
+}
+
 fn Index.add(edit self, identifier: Identifier, serial: Text?, position: Size) {
+  claim @has(identifier, serial)
+  claim every other: Identifier {
+    every its: Text? { not (old self).has(other, its) or @has(other, its) }
+  }
+
   claim every other: Identifier {
     every at: Size {
       if @offers(other, at) {
@@ -33,6 +42,9 @@ fn Index.add(edit self, identifier: Identifier, serial: Text?, position: Size) {
 // Returns the last position that a different serial doesn't rule out.
 fn Index.find(self, identifier: Identifier, serial: Text?) -> Size? {
   claim if result is some(position) { @offers(identifier, position) }
+  claim every other: Text? {
+    if @has(identifier, other) and not are_different(serial, other) { result is not none }
+  }
 
   if serial is none { return @last.get(identifier) }
   [serial, none].filter_map(other => @last_with_serial.get((identifier, other))).max()
@@ -49,7 +61,7 @@ pub spec fn Leads.offer_sighting(self, identifier: Identifier, at: Size) -> Bool
 }
 
 // Each lead is a row that carries a discounted identifier.
-pub spec fn Leads.are_real(self, rows: Rows, fleet: Fleet) -> Bool {
+pub spec fn Leads.are_real(self, rows: Rows, fleet: Fleet, period: Period) -> Bool {
   every identifier: Identifier {
     every at: Size {
       (not @offer_entry(identifier, at)
@@ -59,21 +71,82 @@ pub spec fn Leads.are_real(self, rows: Rows, fleet: Fleet) -> Bool {
         and (not @offer_sighting(identifier, at)
           or (fleet.discounted.has(identifier)
             and at < rows.sightings.size
+            and period.first <= rows.sightings[at].time.date <= period.last
             and rows.sightings[at].identifiers.has(identifier)))
     }
   }
 }
 
+// The serial of a sighting's machine, or its own if it has no machine.
+pub spec fn serial_behind(at: Size, rows: Rows, fleet: Fleet) -> Text? {
+  if (fleet.machine_of.get(at) else none) is some(machine) {
+    fleet.machines.get(machine)?.identity.serial
+  } else {
+    rows.sightings.get(at)?.identifiers.serial
+  }
+}
+
+pub spec fn is_of_an_entry(at: Size, rows: Rows, fleet: Fleet) -> Bool {
+  (fleet.machine_of.get(at) else none) is some(machine) and machine < rows.entries.size
+}
+
+pub spec fn Leads.have_entry(self, identifier: Identifier, serial: Text?) -> Bool {
+  @entries.has(identifier, serial)
+}
+
+pub spec fn Leads.have_sighting(self, identifier: Identifier, serial: Text?) -> Bool {
+  @open_sightings.has(identifier, serial)
+}
+
+// If this row carries a discounted identifier and leaves a doubt, there's a lead for it.
+pub spec fn Leads.cover(
+  self,
+  identifier: Identifier,
+  row: Size,
+  rows: Rows,
+  fleet: Fleet,
+  period: Period,
+) -> Bool {
+  if row < rows.entries.size {
+    identifier.kind != :serial or @have_entry(identifier, fleet.machines.get(row)?.identity.serial)
+  } else {
+    at = row - rows.entries.size
+    not (at < rows.sightings.size and period.first <= rows.sightings[at].time.date <= period.last)
+      or (identifier.kind != :serial and is_of_an_entry(at, rows, fleet))
+      or @have_sighting(identifier, serial_behind(at, rows, fleet))
+  }
+}
+
+pub spec fn Leads.are_complete(self, rows: Rows, fleet: Fleet, period: Period) -> Bool {
+  every identifier, discount in fleet.discounted {
+    every row in discount.rows { @cover(identifier, row, rows, fleet, period) }
+  }
+}
+
 pub fn Leads.new(rows: Rows, fleet: Fleet, period: Period) -> Leads {
-  proved require machines.records_carriers(fleet.discounted, rows)
-  claim result.are_real(rows, fleet)
+  proved require machines.is_grouping_of(fleet, rows)
+  claim result.are_real(rows, fleet, period) and result.are_complete(rows, fleet, period)
 
   var leads = Leads { entries: Index {}, open_sightings: Index {}, last_sighting: Map() }
   for identifier, discount in fleet.discounted {
-    invariant leads.are_real(rows, fleet)
+    invariant leads.are_real(rows, fleet, period)
+    invariant every other, its in fleet.discounted {
+      _rest.has(other) or every row in its.rows { leads.cover(other, row, rows, fleet, period) }
+    }
 
-    for row in discount.rows {
-      invariant leads.are_real(rows, fleet)
+    spec before = leads
+    for done, row in discount.rows {
+      invariant leads.are_real(rows, fleet, period)
+      invariant every other: Identifier {
+        every its: Text? {
+          (not before.have_entry(other, its) or leads.have_entry(other, its))
+            and (not before.have_sighting(other, its) or leads.have_sighting(other, its))
+        }
+      }
+
+      invariant every each in 0..done {
+        leads.cover(identifier, discount.rows[each], rows, fleet, period)
+      }
 
       if row < rows.entries.size {
         // A machine that used a dock isn't that dock.
@@ -103,6 +176,16 @@ pub fn Leads.new(rows: Rows, fleet: Fleet, period: Period) -> Leads {
 
 // For each of an entry's identifiers, returns the period's last sighting that could be that entry.
 pub fn Leads.possible_sightings(self, identifiers: Identifiers, serial: Text?) -> List<Size> {
+  claim every identifier: Identifier {
+    every other: Text? {
+      if identifiers.has(identifier)
+          and @have_sighting(identifier, other)
+          and not are_different(serial, other) {
+        result.size > 0
+      }
+    }
+  }
+
   claim every at in result {
     any identifier: Identifier {
       identifiers.has(identifier) and @offer_sighting(identifier, at)
@@ -119,6 +202,10 @@ pub fn Leads.last_sightings(self, identifiers: Identifiers) -> List<Size> {
 
 // Returns an entry that a machine with these identifiers could be, going by the most trusted one.
 pub fn Leads.possible_entry(self, identifiers: [Identifier], serial: Text?) -> Size? {
+  claim every identifier in identifiers {
+    if @have_entry(identifier, serial) { result is not none }
+  }
+
   claim if result is some(at) {
     any identifier in identifiers { @offer_entry(identifier, at) }
   }

@@ -1,7 +1,7 @@
 // What's claimed of a fleet. None of this runs, and none of it uses the code that builds one.
 part of machines
 
-spec fn are_different(a: Text?, b: Text?) -> Bool { a is not none and b is not none and a != b }
+pub spec fn are_different(a: Text?, b: Text?) -> Bool { a is not none and b is not none and a != b }
 
 // No machine has two sightings with different valid serials.
 pub spec fn keeps_serials_apart(machines: [Machine], sightings: [Sighting]) -> Bool {
@@ -93,7 +93,7 @@ pub spec fn joins_by_trusted(fleet: Fleet, rows: Rows) -> Bool {
 
 // Every identifier that's carried both by a row in `side` and by one outside it is discounted.
 pub spec fn only_discounted_cross(
-  side: Set<Size>,
+  side: SpecSet<Size>,
   discounted: Map<Identifier, Discount>,
   rows: Rows,
 ) -> Bool {
@@ -114,7 +114,7 @@ pub spec fn only_discounted_cross(
 // However the rows are divided in two, a machine has rows on both sides only if an identifier that
 // isn't discounted does. So a machine's rows are tied by a chain of identifiers that are trusted.
 pub spec fn joins_only_by_trusted(fleet: Fleet, rows: Rows) -> Bool {
-  every side: Set<Size> {
+  every side: SpecSet<Size> {
     if only_discounted_cross(side, fleet.discounted, rows) {
       every a: Size {
         every b: Size {
@@ -135,7 +135,7 @@ pub spec fn records_carriers(discounted: Map<Identifier, Discount>, rows: Rows) 
 
 // `side` has every row that the identifier leads to, by itself or through other identifiers of its
 // kind or a more trusted one.
-pub spec fn holds_all_in_reach(side: Set<Size>, identifier: Identifier, rows: Rows) -> Bool {
+pub spec fn holds_all_in_reach(side: SpecSet<Size>, identifier: Identifier, rows: Rows) -> Bool {
   every row: Size {
     if rows.carries(row, identifier) { side.has(row) }
   }
@@ -154,7 +154,7 @@ pub spec fn holds_all_in_reach(side: Set<Size>, identifier: Identifier, rows: Ro
 
 // The rows that the identifier leads to have two serials or two entries, so no one identity fits.
 pub spec fn leads_to_conflict(identifier: Identifier, rows: Rows) -> Bool {
-  every side: Set<Size> {
+  every side: SpecSet<Size> {
     every whole: Identity {
       if holds_all_in_reach(side, identifier, rows) {
         any row in 0..rows.entries.size + rows.sightings.size {
@@ -176,6 +176,23 @@ pub spec fn discounts_with_cause(discounted: Map<Identifier, Discount>, rows: Ro
   }
 }
 
+// A machine's identity is the serial of its rows, if they have one, and its own entry, if it has
+// one.
+pub spec fn has_true_identities(fleet: Fleet, rows: Rows) -> Bool {
+  every at, machine in fleet.machines {
+    machine.identity.entry == (if at < rows.entries.size { at } else { none })
+      and every row in 0..rows.entries.size + rows.sightings.size {
+        machine_at(row, rows.entries.size, fleet.machine_of) != at
+          or includes(machine.identity, rows.identity(row))
+      }
+      and (machine.identity.serial is none
+        or any row in 0..rows.entries.size + rows.sightings.size {
+          machine_at(row, rows.entries.size, fleet.machine_of) == at
+            and rows.identity(row).serial == machine.identity.serial
+        })
+  }
+}
+
 // All of the rules above.
 pub spec fn is_grouping_of(fleet: Fleet, rows: Rows) -> Bool {
   keeps_serials_apart(fleet.machines, rows.sightings)
@@ -183,6 +200,7 @@ pub spec fn is_grouping_of(fleet: Fleet, rows: Rows) -> Bool {
     and pairs_each_entry(fleet.machines, rows)
     and lists_its_sightings(fleet.machines, fleet.machine_of)
     and drops_no_sighting(fleet, rows)
+    and has_true_identities(fleet, rows)
     and joins_by_trusted(fleet, rows)
     and joins_only_by_trusted(fleet, rows)
     and records_carriers(fleet.discounted, rows)

@@ -58,7 +58,7 @@ spec fn has_followed(
       not discounted.has(link.identifier)
     }
   }
-    and every side: Set<Size> {
+    and every side: SpecSet<Size> {
       if every at, link in links {
         at >= count or discounted.has(link.identifier) or not splits(side, link.rows)
       } {
@@ -71,15 +71,7 @@ spec fn has_followed(
 // that the stronger ones have formed. Each identifier joins all of its rows, or else none of them.
 pub fn group(rows: Rows) -> Fleet {
   proved require scans.is_in_time_order(rows.sightings)
-  claim keeps_serials_apart(result.machines, rows.sightings)
-  claim shares_no_sighting(result.machines)
-  claim pairs_each_entry(result.machines, rows)
-  claim lists_its_sightings(result.machines, result.machine_of)
-  claim drops_no_sighting(result, rows)
-  claim joins_by_trusted(result, rows)
-  claim joins_only_by_trusted(result, rows)
-  claim records_carriers(result.discounted, rows)
-  claim discounts_with_cause(result.discounted, rows)
+  claim is_grouping_of(result, rows)
 
   var groups = Groups(List.filled_by(rows.size(), row => rows.identity(row)))
   var discounted = Map<Identifier, Discount>()
@@ -107,7 +99,82 @@ pub fn group(rows: Rows) -> Fleet {
     }
   }
 
+  prove are_trusted_groups(groups.roots, discounted, rows)
+  fleet_of(rows, groups, matched_by, discounted)
+}
+
+// The groups are just what the identifiers that aren't discounted tie together.
+spec fn are_trusted_groups(
+  roots: [Size],
+  discounted: Map<Identifier, Discount>,
+  rows: Rows,
+) -> Bool {
+  roots.size == rows.entries.size + rows.sightings.size
+    and every identifier: Identifier {
+      every a, one in roots {
+        every b, other in roots {
+          discounted.has(identifier)
+            or not rows.carries(a, identifier)
+            or not rows.carries(b, identifier)
+            or one == other
+        }
+      }
+    }
+    and every side: SpecSet<Size> {
+      if only_discounted_cross(side, discounted, rows) { splits_no_group(side, roots) }
+    }
+}
+
+// Nothing is joined to a row whose identifiers are all discounted.
+proof fn untrusted_row_is_alone(
+  row: Size,
+  roots: [Size],
+  discounted: Map<Identifier, Discount>,
+  rows: Rows,
+) {
+  require are_trusted_groups(roots, discounted, rows) and row < roots.size
+  require every identifier: Identifier {
+    if rows.carries(row, identifier) { discounted.has(identifier) }
+  }
+
+  claim every other, root in roots { other == row or root != roots[row] }
+
+  alone = SpecSet<Size>().with_key(row)
+  prove only_discounted_cross(alone, discounted, rows)
+  prove splits_no_group(alone, roots)
+}
+
+fn fleet_of(
+  rows: Rows,
+  groups: Groups,
+  take matched_by: List<Kind?>,
+  take discounted: Map<Identifier, Discount>,
+) -> Fleet {
+  proved require are_trusted_groups(groups.roots, discounted, rows)
+  proved require every row, identity in groups.own { identity == rows.identity(row) }
+  claim identical(result.discounted, old discounted)
+  claim keeps_serials_apart(result.machines, rows.sightings)
+  claim shares_no_sighting(result.machines)
+  claim pairs_each_entry(result.machines, rows)
+  claim lists_its_sightings(result.machines, result.machine_of)
+  claim drops_no_sighting(result, rows)
+  claim has_true_identities(result, rows)
+  claim joins_by_trusted(result, rows)
+  claim joins_only_by_trusted(result, rows)
+
   is_identified = rows.sightings.map(sighting => has_trusted(sighting.identifiers, discounted))
+  prove every at, sighting in rows.sightings {
+    is_identified[at] == not are_all_discounted(sighting.identifiers, discounted)
+  }
+
+  prove every row in rows.entries.size..groups.roots.size {
+    if not is_identified[row - rows.entries.size] {
+      every other, root in groups.roots { other == row or root != groups.roots[row] }
+    }
+  } by {
+    untrusted_row_is_alone(row, groups.roots, discounted, rows)
+  }
+
   (machines, machine_of) = list_machines(groups, rows.entries.size, is_identified)
   Fleet { machines, machine_of, matched_by, discounted }
 }
@@ -159,7 +226,7 @@ fn discount_shared(
 
 // None of the first `count` links leads out of `side`, and `whole` fits every member in it.
 spec fn is_calm(
-  side: Set<Size>,
+  side: SpecSet<Size>,
   whole: Identity,
   links: [Link],
   count: Int,
@@ -169,7 +236,7 @@ spec fn is_calm(
     and every member, identity in own { not side.has(member) or includes(whole, identity) }
 }
 
-spec fn is_inside(link: Link, side: Set<Size>) -> Bool {
+spec fn is_inside(link: Link, side: SpecSet<Size>) -> Bool {
   every row in link.rows { side.has(row) }
 }
 
@@ -197,7 +264,7 @@ fn follow(
     every row in link.rows { row < groups.own.size }
   }
 
-  claim every side: Set<Size> {
+  claim every side: SpecSet<Size> {
     every whole: Identity {
       every at in start..end {
         if is_calm(side, whole, links, end, groups.own) and is_inside(links[at], side) {
@@ -210,7 +277,7 @@ fn follow(
   same_rank = links[start..end]
   contested = contested_roots(same_rank, groups)
   objections = same_rank.map(link => objection(link, groups, contested))
-  prove every side: Set<Size> {
+  prove every side: SpecSet<Size> {
     every whole: Identity {
       every at, link in same_rank {
         if is_calm(side, whole, links, end, groups.own) and is_inside(link, side) {
@@ -227,7 +294,7 @@ fn follow(
 
   for at, link in same_rank {
     invariant has_followed(links, start + at, groups.roots, discounted)
-    invariant every side: Set<Size> {
+    invariant every side: SpecSet<Size> {
       every whole: Identity {
         every done in start..end {
           if is_calm(side, whole, links, end, groups.own) and is_inside(links[done], side) {
@@ -251,7 +318,7 @@ fn contested_roots(same_rank: [Link], groups: Groups) -> Set<Size> {
     every row in link.rows { row < groups.own.size }
   }
 
-  claim every side: Set<Size> {
+  claim every side: SpecSet<Size> {
     every whole: Identity {
       if is_calm(side, whole, same_rank, same_rank.size, groups.own)
           and splits_no_group(side, groups.roots) {
@@ -262,7 +329,7 @@ fn contested_roots(same_rank: [Link], groups: Groups) -> Set<Size> {
 
   var offers = Map<Size, Identity>(), contested = Set<Size>()
   for link in same_rank {
-    invariant every side: Set<Size> {
+    invariant every side: SpecSet<Size> {
       every whole: Identity {
         if is_calm(side, whole, same_rank, same_rank.size, groups.own)
             and splits_no_group(side, groups.roots) {
@@ -274,7 +341,7 @@ fn contested_roots(same_rank: [Link], groups: Groups) -> Set<Size> {
 
     joint = groups.joint_identity(link.rows) else continue
     for row in link.rows {
-      invariant every side: Set<Size> {
+      invariant every side: SpecSet<Size> {
         every whole: Identity {
           if is_calm(side, whole, same_rank, same_rank.size, groups.own)
               and splits_no_group(side, groups.roots) {
@@ -338,6 +405,14 @@ fn list_machines(
 
   claim are_listed(result.0, result.1, groups.own, entry_count)
   claim lists_its_sightings(result.0, result.1)
+  claim every at, machine in result.0 {
+    any row in 0..groups.own.size { machine_at(row, entry_count, result.1) == at }
+      and every row in 0..groups.own.size {
+        machine_at(row, entry_count, result.1) != at
+          or machine.identity == groups.nodes[groups.roots[row]].identity
+      }
+  }
+
   claim result.1.size == is_identified.size
     and every at, machine in result.1 { (machine is not none) == is_identified[at] }
   claim every a in 0..groups.own.size {
@@ -375,6 +450,7 @@ fn list_machines(
     }
 
     invariant lists_its_sightings(machines, machine_of)
+    invariant every at, machine in machines { at < entry_count or machine.sightings.size > 0 }
     invariant every at, machine in machine_of { (machine is not none) == is_identified[at] }
     invariant every a, one in machine_at_root {
       every b, other in machine_at_root { a == b or one != other }
