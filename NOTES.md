@@ -39,7 +39,8 @@ SPEC.md is a brief, so these were decided without the owner.
   that are each either in the register and not retired, or the only name of some serial or address.
 - A long chain of addresses between two machines is cut at one link, chosen by the addresses' order.
 - A sighting with no identifier left to trust belongs to no machine, and is listed by itself.
-- If the latest sightings are a tie and one is at the registered site, it's not relocated.
+- If the latest sightings are a tie and one is at the registered site, that's where it was last seen,
+  and it's not relocated. Other ties go to the last in order of identifiers, and then of site names.
 - An entry with no site is never missing or relocated. Stored equipment is never missing.
 - "Lost", "stolen", "disposed" and "decommissioned" mean retired. "Spare", "in stock", "in storage"
   and "in repair" mean stored. "In use", "in service" and "deployed" mean active.

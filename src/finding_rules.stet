@@ -58,8 +58,8 @@ spec fn is_latest(at: Size, listed: [Size], rows: Rows, period: Period) -> Bool 
   }
 }
 
-spec fn is_at_home(entry: Entry, sighting: Sighting) -> Bool {
-  entry.site is some(home) and sighting.site.key == home.key
+spec fn is_at(place: Site?, sighting: Sighting) -> Bool {
+  place is some(site) and sighting.site.key == site.key
 }
 
 // A sighting that would show an entry to be in use.
@@ -76,7 +76,7 @@ spec fn due_verdict(entry: Entry, listed: [Size], rows: Rows, period: Period) ->
     if entry.status == :retired { return :retired_in_use }
     if entry.site is none { return :present }
     if any at in listed {
-      is_latest(at, listed, rows, period) and is_at_home(entry, rows.sightings[at])
+      is_latest(at, listed, rows, period) and is_at(entry.site, rows.sightings[at])
     } {
       return :present
     }

@@ -8,6 +8,7 @@ import ./links { Rows }
 import ./machines { Fleet, are_different, is_ascending, machine_at }
 import ./register { Entry }
 import ./scans { Period, Sighting }
+import ./sites { Site }
 
 pub table Verdict | needs_attention: Bool {
   missing         | true
@@ -47,7 +48,24 @@ pub fn Audit.entry(self, finding: Finding) -> read Entry? {
 
 // Returns the finding's last sighting during the period.
 pub fn Audit.last_seen(self, finding: Finding) -> read Sighting? {
-  @rows.sightings[try finding.sightings.last_where(at => @period.has(@rows.sightings[at]))]
+  @rows.sightings[try latest(finding.sightings, @entry(finding)?.site, @rows, @period)]
+}
+
+// Returns the last of these sightings in the period. In a tie, the register is believed.
+fn latest(listed: [Size], home: Site?, rows: Rows, period: Period) -> Size? {
+  claim (result is not none) == any at in listed { is_during(at, rows, period) }
+  claim if result is some(last) {
+    is_latest(last, listed, rows, period) and every at in listed {
+      if is_latest(at, listed, rows, period) and is_at(home, rows.sightings[at]) {
+        is_at(home, rows.sightings[last])
+      }
+    }
+  }
+
+  listed.filter(at => period.has(rows.sightings[at])).max_by(at => {
+    sighting = rows.sightings[at]
+    (sighting.time.moment, home is some(site) and site.key == sighting.site.key, at)
+  })
 }
 
 // Returns the period's sightings that belong to no machine.
@@ -245,7 +263,6 @@ fn judge(
   period: Period,
   scanned: Map<Text, ScannedSite>,
 ) -> Verdict {
-  proved require scans.is_in_time_order(rows.sightings) and is_ascending(listed)
   proved require every key: Text { scanned.has(key) == was_scanned(key, rows.sightings, period) }
   claim result == due_verdict(entry, listed, rows, period)
 
@@ -275,14 +292,11 @@ fn is_after_retirement(entry: Entry, sighting: Sighting) -> Bool {
   sighting.time.date > last_day
 }
 
-// Only the latest sighting counts, so a visit isn't a move. In a tie, the register is believed.
+// Only the latest sighting counts, so a visit isn't a move.
 fn has_moved(entry: Entry, listed: [Size], rows: Rows, period: Period) -> Bool {
   home = entry.site else return false
-  seen = listed.filter(at => period.has(rows.sightings[at]))
-  latest = rows.sightings[seen[seen.size - 1]].time.moment
-  not seen.any(
-    at => rows.sightings[at].time.moment == latest and rows.sightings[at].site.key == home.key
-  )
+  latest(listed, entry.site, rows, period) is some(last)
+    and rows.sightings[last].site.key != home.key
 }
 
 // An entry whose machine wasn't seen, and that has no lead, wasn't seen under any other machine.

@@ -87,3 +87,14 @@ test "a dock is shown with the sightings of what used it" {
 
     """)
 }
+
+test "in a tie, equipment is last seen at its registered site" {
+  (home, other) = each(("Bath", "York"), ("York", "Bath"))
+  expect report_on(
+    [entry("A", "S1", home)],
+    [seen("S1", "Bath"), seen("S1", "York")],
+    is_full: true,
+  ).contains("A: registered at {home}, and last seen at {home} on 2027-01-04")
+  expect report_on([entry("A", "S1", home)], [seen("S1", home), seen("S1", other, "04 00:01")])
+    .contains("A: registered at {home}, but last seen at {other} on 2027-01-04")
+}
