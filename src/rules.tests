@@ -1,8 +1,9 @@
 // Tries the rules in NOTES.md on generated registers and scans.
+import json
 import ./drawn { DrawnEntry, DrawnSighting }
 import ./examples { day, entry, seen }
 import ./export
-import ./findings { Audit, reconcile }
+import ./findings { Audit, Finding, Verdict, reconcile }
 import ./identifiers { Identifier }
 import ./links { Rows }
 import ./register { Entry }
@@ -155,6 +156,84 @@ test "every entry, and every sighting in the period, is in the full report" (
     expect text.contains("scan.csv:{each.line} ") and document.contains("\"line\":{each.line},")
   }
 }
+
+// The title that a finding is printed under.
+table title_for(verdict: Verdict) -> Str {
+  :missing                     => "Missing"
+  :unregistered                => "Unregistered"
+  :relocated                   => "Relocated"
+  :retired_in_use              => "Retired, but still seen"
+  :unconfirmed or :unpaired    => "Unconfirmed"
+  :not_scanned or :untraceable => "Not checked"
+  :present or :dormant         => "In order"
+}
+
+fn lines_of(positions: [Size], sightings: [Sighting]) -> List<Int> {
+  positions.map(at => Int(sightings[at].line))
+}
+
+// A finding as it's printed. `others` are the lines that are marked as not certainly its own.
+data Printed { title: Text, tag: Text?, lines: List<Int> = [], others: List<Int> = [] }
+
+fn read_back(text: Str) -> List<Printed> {
+  var printed = List<Printed>(), title = ""
+  for line in text.lines() {
+    if not line.starts_with(" ") { title = line.cut_text(" (").0 }
+    if not Verdict.all.any(verdict => title_for(verdict) == title) { continue }
+    if line.strip_prefix("    scan.csv:") is some(rest) {
+      number = rest.cut(' ').0.to_int() else panic("a sighting has a line")
+      edit last = printed[printed.size - 1]
+      is_other = rest.ends_with("another machine") or rest.ends_with("possibly this one")
+      if is_other { last.others.push(number) } else { last.lines.push(number) }
+    } else if line.strip_prefix("  ") is some(rest) {
+      printed.push(Printed {
+        title,
+        tag: if rest.starts_with("T") { rest.cut(':').0 } else { none },
+      })
+    }
+  }
+
+  printed
+}
+
+type ShortRegister = List<DrawnEntry> where it.size <= 8
+type ShortScan = List<DrawnSighting> where it.size <= 24
+
+test "each finding is printed once, with its own verdict, tag and sightings" (
+  register: ShortRegister,
+  scanned: ShortScan,
+) {
+  entries = entries_from(register)
+  sightings = sightings_from(scanned)
+  audit = audit_of(entries, sightings)
+  expected = audit.findings.map(finding => Printed {
+    title: title_for(finding.verdict),
+    tag: entries.get(finding.machine)?.tag,
+    lines: lines_of(finding.sightings, sightings),
+    others: lines_of(finding.related, sightings),
+  })
+
+  expect read_back(report.render(audit, true)).sorted_by(each => each.title[..])
+    == expected.sorted_by(each => each.title[..])
+  expect json.decode<Exported>(export.render(audit)).findings.map(finding => Printed {
+    title: title_for(finding.verdict),
+    tag: finding.tag,
+    lines: finding.sightings.map(each => each.line),
+    others: finding.related.map(each => each.line),
+  }) == expected
+}
+
+// The parts of the JSON that a finding is checked by.
+data Exported is json.Json { findings: List<ExportedFinding> }
+
+data ExportedFinding {
+  verdict: Verdict,
+  tag: Text?,
+  sightings: List<ExportedLine>,
+  related: List<ExportedLine>,
+}
+
+data ExportedLine { line: Int }
 
 // Describes each finding without saying where its sightings were in the file.
 fn conclusions(audit: Audit) -> List<Text> {
