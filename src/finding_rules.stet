@@ -106,7 +106,7 @@ spec fn shares_discounted(carried: Identifiers, at: Size, rows: Rows, fleet: Fle
 }
 
 // An entry gets the verdict that's due. It's unconfirmed instead only if it wasn't seen, and the
-// finding shows a sighting that would count for it, and that has a discounted identifier of its.
+// finding shows other sightings that would count for it, each with a discounted identifier of its.
 spec fn has_due_verdict(
   finding: Finding,
   entry: Entry,
@@ -116,7 +116,8 @@ spec fn has_due_verdict(
 ) -> Bool {
   if finding.verdict == :unconfirmed {
     every at in finding.sightings { not counts_for(entry, at, rows, period) }
-      and any at in finding.related {
+      and finding.related.size > 0
+      and every at in finding.related {
         counts_for(entry, at, rows, period)
           and shares_discounted(entry.identifiers, at, rows, fleet)
       }

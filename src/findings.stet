@@ -149,9 +149,7 @@ fn entry_finding(
 ) -> Finding {
   proved require machines.is_grouping_of(fleet, rows)
   proved require every key: Text { scanned.has(key) == was_scanned(key, rows.sightings, period) }
-  proved require scans.is_in_time_order(rows.sightings)
-    and leads.are_real(rows, fleet, period)
-    and leads.are_complete(rows, fleet, period)
+  proved require leads.are_real(rows, fleet, period) and leads.are_complete(rows, fleet, period)
   claim is_judged_rightly(result, rows, period, fleet)
   claim result.machine == at and lists_its_machine(result, rows, fleet)
   claim if result.verdict == :missing { is_fairly_missing(result, rows, period, fleet) }
@@ -161,16 +159,16 @@ fn entry_finding(
   entry = rows.entries[at]
   machine = fleet.machines[at]
   sightings = if entry.is_dock { dock_sightings(rows, fleet, at) } else { machine.sightings }
-  possible = leads.possible_sightings(entry.identifiers, machine.identity.serial)
-  in_doubt =
-    not is_in_use(entry, sightings, rows, period) and is_in_use(entry, possible, rows, period)
+  led_to = leads.possible_sightings(entry.identifiers, machine.identity.serial)
+  possible = led_to.filter(sighting => shows_use(entry, rows.sightings[sighting], period))
+  in_doubt = not possible.is_empty() and not is_in_use(entry, sightings, rows, period)
   verdict: Verdict = if in_doubt {
     :unconfirmed
   } else {
     judge(entry, sightings, rows, period, scanned)
   }
 
-  prove if verdict == :missing { possible.size == 0 }
+  prove if verdict == :missing { led_to.size == 0 }
   related = match verdict {
     :unconfirmed => possible
     :missing => leads.last_sightings(entry.identifiers)
@@ -280,14 +278,13 @@ fn judge(
 fn is_in_use(entry: Entry, listed: [Size], rows: Rows, period: Period) -> Bool {
   claim result == any at in listed { counts_for(entry, at, rows, period) }
 
-  listed.any(at => {
-    sighting = rows.sightings[at]
-    period.has(sighting) and (entry.status != :retired or is_after_retirement(entry, sighting))
-  })
+  listed.any(at => shows_use(entry, rows.sightings[at], period))
 }
 
 // Equipment may still be connected on the day that it's retired.
-fn is_after_retirement(entry: Entry, sighting: Sighting) -> Bool {
+fn shows_use(entry: Entry, sighting: Sighting, period: Period) -> Bool {
+  if not period.has(sighting) { return false }
+  if entry.status != :retired { return true }
   last_day = entry.retired_on else return true
   sighting.time.date > last_day
 }

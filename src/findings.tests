@@ -89,3 +89,11 @@ test "a registered dock is wherever its address is, and is never taken for a lap
     == [:relocated, :unregistered]
   expect verdicts([dock], [seen("@9", at: "03"), seen("")]) == [:missing]
 }
+
+test "a sighting isn't listed both as an entry's own and as possibly its own" {
+  retired = Entry { ..entry("A", "S1 @1 desk", status: :retired), retired_on: day(5) }
+  entries = [retired, entry("B", "S1"), entry("C", "desk")]
+  rows = Rows { entries, sightings: [seen("S1 @1"), seen("desk", at: "06")] }
+  expect reconcile(rows, Period { first: day(4), last: day(8) }).findings[0]
+    == Finding { verdict: :unconfirmed, machine: 0, sightings: [0], related: [1] }
+}
