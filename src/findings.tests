@@ -97,3 +97,9 @@ test "a sighting isn't listed both as an entry's own and as possibly its own" {
   expect reconcile(rows, Period { first: day(4), last: day(8) }).findings[0]
     == Finding { verdict: :unconfirmed, machine: 0, sightings: [0], related: [1] }
 }
+
+test "retired equipment may be in use, though a later sighting was written with an earlier date" {
+  retired = Entry { ..entry("A", "desk", status: :retired), retired_on: day(5) }
+  sightings = [seen("desk", at: "06T00:30:00+01:00"), seen("desk", at: "05T23:45:00Z")]
+  expect verdicts([retired, entry("B", "desk")], sightings) == [:unconfirmed, :unconfirmed]
+}

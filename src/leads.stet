@@ -1,27 +1,33 @@
 // A discounted identifier joins nothing, but it still leaves a doubt. An entry whose identifier was
 // seen may not be missing, and a machine that has an entry's identifier may not be unregistered.
+import time
 import ./identifiers { Identifier, Identifiers }
 import ./links { Rows }
 import ./machines { Fleet, are_different }
 import ./scans { Period }
 
-// Keeps the last position that was added for each identifier, and for each serial that it had.
+// Retirement goes by the date that a sighting was written with, so that comes before its position.
+// Across time zones, a later sighting can have an earlier date.
+data Lead is Ordered { date: time.Date, position: Size }
+
+// Keeps the last lead for each identifier, and for each serial that it had.
 type Index {
-  last: Map<Identifier, Size> = Map(),
-  last_with_serial: Map<(Identifier, Text?), Size> = Map(),
+  last: Map<Identifier, Lead> = Map(),
+  last_with_serial: Map<(Identifier, Text?), Lead> = Map(),
 }
 
 // Whether `find` could return this position for the identifier.
 spec fn Index.offers(self, identifier: Identifier, position: Size) -> Bool {
-  @last.get(identifier) == position
-    or any serial: Text? { @last_with_serial.get((identifier, serial)) == position }
+  @last.get(identifier)?.position == position or any serial: Text? {
+    @last_with_serial.get((identifier, serial))?.position == position
+  }
 }
 
 spec fn Index.has(self, identifier: Identifier, serial: Text?) -> Bool {
   @last.has(identifier) and @last_with_serial.has((identifier, serial))
 }
 
-fn Index.add(edit self, identifier: Identifier, serial: Text?, position: Size) {
+fn Index.add(edit self, identifier: Identifier, serial: Text?, lead: Lead) {
   claim @has(identifier, serial)
   claim every other: Identifier {
     every its: Text? { not (old self).has(other, its) or @has(other, its) }
@@ -30,13 +36,15 @@ fn Index.add(edit self, identifier: Identifier, serial: Text?, position: Size) {
   claim every other: Identifier {
     every at: Size {
       if @offers(other, at) {
-        (old self).offers(other, at) or (other == identifier and at == position)
+        (old self).offers(other, at) or (other == identifier and at == lead.position)
       }
     }
   }
 
-  @last[identifier] = position
-  @last_with_serial[(identifier, serial)] = position
+  edit last = @last.get_or_insert(identifier, lead)
+  if lead > last { last = lead }
+  edit last_with_serial = @last_with_serial.get_or_insert((identifier, serial), lead)
+  if lead > last_with_serial { last_with_serial = lead }
 }
 
 // Returns the last position that a different serial doesn't rule out.
@@ -46,8 +54,8 @@ fn Index.find(self, identifier: Identifier, serial: Text?) -> Size? {
     if @has(identifier, other) and not are_different(serial, other) { result is not none }
   }
 
-  if serial is none { return @last.get(identifier) }
-  [serial, none].filter_map(other => @last_with_serial.get((identifier, other))).max()
+  if serial is none { return @last.get(identifier)?.position }
+  [serial, none].filter_map(other => @last_with_serial.get((identifier, other))).max()?.position
 }
 
 pub type Leads { entries: Index, open_sightings: Index, last_sighting: Map<Identifier, Size> }
@@ -151,7 +159,8 @@ pub fn Leads.new(rows: Rows, fleet: Fleet, period: Period) -> Leads {
       if row < rows.entries.size {
         // A machine that used a dock isn't that dock.
         if discount.reason == :dock and rows.is_dock(row) { continue }
-        leads.entries.add(identifier, fleet.machines[row].identity.serial, row)
+        undated = Lead { date: period.first, position: row }
+        leads.entries.add(identifier, fleet.machines[row].identity.serial, undated)
         continue
       }
 
@@ -166,7 +175,10 @@ pub fn Leads.new(rows: Rows, fleet: Fleet, period: Period) -> Leads {
 
       // A machine that has its own entry is accounted for, unless the register repeats its serial.
       if identity.entry is none or identifier.kind == :serial {
-        leads.open_sightings.add(identifier, identity.serial, at)
+        leads.open_sightings.add(identifier, identity.serial, Lead {
+          date: rows.sightings[at].time.date,
+          position: at,
+        })
       }
     }
   }
