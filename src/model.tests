@@ -1,0 +1,217 @@
+// Compares the audit with a slow model of the rules in README.md. It covers what the proofs
+// leave open: just which identifiers are discounted, and just when a finding is unconfirmed.
+import ./drawn { DrawnEntry, Marks, Place, Several }
+import ./examples { day, entry, seen }
+import ./findings { reconcile }
+import ./identifiers { Identifier, Identifiers }
+import ./links { Rows }
+import ./register { Entry }
+import ./scans { Period, Sighting }
+import ./sharing { Reason }
+
+// The rows are the entries and then the sightings. Two are one machine if their labels are equal.
+type Model {
+  entries: [Entry],
+  sightings: [Sighting],
+  carried: List<Identifiers>,
+  labels: List<Int>,
+  discounted: Map<Identifier, Reason> = Map(),
+}
+
+fn Model.rows_where(self, is_wanted: fn(Size) -> Bool) -> List<Size> {
+  List.filled_by(@carried.size, row => Size(row)).filter(is_wanted)
+}
+
+fn Model.carriers(self, identifier: Identifier) -> List<Size> {
+  @rows_where(row => @carried[row].list().has(identifier))
+}
+
+// These rows, and all that are joined to them.
+fn Model.with_joined(self, rows: [Size]) -> List<Size> {
+  @rows_where(row => rows.any(other => @labels[other] == @labels[row]))
+}
+
+fn Model.serials(self, rows: [Size]) -> Set<Text> {
+  Set.of(@with_joined(rows).filter_map(row => @carried[row].serial))
+}
+
+fn Model.tags(self, rows: [Size]) -> Set<Text> {
+  Set.of(@with_joined(rows).filter_map(row => @entries.get(row)?.tag))
+}
+
+fn Model.conflict(self, rows: [Size]) -> Reason? {
+  if @serials(rows).size > 1 { return :two_serials }
+  if @tags(rows).size > 1 { :two_entries } else { none }
+}
+
+fn Model.sightings_with(self, identifier: Identifier) -> List<Sighting> {
+  @sightings.filter(sighting => sighting.identifiers.list().has(identifier))
+}
+
+fn Model.names_with(self, identifier: Identifier) -> Set<Text> {
+  Set.of(@sightings_with(identifier).filter_map(sighting => sighting.identifiers.host))
+}
+
+fn Model.is_established(self, name: Text) -> Bool {
+  @entries.any(each => each.status != :retired and each.identifiers.host == name)
+    or @carried
+      .flat_map(each => each.list())
+      .any(identifier => identifier.kind != :host and @names_with(identifier).keys() == [name])
+}
+
+fn any_at_once(sightings: [Sighting], differ: fn(Sighting, Sighting) -> Bool) -> Bool {
+  timed = sightings.filter(sighting => sighting.time.has_time_of_day)
+  timed.any(a => timed.any(b => a.time.moment == b.time.moment and differ(a, b)))
+}
+
+fn Model.sign_of_sharing(self, identifier: Identifier) -> Reason? {
+  is_address = identifier.kind == :address
+  if is_address and @entries.any(each => each.is_dock and each.identifiers.list().has(identifier)) {
+    return :dock
+  }
+
+  found = @sightings_with(identifier)
+  if any_at_once(found, (a, b) => a.site.key != b.site.key and a.identifiers != b.identifiers) {
+    return :two_sites
+  }
+
+  named = found.filter(sighting => sighting.identifiers.host is not none)
+  if identifier.kind == :serial
+      and any_at_once(named, (a, b) => a.identifiers.host != b.identifiers.host) {
+    return :two_names
+  }
+
+  is_passed_around = is_address
+    and found.any(sighting => sighting.identifiers.serial is none)
+    and @names_with(identifier).count(name => @is_established(name)) > 1
+  if is_passed_around { :passed_around } else { none }
+}
+
+fn Model.rank(self, identifier: Identifier) -> Int {
+  if identifier.kind == :serial { return 0 }
+  if identifier.kind == :host { return 4 }
+  if @entries.any(each => each.identifiers.list().has(identifier)) { return 1 }
+  if @sightings_with(identifier).any(each => each.identifiers.serial is not none) { 2 } else { 3 }
+}
+
+// Whether it would tell a row something new, when two rivals would give that row to two machines.
+fn Model.is_contested(self, identifier: Identifier, rivals: [Identifier]) -> Bool {
+  rows = @carriers(identifier)
+  rows.any(row => {
+    offers = rivals
+      .map(rival => @carriers(rival))
+      .filter(offer => @conflict(offer) is none and @with_joined(offer).has(row))
+    offers.any(a => offers.any(b => @conflict(a + b) is not none))
+      and (@serials([row]) != @serials(rows) or @tags([row]) != @tags(rows))
+  })
+}
+
+fn Model.new(entries: [Entry], sightings: [Sighting]) -> Model {
+  carried = entries.map(each => each.identifiers) + sightings.map(each => each.identifiers)
+  all = Set.of(carried.flat_map(each => each.list())).keys().sorted_by(each => each.value[..])
+  labels = List.filled_by(carried.size, row => Int(row))
+  var model = Model { entries, sightings, carried, labels }
+  for identifier in all {
+    if model.sign_of_sharing(identifier) is some(reason) { model.discounted[identifier] = reason }
+  }
+
+  for rank in 0..5 {
+    rivals = all.filter(each => model.rank(each) == rank and not model.discounted.has(each))
+    before = model
+    for identifier in rivals {
+      rows = model.carriers(identifier)
+      contest: Reason? = if before.is_contested(identifier, rivals) { :contested } else { none }
+      if (before.conflict(rows) else contest else model.conflict(rows)) is some(reason) {
+        model.discounted[identifier] = reason
+      } else {
+        label = model.labels[rows[0]]
+        for row in model.with_joined(rows) { model.labels[row] = label }
+      }
+    }
+  }
+
+  model
+}
+
+// The discounted identifiers that two rows share, unless their serials show them to be different.
+fn Model.doubts(self, a: Size, b: Size) -> List<Identifier> {
+  if @serials([a, b]).size > 1 { return [] }
+  @carried[a].list().filter(each => @discounted.has(each) and @carried[b].list().has(each))
+}
+
+fn Model.is_unconfirmed(self, at: Size) -> Bool {
+  registered = @entries[at]
+  first_day = if registered.status == :retired and registered.retired_on is some(last) {
+    max(2, last.day + 1)
+  } else {
+    2
+  }
+
+  counted = @rows_where(
+    row => @sightings.get(row - @entries.size) is some(sighting)
+      and first_day <= sighting.time.date.day <= 4
+  )
+  uses_dock = registered.is_dock
+    and counted.any(
+      row => @carried[row].addresses.any(address => registered.identifiers.addresses.has(address))
+    )
+  if uses_dock or counted.any(row => @labels[row] == @labels[at]) { return false }
+  counted.any(
+    row => @doubts(at, row).any(doubt => doubt.kind == :serial or @tags([row]).is_empty())
+  )
+}
+
+// The entries that a sighting's machine may be. What used a dock isn't that dock.
+fn Model.possible_entries(self, sighting: Size) -> List<Size> {
+  own = @with_joined([@entries.size + sighting])
+  @rows_where(
+    at => at < @entries.size
+      and own.any(
+        row => @doubts(at, row).any(doubt => not (@entries[at].is_dock and doubt.kind == :address))
+      )
+  )
+}
+
+// The last two are in other time zones, so that the order of dates isn't the order of moments.
+table Clock | written: Str {
+  date_only | ""
+  morning   | " 09:00"
+  east      | "T00:30:00+01:00"
+  west      | "T23:00:00-08:00"
+}
+
+type Registered { drawn: DrawnEntry, retired_on: Several? }
+type Scanned { marks: Marks, place: Place, day: Several, clock: Clock }
+type RegisterRows = List<Registered> where it.size <= 5
+type ScanRows = List<Scanned> where it.size <= 12
+
+test "the discounts and the doubts are those of a slow model" (
+  register: RegisterRows,
+  scanned: ScanRows,
+) {
+  entries = List.filled_by(register.size, at => {
+    row = register[at].drawn
+    Entry {
+      ..entry("T{at}", row.marks.words(), row.place.name, row.status),
+      is_dock: row.kind == 5,
+      retired_on: register[at].retired_on.map(n => day(n)),
+    }
+  })
+
+  var sightings =
+    scanned.map(row => seen(row.marks.words(), row.place.name, "0{row.day}{row.clock.written}"))
+  scans.sort(edit sightings)
+  audit = reconcile(Rows { entries, sightings }, Period { first: day(2), last: day(4) })
+  model = Model(entries, sightings)
+  expect Map.of_pairs(
+    audit.fleet.discounted.map((identifier, discount) => (identifier, discount.reason))
+  ) == model.discounted
+  for finding in audit.findings {
+    if finding.machine < entries.size {
+      expect (finding.verdict == :unconfirmed) == model.is_unconfirmed(finding.machine)
+    } else {
+      possible = model.possible_entries(finding.sightings[0])
+      expect if finding.possible_entry is some(at) { possible.has(at) } else { possible.is_empty() }
+    }
+  }
+}
