@@ -76,8 +76,20 @@ pub data Period { first: time.Date, last: time.Date }
 
 pub fn Period.has(self, sighting: Sighting) -> Bool { @first <= sighting.time.date <= @last }
 
+spec fn is_between(sighting: Sighting, from: time.Date?, to: time.Date?) -> Bool {
+  not (from is some(first) and sighting.time.date < first)
+    and not (to is some(last) and sighting.time.date > last)
+}
+
 // An end that isn't given is the earliest or latest scan. Returns none if no scan is in the period.
 pub fn Period.of(sightings: [Sighting], from: time.Date?, to: time.Date?) -> Period? {
+  claim (result is not none) == any sighting in sightings { is_between(sighting, from, to) }
+  claim if result is some(period) {
+    every sighting in sightings {
+      (period.first <= sighting.time.date <= period.last) == is_between(sighting, from, to)
+    }
+  }
+
   dates = sightings.map(sighting => sighting.time.date)
   period = Period { first: try (from else dates.min()), last: try (to else dates.max()) }
   if sightings.any(sighting => period.has(sighting)) { period } else { none }
