@@ -190,3 +190,25 @@ test "the order of the rows and of the files changes nothing but a sighting's fi
     expect reports_on(files) == expected
   })
 }
+
+test "each kind of finding gives its own exit code, when it's the only one" with scenarios {
+  with_tool(() => {
+    (registered, scanned, exit_code, line) = each(
+      ("A,S1,,,Leeds,active,", "Leeds,,,", 1, "A: registered at Leeds, but no scan"),
+      ("", "Leeds,S1,,", 1, "serial S1: last seen at Leeds on 2027-01-04\n"),
+      ("A,S1,,,York,active,", "Leeds,S1,,", 1, "A: registered at York, but last seen at Leeds"),
+      ("A,S1,,,Leeds,retired,", "Leeds,S1,,", 1, "A: retired, but last seen at Leeds"),
+      ("A,S1,,,,active,\nB,S1,,,,active,", "Leeds,S1,,", 1, "A: registered, and only a discounted"),
+      ("A,S1,,,York,active,", "Leeds,,,", 0, "A: registered at York, which wasn't scanned"),
+      ("A,S1,,,,active,", "Leeds,,,", 0, "A: has no site in the register, and wasn't seen"),
+      ("A,,,,Leeds,active,", "Leeds,,,", 0, "A: has no usable serial, address or host name"),
+      ("A,S1,,,Leeds,active,", "Leeds,S1,,", 0, "A: registered at Leeds, and last seen at Leeds"),
+      ("A,S1,,,Leeds,stored,", "Leeds,,,", 0, "A: stored at Leeds, and not seen"),
+      ("", "Leeds,n/a,,", 0, "Sightings with no identifier to trust (1)"),
+    )
+    write_csv("register.csv", register_heading, [registered])
+    write_csv("scans.csv", scan_heading, ["2027-01-04,{scanned}"])
+    result = run_command("register.csv scans.csv --all")
+    expect Int(result.exit_code) == exit_code and result.stdout.contains(line)
+  })
+}
