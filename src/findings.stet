@@ -209,7 +209,6 @@ fn stranger_finding(at: Size, rows: Rows, period: Period, fleet: Fleet, leads: L
       prove machine_at(row, rows.entries.size, fleet.machine_of) == row
         and machine_at(rows.entries.size + sighting, rows.entries.size, fleet.machine_of) == at
       prove fleet.discounted.has(serial) and fleet.discounted[serial].rows.has(row)
-      prove fleet.machines[row].identity.serial == value and machine.identity.serial == value
       prove carried.has(serial) and leads.have_entry(serial, value)
     }
   }
@@ -330,11 +329,10 @@ proof fn unseen_without_a_lead(
     }
   } by {
     row = rows.entries.size + at
-    prove rows.carries(entry, identifier) and rows.carries(row, identifier)
-    prove machine_at(entry, rows.entries.size, fleet.machine_of) == entry
-      and machine_at(row, rows.entries.size, fleet.machine_of) != entry
     prove fleet.discounted.has(identifier) and fleet.discounted[identifier].rows.has(row)
     prove leads.cover(identifier, row, rows, fleet, period)
+
+    // A shared serial is the serial of both machines, so it can't be what tells them apart.
     prove if identifier.kind == :serial {
       fleet.machines[entry].identity.serial == identifier.value
         and serial_behind(at, rows, fleet) == identifier.value

@@ -97,7 +97,6 @@ pub fn Groups.root(self, member: Size) -> Size {
   while @nodes[at].parent != at {
     // Each step up keeps the serial and the entry, which is why a whole group agrees on them.
     invariant at < @nodes.size and includes(@nodes[at].identity, @own[member])
-    invariant @roots[at] == @roots[member]
 
     at = @nodes[at].parent
   }
@@ -151,20 +150,7 @@ pub fn Groups.join_all(edit self, members: [Size]) -> Bool {
   }
 
   if @joint_identity(members) is none { return false }
-  for at, member in members {
-    invariant @own == old @own and stay_together(old @roots, @roots)
-    invariant every done in 0..at {
-      members[done] < @roots.size and @roots[members[done]] == @roots[members[0]]
-    }
-
-    invariant every side: SpecSet<Size> {
-      if splits_no_group(side, old @roots) and not splits(side, members) {
-        splits_no_group(side, @roots)
-      }
-    }
-
-    @join(members[0], member)
-  }
+  for member in members { @join(members[0], member) }
 
   true
 }

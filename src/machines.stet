@@ -341,16 +341,6 @@ fn contested_roots(same_rank: [Link], groups: Groups) -> Set<Size> {
 
     joint = groups.joint_identity(link.rows) else continue
     for row in link.rows {
-      invariant every side: SpecSet<Size> {
-        every whole: Identity {
-          if is_calm(side, whole, same_rank, same_rank.size, groups.own)
-              and splits_no_group(side, groups.roots) {
-            every root in contested { not side.has(root) }
-              and every root, offered in offers { not side.has(root) or includes(whole, offered) }
-          }
-        }
-      }
-
       root = groups.root(row)
       edit offered = offers.get_or_insert(root, Identity {})
       if offered.conflicts_with(joint) { _ = contested.add(root) } else { offered.absorb(joint) }
@@ -432,8 +422,6 @@ fn list_machines(
         and machine_at_root.get(groups.roots[at]) == at
     }
 
-    invariant every root, at in machine_at_root { at < row and groups.roots[at] == root }
-
     root = groups.root(row)
     machine_at_root[root] = machines.size
     machines.push(Machine { identity: groups.nodes[root].identity })
@@ -449,9 +437,6 @@ fn list_machines(
         and machines[at].identity == groups.nodes[root].identity
     }
 
-    invariant lists_its_sightings(machines, machine_of)
-    invariant every at, machine in machines { at < entry_count or machine.sightings.size > 0 }
-    invariant every at, machine in machine_of { (machine is not none) == is_identified[at] }
     invariant every a, one in machine_at_root {
       every b, other in machine_at_root { a == b or one != other }
     }

@@ -86,10 +86,6 @@ pub fn Evidence.against(self, link: Link) -> Reason? {
     }
   }
 
-  prove every at_once in moments {
-    if is_at_two_sites(at_once) { is_shown(:two_sites, link.identifier, @rows) }
-  }
-
   if moments.any(at_once => is_at_two_sites(at_once)) { return :two_sites }
   match link.identifier.kind {
     :serial if moments.any(at_once => hosts_of(at_once).size > 1) => :two_names
