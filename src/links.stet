@@ -40,6 +40,12 @@ pub spec fn Rows.are_carriers(self, found: [Size], identifier: Identifier) -> Bo
 }
 
 pub fn Rows.identity(self, row: Size) -> Identity {
+  claim every value: Text {
+    (result.serial == value) == @carries(row, Identifier { kind: :serial, value })
+  }
+
+  claim if row < @entries.size { result.entry == row } else { result.entry is none }
+
   Identity { serial: @identifiers(row).serial, entry: if row < @entries.size { row } else { none } }
 }
 

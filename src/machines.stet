@@ -250,6 +250,10 @@ fn follow(
 ) {
   require start <= end <= links.size
   proved require are_distinct(links) and has_followed(links, start, groups.roots, discounted)
+  proved require every link in links {
+    every row in link.rows { row < groups.own.size }
+  }
+
   claim groups.own == old groups.own
   claim has_followed(links, end, groups.roots, discounted)
   claim every identifier, _ in old discounted { discounted.has(identifier) }
@@ -260,10 +264,7 @@ fn follow(
       })
   }
 
-  proved require every link in links {
-    every row in link.rows { row < groups.own.size }
-  }
-
+  // A link is followed if nothing within its reach conflicts.
   claim every side: SpecSet<Size> {
     every whole: Identity {
       every at in start..end {
