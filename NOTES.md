@@ -41,6 +41,10 @@ SPEC.md is a brief, so these were decided without the owner.
 - A sighting with no identifier left to trust belongs to no machine, and is listed by itself.
 - If the latest sightings are a tie and one is at the registered site, that's where it was last seen,
   and it's not relocated. Other ties go to the last in order of identifiers, and then of site names.
+- Which scan is later goes by the moment, with its offset, and not by the time as it's written.
+- If a machine may be several entries, the report names one: by its most trusted identifier, and
+  then the last tag.
+- A dock's finding lists the sightings of whatever used it, which still count for their own machines.
 - An entry with no site is never missing or relocated. Stored equipment is never missing.
 - "Lost", "stolen", "disposed" and "decommissioned" mean retired. "Spare", "in stock", "in storage"
   and "in repair" mean stored. "In use", "in service" and "deployed" mean active.

@@ -54,16 +54,46 @@ a serial, other addresses, and then host names. Placeholders such as "To Be Fill
 | Not checked | It wasn't seen, but its site wasn't scanned or it has no usable identifier |
 
 ## What's proved and what's tested
-These are proved of every result that the report is written from:
+The proofs start from the rows as they were read, and end at the findings that the report is written
+from. Their exact words are in src/machine_rules.stet and src/finding_rules.stet.
 
+**Proved of the machines:**
 - No machine has two sightings with different valid serials, however the matches chain.
-- No sighting belongs to two machines.
+- No sighting belongs to two machines, and one belongs to none only if it has no identifier that
+  isn't discounted.
 - Each register entry has a machine to itself, none of whose sightings has a different serial.
-- Equipment is called missing only if a scan in the period names its site, and none of its machine's
-  sightings is in the period.
+- Rows are one machine exactly when a chain of identifiers that aren't discounted ties them.
+- No identifier is discounted without some cause. It's a registered dock's address, or it was seen
+  at two sites at once, or with two host names (at once, for a serial), or it leads to two serials
+  or two entries through identifiers of its kind or a more trusted one. Which of the identifiers
+  with such a cause are discounted is only tested.
 
-These are only tested: reading the files, including which serials are valid and which site names
-are the same; that sightings which match do get joined; which identifiers are discounted; that
-equipment which is really missing is reported; the other kinds of finding; that the order of rows
-doesn't change a finding; and the printed report. The tests include generated registers and scans,
-a slow model of the joining, and a made-up company of 10,000 laptops whose true state is known.
+**Proved of the findings:**
+- Each entry has one finding, and so does each other machine that was seen in the period.
+- A finding's own sightings are exactly its machine's, in order of time. A dock's also include every
+  sighting of its addresses, though those belong to other machines or to none.
+- Equipment is called missing only if a scan in the period names its site, and none of its machine's
+  sightings is in the period. No sighting in the period has its serial, and one has its address or
+  host name only if that sighting's machine has another serial or another entry.
+- An entry is missing, relocated, retired but still seen, not checked or in order just when the
+  table above and NOTES.md say, unless it's unconfirmed. It's unconfirmed only if its own sightings
+  don't show it in use, and one that would has a discounted identifier of the entry's.
+- A machine with no entry that was seen in the period is unregistered, unless the finding names an
+  entry that it shares a discounted identifier with. It's never unregistered if the register has
+  its serial.
+- The period holds just the scans from `--from` to `--to`. Sorting loses no sighting, and they reach
+  the matching in order of their moments.
+
+The proofs say nothing of a run that panics. Indexes, and two assumptions that are written as
+`panic`, are checked as the program runs.
+
+**Only tested:**
+- Reading the files, including times, which serials are valid and which site names are the same.
+- Just which identifiers are discounted, and just when a finding is unconfirmed. Both are compared
+  with a slow model on generated rows.
+- That the order of the rows and files changes nothing. Whole reports are compared after generated
+  rows are shuffled and dealt among up to three files.
+- The printed report and the JSON, which are read back and compared with the findings. Their
+  wording, the "matched by" notes, the sightings shown as another machine's, the choice of five
+  sightings and the exit code have only examples.
+- A made-up company of 10,000 laptops whose true state is known, through the built program.
