@@ -99,7 +99,7 @@ pub fn group(rows: Rows) -> Fleet {
     }
   }
 
-  prove are_trusted_groups(groups.roots, discounted, rows)
+  proof followed_links_are_trusted(candidates, groups.roots, discounted, rows)
   fleet_of(rows, groups, matched_by, discounted)
 }
 
@@ -123,6 +123,19 @@ spec fn are_trusted_groups(
     and every side: SpecSet<Size> {
       if only_discounted_cross(side, discounted, rows) { splits_no_group(side, roots) }
     }
+}
+
+// This is a lemma because the same proof is slow inside `group`.
+proof fn followed_links_are_trusted(
+  all: [Link],
+  roots: [Size],
+  discounted: Map<Identifier, Discount>,
+  rows: Rows,
+) {
+  require roots.size == rows.entries.size + rows.sightings.size
+  require has_followed(all, all.size, roots, discounted) and covers(all, discounted, rows)
+  require every link in all { rows.are_carriers(link.rows, link.identifier) }
+  claim are_trusted_groups(roots, discounted, rows)
 }
 
 // Nothing is joined to a row whose identifiers are all discounted.
