@@ -330,7 +330,6 @@ proof fn unseen_without_a_lead(
   } by {
     row = rows.entries.size + at
     prove fleet.discounted.has(identifier) and fleet.discounted[identifier].rows.has(row)
-    prove leads.cover(identifier, row, rows, fleet, period)
 
     // A shared serial is the serial of both machines, so it can't be what tells them apart.
     prove if identifier.kind == :serial {

@@ -137,10 +137,6 @@ pub fn Leads.new(rows: Rows, fleet: Fleet, period: Period) -> Leads {
 
   var leads = Leads { entries: Index {}, open_sightings: Index {}, last_sighting: Map() }
   for identifier, discount in fleet.discounted {
-    invariant every other, its in fleet.discounted {
-      _rest.has(other) or every row in its.rows { leads.cover(other, row, rows, fleet, period) }
-    }
-
     spec before = leads
     for done, row in discount.rows {
       invariant leads.are_real(rows, fleet, period)

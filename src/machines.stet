@@ -176,9 +176,6 @@ fn fleet_of(
   claim joins_only_by_trusted(result, rows)
 
   is_identified = rows.sightings.map(sighting => has_trusted(sighting.identifiers, discounted))
-  prove every at, sighting in rows.sightings {
-    is_identified[at] == not are_all_discounted(sighting.identifiers, discounted)
-  }
 
   prove every row in rows.entries.size..groups.roots.size {
     if not is_identified[row - rows.entries.size] {
