@@ -9,6 +9,7 @@ import ./links { Rows }
 import ./register { Entry }
 import ./report
 import ./scans { Period, Sighting }
+import ./sites { Site }
 
 fn entries_from(drawn: [DrawnEntry]) -> List<Entry> {
   List.filled_by(drawn.size, at => Entry {
@@ -173,7 +174,23 @@ fn lines_of(positions: [Size], sightings: [Sighting]) -> List<Int> {
 }
 
 // A finding as it's printed. `others` are the lines that are marked as not certainly its own.
-data Printed { title: Text, tag: Text?, lines: List<Int> = [], others: List<Int> = [] }
+data Printed {
+  title: Text,
+  tag: Text?,
+  last_seen_site: Text?,
+  possible_tag: Text?,
+  lines: List<Int> = [],
+  lines_outside_period: List<Int> = [],
+  others: List<Int> = [],
+}
+
+// The site of the period's last sighting, or the registered site if that ties with it.
+fn last_site(listed: [Sighting], home: Site?) -> Text? {
+  during = listed.filter(sighting => is_in_period(sighting))
+  last = try during.last()
+  at_home = during.first_where(each => each.time.moment == last.time.moment and each.site == home)
+  (at_home else last).site.name
+}
 
 fn read_back(text: Str) -> List<Printed> {
   var printed = List<Printed>(), title = ""
@@ -185,10 +202,13 @@ fn read_back(text: Str) -> List<Printed> {
       edit last = printed[printed.size - 1]
       is_other = rest.ends_with("another machine") or rest.ends_with("possibly this one")
       if is_other { last.others.push(number) } else { last.lines.push(number) }
+      if rest.ends_with("outside the period") { last.lines_outside_period.push(number) }
     } else if line.strip_prefix("  ") is some(rest) {
       printed.push(Printed {
         title,
         tag: if rest.starts_with("T") { rest.cut(':').0 } else { none },
+        last_seen_site: rest.cut_text("last seen at ").1?.cut(' ').0,
+        possible_tag: rest.cut_text("may be ").1,
       })
     }
   }
@@ -199,7 +219,7 @@ fn read_back(text: Str) -> List<Printed> {
 type ShortRegister = List<DrawnEntry> where it.size <= 8
 type ShortScan = List<DrawnSighting> where it.size <= 24
 
-test "each finding is printed once, with its own verdict, tag and sightings" (
+test "each finding is printed once, with its own verdict, tags, last site and sightings" (
   register: ShortRegister,
   scanned: ShortScan,
 ) {
@@ -209,16 +229,36 @@ test "each finding is printed once, with its own verdict, tag and sightings" (
   expected = audit.findings.map(finding => Printed {
     title: title_for(finding.verdict),
     tag: entries.get(finding.machine)?.tag,
+    last_seen_site: last_site(
+      finding.sightings.map(at => sightings[at]),
+      entries.get(finding.machine)?.site,
+    ),
+    possible_tag: finding.possible_entry.map(at => "T{at}"),
     lines: lines_of(finding.sightings, sightings),
+    lines_outside_period: lines_of(
+      finding.sightings.filter(at => not is_in_period(sightings[at])),
+      sightings,
+    ),
     others: lines_of(finding.related, sightings),
   })
 
+  // The text for an unconfirmed entry gives the doubt in place of a last site.
+  worded = expected.map(each => {
+    is_in_doubt = each.title == "Unconfirmed" and each.tag is not none
+    Printed { ..each, last_seen_site: if is_in_doubt { none } else { each.last_seen_site } }
+  })
+
   expect read_back(report.render(audit, true)).sorted_by(each => each.title[..])
-    == expected.sorted_by(each => each.title[..])
+    == worded.sorted_by(each => each.title[..])
   expect json.decode<Exported>(export.render(audit)).findings.map(finding => Printed {
     title: title_for(finding.verdict),
     tag: finding.tag,
+    last_seen_site: finding.last_seen_site,
+    possible_tag: finding.possible_tag,
     lines: finding.sightings.map(each => each.line),
+    lines_outside_period: finding.sightings
+      .filter(each => not each.in_period)
+      .map(each => each.line),
     others: finding.related.map(each => each.line),
   }) == expected
 }
@@ -229,11 +269,13 @@ data Exported is json.Json { findings: List<ExportedFinding> }
 data ExportedFinding {
   verdict: Verdict,
   tag: Text?,
+  last_seen_site: Text?,
+  possible_tag: Text?,
   sightings: List<ExportedLine>,
   related: List<ExportedLine>,
 }
 
-data ExportedLine { line: Int }
+data ExportedLine { line: Int, in_period: Bool }
 
 // Describes each finding without saying where its sightings were in the file.
 fn conclusions(audit: Audit) -> List<Text> {
