@@ -84,8 +84,8 @@ from. Their exact words are in src/machine_rules.stet and src/finding_rules.stet
 - The period holds just the scans from `--from` to `--to`. Sorting loses no sighting, and they reach
   the matching in order of their moments.
 
-The proofs say nothing of a run that panics. Indexes, and two assumptions that are written as
-`panic`, are checked as the program runs.
+The proofs say nothing of a run that panics. Indexes, and a few assumptions that are written as
+`require` or `panic`, are checked as the program runs.
 
 **Only tested:**
 - Reading the files, including times, which serials are valid and which site names are the same.
@@ -93,7 +93,8 @@ The proofs say nothing of a run that panics. Indexes, and two assumptions that a
   with a slow model on generated rows.
 - That the order of the rows and files changes nothing. Whole reports are compared after generated
   rows are shuffled and dealt among up to three files.
-- The printed report and the JSON, which are read back and compared with the findings. Their
-  wording, the "matched by" notes, the sightings shown as another machine's, the choice of five
-  sightings and the exit code have only examples.
+- The `--all` report and the JSON, which are read back and compared with the findings. Their
+  wording, the "matched by" notes, the sightings shown as another machine's, the choice among several
+  entries that a machine may be, the brief report's five sightings and the exit code have only
+  examples.
 - A made-up company of 10,000 laptops whose true state is known, through the built program.

@@ -103,3 +103,18 @@ test "retired equipment may be in use, though a later sighting was written with 
   sightings = [seen("desk", at: "06T00:30:00+01:00"), seen("desk", at: "05T23:45:00Z")]
   expect verdicts([retired, entry("B", "desk")], sightings) == [:unconfirmed, :unconfirmed]
 }
+
+test "a machine that may be several entries names one, by trust and then by tag" {
+  entries = [
+    entry("A", "S1"),
+    entry("B", "S1"),
+    entry("C", "@9"),
+    entry("D", "@9"),
+    entry("E", "desk"),
+    entry("F", "desk"),
+  ]
+  (words, tag) = each(("S1 @1 @9 desk", "B"), ("@1 @9 desk", "D"), ("@1 desk", "F"))
+  sightings = [seen(words)]
+  audit = reconcile(Rows { entries, sightings }, Period { first: day(4), last: day(8) })
+  expect audit.findings[entries.size].possible_entry is some(at) and entries[at].tag == tag
+}
