@@ -212,3 +212,51 @@ test "each kind of finding gives its own exit code, when it's the only one" with
     expect Int(result.exit_code) == exit_code and result.stdout.contains(line)
   })
 }
+
+// Returns the line of the report that counts the findings, without the counts that are 0.
+fn counts_for(arguments: Str) -> Text {
+  line = run_command(arguments).stdout.lines().first_where(line => line.ends_with(" in order"))
+    else panic("the report has a summary")
+  line.split_text(", ").filter(count => not count.starts_with("0 ")).join(", ")
+}
+
+// The period begins on January 4.
+fn counts_on(entry_rows: [Text], scan_rows: [Text]) -> Text {
+  write_csv("register.csv", register_heading, entry_rows)
+  write_csv("scans.csv", scan_heading, scan_rows)
+  counts_for("register.csv scans.csv --from 2027-01-04")
+}
+
+test "a long dash in an empty cell is neither a serial nor a host name" with scenarios {
+  with_tool(() => {
+    laptop: List<Text> = ["A,S1,000000000001,,Leeds,active,"]
+    expect counts_on(laptop, ["2027-01-04,Leeds,—,000000000001,"]) == "1 in order"
+    expect counts_on(laptop, [
+      "2027-01-04,Leeds,,000000000001,–", "2027-01-04,Leeds,,000000000002,–",
+    ]) == "1 unregistered, 1 in order"
+  })
+}
+
+test "a no-break space in a heading doesn't hide the serials" with scenarios {
+  with_tool(() => {
+    write_csv("register.csv", register_heading, [])
+    write_csv("scans.csv", "time,site,Serial\u{a0}number,mac", [
+      "2027-01-04,Leeds,S1,000000000009",
+      "2027-01-04,Leeds,S2,000000000009",
+    ])
+    expect counts_for("register.csv scans.csv") == "2 unregistered"
+  })
+}
+
+test "an entry that was pasted from a web page matches its sighting" with scenarios {
+  with_tool(() => {
+    (registered, scanned) = each(
+      ("\u{200e}S1\u{200b},,,Leeds", "Leeds,S1,,"),
+      (",000000000001\u{a0},,Leeds", "Leeds,,000000000001,"),
+      ("S1,,,New\u{a0}York", "New York,S1,,"),
+      ("S1,,,\u{a0}", "Leeds,S1,,"),
+      ("é1,,,Leeds", "Leeds,É1,,"),
+    )
+    expect counts_on(["A,{registered},active,"], ["2027-01-04,{scanned}"]) == "1 in order"
+  })
+}
