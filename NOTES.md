@@ -29,6 +29,8 @@ SPEC.md is a brief, so these were decided without the owner.
 ## Other rules
 - A malformed row, an unknown status or a repeated tag stops the run. So does a period with no scans.
 - A malformed address or a placeholder doesn't stop it, and is listed at the end of the report.
+- A cell with no letter or digit, such as a dash, is a placeholder.
+- Invisible characters are dropped from both files, and a no-break space or the like is a plain one.
 - Serials are compared without case, but with their punctuation. Sites and tags ignore case too.
 - Host names are compared without their domains. One that spells out an IP address is ignored.
 - Multicast and all-zero addresses are ignored.

@@ -84,11 +84,11 @@ pub fn Identifiers.sort_key(self) -> (Str, [Text], Str) {
   (@serial else "", @addresses, @host else "")
 }
 
-// Returns text in lower case, without ASCII spaces and punctuation.
+// Returns just the letters and digits of a text, with the ASCII ones in lower case.
 pub fn bare_word(text: Str) -> Text {
   var word = ""
   for c in text.chars {
-    if c is 'a'..='z' | 'A'..='Z' | '0'..='9' or Int(c) > 127 { word.push_char(c.lower_ascii()) }
+    if unicode.is_letter(c) or unicode.is_digit(c) { word.push_char(c.lower_ascii()) }
   }
 
   word
@@ -116,7 +116,7 @@ const factory_hosts: List<Text> = [
 // Returns a valid serial in upper case. Punctuation is kept, since dropping it could make two
 // different serials the same.
 fn parse_serial(written: Str) -> Text? {
-  serial = unicode.trim(written).upper_ascii()
+  serial = unicode.upper(unicode.trim(written))
   word = bare_word(serial)
   if blanks.has(word) or firmware_serials.has(word) { return none }
   is_filler = word[0] is '0' | 'f' | 'x' and word.bytes.all(byte => byte == word[0])

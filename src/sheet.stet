@@ -1,5 +1,6 @@
 // Reads a CSV file whose columns are found by their headings, as other tools export it.
 import csv
+import unicode
 import ./identifiers { Identifiers, bare_word }
 
 // The other headings that a column goes by are given as bare words.
@@ -42,7 +43,8 @@ pub fn Row.problem(self, message: Str) -> BadInput { BadInput { line: @line, mes
 // Calls `handle` for each row that isn't blank. Besides the required columns, the file has to have
 // one for an identifier.
 pub fn each_row(text: Str, required: [Column], optional: [Column], handle: fn(Row) fails BadInput) {
-  var reader = csv.reader(text, csv.guess_separator(text))
+  visible = as_it_looks(text)
+  var reader = csv.reader(visible, csv.guess_separator(visible))
   if not next_row(edit reader) { fail BadInput { line: 1, message: "the file is empty" } }
   width = reader.row.size
   positions = find_columns(reader.row, reader.line, required, optional)
@@ -54,6 +56,18 @@ pub fn each_row(text: Str, required: [Column], optional: [Column], handle: fn(Ro
 
     handle(row)
   }
+}
+
+// Pasted text brings no-break spaces and invisible marks, which would keep a value from matching.
+fn as_it_looks(text: Str) -> Text {
+  if text.is_ascii() { return text }
+  var visible = ""
+  for c in text.chars {
+    if unicode.is_default_ignorable(c) { continue }
+    visible.push_char(if Int(c) > 127 and c.is_space() { ' ' } else { c })
+  }
+
+  visible
 }
 
 fn next_row(edit reader: csv.Reader) -> Bool {
