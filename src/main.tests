@@ -260,3 +260,23 @@ test "an entry that was pasted from a web page matches its sighting" with scenar
     expect counts_on(["A,{registered},active,"], ["2027-01-04,{scanned}"]) == "1 in order"
   })
 }
+
+test "what stands in for a serial doesn't keep a laptop from its entry" with scenarios {
+  with_tool(() => {
+    stand_in = each(`"1,23457E+11"`, "NaN", "Not Provided", "No serial", "0123456789ABCDEF")
+    expect counts_on(
+      ["A,{stand_in},000000000001,,Leeds,active,"],
+      ["2027-01-04,Leeds,123456789012,000000000001,"],
+    ) == "1 in order"
+  })
+}
+
+test "an IP address in the mac column doesn't make two machines one" with scenarios {
+  with_tool(() => {
+    ip = each("100.101.102.103", "fe80::1234:5678")
+    expect counts_on(
+      ["A,S1,,,Leeds,active,"],
+      ["2027-01-04,Leeds,S1,{ip},", "2027-01-05,York,,000000000002 {ip},"],
+    ) == "1 unregistered, 1 in order"
+  })
+}
