@@ -62,3 +62,34 @@ test "every adapter's address is accepted" (octets: [u8; 6]) {
   is_real = octets[0] % 2 == 0 and octets.any(octet => octet != 0)
   expect parse_address(written) == if is_real { written } else { none }
 }
+
+type LongNumber = Int where it >= 100_000_000_000
+
+test "a long number is a serial, but not once a spreadsheet has rounded it" (
+  number: LongNumber,
+  kept: u8,
+) {
+  digits = "{number}"
+  expect parse_serial(digits) == digits
+  decimals = digits[1..].first_bytes(Int(kept) % 6)
+  fraction = if decimals.is_empty() { "" } else { "{each(".", ",")}{decimals}" }
+  expect parse_serial("{digits[..1]}{fraction}{each("E", "e")}+{digits.size - 1}") is none
+}
+
+test "no IP address is an adapter's" (octets: [u8; 4], pieces: [u16; 3]) {
+  [a, b, c] = pieces.map(piece => piece.hex(4)) else panic("there are three")
+  written = each(
+    octets.map(octet => "{octet}").join("."),
+    octets.map(octet => octet.zero_pad(3)).join("."),
+    "{a}::{b}:{c}",
+    "{a}:{b}::{c}",
+  )
+  expect Identifiers.parse("", written, "").addresses == []
+}
+
+test "an adapter's address is read in any maker's layout" (octets: [u8; 6]) {
+  pairs = octets.map(octet => octet.hex(2))
+  groups = pairs.chunks(each(1, 2, 3, 6)).map(group => group.join(""))
+  expect parse_address(groups.join(each(":", "-", ".", " ", " - ")))
+    == parse_address(pairs.join(":"))
+}
