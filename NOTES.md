@@ -33,7 +33,8 @@ SPEC.md is a brief, so these were decided without the owner.
 - Invisible characters are dropped from both files, and a no-break space or the like is a plain one.
 - Serials are compared without case, but with their punctuation. Sites and tags ignore case too.
 - Host names are compared without their domains. One that spells out an IP address is ignored.
-- Multicast and all-zero addresses are ignored.
+- Multicast and all-zero addresses are ignored, and so is an IP address in the `mac` column.
+- A serial that a spreadsheet has rounded, such as 1.23457E+11 or 1,23457E+11, is ignored.
 - A time with no offset is in UTC, and a date alone is the start of its day, though never "the same
   moment" as another sighting. A sighting is in the period if the date that it was written with is.
 - A discounted identifier is discounted for all dates, and not just from when it changed hands.

@@ -96,15 +96,15 @@ pub fn bare_word(text: Str) -> Text {
 
 // What people and scanners write in a cell when they have no value, as bare words.
 const blanks: List<Text> = [
-  "", "na", "nil", "none", "null", "unknown", "notapplicable", "notavailable", "notspecified",
-  "tbc", "tbd",
+  "", "na", "nil", "none", "null", "unknown", "notapplicable", "notavailable", "notprovided",
+  "notspecified", "tbc", "tbd",
 ]
 
-// What firmware reports when its maker never set a serial, as bare words.
-const firmware_serials: List<Text> = [
-  "0123456789", "123456789", "1234567890", "baseboardserialnumber", "chassisserialnumber",
-  "default", "defaultstring", "empty", "invalid", "oem", "serial", "serialnumber",
-  "systemserialnumber", "tobefilledbyoem",
+// What firmware and inventory tools report when there's no serial, as bare words.
+const placeholder_serials: List<Text> = [
+  "0123456789", "0123456789abcdef", "123456789", "1234567890", "baseboardserialnumber",
+  "chassisserialnumber", "default", "defaultstring", "empty", "invalid", "nan", "noserial", "oem",
+  "serial", "serialnumber", "systemserialnumber", "tobefilledbyoem",
 ]
 
 // Names that devices have until someone chooses one.
@@ -118,9 +118,10 @@ const factory_hosts: List<Text> = [
 fn parse_serial(written: Str) -> Text? {
   serial = unicode.upper(unicode.trim(written))
   word = bare_word(serial)
-  if blanks.has(word) or firmware_serials.has(word) { return none }
+  if blanks.has(word) or placeholder_serials.has(word) { return none }
   is_filler = word[0] is '0' | 'f' | 'x' and word.bytes.all(byte => byte == word[0])
-  is_rounded_by_spreadsheet = serial.contains("E+") and serial.to_float() is not none
+  is_rounded_by_spreadsheet =
+    serial.contains("E+") and serial.replace(",", ".").to_float() is not none
   if is_filler or is_rounded_by_spreadsheet { none } else { serial }
 }
 
@@ -129,6 +130,9 @@ const address_punctuation = ascii_set(":-. ")
 // Returns a MAC address as 00:1b:44:11:3a:b7, unless it's one that no adapter can have.
 fn parse_address(written: Str) -> Text? {
   groups = written.split_in(address_punctuation).list()
+
+  // An IP address can have twelve digits too.
+  if written.contains("::") or (groups.size == 4 and groups.all(is_octet)) { return none }
   var digits = ""
   for group in groups {
     // BSD's arp leaves out leading zeros, as in 0:1b:44:11:3a:b7.
@@ -159,10 +163,11 @@ const host_punctuation = ascii_set(".-")
 fn names_an_ip_address(name: Str) -> Bool {
   var octets_in_a_row = 0
   for part in name.split_in(host_punctuation) {
-    is_octet = part.to_u64() is some(number) and number <= 255
-    octets_in_a_row = if is_octet { octets_in_a_row + 1 } else { 0 }
+    octets_in_a_row = if is_octet(part) { octets_in_a_row + 1 } else { 0 }
     if octets_in_a_row == 4 { return true }
   }
 
   name.has(':')
 }
+
+fn is_octet(part: Str) -> Bool { part.to_u64() is some(number) and number <= 255 }
