@@ -280,3 +280,14 @@ test "an IP address in the mac column doesn't make two machines one" with scenar
     ) == "1 unregistered, 1 in order"
   })
 }
+
+test "the register isn't taken for a scan, though it has a date" with scenarios {
+  with_tool(() => {
+    write_csv("register.csv", "tag,serial,site,status,Last seen", ["A,S1,Leeds,active,2027-01-02"])
+    write_csv("scans.csv", scan_heading, ["2027-01-04,Leeds,,,"])
+    expect counts_for("register.csv scans.csv") == "1 missing"
+    again = each("register.csv", "./register.csv")
+    expect run_command("register.csv scans.csv {again}")
+      == refusal("{again}: this is the register, and not a scan")
+  })
+}
