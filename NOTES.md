@@ -27,7 +27,8 @@ SPEC.md is a brief, so these were decided without the owner.
 7. The order of the rows and of the files doesn't change a finding.
 
 ## Other rules
-- A malformed row, an unknown status or a repeated tag stops the run. So does a period with no scans.
+- A malformed row, an unknown status or a repeated tag stops the run. So does a period with no scans,
+  or naming the register as a scan.
 - A malformed address or a placeholder doesn't stop it, and is listed at the end of the report.
 - A cell with no letter or digit, such as a dash, is a placeholder.
 - Invisible characters are dropped from both files, and a no-break space or the like is a plain one.

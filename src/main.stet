@@ -46,6 +46,19 @@ fn read_register(file: cli.File) -> List<Entry> {
   register.parse(text) catch e { fail in_file(file, e) }
 }
 
+// A pattern such as *.csv names the register too, and then each entry would be its own sighting.
+fn refuse_register_as_scan(options: Options) {
+  for file in options.scans {
+    is_register = io.is_same_file(options.register.path(), file.path()) catch e {
+      fail Failure.bad_input(e.unquoted())
+    }
+
+    if is_register {
+      fail Failure.bad_input("{file.text()}: this is the register, and not a scan")
+    }
+  }
+}
+
 fn read_scans(files: [cli.File]) -> List<Sighting> {
   claim if succeeds { scans.is_in_time_order(result) }
 
@@ -61,6 +74,7 @@ fn read_scans(files: [cli.File]) -> List<Sighting> {
 
 // Returns whether anything needs attention.
 fn run(options: Options) -> Bool {
+  refuse_register_as_scan(options)
   entries = read_register(options.register)
   sightings = read_scans(options.scans)
 

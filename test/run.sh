@@ -30,6 +30,13 @@ expect_text out 'A: registered at Leeds, but no scan in the period found it'
 expect_exit 2 "$PROGRAM" register.csv missing
 expect_text err 'no such file or folder'
 
+expect_exit 0 sh -c 'cat scans.csv | "$0" register.csv /dev/stdin' "$PROGRAM"
+expect_text out '1 in order'
+
+ln -s register.csv link.csv
+expect_exit 2 "$PROGRAM" register.csv scans.csv link.csv
+expect_text err 'this is the register'
+
 if [ -w /dev/full ]; then
   expect_exit 3 sh -c '"$0" register.csv scans.csv > /dev/full' "$PROGRAM"
   expect_text err 'the report is incomplete'
