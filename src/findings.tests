@@ -118,3 +118,10 @@ test "a machine that may be several entries names one, by trust and then by tag"
   audit = reconcile(Rows { entries, sightings }, Period { first: day(4), last: day(8) })
   expect audit.findings[entries.size].possible_entry is some(at) and entries[at].tag == tag
 }
+
+test "a laptop that was renamed is still found by its address" {
+  laptop = [entry("A", "S1 amy")]
+  history = [seen("S1 @1 ann", at: "01"), seen("@1 amy", at: "02")]
+  expect verdicts(laptop, history + [seen("@1")]) == [:present]
+  expect verdicts(laptop, history + [seen("amy"), seen("@1", "York", "05")]) == [:relocated]
+}
