@@ -1,0 +1,54 @@
+// Starts from what really happened to three laptops, and not from the matching rules. Laptop n has
+// the serial Sn and the nth entry. The period is January 4 to 8.
+import ./drawn { Few }
+import ./examples { day, entry, seen }
+import ./findings { Audit, reconcile }
+import ./links { Rows }
+import ./register { Entry }
+import ./scans { Period, Sighting }
+
+type Day = Int where 2 <= it <= 5
+
+// The sighting's line says which laptop it really was.
+fn sighting_of(laptop: Int, words: Str, on: Int) -> Sighting {
+  Sighting { ..seen(words, at: "0{on}"), line: laptop }
+}
+
+fn audit_of(entries: [Entry], sightings: [Sighting]) -> Audit {
+  reconcile(Rows { entries, sightings }, Period { first: day(4), last: day(8) })
+}
+
+type Adapter = wired | wireless
+type Renamed { laptop: Few, day: Day, adapter: Adapter, name: Few?, has_serial: Bool }
+type Renamings = List<Renamed> where it.size <= 12
+
+test "laptops that share nothing keep all their sightings, however they're renamed" (
+  lists_address: [Bool; 3],
+  scanned: Renamings,
+) {
+  var entries = List<Entry>(), sightings = List<Sighting>()
+  for n in 1..=3 {
+    entries.push(entry("T{n}", "S{n} pc{n}-1" + if lists_address[n - 1] { " @{n}0" } else { "" }))
+    sightings.push(sighting_of(n, "S{n} @{n}0 @{n}1", 1))
+  }
+
+  for row in scanned {
+    var words = "@{row.laptop}{Int(row.adapter)}"
+    if row.has_serial { words.add(" S{row.laptop}") }
+    if row.name is some(name) {
+      words.add(" pc{row.laptop}-{name}")
+
+      // A name that isn't the register's has been seen with the serial.
+      if name > 1 {
+        sightings.push(sighting_of(row.laptop, "S{row.laptop} pc{row.laptop}-{name}", 1))
+      }
+    }
+
+    sightings.push(sighting_of(row.laptop, words, row.day))
+  }
+
+  scans.sort(edit sightings)
+  fleet = audit_of(entries, sightings).fleet
+  expect fleet.discounted.keys() == []
+  for at, sighting in sightings { expect fleet.machine_of[at] == sighting.line - 1 }
+}
