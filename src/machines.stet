@@ -67,9 +67,34 @@ spec fn has_followed(
     }
 }
 
+// An address that had two host names is set aside at first. If the names turn out to be one
+// machine's without its help, that machine was renamed, so the rows are grouped again with it.
+pub fn group(rows: Rows) -> Fleet {
+  proved require scans.is_in_time_order(rows.sightings)
+  claim is_grouping_of(result, rows)
+
+  fleet = group_once(rows, Set())
+  cleared = addresses_of_renamed(fleet, rows)
+  if cleared.is_empty() { fleet } else { group_once(rows, cleared) }
+}
+
+// Finds the addresses that seemed to be passed around, but whose named sightings are one machine's.
+fn addresses_of_renamed(fleet: Fleet, rows: Rows) -> Set<Identifier> {
+  var found = Set<Identifier>()
+  for address, discount in fleet.discounted {
+    if discount.reason != :passed_around { continue }
+    users = discount.rows
+      .filter(row => rows.sighting(row)?.identifiers.host is not none)
+      .map(row => fleet.machine_of[row - rows.entries.size])
+    if users.all(user => user is not none and user == users[0]) { _ = found.add(address) }
+  }
+
+  found
+}
+
 // Follows the identifiers one rank at a time, so that a weaker one is judged against the machines
 // that the stronger ones have formed. Each identifier joins all of its rows, or else none of them.
-pub fn group(rows: Rows) -> Fleet {
+fn group_once(rows: Rows, cleared: Set<Identifier>) -> Fleet {
   proved require scans.is_in_time_order(rows.sightings)
   claim is_grouping_of(result, rows)
 
@@ -77,7 +102,7 @@ pub fn group(rows: Rows) -> Fleet {
   var discounted = Map<Identifier, Discount>()
   var matched_by = List<Kind?>.filled(rows.sightings.size, none)
   var candidates = links.find(rows)
-  discount_shared(rows, edit candidates, edit discounted)
+  discount_shared(rows, cleared, edit candidates, edit discounted)
   spec own = groups.own
   var start: Size = 0
   while start < candidates.size {
@@ -125,7 +150,7 @@ spec fn are_trusted_groups(
     }
 }
 
-// This is a lemma because the same proof is slow inside `group`.
+// This is a lemma because the same proof is slow inside `group_once`.
 proof fn followed_links_are_trusted(
   all: [Link],
   roots: [Size],
@@ -208,6 +233,7 @@ spec fn covers(links: [Link], discounted: Map<Identifier, Discount>, rows: Rows)
 
 fn discount_shared(
   rows: Rows,
+  cleared: Set<Identifier>,
   edit candidates: List<Link>,
   edit discounted: Map<Identifier, Discount>,
 ) {
@@ -227,6 +253,7 @@ fn discount_shared(
 
   evidence = Evidence(rows, candidates)
   for link in candidates {
+    if cleared.has(link.identifier) { continue }
     reason = evidence.against(link) else continue
     discounted[link.identifier] = Discount { reason, rows: link.rows }
   }

@@ -126,3 +126,13 @@ test "a cloned serial joins nothing, but still keeps other serials apart" {
   ]
   expect outline([], sightings) == "[0] [1] [2] @2=two_serials S1=two_names"
 }
+
+test "an address is kept if its two names prove to be one machine's, and only then" {
+  sightings = [seen("S1 @1 ann"), seen("@1 amy"), seen("@1")]
+  expect outline([entry("A", "S1 amy")], sightings) == "A[0, 1, 2]"
+  expect outline([entry("A", "S2 amy")], sightings) == "A[1] [0] @1=passed_around"
+
+  // Another laptop has taken the old name, so it may be that one on a dock.
+  expect outline([entry("A", "S1 amy"), entry("B", "S2 ann")], sightings + [seen("@1 ann")])
+    == "A[0, 1] B[] @1=passed_around ann=two_serials"
+}

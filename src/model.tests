@@ -106,12 +106,27 @@ fn Model.is_contested(self, identifier: Identifier, rivals: [Identifier]) -> Boo
   })
 }
 
+// Whether every two sightings that have this address and a name are joined.
+fn Model.has_one_user(self, address: Identifier) -> Bool {
+  named = @carriers(address).filter(row => row >= @entries.size and @carried[row].host is not none)
+  named.all(a => named.all(b => @labels[a] == @labels[b]))
+}
+
 fn Model.new(entries: [Entry], sightings: [Sighting]) -> Model {
+  wary = model_of(entries, sightings, [])
+  cleared = wary.discounted.keys()
+    .filter(each => wary.discounted[each] == :passed_around and wary.has_one_user(each))
+  model_of(entries, sightings, cleared)
+}
+
+fn model_of(entries: [Entry], sightings: [Sighting], cleared: [Identifier]) -> Model {
+  from entries, sightings
+
   carried = entries.map(each => each.identifiers) + sightings.map(each => each.identifiers)
   all = Set.of(carried.flat_map(each => each.list())).keys().sorted_by(each => each.value[..])
   labels = List.filled_by(carried.size, row => Int(row))
   var model = Model { entries, sightings, carried, labels }
-  for identifier in all {
+  for identifier in all.filter(each => not cleared.has(each)) {
     if model.sign_of_sharing(identifier) is some(reason) { model.discounted[identifier] = reason }
   }
 
