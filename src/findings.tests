@@ -125,3 +125,12 @@ test "a laptop that was renamed is still found by its address" {
   expect verdicts(laptop, history + [seen("@1")]) == [:present]
   expect verdicts(laptop, history + [seen("amy"), seen("@1", "York", "05")]) == [:relocated]
 }
+
+test "a laptop isn't missing because it borrowed a dock that another was scanned on" {
+  laptops = [entry("A", "S1"), entry("B", "S2")]
+  history = [seen("S1 @1 @9", at: "01"), seen("S2 @2", at: "01"), seen("@2 @9", at: "02")]
+  expect verdicts(laptops, history + [seen("@1"), seen("@2")]) == [:present, :unconfirmed]
+  expect verdicts(laptops, history + [seen("@1"), seen("@2 bob")])
+    == [:present, :unconfirmed, :unpaired]
+  expect verdicts(laptops, history + [seen("@1")]) == [:present, :missing]
+}
