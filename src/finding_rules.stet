@@ -147,8 +147,8 @@ spec fn is_judged_rightly(finding: Finding, rows: Rows, period: Period, fleet: F
 }
 
 // Nobody is sent to look for equipment that was seen. A sighting in the period never has its
-// serial, and has another of its identifiers only if it's of a machine with another serial or
-// another entry.
+// serial, and has another identifier that may stand for it only if it's of a machine with another
+// serial or another entry.
 spec fn was_really_not_seen(entry: Size, rows: Rows, period: Period, fleet: Fleet) -> Bool {
   entry < rows.entries.size
     and entry < fleet.machines.size
@@ -156,7 +156,7 @@ spec fn was_really_not_seen(entry: Size, rows: Rows, period: Period, fleet: Flee
       every identifier: Identifier {
         if is_during(at, rows, period)
             and sighting.identifiers.has(identifier)
-            and rows.entries[entry].identifiers.has(identifier) {
+            and may_stand_for(identifier, entry, rows, fleet) {
           identifier.kind != :serial
             and (is_of_an_entry(at, rows, fleet)
               or are_different(

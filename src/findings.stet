@@ -3,7 +3,7 @@ part finding_rules
 
 import ./coverage { ScannedSite, was_scanned }
 import ./identifiers { Identifier, Identifiers }
-import ./leads { Leads, is_of_an_entry, serial_behind }
+import ./leads { Leads, is_of_an_entry, may_stand_for, serial_behind }
 import ./links { Rows }
 import ./machines { Fleet, are_different, is_ascending, machine_at }
 import ./register { Entry }

@@ -68,6 +68,18 @@ pub spec fn Leads.offer_sighting(self, identifier: Identifier, at: Size) -> Bool
   @open_sightings.offers(identifier, at)
 }
 
+// The register gives this identifier for the entry, or else the entry's machine was seen with it
+// and it was discounted in a contest, which doesn't show that it's the one that's shared.
+pub spec fn may_stand_for(identifier: Identifier, entry: Size, rows: Rows, fleet: Fleet) -> Bool {
+  entry < rows.entries.size
+    and (rows.entries[entry].identifiers.has(identifier)
+      or (fleet.discounted.get(identifier)?.reason == :contested
+        and entry < fleet.machines.size
+        and any at in fleet.machines[entry].sightings {
+          at < rows.sightings.size and rows.sightings[at].identifiers.has(identifier)
+        }))
+}
+
 // Each lead is a row that carries a discounted identifier.
 pub spec fn Leads.are_real(self, rows: Rows, fleet: Fleet, period: Period) -> Bool {
   every identifier: Identifier {

@@ -52,3 +52,37 @@ test "laptops that share nothing keep all their sightings, however they're renam
   expect fleet.discounted.keys() == []
   for at, sighting in sightings { expect fleet.machine_of[at] == sighting.line - 1 }
 }
+
+type Docked { laptop: Few, day: Day, dock: Few?, has_serial: Bool }
+type Dockings = List<Docked> where it.size <= 12
+
+// A dock that never proves to be shared can still give a sighting to the wrong laptop (NOTES.md).
+test "sharing docks makes no laptop unregistered, nor missing unless it's taken for another" (
+  first_docks: [Few?; 3],
+  scanned: Dockings,
+) {
+  entries = List.filled_by(3, at => entry("T{at + 1}", "S{at + 1}"))
+  var sightings = List<Sighting>()
+  for n in 1..=3 {
+    sightings.push(sighting_of(n, "S{n} @{n}{dock_word(first_docks[n - 1])}", 1))
+  }
+
+  for row in scanned {
+    serial = if row.has_serial { "S{row.laptop} " } else { "" }
+    sightings.push(sighting_of(row.laptop, "{serial}@{row.laptop}{dock_word(row.dock)}", row.day))
+  }
+
+  scans.sort(edit sightings)
+  audit = audit_of(entries, sightings)
+  for finding in audit.findings {
+    expect finding.verdict != :unregistered
+    if finding.verdict != :missing { continue }
+    for at, sighting in sightings {
+      if sighting.line == finding.machine + 1 and sighting.time.date >= day(4) {
+        expect audit.fleet.machine_of[at] is some(other) and other < entries.size
+      }
+    }
+  }
+}
+
+fn dock_word(dock: Few?) -> Text { dock.map(n => " @9{n}") else "" }
