@@ -42,6 +42,9 @@ SPEC.md is a brief, so these were decided without the owner.
 - An address has "passed between machines" if it was seen without a serial, and under two host names
   that are each either in the register and not retired, or the only name of some serial or address.
   It hasn't if all its sightings that have a name prove to be one machine without its help.
+- Two identifiers of one rank that would give a sighting to different machines are both discounted,
+  though only one need be shared. So a later sighting of either leaves the entry that was seen with
+  it unconfirmed, and not missing, even if the register doesn't list that identifier.
 - A long chain of addresses between two machines is cut at one link, chosen by the addresses' order.
 - A sighting with no identifier left to trust belongs to no machine, and is listed by itself.
 - If the latest sightings are a tie and one is at the registered site, that's where it was last seen,

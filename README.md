@@ -50,7 +50,7 @@ a serial, other addresses, and then host names. Placeholders such as "To Be Fill
 | Unregistered | A machine that was seen in the period has no entry |
 | Relocated | Its last sighting in the period was at another site |
 | Retired, but still seen | It was seen in the period, and after `retired_on` if that's given |
-| Unconfirmed | An entry and a sighting share only a discounted identifier, and could be one machine |
+| Unconfirmed | A sighting could be the entry's, but only a discounted identifier says so |
 | Not checked | It wasn't seen, but its site wasn't scanned or it has no usable identifier |
 
 ## What's proved and what's tested
@@ -73,11 +73,12 @@ from. Their exact words are in src/machine_rules.stet and src/finding_rules.stet
 - A finding's own sightings are exactly its machine's, in order of time. A dock's also include every
   sighting of its addresses, though those belong to other machines or to none.
 - Equipment is called missing only if a scan in the period names its site, and none of its machine's
-  sightings is in the period. No sighting in the period has its serial, and one has its address or
-  host name only if that sighting's machine has another serial or another entry.
+  sightings is in the period. No sighting in the period has the serial that the register gives it.
+  One has its registered address or host name, or an identifier that its machine lost to a rival of
+  the same rank, only if that sighting's machine has another serial or another entry.
 - An entry is missing, relocated, retired but still seen, not checked or in order just when the
   table above and NOTES.md say, unless it's unconfirmed. It's unconfirmed only if its own sightings
-  don't show it in use, and one that would has a discounted identifier of the entry's.
+  don't show it in use, and one that would has one of those identifiers, which is discounted.
 - A machine with no entry that was seen in the period is unregistered, unless the finding names an
   entry that it shares a discounted identifier with. It's never unregistered if the register has
   its serial.

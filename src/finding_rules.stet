@@ -98,10 +98,10 @@ spec fn due_verdict(entry: Entry, listed: [Size], rows: Rows, period: Period) ->
   }
 }
 
-// The sighting has one of these identifiers, and that one is discounted.
-spec fn shares_discounted(carried: Identifiers, at: Size, rows: Rows, fleet: Fleet) -> Bool {
+// The sighting has an identifier that may stand for the entry, and that one is discounted.
+spec fn shares_discounted(entry: Size, at: Size, rows: Rows, fleet: Fleet) -> Bool {
   at < rows.sightings.size and any identifier, _ in fleet.discounted {
-    carried.has(identifier) and rows.sightings[at].identifiers.has(identifier)
+    may_stand_for(identifier, entry, rows, fleet) and rows.sightings[at].identifiers.has(identifier)
   }
 }
 
@@ -118,8 +118,7 @@ spec fn has_due_verdict(
     every at in finding.sightings { not counts_for(entry, at, rows, period) }
       and finding.related.size > 0
       and every at in finding.related {
-        counts_for(entry, at, rows, period)
-          and shares_discounted(entry.identifiers, at, rows, fleet)
+        counts_for(entry, at, rows, period) and shares_discounted(finding.machine, at, rows, fleet)
       }
   } else {
     finding.verdict == due_verdict(entry, finding.sightings, rows, period)
@@ -130,9 +129,9 @@ spec fn has_due_verdict(
 // discounted identifier with.
 spec fn is_due_to_stranger(finding: Finding, rows: Rows, fleet: Fleet) -> Bool {
   if finding.possible_entry is some(entry) {
-    finding.verdict == :unpaired and entry < rows.entries.size and any at in finding.sightings {
-      shares_discounted(rows.entries[entry].identifiers, at, rows, fleet)
-    }
+    finding.verdict == :unpaired
+      and entry < rows.entries.size
+      and any at in finding.sightings { shares_discounted(entry, at, rows, fleet) }
   } else {
     finding.verdict == :unregistered
   }

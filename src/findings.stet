@@ -2,8 +2,8 @@
 part finding_rules
 
 import ./coverage { ScannedSite, was_scanned }
-import ./identifiers { Identifier, Identifiers }
-import ./leads { Leads, is_of_an_entry, may_stand_for, serial_behind }
+import ./identifiers { Identifier }
+import ./leads { Leads, clues_to, is_of_an_entry, may_stand_for, serial_behind }
 import ./links { Rows }
 import ./machines { Fleet, are_different, is_ascending, machine_at }
 import ./register { Entry }
@@ -159,19 +159,20 @@ fn entry_finding(
   entry = rows.entries[at]
   machine = fleet.machines[at]
   sightings = if entry.is_dock { dock_sightings(rows, fleet, at) } else { machine.sightings }
-  led_to = leads.possible_sightings(entry.identifiers, machine.identity.serial)
+  was_seen = is_in_use(entry, sightings, rows, period)
+  clues = if was_seen { List<Identifier>() } else { clues_to(at, rows, fleet) }
+  led_to = leads.possible_sightings(clues, machine.identity.serial)
   possible = led_to.filter(sighting => shows_use(entry, rows.sightings[sighting], period))
-  in_doubt = not possible.is_empty() and not is_in_use(entry, sightings, rows, period)
-  verdict: Verdict = if in_doubt {
-    :unconfirmed
-  } else {
+  verdict: Verdict = if possible.is_empty() {
     judge(entry, sightings, rows, period, scanned)
+  } else {
+    :unconfirmed
   }
 
   prove if verdict == :missing { led_to.size == 0 }
   related = match verdict {
     :unconfirmed => possible
-    :missing => leads.last_sightings(entry.identifiers)
+    :missing => leads.last_sightings(clues)
     else => List<Size>()
   }
 
@@ -308,8 +309,7 @@ proof fn unseen_without_a_lead(
   require every at in fleet.machines[entry].sightings { not is_during(at, rows, period) }
   require every identifier: Identifier {
     every serial: Text? {
-      if rows.entries[entry].identifiers.has(identifier)
-          and leads.have_sighting(identifier, serial) {
+      if may_stand_for(identifier, entry, rows, fleet) and leads.have_sighting(identifier, serial) {
         are_different(fleet.machines[entry].identity.serial, serial)
       }
     }
@@ -321,7 +321,7 @@ proof fn unseen_without_a_lead(
     every identifier: Identifier {
       if is_during(at, rows, period)
           and sighting.identifiers.has(identifier)
-          and rows.entries[entry].identifiers.has(identifier) {
+          and may_stand_for(identifier, entry, rows, fleet) {
         identifier.kind != :serial
           and (is_of_an_entry(at, rows, fleet)
             or are_different(fleet.machines[entry].identity.serial, serial_behind(at, rows, fleet)))

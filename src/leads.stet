@@ -1,7 +1,7 @@
 // A discounted identifier joins nothing, but it still leaves a doubt. An entry whose identifier was
 // seen may not be missing, and a machine that has an entry's identifier may not be unregistered.
 import time
-import ./identifiers { Identifier, Identifiers }
+import ./identifiers { Identifier }
 import ./links { Rows }
 import ./machines { Fleet, are_different }
 import ./scans { Period }
@@ -80,14 +80,24 @@ pub spec fn may_stand_for(identifier: Identifier, entry: Size, rows: Rows, fleet
         }))
 }
 
-// Each lead is a row that carries a discounted identifier.
+// Returns the identifiers that may stand for an entry.
+pub fn clues_to(entry: Size, rows: Rows, fleet: Fleet) -> List<Identifier> {
+  require entry < rows.entries.size and entry < fleet.machines.size
+  claim every identifier: Identifier {
+    result.has(identifier) == may_stand_for(identifier, entry, rows, fleet)
+  }
+
+  contested = fleet.machines[entry].identifiers(rows.sightings)
+    .filter(identifier => fleet.discounted.get(identifier)?.reason == :contested)
+  rows.entries[entry].identifiers.list() + contested
+}
+
+// Each lead is a row that a discounted identifier leads to.
 pub spec fn Leads.are_real(self, rows: Rows, fleet: Fleet, period: Period) -> Bool {
   every identifier: Identifier {
     every at: Size {
       (not @offer_entry(identifier, at)
-          or (fleet.discounted.has(identifier)
-            and at < rows.entries.size
-            and rows.entries[at].identifiers.has(identifier)))
+          or (fleet.discounted.has(identifier) and may_stand_for(identifier, at, rows, fleet)))
         and (not @offer_sighting(identifier, at)
           or (fleet.discounted.has(identifier)
             and at < rows.sightings.size
@@ -172,13 +182,19 @@ pub fn Leads.new(rows: Rows, fleet: Fleet, period: Period) -> Leads {
       }
 
       at = row - rows.entries.size
-      if not period.has(rows.sightings[at]) { continue }
-      leads.last_sighting[identifier] = at
       identity = if fleet.machine_of[at] is some(machine) {
         fleet.machines[machine].identity
       } else {
         rows.identity(row)
       }
+
+      // Whoever lost an identifier in a contest may have been its rightful owner.
+      if discount.reason == :contested and identity.entry is some(entry) {
+        leads.entries.add(identifier, identity.serial, Lead { date: period.first, position: entry })
+      }
+
+      if not period.has(rows.sightings[at]) { continue }
+      leads.last_sighting[identifier] = at
 
       // A machine that has its own entry is accounted for, unless the register repeats its serial.
       if identity.entry is none or identifier.kind == :serial {
@@ -193,8 +209,8 @@ pub fn Leads.new(rows: Rows, fleet: Fleet, period: Period) -> Leads {
   leads
 }
 
-// For each of an entry's identifiers, returns the period's last sighting that could be that entry.
-pub fn Leads.possible_sightings(self, identifiers: Identifiers, serial: Text?) -> List<Size> {
+// For each clue to an entry, returns the period's last sighting that could be that entry.
+pub fn Leads.possible_sightings(self, identifiers: [Identifier], serial: Text?) -> List<Size> {
   claim every identifier: Identifier {
     every other: Text? {
       if identifiers.has(identifier)
@@ -211,12 +227,12 @@ pub fn Leads.possible_sightings(self, identifiers: Identifiers, serial: Text?) -
     }
   }
 
-  in_order(identifiers.list().filter_map(identifier => @open_sightings.find(identifier, serial)))
+  in_order(identifiers.filter_map(identifier => @open_sightings.find(identifier, serial)))
 }
 
 // The same, but including sightings that are known to be of other machines.
-pub fn Leads.last_sightings(self, identifiers: Identifiers) -> List<Size> {
-  in_order(identifiers.list().filter_map(identifier => @last_sighting.get(identifier)))
+pub fn Leads.last_sightings(self, identifiers: [Identifier]) -> List<Size> {
+  in_order(identifiers.filter_map(identifier => @last_sighting.get(identifier)))
 }
 
 // Returns an entry that a machine with these identifiers could be, going by the most trusted one.

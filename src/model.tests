@@ -148,10 +148,15 @@ fn model_of(entries: [Entry], sightings: [Sighting], cleared: [Identifier]) -> M
   model
 }
 
-// The discounted identifiers that two rows share, unless their serials show them to be different.
-fn Model.doubts(self, a: Size, b: Size) -> List<Identifier> {
-  if @serials([a, b]).size > 1 { return [] }
-  @carried[a].list().filter(each => @discounted.has(each) and @carried[b].list().has(each))
+// The discounted identifiers that a row shares with an entry, or the contested ones that it shares
+// with the entry's machine, unless their serials show them to be different.
+fn Model.doubts(self, at: Size, row: Size) -> List<Identifier> {
+  if @serials([at, row]).size > 1 { return [] }
+  @carried[row].list().filter(each => {
+    reason = @discounted.get(each) else return false
+    holders: List<Size> = if reason == :contested { @with_joined([at]) } else { [at] }
+    holders.any(holder => @carried[holder].list().has(each))
+  })
 }
 
 fn Model.is_unconfirmed(self, at: Size) -> Bool {
@@ -182,7 +187,8 @@ fn Model.possible_entries(self, sighting: Size) -> List<Size> {
   @rows_where(
     at => at < @entries.size
       and own.any(
-        row => @doubts(at, row).any(doubt => not (@entries[at].is_dock and doubt.kind == :address))
+        row => @doubts(at, row)
+          .any(doubt => not (@entries[at].is_dock and @discounted[doubt] == :dock))
       )
   )
 }

@@ -74,14 +74,11 @@ test "sharing docks makes no laptop unregistered, nor missing unless it's taken 
 
   scans.sort(edit sightings)
   audit = audit_of(entries, sightings)
-  for finding in audit.findings {
-    expect finding.verdict != :unregistered
-    if finding.verdict != :missing { continue }
-    for at, sighting in sightings {
-      if sighting.line == finding.machine + 1 and sighting.time.date >= day(4) {
-        expect audit.fleet.machine_of[at] is some(other) and other < entries.size
-      }
-    }
+  expect not audit.findings.any(finding => finding.verdict == :unregistered)
+  for at, sighting in sightings {
+    if sighting.time.date < day(4) { continue }
+    has_an_entry = audit.fleet.machine_of[at] is some(machine) and machine < entries.size
+    expect has_an_entry or audit.findings[sighting.line - 1].verdict != :missing
   }
 }
 
