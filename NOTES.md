@@ -13,15 +13,37 @@ SPEC.md is a brief, so these were decided without the owner.
   entry with only a serial, at a site whose scans give only addresses, is missing, and its machine is
   unregistered.
 - **Are two addresses under one host name one machine?** They are, unless something shows the name
-  to be shared, since a laptop has a wired and a wireless address. The report says "matched by host
-  name" where that's all there is.
+  to be shared, since a laptop has a wired and a wireless address. So a laptop is in order if its
+  unregistered replacement takes its name and reports no serial, and only `--all` shows "matched by
+  host name". printer.leeds.corp and printer.york.corp are one name too. A name could instead leave
+  an entry unconfirmed when the address isn't the registered one.
+- **Should a dock count as a laptop's own address until it proves to be shared?** It does. If a
+  stolen laptop's dock is later used by a guest that reports no serial and no address of its own, the
+  laptop is in order. If the dock's next user has lost its own address to a discount, that one is
+  missing. Registering docks prevents both. Addresses that aren't in the register could instead give
+  only "unconfirmed".
+- **Should a shared identifier that only the scans tie to an entry leave a doubt?** It doesn't. If
+  the register has only a laptop's serial, and it's now seen only under a recycled name, or an
+  address that was at two sites at once, it's missing, and may be unregistered too. The alternative
+  would make a stolen laptop unconfirmed whenever a dock that it once used is seen.
+- **Should a serial count as cloned without two rows at the very same moment?** It doesn't. Two PCs
+  with one serial are one machine if they're scanned a second apart or by date alone, though their
+  addresses and names differ. So the second is unreported, or is missing if it's registered without
+  the serial. A placeholder that the program doesn't know acts the same. Two entries' addresses could
+  instead outweigh a serial.
+- **Should a sighting with no identifier to trust make the exit code 1?** It doesn't, since a dock
+  alone gives one. But it can be a move or a stranger, even one with a serial that no entry has.
+- **Which words and headings should be understood?** Only "dock" and "docking station" mark a dock,
+  so a "USB-C dock" can be missing while it's in use. Only one column of addresses is read, so a
+  "Wireless MAC" beside "MAC" is ignored. Neither gives a warning.
 
 ## Rules that must always hold
 1. Two sightings with different valid serial numbers are never called one machine, even through a
    chain of other matches.
 2. No sighting is counted for two machines.
 3. Nothing is called missing unless its site was scanned during the period.
-4. Nothing is called missing if it was seen during the period.
+4. Nothing is called missing if it was seen during the period, as far as its identifiers can show.
+   The questions above say where they can't.
 5. A machine is never paired with two register entries, or with an entry that has another serial.
 6. An identifier that proves to be shared or recycled joins nothing.
 7. The order of the rows and of the files doesn't change a finding.

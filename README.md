@@ -16,7 +16,8 @@ latest sightings. `--all` lists all of them, and the equipment that's in order t
 prints everything as JSON.
 
 The exit code is 0 if nothing needs attention, 1 if something does, 2 if the input can't be used,
-and 3 if the report couldn't be written. A million sightings take about 7 seconds and 800 MB.
+and 3 if the report couldn't be written. A million sightings take about 7 seconds and 800 MB, or
+1.3 GB as JSON. It can take half as long again if machines were renamed.
 
 ## The files
 Both kinds are UTF-8 CSV, with headings. Case and punctuation in a heading don't matter, common
@@ -38,7 +39,8 @@ Identifiers are followed in order of trust: serials, addresses in the register, 
 a serial, other addresses, and then host names. Placeholders such as "To Be Filled By O.E.M." and
 "localhost" are ignored. An identifier is discounted, and joins nothing, if:
 
-- it would join two serials or two register entries, directly or through other matches
+- it would join two serials or two register entries, directly or through matches that are at least as
+  trusted
 - it and another of its rank would give a sighting to different machines
 - it was at two sites at the same moment, in rows that otherwise differ
 - it's a serial that had two host names at the same moment
@@ -55,7 +57,9 @@ a serial, other addresses, and then host names. Placeholders such as "To Be Fill
 
 ## What's proved and what's tested
 The proofs start from the rows as they were read, and end at the findings that the report is written
-from. Their exact words are in src/machine_rules.stet and src/finding_rules.stet.
+from. Their exact words are in src/machine_rules.stet and src/finding_rules.stet. They don't show
+that a machine in the report is one real machine: an identifier that's shared, but never proves to
+be, still joins its sightings. NOTES.md has the cases.
 
 **Proved of the machines:**
 - No machine has two sightings with different valid serials, however the matches chain.
@@ -98,4 +102,6 @@ The proofs say nothing of a run that panics. Indexes, and a few assumptions that
   wording, the "matched by" notes, the sightings shown as another machine's, the choice among several
   entries that a machine may be, the brief report's five sightings and the exit code have only
   examples.
+- That a renamed laptop keeps its addresses, and that sharing docks doesn't make a laptop
+  unregistered. Both are tried on generated laptops whose true state is known.
 - A made-up company of 10,000 laptops whose true state is known, through the built program.
