@@ -39,8 +39,8 @@ Identifiers are followed in order of trust: serials, addresses in the register, 
 a serial, other addresses, and then host names. Placeholders such as "To Be Filled By O.E.M." and
 "localhost" are ignored. An identifier is discounted, and joins nothing, if:
 
-- it would join two serials or two register entries, directly or through matches that are at least as
-  trusted
+- it would join two serials or two register entries, directly or through matches that are at least
+  as trusted
 - it and another of its rank would give a sighting to different machines
 - it was at two sites at the same moment, in rows that otherwise differ
 - it's a serial that had two host names at the same moment
@@ -78,14 +78,15 @@ be, still joins its sightings. NOTES.md has the cases.
   sighting of its addresses, though those belong to other machines or to none.
 - Equipment is called missing only if a scan in the period names its site, and none of its machine's
   sightings is in the period. No sighting in the period has the serial that the register gives it.
-  One has its registered address or host name, or an identifier that its machine lost to a rival of
-  the same rank, only if that sighting's machine has another serial or another entry.
+  A sighting that has its registered address or host name is of a machine with another serial or
+  another entry. The same goes for an identifier that it was seen with, if that was discounted only
+  because another of its rank disagreed.
 - An entry is missing, relocated, retired but still seen, not checked or in order just when the
   table above and NOTES.md say, unless it's unconfirmed. It's unconfirmed only if its own sightings
   don't show it in use, and one that would has one of those identifiers, which is discounted.
 - A machine with no entry that was seen in the period is unregistered, unless the finding names an
-  entry that it shares a discounted identifier with. It's never unregistered if the register has
-  its serial.
+  entry that it shares such an identifier with. It's never unregistered if the register has its
+  serial.
 - The period holds just the scans from `--from` to `--to`. Sorting loses no sighting, and they reach
   the matching in order of their moments.
 
