@@ -9,11 +9,15 @@ supposedly retired equipment, with the sightings behind each finding.
 
 [example/report.txt](example/report.txt) is the report on those files.
 
-    assetscan REGISTER SCAN... [--from DATE] [--to DATE] [--all] [--json]
+    assetscan REGISTER SCAN... [--check-ins FILE]... [--from DATE] [--to DATE] [--all] [--json]
 
-The period includes both dates, and by default covers every scan. A finding lists the period's five
+The period includes both dates, and by default covers every row. A finding lists the period's five
 latest sightings. `--all` lists all of them, and the equipment that's in order too, and `--json`
 prints everything as JSON.
+
+Give `--check-ins` before each file of machines that reported in by themselves. It's written like a
+scan file, and its rows are sightings like any others, but they scan no site. So one laptop that
+reports in from Bath doesn't make the rest of Bath missing.
 
 The exit code is 0 if nothing needs attention, 1 if something does, 2 if the input can't be used,
 and 3 if the report couldn't be written. A million sightings take about 7 seconds and 800 MB, or

@@ -6,7 +6,9 @@ pub data ScannedSite { name: Text, days: Set<time.Date> = Set(), sightings: Int 
 
 pub spec fn was_scanned(site_key: Text, sightings: [Sighting], period: Period) -> Bool {
   any sighting in sightings {
-    sighting.site.key == site_key and period.first <= sighting.time.date <= period.last
+    sighting.source == :scan
+      and sighting.site.key == site_key
+      and period.first <= sighting.time.date <= period.last
   }
 }
 
@@ -16,7 +18,7 @@ pub fn scanned_sites(sightings: [Sighting], period: Period) -> Map<Text, Scanned
 
   var scanned = Map<Text, ScannedSite>()
   for sighting in sightings {
-    if not period.has(sighting) { continue }
+    if sighting.source != :scan or not period.has(sighting) { continue }
     edit site = scanned.get_or_insert(sighting.site.key, ScannedSite { name: sighting.site.name })
     _ = site.days.add(sighting.time.date)
     if not sighting.is_empty_scan() { site.sightings += 1 }

@@ -1,6 +1,6 @@
-import ./examples { day, seen }
+import ./examples { checked_in, day, seen }
 
-test "a site is scanned by any row in the period, even one that found nothing" {
+test "a site is scanned by any scan row in the period, even one that found nothing" {
   sightings = [
     seen("S1", "Bath", "03"),
     seen("S1", "Leeds", "04"),
@@ -12,4 +12,15 @@ test "a site is scanned by any row in the period, even one that found nothing" {
     ScannedSite { name: "Leeds", days: Set.of([day(4), day(5)]), sightings: 2 },
     ScannedSite { name: "York", days: Set.of([day(4)]), sightings: 0 },
   ]
+}
+
+test "a check-in scans no site, and isn't counted at one that was scanned" {
+  sightings = [
+    checked_in("S1", "Bath"),
+    checked_in("", "York"),
+    seen(""),
+    checked_in("S2", at: "05"),
+  ]
+  expect scanned_sites(sightings, Period { first: day(4), last: day(5) }).values()
+    == [ScannedSite { name: "Leeds", days: Set.of([day(4)]), sightings: 0 }]
 }

@@ -27,9 +27,14 @@ pub fn seen(words: Str, site: Str = "Leeds", at: Str = "04") -> Sighting {
     time: ScanTime.parse("2027-01-{at}") else panic("a test gives a real time"),
     site: Site(site),
     identifiers: identifiers(words),
+    source: :scan,
     file: "scan.csv",
     line: 2,
   }
+}
+
+pub fn checked_in(words: Str, site: Str = "Leeds", at: Str = "04") -> Sighting {
+  Sighting { ..seen(words, site, at), source: :check_in }
 }
 
 pub fn day(n: Int) -> time.Date { time.Date.of(2027, 1, n) else panic("January has that day") }

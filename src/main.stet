@@ -1,4 +1,4 @@
-// assetscan REGISTER SCAN...
+// assetscan REGISTER SCAN... [--check-ins FILE]...
 //
 // Reads the files, and prints the report. No other module uses a port.
 import cli
@@ -10,7 +10,7 @@ import ./findings
 import ./links { Rows }
 import ./register { Entry }
 import ./report
-import ./scans { Period, Sighting }
+import ./scans { Period, Sighting, Source }
 import ./sheet { BadInput }
 
 // Reconciles an equipment register with the results of discovery scans. Both are CSV files.
@@ -18,16 +18,21 @@ import ./sheet { BadInput }
 data Options {
   register: cli.File,
   scans: ScanFiles,
-  from: time.Date?,  // the period's first day (the earliest scan's, by default)
-  to: time.Date?,    // the period's last day (the latest scan's, by default)
-  all: Bool,         // list every sighting, and the equipment that's in order too
-  json: Bool,        // print everything as JSON
+  check_ins: List<cli.File>,  // sightings that don't count as a scan of their site
+  from: time.Date?,           // the period's first day (the earliest row's, by default)
+  to: time.Date?,             // the period's last day (the latest row's, by default)
+  all: Bool,                  // list every sighting, and the equipment that's in order too
+  json: Bool,                 // print everything as JSON
 } where not (from is some(first) and to is some(last) and first > last), "--from is after --to"
 
 type ScanFiles = List<cli.File> where it.size > 0
 
 Options is cli.Cli {
-  register as "REGISTER", scans as "SCAN", from as "--from DATE", to as "--to DATE"
+  register as "REGISTER",
+  scans as "SCAN",
+  check_ins as "--check-ins FILE",
+  from as "--from DATE",
+  to as "--to DATE"
 }
 
 // Each case holds the message for the user.
@@ -47,36 +52,48 @@ fn read_register(file: cli.File) -> List<Entry> {
 }
 
 // A pattern such as *.csv names the register too, and then each entry would be its own sighting.
-fn refuse_register_as_scan(options: Options) {
-  for file in options.scans {
-    is_register = io.is_same_file(options.register.path(), file.path()) catch e {
-      fail Failure.bad_input(e.unquoted())
-    }
+// It can name the check-ins as well, which would then scan their sites.
+fn refuse_files_with_two_roles(options: Options) {
+  refuse_among(options.scans, [options.register], "this is the register, and not a scan")
+  refuse_among(options.check_ins, [options.register], "this is the register, and not check-ins")
+  refuse_among(options.check_ins, options.scans, "this is given both as a scan and as check-ins")
+}
 
-    if is_register {
-      fail Failure.bad_input("{file.text()}: this is the register, and not a scan")
+fn refuse_among(files: [cli.File], unwanted: [cli.File], reason: Str) {
+  unwanted_ids = Set.of(unwanted.filter_map(file => id_of(file)))
+  for file in files {
+    if id_of(file) is some(id) and unwanted_ids.has(id) {
+      fail Failure.bad_input("{file.text()}: {reason}")
     }
   }
 }
 
-fn read_scans(files: [cli.File]) -> List<Sighting> {
+// This is the same by whatever name a file is given. A missing file is reported when it's read.
+fn id_of(file: cli.File) -> (Int, Int)? {
+  stat = try (io.stat(file.path()) catch e { fail Failure.bad_input(e.unquoted()) })
+  (stat.device, stat.inode)
+}
+
+fn read_sightings(options: Options) -> List<Sighting> {
   claim if succeeds { scans.is_in_time_order(result) }
 
   var sightings = List<Sighting>()
-  for file in files {
-    text = read_text(file)
-    sightings.append(scans.parse(text, file.text()) catch e { fail in_file(file, e) })
-  }
-
+  for file in options.scans { sightings.append(read_sighting_file(file, :scan)) }
+  for file in options.check_ins { sightings.append(read_sighting_file(file, :check_in)) }
   scans.sort(edit sightings)
   sightings
 }
 
+fn read_sighting_file(file: cli.File, source: Source) -> List<Sighting> {
+  text = read_text(file)
+  scans.parse(text, file.text(), source) catch e { fail in_file(file, e) }
+}
+
 // Returns whether anything needs attention.
 fn run(options: Options) -> Bool {
-  refuse_register_as_scan(options)
+  refuse_files_with_two_roles(options)
   entries = read_register(options.register)
-  sightings = read_scans(options.scans)
+  sightings = read_sightings(options)
 
   // A report on no scans would have no findings, and look like good news.
   period = Period.of(sightings, options.from, options.to)

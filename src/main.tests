@@ -159,11 +159,15 @@ table Where | written: Str {
 
 type ScanRow { when: When, place: Where, marks: Marks }
 type ScanRows = List<ScanRow> where it.size <= 16
+type CheckInRows = List<ScanRow> where it.size <= 4
 type RegisterRows = List<DrawnEntry> where it.size <= 6
+
+fn ScanRow.line(self) -> Text { "{@when.written},{@place.written},{@marks.cells()}" }
 
 test "the order of the rows and of the files changes nothing but a sighting's file and line" (
   register: RegisterRows,
   scanned: ScanRows,
+  checked_in: CheckInRows,
   file_count: Few,
   seed: u32,
 ) with scenarios {
@@ -174,10 +178,12 @@ test "the order of the rows and of the files changes nothing but a sighting's fi
       "T{at},{entry.marks.cells()},{entry.place.name},{entry.status.name},{kind}"
     })
 
-    var scan_rows = scanned.map(row => "{row.when.written},{row.place.written},{row.marks.cells()}")
+    var scan_rows = scanned.map(row => row.line())
+    var check_in_rows = checked_in.map(row => row.line())
     write_csv("register.csv", register_heading, entry_rows)
     write_csv("scans.csv", scan_heading, scan_rows)
-    expected = reports_on(["scans.csv"])
+    write_csv("a.csv", scan_heading, check_in_rows)
+    expected = reports_on(["scans.csv", "--check-ins a.csv"])
 
     var rng = random.new(seed), files = List.filled_by(file_count, n => "scan{n}.csv")
     rng.shuffle(edit entry_rows)
@@ -187,7 +193,9 @@ test "the order of the rows and of the files changes nothing but a sighting's fi
     var dealt = List.filled(file_count, List<Text>())
     for row in scan_rows { dealt[rng.below(file_count)].push(row) }
     for at, file in files { write_csv(file, scan_heading, dealt[at]) }
-    expect reports_on(files) == expected
+    rng.shuffle(edit check_in_rows)
+    write_csv("z.csv", scan_heading, check_in_rows)
+    expect reports_on(["--check-ins z.csv"] + files) == expected
   })
 }
 
@@ -289,5 +297,67 @@ test "the register isn't taken for a scan, though it has a date" with scenarios 
     again = each("register.csv", "./register.csv")
     expect run_command("register.csv scans.csv {again}")
       == refusal("{again}: this is the register, and not a scan")
+  })
+}
+
+fn with_check_ins(scene: fn()) {
+  with_tool(() => {
+    write_csv("r.csv", "tag,serial,mac,site,status", [
+      "LT1,S1,,Leeds,active", "LT2,S2,,Bath,active", "LT3,S3,,Bath,active", "PC1,S4,,Leeds,active",
+    ])
+    write_csv("s.csv", "time,site,serial", ["2027-01-04 09:00,Leeds,S1"])
+    write_csv("a.csv", "time,site,serial", ["2027-01-05 09:00,Bath,S2"])
+    write_csv("b.csv", "time,site,serial", [
+      "2027-01-06 09:00,Bath,S1",
+      "2027-01-06 10:00,Leeds,S9",
+    ])
+    scene()
+  })
+}
+
+test "check-ins are sightings, but scan no site" with scenarios {
+  with_check_ins(() => {
+    arguments = "r.csv s.csv --check-ins a.csv --check-ins b.csv"
+    expect run_command(arguments) == CommandResult {
+      exit_code: 1,
+      stdout: """
+        Sites scanned from 2027-01-04 to 2027-01-06
+          Leeds  1 day  1 sighting
+
+        1 missing, 1 unregistered, 1 relocated, 0 retired in use, 0 unconfirmed, 1 not checked, 1 in order
+
+        Missing (1)
+          PC1: registered at Leeds, but no scan in the period found it
+
+        Unregistered (1)
+          serial S9: last seen at Leeds on 2027-01-06
+            b.csv:3  2027-01-06 10:00  Leeds  S9
+
+        Relocated (1)
+          LT1: registered at Leeds, but last seen at Bath on 2027-01-06
+            s.csv:2  2027-01-04 09:00  Leeds  S1  matched by serial
+            b.csv:2  2027-01-06 09:00  Bath   S1  matched by serial
+
+        Not checked (1)
+          LT3: registered at Bath, which wasn't scanned
+
+        """,
+    }
+
+    expect run_command("{arguments} --json").stdout.contains(`"scanned_sites":["Leeds"]`)
+  })
+}
+
+test "check-ins can't stand in for the scans, nor be a scan or the register" with scenarios {
+  with_check_ins(() => {
+    expect run_command("r.csv s.csv --check-ins a.csv --from 2027-01-05")
+      == refusal("there are no scans in the period")
+    expect run_command("r.csv --check-ins a.csv").exit_code == 2
+    folder = each("", "./")
+    expect run_command("r.csv s.csv a.csv --check-ins b.csv --check-ins {folder}a.csv")
+      == refusal("{folder}a.csv: this is given both as a scan and as check-ins")
+    expect run_command("r.csv s.csv --check-ins {folder}r.csv")
+      == refusal("{folder}r.csv: this is the register, and not check-ins")
+    expect run_command("r.csv s.csv --check-ins x") == refusal("x: no such file or folder")
   })
 }

@@ -22,7 +22,11 @@ fn entries_from(drawn: [DrawnEntry]) -> List<Entry> {
 fn sightings_from(drawn: [DrawnSighting]) -> List<Sighting> {
   var sightings = List.filled_by(drawn.size, at => {
     time = "0{drawn[at].day}" + if drawn[at].has_time { " 09:00" } else { "" }
-    Sighting { ..seen(drawn[at].marks.words(), drawn[at].place.name, time), line: at }
+    Sighting {
+      ..seen(drawn[at].marks.words(), drawn[at].place.name, time),
+      source: drawn[at].source,
+      line: at,
+    }
   })
 
   scans.sort(edit sightings)
@@ -118,11 +122,29 @@ test "nothing is missing if its site wasn't scanned, or if its serial was seen" 
   for finding in audit.findings {
     if finding.verdict != :missing { continue }
     lost = entries[finding.machine]
-    expect during.any(sighting => sighting.site == lost.site)
+    expect during.any(sighting => sighting.site == lost.site and sighting.source == :scan)
     if lost.identifiers.serial is some(serial) {
       expect not during.any(sighting => sighting.identifiers.serial == serial)
     }
   }
+}
+
+test "a check-in counts as a scan row would, except in whether equipment is missing" (
+  register: List<DrawnEntry>,
+  scanned: List<DrawnSighting>,
+) {
+  entries = entries_from(register)
+  as_given = sightings_from(scanned)
+  as_scans = as_given.map(sighting => Sighting { ..sighting, source: :scan })
+  expect without_missing(audit_of(entries, as_given))
+    == without_missing(audit_of(entries, as_scans))
+}
+
+fn without_missing(audit: Audit) -> List<Finding> {
+  audit.findings.map(finding => {
+    if finding.verdict != :missing { return finding }
+    Finding { ..finding, verdict: :not_scanned, related: [] }
+  })
 }
 
 test "nothing is unregistered if the register has its serial" (

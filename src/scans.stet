@@ -22,14 +22,25 @@ fn parse_moment(date: time.Date, after_date: Str) -> Moment? {
     else time.parse("{date}T{clock}:00Z")
 }
 
-pub data Sighting { time: ScanTime, site: Site, identifiers: Identifiers, file: Text, line: Size }
+// A scan looks for everything at a site. A check-in is one machine reporting itself, and says
+// nothing about the others there.
+pub type Source = scan | check_in
+
+pub data Sighting {
+  time: ScanTime,
+  site: Site,
+  identifiers: Identifiers,
+  source: Source,
+  file: Text,
+  line: Size,
+}
 
 // A row with just a time and a site records a scan that found nothing.
 pub fn Sighting.is_empty_scan(self) -> Bool {
   @identifiers.is_empty() and @identifiers.ignored.is_empty()
 }
 
-pub fn parse(text: Str, file: Str) -> List<Sighting> {
+pub fn parse(text: Str, file: Str, source: Source = :scan) -> List<Sighting> {
   var sightings = List<Sighting>()
   sheet.each_row(text, [:time, :site], [], row => {
     written = row.required(:time)
@@ -38,6 +49,7 @@ pub fn parse(text: Str, file: Str) -> List<Sighting> {
         else fail row.problem("\"{written}\" isn't a time like 2027-01-31 or 2027-01-31T09:30:00Z"),
       site: Site(row.required(:site)),
       identifiers: row.identifiers(),
+      source,
       file,
       line: row.line,
     })
@@ -81,9 +93,12 @@ spec fn is_between(sighting: Sighting, from: time.Date?, to: time.Date?) -> Bool
     and not (to is some(last) and sighting.time.date > last)
 }
 
-// An end that isn't given is the earliest or latest scan. Returns none if no scan is in the period.
+// An end that isn't given is the earliest or latest sighting, which may be a check-in. Returns none
+// if no scan is in the period.
 pub fn Period.of(sightings: [Sighting], from: time.Date?, to: time.Date?) -> Period? {
-  claim (result is not none) == any sighting in sightings { is_between(sighting, from, to) }
+  claim (result is not none)
+    == any sighting in sightings { sighting.source == :scan and is_between(sighting, from, to) }
+
   claim if result is some(period) {
     every sighting in sightings {
       (period.first <= sighting.time.date <= period.last) == is_between(sighting, from, to)
@@ -92,5 +107,6 @@ pub fn Period.of(sightings: [Sighting], from: time.Date?, to: time.Date?) -> Per
 
   dates = sightings.map(sighting => sighting.time.date)
   period = Period { first: try (from else dates.min()), last: try (to else dates.max()) }
-  if sightings.any(sighting => period.has(sighting)) { period } else { none }
+  is_scanned = sightings.any(sighting => sighting.source == :scan and period.has(sighting))
+  if is_scanned { period } else { none }
 }

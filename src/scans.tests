@@ -1,4 +1,4 @@
-import ./examples { day }
+import ./examples { checked_in, day, seen }
 import ./sheet { BadInput }
 
 test "a time may be written in several ways" {
@@ -66,4 +66,11 @@ test "a period has to have a scan in it" {
   expect Period.of(sightings, day(5), day(8)) is none
   expect Period.of(sightings, day(10), none) is none
   expect Period.of([], none, none) is none
+}
+
+test "check-ins help to set a period, but aren't enough for one" {
+  sightings = [checked_in("S1", at: "02"), seen("S1"), checked_in("S1", at: "09")]
+  expect Period.of(sightings, none, none) == Period { first: day(2), last: day(9) }
+  expect Period.of(sightings, day(5), none) is none
+  expect Period.of(sightings, none, day(3)) is none
 }

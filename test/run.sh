@@ -37,6 +37,14 @@ ln -s register.csv link.csv
 expect_exit 2 "$PROGRAM" register.csv scans.csv link.csv
 expect_text err 'this is the register'
 
+printf 'time,site,serial\n2027-01-05,Leeds,S1\n' > check-ins.csv
+expect_exit 0 "$PROGRAM" register.csv scans.csv --check-ins check-ins.csv --from 2027-01-05
+expect_text out '1 in order'
+
+ln -s check-ins.csv other-name.csv
+expect_exit 2 "$PROGRAM" register.csv scans.csv other-name.csv --check-ins check-ins.csv
+expect_text err 'both as a scan and as check-ins'
+
 if [ -w /dev/full ]; then
   expect_exit 3 sh -c '"$0" register.csv scans.csv > /dev/full' "$PROGRAM"
   expect_text err 'the report is incomplete'
