@@ -52,12 +52,12 @@ a serial, other addresses, and then host names. Placeholders such as "To Be Fill
 
 | The report says | When |
 |-|-|
-| Missing | Active equipment wasn't seen in the period, though its site was scanned |
+| Missing | Active equipment wasn't seen in the period, though a scan of its site could have found it |
 | Unregistered | A machine that was seen in the period has no entry |
 | Relocated | Its last sighting in the period was at another site |
 | Retired, but still seen | It was seen in the period, and after `retired_on` if that's given |
 | Unconfirmed | A sighting could be the entry's, but only a discounted identifier says so |
-| Not checked | It wasn't seen, but its site wasn't scanned or it has no usable identifier |
+| Not checked | It wasn't seen, but its site wasn't scanned, the scans there don't report its kinds of identifier, or it has no usable one |
 
 ## What's proved and what's tested
 The proofs start from the rows as they were read, and end at the findings that the report is written

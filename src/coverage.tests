@@ -9,7 +9,12 @@ test "a site is scanned by any scan row in the period, even one that found nothi
     seen("S1", "Hull", "06"),
   ]
   expect scanned_sites(sightings, Period { first: day(4), last: day(5) }).values() == [
-    ScannedSite { name: "Leeds", days: Set.of([day(4), day(5)]), sightings: 2 },
+    ScannedSite {
+      name: "Leeds",
+      days: Set.of([day(4), day(5)]),
+      sightings: 2,
+      kinds: Set.of([Kind.serial]),
+    },
     ScannedSite { name: "York", days: Set.of([day(4)]), sightings: 0 },
   ]
 }
@@ -23,4 +28,16 @@ test "a check-in scans no site, and isn't counted at one that was scanned" {
   ]
   expect scanned_sites(sightings, Period { first: day(4), last: day(5) }).values()
     == [ScannedSite { name: "Leeds", days: Set.of([day(4)]), sightings: 0 }]
+}
+
+test "a site's kinds of identifier are the valid ones in its scans during the period" {
+  sightings = [
+    seen("S1", at: "03"),
+    seen("S1", "York"),
+    checked_in("S1"),
+    seen("@1 localhost"),
+    seen(""),
+  ]
+  scanned = scanned_sites(sightings, Period { first: day(4), last: day(5) })
+  expect scanned["leeds"].kinds.keys() == [:address]
 }

@@ -5,13 +5,34 @@ pub spec fn is_during(at: Size, rows: Rows, period: Period) -> Bool {
   at < rows.sightings.size and period.first <= rows.sightings[at].time.date <= period.last
 }
 
-// The finding is about an entry whose site was scanned during the period, and whose machine has no
-// sighting in it.
-spec fn is_fairly_missing(finding: Finding, rows: Rows, period: Period, fleet: Fleet) -> Bool {
-  finding.machine < rows.entries.size
-    and finding.machine < fleet.machines.size
-    and rows.entries[finding.machine].site is some(site)
+// The entry has an identifier of this kind in the register, or its machine had one on any date that
+// isn't discounted.
+spec fn is_known_by(kind: Kind, entry: Size, rows: Rows, fleet: Fleet) -> Bool {
+  entry < rows.entries.size and entry < fleet.machines.size and any identifier: Identifier {
+    identifier.kind == kind
+      and (rows.entries[entry].identifiers.has(identifier)
+        or (not fleet.discounted.has(identifier) and any at in fleet.machines[entry].sightings {
+          at < rows.sightings.size and rows.sightings[at].identifiers.has(identifier)
+        }))
+  }
+}
+
+// The entry's site was scanned during the period, by scans that either reported a kind of
+// identifier that it's known by, or found nothing at all.
+spec fn could_be_found(entry: Size, rows: Rows, period: Period, fleet: Fleet) -> Bool {
+  entry < rows.entries.size
+    and rows.entries[entry].site is some(site)
     and was_scanned(site.key, rows.sightings, period)
+    and (found_nothing(site.key, rows.sightings, period) or any kind: Kind {
+      is_known_by(kind, entry, rows, fleet) and reported(site.key, kind, rows.sightings, period)
+    })
+}
+
+// The finding is about an entry that a scan could have found, and whose machine has no sighting in
+// the period.
+spec fn is_fairly_missing(finding: Finding, rows: Rows, period: Period, fleet: Fleet) -> Bool {
+  finding.machine < fleet.machines.size
+    and could_be_found(finding.machine, rows, period, fleet)
     and every at in fleet.machines[finding.machine].sightings {
       at < rows.sightings.size and not (period.first <= rows.sightings[at].time.date <= period.last)
     }
@@ -71,7 +92,13 @@ spec fn counts_for(entry: Entry, at: Size, rows: Rows, period: Period) -> Bool {
 }
 
 // The verdict that an entry's own sightings call for, if nothing leaves a doubt.
-spec fn due_verdict(entry: Entry, listed: [Size], rows: Rows, period: Period) -> Verdict {
+spec fn due_verdict(
+  entry: Entry,
+  listed: [Size],
+  is_findable: Bool,
+  rows: Rows,
+  period: Period,
+) -> Verdict {
   if any at in listed { counts_for(entry, at, rows, period) } {
     if entry.status == :retired { return :retired_in_use }
     if entry.site is none { return :present }
@@ -91,11 +118,7 @@ spec fn due_verdict(entry: Entry, listed: [Size], rows: Rows, period: Period) ->
     return :untraceable
   }
 
-  if entry.site is some(site) and was_scanned(site.key, rows.sightings, period) {
-    :missing
-  } else {
-    :not_scanned
-  }
+  if is_findable { :missing } else { :not_scanned }
 }
 
 // The sighting has an identifier that may stand for the entry, and that one is discounted.
@@ -121,7 +144,8 @@ spec fn has_due_verdict(
         counts_for(entry, at, rows, period) and shares_discounted(finding.machine, at, rows, fleet)
       }
   } else {
-    finding.verdict == due_verdict(entry, finding.sightings, rows, period)
+    is_findable = could_be_found(finding.machine, rows, period, fleet)
+    finding.verdict == due_verdict(entry, finding.sightings, is_findable, rows, period)
   }
 }
 

@@ -1,8 +1,8 @@
 // Decides what to say about each register entry, and about each machine that has none.
 part finding_rules
 
-import ./coverage { ScannedSite, was_scanned }
-import ./identifiers { Identifier }
+import ./coverage { ScannedSite, found_nothing, is_coverage_of, reported, was_scanned }
+import ./identifiers { Identifier, Kind }
 import ./leads { Leads, clues_to, is_of_an_entry, may_stand_for, serial_behind }
 import ./links { Rows }
 import ./machines { Fleet, are_different, is_ascending, machine_at }
@@ -15,9 +15,9 @@ pub table Verdict | needs_attention: Bool {
   unregistered    | true
   relocated       | true
   retired_in_use  | true
-  unconfirmed     | true  // The entry may have been seen, by a discounted identifier.
-  unpaired        | true  // The machine may be registered, under a discounted identifier.
-  not_scanned     | false
+  unconfirmed     | true   // The entry may have been seen, by a discounted identifier.
+  unpaired        | true   // The machine may be registered, under a discounted identifier.
+  not_scanned     | false  // No scan of the entry's site could have found it.
   untraceable     | false  // The entry has no identifier that a scan could find.
   present         | false
   dormant         | false  // It's stored or retired, and wasn't seen.
@@ -148,7 +148,7 @@ fn entry_finding(
   scanned: Map<Text, ScannedSite>,
 ) -> Finding {
   proved require machines.is_grouping_of(fleet, rows)
-  proved require every key: Text { scanned.has(key) == was_scanned(key, rows.sightings, period) }
+  proved require is_coverage_of(scanned, rows.sightings, period)
   proved require leads.are_real(rows, fleet, period) and leads.are_complete(rows, fleet, period)
   claim is_judged_rightly(result, rows, period, fleet)
   claim result.machine == at and lists_its_machine(result, rows, fleet)
@@ -164,7 +164,7 @@ fn entry_finding(
   led_to = leads.possible_sightings(clues, machine.identity.serial)
   possible = led_to.filter(sighting => shows_use(entry, rows.sightings[sighting], period))
   verdict: Verdict = if possible.is_empty() {
-    judge(entry, sightings, rows, period, scanned)
+    judge(at, sightings, rows, period, fleet, scanned)
   } else {
     :unconfirmed
   }
@@ -255,15 +255,19 @@ fn sightings_among(carriers: [Size], rows: Rows) -> List<Size> {
 
 // Goes by the entry's own sightings, which may be of any date.
 fn judge(
-  entry: Entry,
+  at: Size,
   listed: [Size],
   rows: Rows,
   period: Period,
+  fleet: Fleet,
   scanned: Map<Text, ScannedSite>,
 ) -> Verdict {
-  proved require every key: Text { scanned.has(key) == was_scanned(key, rows.sightings, period) }
-  claim result == due_verdict(entry, listed, rows, period)
+  proved require is_coverage_of(scanned, rows.sightings, period)
+  require at < rows.entries.size and at < fleet.machines.size
+  claim result
+    == due_verdict(rows.entries[at], listed, could_be_found(at, rows, period, fleet), rows, period)
 
+  entry = rows.entries[at]
   if is_in_use(entry, listed, rows, period) {
     if entry.status == :retired { return :retired_in_use }
     return if has_moved(entry, listed, rows, period) { :relocated } else { :present }
@@ -271,7 +275,19 @@ fn judge(
 
   if entry.status != :active { return :dormant }
   if entry.identifiers.is_empty() { return :untraceable }
-  if entry.site is some(site) and scanned.has(site.key) { :missing } else { :not_scanned }
+  home = entry.site else return :not_scanned
+  site = scanned.get(home.key) else return :not_scanned
+  if site.could_find(kinds_known_by(at, rows, fleet)) { :missing } else { :not_scanned }
+}
+
+// Returns the kinds of identifier that a scan could find an entry by.
+fn kinds_known_by(entry: Size, rows: Rows, fleet: Fleet) -> List<Kind> {
+  require entry < rows.entries.size and entry < fleet.machines.size
+  claim every kind: Kind { result.has(kind) == is_known_by(kind, entry, rows, fleet) }
+
+  trusted = fleet.machines[entry].identifiers(rows.sightings)
+    .filter(identifier => not fleet.discounted.has(identifier))
+  (rows.entries[entry].identifiers.list() + trusted).map(identifier => identifier.kind)
 }
 
 // Whether any of these sightings is in the period, and after the entry's retirement if it has one.

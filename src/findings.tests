@@ -1,4 +1,4 @@
-import ./examples { day, entry, seen }
+import ./examples { checked_in, day, entry, seen }
 
 // The period is January 4 to 8.
 fn verdicts(entries: [Entry], sightings: [Sighting]) -> List<Verdict> {
@@ -12,6 +12,34 @@ test "equipment is missing only if its site was scanned during the period" {
   expect verdicts(laptop, [seen("", "Leeds", each("03 23:59", "09"))]) == [:not_scanned]
   expect verdicts(laptop, [seen("", "York")]) == [:not_scanned]
   expect verdicts([Entry { ..laptop[0], site: none }], [seen("")]) == [:not_scanned]
+}
+
+test "equipment is missing only if its site's scans report a kind of identifier that it has" {
+  (registered, other) = (each("S1", "@1", "desk"), each("S2", "@2", "kiosk"))
+  is_same_kind = (registered, other) is ("S1", "S2") | ("@1", "@2") | ("desk", "kiosk")
+  expect verdicts([entry("A", registered)], [seen(other)])[0]
+    == if is_same_kind { :missing } else { :not_scanned }
+}
+
+test "a row of placeholders, or an empty one among others, could find nothing" {
+  laptop = [entry("A", "S1 desk")]
+  expect verdicts(laptop, [seen("localhost")]) == [:not_scanned]
+  expect verdicts(laptop, [seen(""), seen("@2")]) == [:not_scanned, :unregistered]
+}
+
+test "a check-in changes nothing about what its site's scans could find" {
+  laptop = [entry("A", "S1")]
+  expect verdicts(laptop, [seen("@2"), checked_in("S3")])[0] == :not_scanned
+  expect verdicts(laptop, [seen(""), checked_in("@2")])[0] == :missing
+}
+
+test "equipment is known by what its machine had on any date, unless that's discounted" {
+  laptop = [entry("A", "S1")]
+  expect verdicts(laptop, [seen("S1 @1", at: "01"), seen("@2")])[0] == :missing
+  expect verdicts(laptop, [seen("@2"), checked_in("S1 @1", "York", "09")])[0] == :missing
+  shared_dock = [seen("S1 @9", at: "01"), seen("S2 @9", at: "02"), seen("@2")]
+  expect verdicts(laptop, shared_dock)[0] == :not_scanned
+  expect verdicts([entry("A", "S1 @9")], shared_dock)[0] == :missing
 }
 
 test "only a sighting during the period makes equipment present" {
@@ -132,5 +160,8 @@ test "a laptop isn't missing because it borrowed a dock that another was scanned
   expect verdicts(laptops, history + [seen("@1"), seen("@2")]) == [:present, :unconfirmed]
   expect verdicts(laptops, history + [seen("@1"), seen("@2 bob")])
     == [:present, :unconfirmed, :unpaired]
-  expect verdicts(laptops, history + [seen("@1")]) == [:present, :missing]
+  expect verdicts(laptops, history + [seen("S1 @1")]) == [:present, :missing]
+
+  // B's address is discounted, so it's known by its serial alone.
+  expect verdicts(laptops, history + [seen("@1")]) == [:present, :not_scanned]
 }

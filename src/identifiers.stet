@@ -75,6 +75,16 @@ pub fn Identifiers.list(self) -> List<Identifier> {
   all
 }
 
+pub fn Identifiers.has_kind(self, kind: Kind) -> Bool {
+  claim result == any identifier: Identifier { identifier.kind == kind and @has(identifier) }
+
+  match kind {
+    :serial => @serial is not none
+    :address => not @addresses.is_empty()
+    :host => @host is not none
+  }
+}
+
 pub fn Identifiers.is_empty(self) -> Bool {
   @serial is none and @addresses.is_empty() and @host is none
 }

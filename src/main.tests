@@ -361,3 +361,45 @@ test "check-ins can't stand in for the scans, nor be a scan or the register" wit
     expect run_command("r.csv s.csv --check-ins x") == refusal("x: no such file or folder")
   })
 }
+
+test "equipment isn't missing from scans that don't report its kinds of identifier" with scenarios {
+  with_tool(() => {
+    write_csv("r.csv", "tag,serial,mac,site,status", [
+      "LT1,S1,,Leeds,active",
+      "LT2,S2,,Leeds,active",
+      "LT3,S3,,York,active",
+      "LT4,S4,,Leeds,active",
+      "PR1,,00:80:77:00:00:01,Leeds,active",
+    ])
+    write_csv("s.csv", "time,site,serial,mac", [
+      "2026-12-10 09:00,Leeds,S2,3c:22:fb:00:00:02",
+      "2026-12-11 09:00,Leeds,S4,",
+      "2027-01-05 09:00,Leeds,,00:80:77:00:00:01",
+      "2027-01-05 09:00,York,,",
+    ])
+    expect run_command("r.csv s.csv --from 2027-01-01") == CommandResult {
+      exit_code: 1,
+      stdout: """
+        Sites scanned from 2027-01-01 to 2027-01-05
+          Leeds  1 day  1 sighting
+          York   1 day  0 sightings
+
+        2 missing, 0 unregistered, 0 relocated, 0 retired in use, 0 unconfirmed, 2 not checked, 1 in order
+
+        Missing (2)
+          LT2: registered at Leeds, but no scan in the period found it
+            s.csv:2  2026-12-10 09:00  Leeds  S2 3c:22:fb:00:00:02  matched by serial, outside the period
+          LT3: registered at York, but no scan in the period found it
+
+        Not checked (2)
+          LT1: registered at Leeds, whose scans don't report its kinds of identifier
+          LT4: registered at Leeds, whose scans don't report its kinds of identifier
+            s.csv:3  2026-12-11 09:00  Leeds  S4  matched by serial, outside the period
+
+        """,
+    }
+
+    document = json.parse(run_command("r.csv s.csv --from 2027-01-01 --json").stdout)
+    expect document.at("findings").item(0).at("verdict").text() == "not_scanned"
+  })
+}

@@ -186,6 +186,8 @@ fn explanation(audit: Audit, finding: Finding) -> Text {
     :relocated | :retired_in_use => "{standing(entry)}, but {last_seen}"
     :unconfirmed => "{standing(entry)}, and only a discounted identifier was seen"
     :not_scanned if entry.site is none => "has no site in the register, and wasn't seen"
+    :not_scanned if entry.site is some(site) and audit.scanned.has(site.key) =>
+      "{standing(entry)}, whose scans don't report its kinds of identifier"
     :not_scanned => "{standing(entry)}, which wasn't scanned"
     :untraceable => "has no usable serial, address or host name in the register"
     :present | :dormant | :unregistered | :unpaired => "{standing(entry)}, and {last_seen}"

@@ -83,3 +83,25 @@ test "sharing docks makes no laptop unregistered, nor missing unless it's taken 
 }
 
 fn dock_word(dock: Few?) -> Text { dock.map(n => " @9{n}") else "" }
+
+type Reported { serial: Bool, address: Bool, name: Bool }
+
+fn Reported.words(self, laptop: Int) -> Text {
+  [(@serial, "S{laptop}"), (@address, "@{laptop}"), (@name, "pc{laptop}")]
+    .filter(((is_reported, _)) => is_reported)
+    .map(((_, word)) => word)
+    .join(" ")
+}
+
+// Each source gives its own choice of identifiers. The scan has a row for all that's connected,
+// with a placeholder for a name if it has nothing better.
+test "a laptop that's connected isn't missing, whatever the register and the scans leave out" (
+  registered: [Reported; 3],
+  history: [Reported; 3],
+  scan: Reported,
+) {
+  entries = List.filled_by(3, at => entry("T{at + 1}", registered[at].words(at + 1)))
+  sightings = List.filled_by(3, at => sighting_of(at + 1, history[at].words(at + 1), 1))
+    + List.filled_by(3, at => sighting_of(at + 1, scan.words(at + 1) + " localhost", 4))
+  expect not audit_of(entries, sightings).findings.any(finding => finding.verdict == :missing)
+}
