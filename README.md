@@ -56,8 +56,19 @@ a serial, other addresses, and then host names. Placeholders such as "To Be Fill
 | Unregistered | A machine that was seen in the period has no entry |
 | Relocated | Its last sighting in the period was at another site |
 | Retired, but still seen | It was seen in the period, and after `retired_on` if that's given |
-| Unconfirmed | A sighting could be the entry's, but only a discounted identifier says so |
+| Unconfirmed | A sighting could be the entry's, but only a discounted identifier says so. Or all that show it in use are doubtful |
 | Not checked | It wasn't seen, but its site wasn't scanned, the scans there don't report its kinds of identifier, or it has no usable one |
+
+A sighting is doubtful if it lacks the entry's own serial, and has another name or address than the
+entry's own. Those are the ones in the register, and the ones seen with its registered serial or a
+registered address. NOTES.md has the exact rule.
+
+## Limits
+- A cloned serial can go unnoticed. Two PCs that have it are one machine, unless they were scanned
+  at the very same moment.
+- An unregistered dock still stands for its laptop if its next user gives no name, or if the laptop
+  has no name of its own to compare. So a stolen laptop can be in order. Registering docks prevents
+  this.
 
 ## What's proved and what's tested
 The proofs start from the rows as they were read, and end at the findings that the report is written

@@ -128,8 +128,16 @@ spec fn shares_discounted(entry: Size, at: Size, rows: Rows, fleet: Fleet) -> Bo
   }
 }
 
-// An entry gets the verdict that's due. It's unconfirmed instead only if it wasn't seen, and the
-// finding shows other sightings that would count for it, each with a discounted identifier of its.
+// Some sighting shows the finding's entry in use, and isn't doubtful.
+spec fn has_good_evidence(finding: Finding, rows: Rows, period: Period, fleet: Fleet) -> Bool {
+  rows.entries.get(finding.machine) is some(entry) and any at in finding.sightings {
+    counts_for(entry, at, rows, period) and not is_doubtful(at, finding.machine, rows, fleet)
+  }
+}
+
+// An entry gets the verdict that's due, unless it was seen and every sighting that counts for it is
+// doubtful. Otherwise it's unconfirmed only if it wasn't seen, and the finding shows other
+// sightings that would count for it, each with a discounted identifier of its.
 spec fn has_due_verdict(
   finding: Finding,
   entry: Entry,
@@ -137,7 +145,10 @@ spec fn has_due_verdict(
   period: Period,
   fleet: Fleet,
 ) -> Bool {
-  if finding.verdict == :unconfirmed {
+  if any at in finding.sightings { counts_for(entry, at, rows, period) }
+      and not has_good_evidence(finding, rows, period, fleet) {
+    finding.verdict == :unconfirmed and finding.related.size == 0
+  } else if finding.verdict == :unconfirmed {
     every at in finding.sightings { not counts_for(entry, at, rows, period) }
       and finding.related.size > 0
       and every at in finding.related {

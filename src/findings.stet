@@ -1,6 +1,7 @@
 // Decides what to say about each register entry, and about each machine that has none.
 part finding_rules
 
+import ./confirmation { is_confirmed_by, is_doubtful }
 import ./coverage { ScannedSite, found_nothing, is_coverage_of, reported, was_scanned }
 import ./identifiers { Identifier, Kind }
 import ./leads { Leads, clues_to, is_of_an_entry, may_stand_for, serial_behind }
@@ -15,7 +16,7 @@ pub table Verdict | needs_attention: Bool {
   unregistered    | true
   relocated       | true
   retired_in_use  | true
-  unconfirmed     | true   // The entry may have been seen, by a discounted identifier.
+  unconfirmed     | true   // Only doubtful sightings or discounted identifiers show the entry.
   unpaired        | true   // The machine may be registered, under a discounted identifier.
   not_scanned     | false  // No scan of the entry's site could have found it.
   untraceable     | false  // The entry has no identifier that a scan could find.
@@ -29,7 +30,8 @@ pub data Finding {
   machine: Size,
   // The machine's sightings at any date, and for a dock, those of the machines that used it.
   sightings: List<Size> = [],
-  // Sightings that aren't the machine's, but have its entry's identifiers.
+  // Sightings that aren't the machine's, but have its entry's identifiers. An unconfirmed finding
+  // has none just when it's the machine's sightings that are doubtful.
   related: List<Size> = [],
   possible_entry: Size? = none,
 }
@@ -110,6 +112,12 @@ pub fn reconcile(rows: Rows, period: Period) -> Audit {
   }
 
   claim every finding in result.findings {
+    if finding.verdict is :present | :relocated | :retired_in_use {
+      has_good_evidence(finding, rows, period, result.fleet)
+    }
+  }
+
+  claim every finding in result.findings {
     if finding.verdict == :unregistered { has_no_registered_serial(finding, rows) }
   }
 
@@ -154,13 +162,21 @@ fn entry_finding(
   claim result.machine == at and lists_its_machine(result, rows, fleet)
   claim if result.verdict == :missing { is_fairly_missing(result, rows, period, fleet) }
   claim if result.verdict == :missing { was_really_not_seen(at, rows, period, fleet) }
+  claim if result.verdict is :present | :relocated | :retired_in_use {
+    has_good_evidence(result, rows, period, fleet)
+  }
+
   claim result.verdict != :unregistered
 
   entry = rows.entries[at]
   machine = fleet.machines[at]
   sightings = if entry.is_dock { dock_sightings(rows, fleet, at) } else { machine.sightings }
-  was_seen = is_in_use(entry, sightings, rows, period)
-  clues = if was_seen { List<Identifier>() } else { clues_to(at, rows, fleet) }
+  in_use = sightings.filter(sighting => shows_use(entry, rows.sightings[sighting], period))
+  if not in_use.is_empty() and not is_confirmed_by(in_use, at, rows, fleet) {
+    return Finding { verdict: :unconfirmed, machine: at, sightings }
+  }
+
+  clues = if in_use.is_empty() { clues_to(at, rows, fleet) } else { List<Identifier>() }
   led_to = leads.possible_sightings(clues, machine.identity.serial)
   possible = led_to.filter(sighting => shows_use(entry, rows.sightings[sighting], period))
   verdict: Verdict = if possible.is_empty() {

@@ -1,4 +1,5 @@
 import ./examples { checked_in, day, entry, seen }
+import ./register { Status }
 
 // The period is January 4 to 8.
 fn verdicts(entries: [Entry], sightings: [Sighting]) -> List<Verdict> {
@@ -164,4 +165,56 @@ test "a laptop isn't missing because it borrowed a dock that another was scanned
 
   // B's address is discounted, so it's known by its serial alone.
   expect verdicts(laptops, history + [seen("@1")]) == [:present, :not_scanned]
+}
+
+test "a sighting with another name or address doesn't confirm an entry" {
+  status = each(Status.all)
+  site = each("Leeds", "York")
+  expect verdicts([entry("A", "@1 desk", status: status)], [seen("@2 desk", site)])
+    == [:unconfirmed]
+  expect verdicts(
+    [entry("A", "S1", status: status)],
+    [seen("S1 @9 ann", at: "01"), seen("@9 guest", site)],
+  ) == [:unconfirmed]
+}
+
+test "a sighting contradicts only the kinds of identifier that the entry has of its own" {
+  expect verdicts([entry("A", "desk")], [seen("@1 desk", at: "01"), seen("@2 desk")]) == [:present]
+  expect verdicts([entry("A", "S1")], [seen("S1 @9", at: "01"), seen("@9 guest")]) == [:present]
+  expect verdicts([entry("A", "@1 desk")], [seen(each("desk", "@1 kiosk", "@1 @2"))]) == [:present]
+}
+
+test "an entry's own identifiers come from its serial and its addresses, and go no further" {
+  pc = [entry("A", "@1 desk")]
+  expect verdicts(pc, [seen("@2 desk"), seen("@1 @2", at: "09")]) == [:present]
+  expect verdicts(pc, [seen("S1 @1", at: "01"), seen("S1 @2 kiosk")]) == [:present]
+  expect verdicts(pc, [seen("S1 @2 desk")]) == [:unconfirmed]
+  expect verdicts(pc, [seen("@1 @2", at: "01"), seen("@2 @3", at: "02"), seen("@3")])
+    == [:unconfirmed]
+}
+
+test "a discounted identifier neither contradicts an entry nor vouches for a sighting" {
+  other = seen("S2 @9", at: "01")
+  expect verdicts([entry("A", "S1 @1 desk")], [seen("S1 @9", at: "01"), other, seen("@9 desk")])
+    == [:present]
+  expect verdicts([entry("A", "S1 @9 desk")], [other, seen("@2 desk")]) == [:present]
+  expect verdicts([entry("A", "S1 @1 @9 desk")], [other, seen("@2 @9 desk")]) == [:unconfirmed]
+  expect verdicts([entry("A", "S1 @1 desk"), entry("B", "S1")], [seen("S1 @2 desk")])[0]
+    == :unconfirmed
+}
+
+test "one good sighting confirms an entry, if it's one that shows the entry in use" {
+  pc = entry("A", "@1 desk")
+  sightings = [seen("@1", at: "05"), seen("@2 desk", "York", "06")]
+  expect verdicts([pc], sightings) == [:relocated]
+  expect verdicts([pc], [seen("@1", at: "03"), sightings[1]]) == [:unconfirmed]
+  expect verdicts([Entry { ..pc, status: :retired, retired_on: day(4) }], sightings)
+    == [:retired_in_use]
+  expect verdicts([Entry { ..pc, status: :retired, retired_on: day(5) }], sightings)
+    == [:unconfirmed]
+}
+
+test "a registered dock's sightings are never doubtful" {
+  dock = Entry { ..entry("D", "S9 @9 hub"), is_dock: true }
+  expect verdicts([dock], [seen("@9 guest")]) == [:present, :unregistered]
 }

@@ -403,3 +403,83 @@ test "equipment isn't missing from scans that don't report its kinds of identifi
     expect document.at("findings").item(0).at("verdict").text() == "not_scanned"
   })
 }
+
+test "a guest on a stolen laptop's dock doesn't put it in order" with scenarios {
+  with_tool(() => {
+    write_csv("r.csv", "tag,serial,mac,hostname,site,status", [
+      "LT1,S1,3c:22:fb:00:00:01,lt-ann,Leeds,active",
+      "LT2,S2,3c:22:fb:00:00:02,lt-bob,Leeds,active",
+    ])
+    write_csv("s.csv", scan_heading, [
+      "2026-12-10 09:00,Leeds,S1,80:6d:97:00:00:09,lt-ann",
+      "2026-12-11 09:00,Leeds,S2,3c:22:fb:00:00:22,lt-cat",
+      "2027-01-05 09:00,Leeds,,80:6d:97:00:00:09,guest-pc",
+      "2027-01-05 10:00,Leeds,,3c:22:fb:00:00:22,lt-cat",
+    ])
+    expect run_command("r.csv s.csv --from 2027-01-01 --all") == CommandResult {
+      exit_code: 1,
+      stdout: """
+        Sites scanned from 2027-01-01 to 2027-01-05
+          Leeds  1 day  2 sightings
+
+        0 missing, 0 unregistered, 0 relocated, 0 retired in use, 1 unconfirmed, 0 not checked, 1 in order
+
+        Unconfirmed (1)
+          LT1: registered at Leeds, but was seen only with another name or address
+            s.csv:2  2026-12-10 09:00  Leeds  S1 80:6d:97:00:00:09 lt-ann  matched by serial, outside the period
+            s.csv:4  2027-01-05 09:00  Leeds  80:6d:97:00:00:09 guest-pc   matched by address
+
+        In order (1)
+          LT2: registered at Leeds, and last seen at Leeds on 2027-01-05
+            s.csv:3  2026-12-11 09:00  Leeds  S2 3c:22:fb:00:00:22 lt-cat  matched by serial, outside the period
+            s.csv:5  2027-01-05 10:00  Leeds  3c:22:fb:00:00:22 lt-cat     matched by address
+
+        """,
+    }
+
+    document = json.parse(run_command("r.csv s.csv --from 2027-01-01 --json").stdout)
+    expect document.at("findings").item(0).at("verdict").text() == "unconfirmed"
+  })
+}
+
+test "a replacement that takes a PC's name doesn't confirm it" with scenarios {
+  with_tool(() => {
+    write_csv("r.csv", "tag,mac,hostname,site,status,retired_on", [
+      "LT1,3c:22:fb:00:00:01,lt-ann,Leeds,active,",
+      "PC1,00:1b:21:00:00:01,reception,Leeds,active,",
+      "PC2,00:1b:21:00:00:02,files,Leeds,retired,2027-01-04",
+      "PC3,,kiosk,Leeds,active,",
+    ])
+    write_csv("s.csv", "time,site,mac,hostname", [
+      "2027-01-04 08:00,Leeds,00:1b:21:00:00:02,files",
+      "2027-01-04 09:00,Leeds,3c:22:fb:00:00:01,lt-ann",
+      "2027-01-05 09:00,York,3c:22:fb:00:00:11,lt-ann",
+      "2027-01-05 10:00,Leeds,00:1b:21:00:00:77,reception",
+      "2027-01-05 11:00,Leeds,00:1b:21:00:00:88,files",
+      "2027-01-05 12:00,Leeds,00:1b:21:00:00:99,kiosk",
+    ])
+    expect run_command("r.csv s.csv") == CommandResult {
+      exit_code: 1,
+      stdout: """
+        Sites scanned from 2027-01-04 to 2027-01-05
+          Leeds  2 days  5 sightings
+          York   1 day   1 sighting
+
+        0 missing, 0 unregistered, 1 relocated, 0 retired in use, 2 unconfirmed, 0 not checked, 1 in order
+
+        Relocated (1)
+          LT1: registered at Leeds, but last seen at York on 2027-01-05
+            s.csv:3  2027-01-04 09:00  Leeds  3c:22:fb:00:00:01 lt-ann  matched by address
+            s.csv:4  2027-01-05 09:00  York   3c:22:fb:00:00:11 lt-ann  matched by host name
+
+        Unconfirmed (2)
+          PC1: registered at Leeds, but was seen only with another name or address
+            s.csv:5  2027-01-05 10:00  Leeds  00:1b:21:00:00:77 reception  matched by host name
+          PC2: retired on 2027-01-04, but was seen only with another name or address
+            s.csv:2  2027-01-04 08:00  Leeds  00:1b:21:00:00:02 files  matched by address
+            s.csv:6  2027-01-05 11:00  Leeds  00:1b:21:00:00:88 files  matched by host name
+
+        """,
+    }
+  })
+}

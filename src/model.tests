@@ -3,7 +3,7 @@
 import ./drawn { DrawnEntry, Marks, Place, Several }
 import ./examples { day, entry, seen }
 import ./findings { reconcile }
-import ./identifiers { Identifier, Identifiers }
+import ./identifiers { Identifier, Identifiers, Kind }
 import ./links { Rows }
 import ./register { Entry }
 import ./scans { Period, Sighting }
@@ -159,6 +159,34 @@ fn Model.doubts(self, at: Size, row: Size) -> List<Identifier> {
   })
 }
 
+// The values of one kind that these rows have, without the discounted ones.
+fn Model.values(self, rows: [Size], kind: Kind) -> Set<Text> {
+  Set.of(
+    rows
+      .flat_map(row => @carried[row].list())
+      .filter(each => each.kind == kind and not @discounted.has(each))
+      .map(each => each.value)
+  )
+}
+
+fn Model.have_in_common(self, some_rows: [Size], other_rows: [Size], kind: Kind) -> Bool {
+  @values(some_rows, kind).has_any(@values(other_rows, kind))
+}
+
+fn Model.is_doubtful(self, at: Size, row: Size) -> Bool {
+  own = @with_joined([at]).filter(
+    each => each == at
+      or @have_in_common([each], [at], :serial)
+      or @have_in_common([each], [at], :address)
+  )
+  if @have_in_common([row], own, :serial) { return false }
+  [Kind.host, Kind.address].any(
+    kind => not @values([row], kind).is_empty()
+      and not @values(own, kind).is_empty()
+      and not @have_in_common([row], own, kind)
+  )
+}
+
 fn Model.is_unconfirmed(self, at: Size) -> Bool {
   registered = @entries[at]
   first_day = if registered.status == :retired and registered.retired_on is some(last) {
@@ -175,7 +203,12 @@ fn Model.is_unconfirmed(self, at: Size) -> Bool {
     and counted.any(
       row => @carried[row].addresses.any(address => registered.identifiers.addresses.has(address))
     )
-  if uses_dock or counted.any(row => @labels[row] == @labels[at]) { return false }
+  if uses_dock { return false }
+  in_use = counted.filter(row => @labels[row] == @labels[at])
+  if not in_use.is_empty() {
+    return not registered.is_dock and in_use.all(row => @is_doubtful(at, row))
+  }
+
   counted.any(
     row => @doubts(at, row).any(doubt => doubt.kind == :serial or @tags([row]).is_empty())
   )

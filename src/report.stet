@@ -184,6 +184,8 @@ fn explanation(audit: Audit, finding: Finding) -> Text {
   match finding.verdict {
     :missing => "{standing(entry)}, but no scan in the period found it"
     :relocated | :retired_in_use => "{standing(entry)}, but {last_seen}"
+    :unconfirmed if finding.related.is_empty() =>
+      "{standing(entry)}, but was seen only with another name or address"
     :unconfirmed => "{standing(entry)}, and only a discounted identifier was seen"
     :not_scanned if entry.site is none => "has no site in the register, and wasn't seen"
     :not_scanned if entry.site is some(site) and audit.scanned.has(site.key) =>

@@ -105,3 +105,22 @@ test "a laptop that's connected isn't missing, whatever the register and the sca
     + List.filled_by(3, at => sighting_of(at + 1, scan.words(at + 1) + " localhost", 4))
   expect not audit_of(entries, sightings).findings.any(finding => finding.verdict == :missing)
 }
+
+type Guest { number: Few, day: Day, has_serial: Bool, has_address: Bool }
+type Guests = List<Guest> where it.size <= 8
+
+test "a stolen laptop isn't in use because guests with names use its dock" (
+  registered: Reported,
+  guests: Guests,
+) {
+  var sightings = [sighting_of(1, "S1 @1 @91 pc1", 1)] + guests.map(guest => {
+    words = Reported { serial: guest.has_serial, address: guest.has_address, name: true }.words(
+      guest.number + 1
+    )
+    sighting_of(guest.number + 1, "{words} @91", guest.day)
+  })
+
+  scans.sort(edit sightings)
+  expect audit_of([entry("T1", registered.words(1))], sightings).findings[0].verdict is not :present
+    | :relocated
+}
