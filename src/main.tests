@@ -483,3 +483,12 @@ test "a replacement that takes a PC's name doesn't confirm it" with scenarios {
     }
   })
 }
+
+test "a USB-C dock that's in use isn't missing" with scenarios {
+  with_tool(() => {
+    expect counts_on(
+      ["A,S1,,,Leeds,active,Laptop", "D,DS1,000000000009,,Leeds,active,USB-C dock"],
+      ["2027-01-04,Leeds,S1,000000000009,"],
+    ) == "2 in order"
+  })
+}
