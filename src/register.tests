@@ -39,3 +39,36 @@ test "the kind column marks docks" {
   text = "tag,mac,site,status,Type\nA,,,active,Laptop\nB,,,active,Docking station\nC,,,active,dock"
   expect parse(text).map(entry => entry.is_dock) == [false, true, true]
 }
+
+table KindWord | written: Str | is_dock: Bool {
+  dock         | "dock"       | true
+  docks        | "Docks"      | true
+  docking      | "DOCKING"    | true
+  station      | "station"    | false
+  usb          | "USB"        | false
+  docker       | "Docker"     | false
+  paddock      | "paddock"    | false
+  undocking    | "undocking"  | false
+  numbered     | "dock2"      | false
+  accented     | "docké"      | false
+}
+
+table Gap   | written: Str {
+  space     | " "
+  hyphen    | "-"
+  slash     | "/"
+  comma     | ", "
+  bracket   | " ("
+  long_dash | "—"
+}
+
+fn is_dock_kind(kind: Str) -> Bool {
+  parse("tag,mac,site,status,kind\nA,,,active,\"{kind}\"")[0].is_dock
+}
+
+test "a kind marks a dock just when one of its whole words does" (parts: List<(KindWord, Gap)>) {
+  kind = parts.map(((word, gap)) => "{word.written}{gap.written}").join("")
+  expect is_dock_kind(kind) == parts.any(((word, _)) => word.is_dock)
+}
+
+expect is_dock_kind("DockingStation")
