@@ -1,9 +1,8 @@
 # Notes
 
 ## Open questions
-- **Which words and headings should be understood?** Only "dock" and "docking station" mark a dock,
-  so a "USB-C dock" can be missing while it's in use. Only one column of addresses is read, so a
-  "Wireless MAC" beside "MAC" is ignored. Neither gives a warning.
+- **Which headings should be understood?** Only one column of addresses is read, so a
+  "Wireless MAC" beside "MAC" is ignored, with no warning.
 
 ## Rules that must always hold
 1. Two sightings with different valid serial numbers are never called one machine, even through a
@@ -73,6 +72,9 @@
 - Which scan is later goes by the moment, with its offset, and not by the time as it's written.
 - If a machine may be several entries, the report names one: by its most trusted identifier, and
   then the last tag.
+- A word in `kind` ends at anything but a letter or a digit, and its case doesn't matter. So "USB-C
+  Dock", "dock/hub" and "Laptop with dock" mark a dock, and "Docker host" doesn't. "DockingStation"
+  marks one too.
 - A dock's finding lists the sightings of whatever used it, which still count for their own machines.
 - An entry with no site is never missing or relocated. Stored equipment is never missing.
 - "Lost", "stolen", "disposed" and "decommissioned" mean retired. "Spare", "in stock", "in storage"

@@ -34,7 +34,7 @@ needs at least one of the columns `serial`, `mac` and `hostname`, and a `mac` ce
 | | `site` | May be empty |
 | | `status` | `active`, `stored` or `retired` |
 | | `retired_on`, `description` | Optional |
-| | `kind` | Optional. A `dock` is found wherever its address is, whichever laptop used it |
+| | `kind` | Optional. The word "dock", "docks" or "docking" marks a dock, which is found wherever its address is, whichever laptop used it |
 | Scan | `time` | `2027-01-04`, `2027-01-04 09:30` or `2027-01-04T09:30:00+01:00` |
 | | `site` | A row with only a time and a site records a scan that found nothing |
 

@@ -98,11 +98,23 @@ pub fn Identifiers.sort_key(self) -> (Str, [Text], Str) {
 pub fn bare_word(text: Str) -> Text {
   var word = ""
   for c in text.chars {
-    if unicode.is_letter(c) or unicode.is_digit(c) { word.push_char(c.lower_ascii()) }
+    if is_in_a_word(c) { word.push_char(c.lower_ascii()) }
   }
 
   word
 }
+
+// The same, but any other character ends a word.
+pub fn bare_words(text: Str) -> List<Text> {
+  var spaced = ""
+  for c in text.chars {
+    spaced.push_char(if is_in_a_word(c) { c.lower_ascii() } else { ' ' })
+  }
+
+  spaced.words().map(word => "{word}")
+}
+
+fn is_in_a_word(c: Char) -> Bool { unicode.is_letter(c) or unicode.is_digit(c) }
 
 // What people and scanners write in a cell when they have no value, as bare words.
 const blanks: List<Text> = [

@@ -1,7 +1,7 @@
 // The register, which says what the company owns.
 import time
 import unicode
-import ./identifiers { Identifiers, bare_word }
+import ./identifiers { Identifiers, bare_word, bare_words }
 import ./sheet { Row }
 import ./sites { Site }
 
@@ -49,8 +49,13 @@ fn parse_entry(row: Row) -> Entry {
     status: parse_status(row),
     retired_on: parse_retirement(row),
     description: row.get(:description),
-    is_dock: bare_word(row.get(:kind)) is "dock" | "dockingstation",
+    is_dock: names_a_dock(row.get(:kind)),
   }
+}
+
+fn names_a_dock(kind: Str) -> Bool {
+  bare_word(kind) is "dock" | "dockingstation"
+    or bare_words(kind).any(word => word is "dock" | "docks" | "docking")
 }
 
 fn parse_status(row: Row) -> Status {
