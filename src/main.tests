@@ -492,3 +492,42 @@ test "a USB-C dock that's in use isn't missing" with scenarios {
     ) == "2 in order"
   })
 }
+
+test "a laptop is found by the address under Wireless MAC" with scenarios {
+  with_tool(() => {
+    write_csv("r.csv", "tag,MAC,Wireless MAC,site,status", [
+      "A,000000000001,000000000002,Leeds,active",
+    ])
+    write_csv("s.csv", scan_heading, ["2027-01-04,Leeds,,000000000002,"])
+    expect counts_for("r.csv s.csv") == "1 in order"
+  })
+}
+
+test "docks and adapters are read as other tools name them" with scenarios {
+  with_tool(() => {
+    write_csv("r.csv", "tag,kind,serial,MAC,Wireless MAC,site,status", [
+      "D1,USB-C Dock,DS1,80:6d:97:00:00:09,,Leeds,active",
+      "LT1,Laptop,S1,,,Leeds,active",
+      "LT2,Laptop,S2,3c:22:fb:00:00:02,3c:22:fb:00:00:22,Leeds,active",
+      "SV1,Docker host,S3,00:1b:21:00:00:03,,Leeds,active",
+    ])
+    write_csv("s.csv", "time,site,serial,Ethernet MAC address,Wi-Fi MAC,Switch MAC", [
+      "2027-01-05 09:00,Leeds,S1,80:6d:97:00:00:09,,00:1c:0e:00:00:01",
+      "2027-01-05 10:00,Leeds,,,3c:22:fb:00:00:22,00:1c:0e:00:00:01",
+      "2027-01-05 11:00,Leeds,,00:1b:21:00:00:03,,00:1c:0e:00:00:01",
+    ])
+    expect run_command("r.csv s.csv") == CommandResult {
+      exit_code: 0,
+      stdout: """
+        Sites scanned from 2027-01-05 to 2027-01-05
+          Leeds  1 day  3 sightings
+
+        0 missing, 0 unregistered, 0 relocated, 0 retired in use, 0 unconfirmed, 0 not checked, 4 in order
+
+        Discounted identifiers (1)
+          address 80:6d:97:00:00:09 belongs to a registered dock
+
+        """,
+    }
+  })
+}
