@@ -1,8 +1,10 @@
 // Tries the readers on text that a person would read as the same, or as no value at all.
 import unicode
+import ./drawn { Marks, Several }
 import ./identifiers { Identifiers }
 import ./register
 import ./scans
+import ./sheet { BadInput }
 
 fn characters_where(is_wanted: fn(Char) -> Bool) -> List<Char> {
   List.filled_by(0x110000, code => Char.of(u32(code))).filter_map(c => c).filter(is_wanted)
@@ -64,4 +66,59 @@ test "files that look the same are read the same" (disguises: List<Disguise>) {
     """
   expect register.parse(disguised(entries, disguises)) == register.parse(entries)
   expect scans.parse(disguised(sightings, disguises), "a.csv") == scans.parse(sightings, "a.csv")
+}
+
+table Heading  | written: Str  | is_own: Bool {
+  wireless     | "Wireless"    | true
+  wifi         | "Wi-Fi"       | true
+  plain_wifi   | "wifi"        | true
+  wlan         | "WLAN"        | true
+  wired        | "Wired"       | true
+  ethernet     | "ETHERNET"    | true
+  lan          | "LAN"         | true
+  switch       | "Switch"      | false
+  vlan         | "VLAN"        | false
+  access_point | "Wireless AP" | false
+}
+
+table Ending  | written: Str   | is_address: Bool {
+  mac         | " MAC"         | true
+  mac_address | " MAC address" | true
+  underscored | "_mac_address" | true
+  vendor      | " MAC vendor"  | false
+  nothing     | ""             | false
+}
+
+type AddressColumn { heading: Heading, ending: Ending, marks: Marks }
+
+// The cell has up to two addresses, among words that aren't.
+fn AddressColumn.cell(self) -> Text { @marks.words().replace("@", "00000000000") }
+
+test "both files read a machine's own addresses from any columns, as if they were in one" (
+  plain: Several?,
+  columns: List<AddressColumn>,
+) {
+  var headings = "", cells = "", own = List<Text>()
+  if plain is some(end) {
+    own.push(end.zero_pad(12))
+    headings.add(",MAC address")
+    cells.add(",{end.zero_pad(12)}")
+  }
+
+  for column in columns {
+    headings.add(",{column.heading.written}{column.ending.written}")
+    cells.add(",{column.cell()}")
+    if column.heading.is_own and column.ending.is_address { own.push(column.cell()) }
+  }
+
+  text = "tag,status,time,site{headings}\nA,active,2027-01-04,Leeds{cells}"
+  if own.is_empty() {
+    expect register.parse(text) fails BadInput { line: 1, .. }
+    expect scans.parse(text, "a.csv") fails BadInput { line: 1, .. }
+    return
+  }
+
+  expected = Identifiers.parse("", own.join(";"), "")
+  expect register.parse(text)[0].identifiers == expected
+  expect scans.parse(text, "a.csv")[0].identifiers == expected
 }
