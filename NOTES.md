@@ -1,8 +1,7 @@
 # Notes
 
 ## Open questions
-- **Which headings should be understood?** Only one column of addresses is read, so a
-  "Wireless MAC" beside "MAC" is ignored, with no warning.
+None.
 
 ## Rules that must always hold
 1. Two sightings with different valid serial numbers are never called one machine, even through a

@@ -27,6 +27,8 @@ and 3 if the report couldn't be written. A million sightings take about 7 second
 Both kinds are UTF-8 CSV, with headings. Case and punctuation in a heading don't matter, common
 ones such as "Asset tag" and "MAC address" are understood, and other columns are ignored. Each file
 needs at least one of the columns `serial`, `mac` and `hostname`, and a `mac` cell may list several.
+Columns headed Wireless, Wi-Fi, WLAN, Wired, Ethernet or LAN, and then "MAC" or "MAC address", hold
+addresses too, beside `mac` or in its place. Others, such as "Switch MAC", are ignored.
 
 | File | Column | |
 |-|-|-|

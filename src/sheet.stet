@@ -20,11 +20,15 @@ pub table Column | other_headings: Str {
 // Why a file can't be used. No row is ever skipped, since that could make equipment look missing.
 pub data BadInput { line: Size, message: Text }
 
-pub data Row { line: Size, cells: [Text], positions: read Map<Column, Size> }
+// Where a file's columns are. Each adapter, such as the wireless one, may have its own for
+// addresses.
+pub data Layout { positions: Map<Column, Size>, adapters: List<Size> }
+
+pub data Row { line: Size, cells: [Text], layout: read Layout }
 
 // Returns the cell without the space around it, or "" if the file has no such column.
 pub fn Row.get(self, column: Column) -> Str {
-  at = @positions.get(column) else return ""
+  at = @layout.positions.get(column) else return ""
   @cells[at].trim()
 }
 
@@ -35,7 +39,9 @@ pub fn Row.required(self, column: Column) -> Str {
 }
 
 pub fn Row.identifiers(self) -> Identifiers {
-  Identifiers.parse(@get(:serial), @get(:mac), @get(:hostname))
+  var addresses: Text = @get(:mac)
+  for at in @layout.adapters { addresses.add(";{@cells[at]}") }
+  Identifiers.parse(@get(:serial), addresses, @get(:hostname))
 }
 
 pub fn Row.problem(self, message: Str) -> BadInput { BadInput { line: @line, message } }
@@ -47,9 +53,9 @@ pub fn each_row(text: Str, required: [Column], optional: [Column], handle: fn(Ro
   var reader = csv.reader(visible, csv.guess_separator(visible))
   if not next_row(edit reader) { fail BadInput { line: 1, message: "the file is empty" } }
   width = reader.row.size
-  positions = find_columns(reader.row, reader.line, required, optional)
+  layout = find_columns(reader.row, reader.line, required, optional)
   while next_row(edit reader) {
-    row = Row { line: reader.line, cells: reader.row, positions }
+    row = Row { line: reader.line, cells: reader.row, layout }
     if row.cells.size != width {
       fail row.problem("expected {width} cells, but found {row.cells.size}")
     }
@@ -82,12 +88,7 @@ fn next_row(edit reader: csv.Reader) -> Bool {
 
 const identifier_columns: List<Column> = [:serial, :mac, :hostname]
 
-fn find_columns(
-  headings: [Text],
-  line: Size,
-  required: [Column],
-  optional: [Column],
-) -> Map<Column, Size> {
+fn find_columns(headings: [Text], line: Size, required: [Column], optional: [Column]) -> Layout {
   var positions = Map<Column, Size>()
   for column in required + optional + identifier_columns {
     match columns_headed(headings, column) {
@@ -99,11 +100,24 @@ fn find_columns(
     }
   }
 
-  if not identifier_columns.any(column => positions.has(column)) {
+  var adapters = List<Size>()
+  for at, heading in headings {
+    if names_an_adapter(heading) { adapters.push(at) }
+  }
+
+  if adapters.is_empty() and not identifier_columns.any(column => positions.has(column)) {
     fail BadInput { line, message: "there's no serial, mac or hostname column" }
   }
 
-  positions
+  Layout { positions, adapters }
+}
+
+const adapter_names: List<Text> = ["wireless", "wifi", "wlan", "wired", "ethernet", "lan"]
+
+// A heading such as "Switch MAC" gives another device's address, which would join unrelated rows.
+fn names_an_adapter(heading: Str) -> Bool {
+  word = bare_word(heading)
+  adapter_names.any(name => word == "{name}mac" or word == "{name}macaddress")
 }
 
 // A column's own name wins, so that a file can have both "Site" and "Location".
