@@ -531,3 +531,28 @@ test "docks and adapters are read as other tools name them" with scenarios {
     }
   })
 }
+
+test "a time may have an offset and no seconds" with scenarios {
+  with_tool(() => {
+    write_csv("r.csv", "tag,serial,site,status", ["LT1,S1,Paris,active"])
+    write_csv("s.csv", "time,site,serial", [
+      "2027-01-05T09:00Z,Leeds,S1", "2027-01-05T09:30+01:00,Paris,S1",
+    ])
+    expect run_command("r.csv s.csv") == CommandResult {
+      exit_code: 1,
+      stdout: """
+        Sites scanned from 2027-01-05 to 2027-01-05
+          Leeds  1 day  1 sighting
+          Paris  1 day  1 sighting
+
+        0 missing, 0 unregistered, 1 relocated, 0 retired in use, 0 unconfirmed, 0 not checked, 0 in order
+
+        Relocated (1)
+          LT1: registered at Paris, but last seen at Leeds on 2027-01-05
+            s.csv:3  2027-01-05T09:30+01:00  Paris  S1  matched by serial
+            s.csv:2  2027-01-05T09:00Z       Leeds  S1  matched by serial
+
+        """,
+    }
+  })
+}
