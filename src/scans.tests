@@ -13,6 +13,33 @@ test "a time may be written in several ways" {
     == ScanTime { written, date: day(4), moment, has_time_of_day: true }
 }
 
+type Hour = Int where 0 <= it <= 23
+type Minute = Int where 0 <= it <= 59
+type Offset = unstated | utc | east(Hour, Minute) | west(Hour, Minute)
+
+fn clock(hour: Hour, minute: Minute) -> Text { "{hour.zero_pad(2)}:{minute.zero_pad(2)}" }
+
+test "a time is read as its moment, with or without seconds and an offset" (
+  has_t: Bool,
+  hour: Hour,
+  minute: Minute,
+  second: Minute?,
+  offset: Offset,
+) {
+  (zone, minutes_ahead): (Text, Int) = match offset {
+    :unstated => ("", 0)
+    :utc => ("Z", 0)
+    :east(hours, minutes) => ("+{clock(hours, minutes)}", 60 * hours + minutes)
+    :west(hours, minutes) => ("-{clock(hours, minutes)}", -60 * hours - minutes)
+  }
+
+  seconds = second.map(n => ":{n.zero_pad(2)}") else ""
+  written = "2027-01-04{if has_t { "T" } else { " " }}{clock(hour, minute)}{seconds}{zone}"
+  moment = day(4).start_of_day() + 1h * hour + 1m * (minute - minutes_ahead) + 1s * (second else 0)
+  expect ScanTime.parse(written)
+    == ScanTime { written, date: day(4), moment, has_time_of_day: true }
+}
+
 test "a date alone is the start of its day" {
   expect ScanTime.parse("2027-01-04") is some(time)
     and time.moment == day(4).start_of_day()
@@ -31,6 +58,11 @@ test "a time that could mean several things is refused" {
     "2027-01-04T25:00",
     "2027-01-0é",
     "2027-01-04x",
+    "2027-01-04T09Z",
+    "2027-01-04T09+01:00",
+    "2027-01-04T09:30.5Z",
+    "2027-01-04T09:30+01",
+    "2027-01-04T09:30+",
   )
   expect parse("time,site,mac\n{written},Leeds,", "a.csv") fails BadInput { line: 2, .. }
 }
