@@ -37,7 +37,7 @@ addresses too, beside `mac` or in its place. Others, such as "Switch MAC", are i
 | | `status` | `active`, `stored` or `retired` |
 | | `retired_on`, `description` | Optional |
 | | `kind` | Optional. The word "dock", "docks" or "docking" marks a dock, which is found wherever its address is, whichever laptop used it |
-| Scan | `time` | `2027-01-04`, `2027-01-04 09:30` or `2027-01-04T09:30:00+01:00` |
+| Scan | `time` | `2027-01-04`, `2027-01-04 09:30` or `2027-01-04T09:30:00+01:00`. Seconds and the offset are each optional |
 | | `site` | A row with only a time and a site records a scan that found nothing |
 
 ## Matching

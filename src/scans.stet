@@ -7,19 +7,26 @@ import ./sites { Site }
 // The date is the one that was written, so a scan at 23:00 belongs to that day in any time zone.
 pub data ScanTime { written: Text, date: time.Date, moment: Moment, has_time_of_day: Bool }
 
-// Reads 2027-01-04, 2027-01-04 09:30 or an RFC 3339 timestamp. With no offset, a time is in UTC.
+// Reads a date, or an RFC 3339 timestamp that may lack its seconds or its offset. With no offset, a
+// time is in UTC.
 pub fn ScanTime.parse(written: Str) -> ScanTime? {
   date = try time.Date.parse(written.first_bytes(10))
   moment = try parse_moment(date, written[10..])
   ScanTime { written, date, moment, has_time_of_day: written.size > 10 }
 }
 
+const offset_starts = ascii_set("Zz+-")
+
 fn parse_moment(date: time.Date, after_date: Str) -> Moment? {
   if after_date.is_empty() { return date.start_of_day() }
   clock = try (after_date.strip_prefix("T") else after_date.strip_prefix(" "))
-  time.parse("{date}T{clock}")
-    else time.parse("{date}T{clock}Z")
-    else time.parse("{date}T{clock}:00Z")
+  (local, offset) = if clock.find_in(offset_starts) is some(at) {
+    (clock[..at], clock[at..])
+  } else {
+    (clock, "Z")
+  }
+
+  time.parse("{date}T{local}{offset}") else time.parse("{date}T{local}:00{offset}")
 }
 
 // A scan looks for everything at a site. A check-in is one machine reporting itself, and says

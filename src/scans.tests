@@ -7,6 +7,8 @@ test "a time may be written in several ways" {
     "2027-01-04 09:30",
     "2027-01-04 09:30:00",
     "2027-01-04T10:30:00.0+01:00",
+    "2027-01-04T10:30:00+01",
+    "2027-01-04T10:30+01",
   )
   moment = day(4).start_of_day() + 9h + 30m
   expect ScanTime.parse(written)
@@ -61,7 +63,6 @@ test "a time that could mean several things is refused" {
     "2027-01-04T09Z",
     "2027-01-04T09+01:00",
     "2027-01-04T09:30.5Z",
-    "2027-01-04T09:30+01",
     "2027-01-04T09:30+",
   )
   expect parse("time,site,mac\n{written},Leeds,", "a.csv") fails BadInput { line: 2, .. }
