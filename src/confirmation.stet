@@ -65,20 +65,42 @@ pub fn is_confirmed_by(sightings: [Size], entry: Size, rows: Rows, fleet: Fleet)
 
   // An anchored sighting's identifiers are all the entry's own, which settles most entries quickly.
   if sightings.any(at => has_anchor(rows.sightings[at].identifiers, registered)) { return true }
-  own = own_identifiers(entry, rows, fleet)
-  own_kinds = Set.of(own.map(identifier => identifier.kind))
-  sightings.any(
-    at => not contradicts(trusted(rows.sightings[at].identifiers, fleet), own, own_kinds)
-  )
+  own = Own(own_identifiers(entry, rows, fleet))
+  for done, at in sightings {
+    invariant every earlier in sightings[..done] { is_doubtful(earlier, entry, rows, fleet) }
+
+    seen = rows.sightings[at].identifiers
+    listed = trusted(seen, fleet)
+    proof compares_as_specified(own, :serial, seen, listed, entry, rows, fleet)
+    proof compares_as_specified(own, :address, seen, listed, entry, rows, fleet)
+    proof compares_as_specified(own, :host, seen, listed, entry, rows, fleet)
+    if not own.contradicts(listed) { return true }
+  }
+
+  false
 }
 
-fn contradicts(seen: [Identifier], own: Set<Identifier>, own_kinds: Set<Kind>) -> Bool {
-  agreed = seen.filter(identifier => own.has(identifier)).map(identifier => identifier.kind)
-  not agreed.has(:serial) and seen.any(identifier => {
-    identifier.kind != :serial
-      and own_kinds.has(identifier.kind)
-      and not agreed.has(identifier.kind)
-  })
+type Own { identifiers: Set<Identifier>, kinds: Set<Kind> }
+  claim every kind: Kind {
+    @kinds.has(kind) == any identifier in @identifiers { identifier.kind == kind }
+  }
+
+fn Own.new(take identifiers: Set<Identifier>) -> Own {
+  Own { kinds: Set.of(identifiers.map(identifier => identifier.kind)), identifiers }
+}
+
+fn Own.contradicts(self, seen: [Identifier]) -> Bool {
+  not @agrees_in(:serial, seen) and (@disagrees_in(:host, seen) or @disagrees_in(:address, seen))
+}
+
+fn Own.agrees_in(self, kind: Kind, seen: [Identifier]) -> Bool {
+  seen.any(identifier => identifier.kind == kind and @identifiers.has(identifier))
+}
+
+fn Own.disagrees_in(self, kind: Kind, seen: [Identifier]) -> Bool {
+  @kinds.has(kind)
+    and seen.any(identifier => identifier.kind == kind)
+    and not @agrees_in(kind, seen)
 }
 
 fn own_identifiers(entry: Size, rows: Rows, fleet: Fleet) -> Set<Identifier> {
@@ -89,8 +111,17 @@ fn own_identifiers(entry: Size, rows: Rows, fleet: Fleet) -> Set<Identifier> {
 
   registered = trusted(rows.entries[entry].identifiers, fleet)
   var own = Set.of(registered)
-  for at in fleet.machines[entry].sightings {
-    seen = rows.sightings[at].identifiers
+  for done, sighting in fleet.machines[entry].sightings {
+    invariant every identifier: Identifier {
+      own.has(identifier)
+        == (registered.has(identifier) or any at in fleet.machines[entry].sightings[..done] {
+          at < rows.sightings.size
+            and has_trusted(rows.sightings[at].identifiers, identifier, fleet)
+            and is_anchored(rows.sightings[at].identifiers, rows.entries[entry].identifiers, fleet)
+        })
+    }
+
+    seen = rows.sightings[sighting].identifiers
     if has_anchor(seen, registered) { own.extend(trusted(seen, fleet)) }
   }
 
@@ -113,4 +144,40 @@ fn trusted(carried: Identifiers, fleet: Fleet) -> List<Identifier> {
   }
 
   carried.list().filter(identifier => not fleet.discounted.has(identifier))
+}
+
+proof fn compares_as_specified(
+  own: Own,
+  kind: Kind,
+  seen: Identifiers,
+  listed: [Identifier],
+  entry: Size,
+  rows: Rows,
+  fleet: Fleet,
+) {
+  require every identifier: Identifier {
+    own.identifiers.has(identifier) == is_own(identifier, entry, rows, fleet)
+  }
+
+  require every identifier: Identifier {
+    listed.has(identifier) == has_trusted(seen, identifier, fleet)
+  }
+
+  claim own.agrees_in(kind, listed) == has_own(seen, kind, entry, rows, fleet)
+  claim own.disagrees_in(kind, listed) == differs_in(seen, kind, entry, rows, fleet)
+
+  prove every identifier: Identifier {
+    if seen.has(identifier) and is_own(identifier, entry, rows, fleet) {
+      listed.has(identifier) and own.identifiers.has(identifier)
+    }
+  }
+
+  prove own.agrees_in(kind, listed) == has_own(seen, kind, entry, rows, fleet)
+  prove own.kinds.has(kind) == any identifier: Identifier {
+    identifier.kind == kind and is_own(identifier, entry, rows, fleet)
+  }
+
+  prove listed.any(identifier => identifier.kind == kind) == any identifier: Identifier {
+    identifier.kind == kind and has_trusted(seen, identifier, fleet)
+  }
 }

@@ -10,6 +10,17 @@ pub data ScannedSite {
   kinds: Set<Kind> = Set(),  // The kinds of identifier that its scans reported.
 }
 
+fn ScannedSite.add(edit self, sighting: Sighting) {
+  claim (@sightings == 0) == (old @sightings == 0 and sighting.is_empty_scan())
+  claim every kind: Kind {
+    @kinds.has(kind) == ((old @kinds).has(kind) or sighting.identifiers.has_kind(kind))
+  }
+
+  _ = @days.add(sighting.time.date)
+  if not sighting.is_empty_scan() { @sightings += 1 }
+  @kinds.extend(Kind.all.filter(kind => sighting.identifiers.has_kind(kind)))
+}
+
 // Scans that found nothing at all would have found any equipment, whatever it's known by.
 pub fn ScannedSite.could_find(self, known_by: [Kind]) -> Bool {
   @sightings == 0 or known_by.any(kind => @kinds.has(kind))
@@ -66,11 +77,7 @@ pub fn scanned_sites(sightings: [Sighting], period: Period) -> Map<Text, Scanned
 
     if sighting.source != :scan or not period.has(sighting) { continue }
     edit site = scanned.get_or_insert(sighting.site.key, ScannedSite { name: sighting.site.name })
-    _ = site.days.add(sighting.time.date)
-    if not sighting.is_empty_scan() { site.sightings += 1 }
-    for kind in Kind.all {
-      if sighting.identifiers.has_kind(kind) { _ = site.kinds.add(kind) }
-    }
+    site.add(sighting)
   }
 
   scanned

@@ -78,6 +78,9 @@ pub fn Identifiers.list(self) -> List<Identifier> {
 pub fn Identifiers.has_kind(self, kind: Kind) -> Bool {
   claim result == any identifier: Identifier { identifier.kind == kind and @has(identifier) }
 
+  prove if @serial is some(value) { @has(Identifier { kind: :serial, value }) }
+  prove if @addresses.first() is some(value) { @has(Identifier { kind: :address, value }) }
+  prove if @host is some(value) { @has(Identifier { kind: :host, value }) }
   match kind {
     :serial => @serial is not none
     :address => not @addresses.is_empty()
