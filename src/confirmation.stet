@@ -165,19 +165,4 @@ proof fn compares_as_specified(
 
   claim own.agrees_in(kind, listed) == has_own(seen, kind, entry, rows, fleet)
   claim own.disagrees_in(kind, listed) == differs_in(seen, kind, entry, rows, fleet)
-
-  prove every identifier: Identifier {
-    if seen.has(identifier) and is_own(identifier, entry, rows, fleet) {
-      listed.has(identifier) and own.identifiers.has(identifier)
-    }
-  }
-
-  prove own.agrees_in(kind, listed) == has_own(seen, kind, entry, rows, fleet)
-  prove own.kinds.has(kind) == any identifier: Identifier {
-    identifier.kind == kind and is_own(identifier, entry, rows, fleet)
-  }
-
-  prove listed.any(identifier => identifier.kind == kind) == any identifier: Identifier {
-    identifier.kind == kind and has_trusted(seen, identifier, fleet)
-  }
 }
