@@ -27,14 +27,35 @@ awk -v laptops="$laptops" '
 
 expect_summary() {
   code=0
-  "$PROGRAM" "$1" "$2" > out || code=$?
-  [ "$code" = 1 ] || { echo "$2: expected exit code 1, but got $code"; exit 1; }
-  grep -qxF "$3" out || { echo "$2: expected '$3', but got: $(head -20 out)"; exit 1; }
+  summary=$1
+  shift
+  "$PROGRAM" "$@" > out || code=$?
+  [ "$code" = 1 ] || { echo "$*: expected exit code 1, but got $code"; exit 1; }
+  grep -qxF "$summary" out || { echo "$*: expected '$summary', but got: $(head -20 out)"; exit 1; }
 }
 
 each=$((laptops / 100))
-expect_summary register.csv scans.csv "$each missing, $each unregistered, $each relocated, \
-$each retired in use, 0 unconfirmed, 0 not checked, $((laptops - 3 * each)) in order"
+expect_summary "$each missing, $each unregistered, $each relocated, \
+$each retired in use, 0 unconfirmed, 0 not checked, $((laptops - 3 * each)) in order" \
+  register.csv scans.csv
+
+# Every laptop at one site was replaced by one that took its name. The other sites only have
+# check-ins, each from a stranger.
+awk -v laptops="$laptops" 'BEGIN {
+  print "tag,MAC,hostname,site,status" > "replaced.csv"
+  print "time,site,Wi-Fi MAC,hostname" > "names.csv"
+  print "time,site,serial,mac" > "check-ins.csv"
+  for (n = 0; n < laptops; n++) {
+    printf "T%d,3c22fb%06x,lt-%d,site%d,active\n", n, n, n, n % 2 * (1 + n % 7) > "replaced.csv"
+    if (n % 2 == 0) for (day = 1; day <= 20; day++) {
+      printf "2027-01-%02dT09:00+01:00,site0,806d97%06x,lt-%d\n", day, n, n > "names.csv"
+    }
+  }
+  for (n = 1; n <= 7; n++) printf "2027-01-21,site%d,SN%d,906d97%06x\n", n, n, n > "check-ins.csv"
+}'
+expect_summary "0 missing, 7 unregistered, 0 relocated, 0 retired in use, \
+$((laptops / 2)) unconfirmed, $((laptops / 2)) not checked, 0 in order" \
+  replaced.csv names.csv --check-ins check-ins.csv
 
 # Each sighting shares an address with the next, and the two ends have different serials.
 awk -v links=$((laptops * 10)) 'BEGIN {
@@ -44,5 +65,6 @@ awk -v links=$((laptops * 10)) 'BEGIN {
   }
 }' > chain.csv
 echo tag,serial,site,status > empty.csv
-expect_summary empty.csv chain.csv \
-  "0 missing, 2 unregistered, 0 relocated, 0 retired in use, 0 unconfirmed, 0 not checked, 0 in order"
+expect_summary \
+  "0 missing, 2 unregistered, 0 relocated, 0 retired in use, 0 unconfirmed, 0 not checked, 0 in order" \
+  empty.csv chain.csv
