@@ -1,7 +1,10 @@
 # Notes
 
 ## Open questions
-None.
+- **Could a scan of serials have found a dock?** It counts as one that could, if the register gives
+  the dock a serial, since the ticket goes by kinds of identifier. But a scan usually reports the
+  laptop's serial, so a dock in use is missing where the scans give no addresses. A dock could
+  instead be known by its addresses alone.
 
 ## Rules that must always hold
 1. Two sightings with different valid serial numbers are never called one machine, even through a

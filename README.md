@@ -71,12 +71,14 @@ registered address. NOTES.md has the exact rule.
 - An unregistered dock still stands for its laptop if its next user gives no name, or if the laptop
   has no name of its own to compare. So a stolen laptop can be in order. Registering docks prevents
   this.
+- A replacement that takes a PC's name still stands for it if either has no address to compare, and
+  their serials don't tell them apart.
 
 ## What's proved and what's tested
 The proofs start from the rows as they were read, and end at the findings that the report is written
-from. Their exact words are in src/machine_rules.stet and src/finding_rules.stet. They don't show
-that a machine in the report is one real machine: an identifier that's shared, but never proves to
-be, still joins its sightings. NOTES.md has the cases.
+from. Their exact words are in src/machine_rules.stet, src/finding_rules.stet, src/coverage.stet and
+src/confirmation.stet. They don't show that a machine in the report is one real machine: an
+identifier that's shared, but never proves to be, still joins its sightings. NOTES.md has the cases.
 
 **Proved of the machines:**
 - No machine has two sightings with different valid serials, however the matches chain.
@@ -93,33 +95,41 @@ be, still joins its sightings. NOTES.md has the cases.
 - Each entry has one finding, and so does each other machine that was seen in the period.
 - A finding's own sightings are exactly its machine's, in order of time. A dock's also include every
   sighting of its addresses, though those belong to other machines or to none.
-- Equipment is called missing only if a scan in the period names its site, and none of its machine's
-  sightings is in the period. No sighting in the period has the serial that the register gives it.
-  A sighting that has its registered address or host name is of a machine with another serial or
-  another entry. The same goes for an identifier that it was seen with, if that was discounted only
-  because another of its rank disagreed.
+- Equipment is called missing only if its site has scan rows in the period, and either one has a
+  kind of identifier that it's known by, or they all found nothing. A check-in never counts as one.
+- Missing equipment's machine has no sighting in the period, and no sighting in the period has the
+  serial that the register gives it. One that has its registered address or host name is of a
+  machine with another serial or another entry. The same goes for an identifier that it was seen
+  with, if that was discounted only because another of its rank disagreed.
+- No entry is reported as present, relocated or retired but still seen unless a sighting that isn't
+  doubtful shows it in use. If some show it in use, it's unconfirmed just when they're all doubtful.
 - An entry is missing, relocated, retired but still seen, not checked or in order just when the
-  table above and NOTES.md say, unless it's unconfirmed. It's unconfirmed only if its own sightings
-  don't show it in use, and one that would has one of those identifiers, which is discounted.
+  table above and NOTES.md say, unless it's unconfirmed. If none of its sightings shows it in use,
+  it's unconfirmed only if another that would has a discounted identifier that the register gives
+  it, or that it lost because another of its rank disagreed.
 - A machine with no entry that was seen in the period is unregistered, unless the finding names an
   entry that it shares such an identifier with. It's never unregistered if the register has its
   serial.
-- The period holds just the scans from `--from` to `--to`. Sorting loses no sighting, and they reach
-  the matching in order of their moments.
+- The period holds just the scans and check-ins from `--from` to `--to`, and there's a period just
+  when one of them is a scan. Sorting loses no sighting, and they reach the matching in order of
+  their moments.
 
 The proofs say nothing of a run that panics. Indexes, and a few assumptions that are written as
 `require` or `panic`, are checked as the program runs.
 
 **Only tested:**
-- Reading the files, including times, which serials are valid and which site names are the same.
-- Just which identifiers are discounted, and just when a finding is unconfirmed. Both are compared
-  with a slow model on generated rows.
+- Reading the files, including headings, times, which kinds are docks, which serials are valid and
+  which site names are the same. So is marking the rows of a `--check-ins` file as check-ins, and
+  refusing a file that's given in two roles.
+- Just which identifiers are discounted, and just when one leaves a finding unconfirmed. Both are
+  compared with a slow model on generated rows, and so are the doubtful sightings.
 - That the order of the rows and files changes nothing. Whole reports are compared after generated
   rows are shuffled and dealt among up to three files.
 - The `--all` report and the JSON, which are read back and compared with the findings. Their
   wording, the "matched by" notes, the sightings shown as another machine's, the choice among several
   entries that a machine may be, the brief report's five sightings and the exit code have only
   examples.
-- That a renamed laptop keeps its addresses, and that sharing docks doesn't make a laptop
-  unregistered. Both are tried on generated laptops whose true state is known.
+- That a renamed laptop keeps its addresses, that sharing docks doesn't make a laptop unregistered,
+  that one isn't missing for what its scans leave out, and that guests with names don't put a stolen
+  one in order. These are tried on generated laptops whose true state is known.
 - A made-up company of 10,000 laptops whose true state is known, through the built program.
