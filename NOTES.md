@@ -20,9 +20,10 @@
 8. No entry is reported as in use on doubtful sightings alone.
 
 ## Other rules
-- A malformed row, an unknown status or a repeated tag stops the run. So does a period with no scans,
-  even if it has check-ins, a file that's given both as a scan and as check-ins, or the register
-  given as either.
+- A malformed row, an unknown status or a repeated tag stops the run. So does a period with no
+  scans, even if it has check-ins, a file that's given both as a scan and as check-ins, or the
+  register given as either.
+- A malformed address or a placeholder doesn't stop it, and is listed at the end of the report.
 - Any row of a scan file scans the site that it names. A row of a `--check-ins` file scans none, and
   isn't counted under "Sites scanned". It's otherwise a sighting like any other, and helps to set
   the default period.
@@ -39,7 +40,6 @@
   one isn't, they all count, so a doubtful one can still say where it was last seen.
 - Sightings outside the period help to tell machines apart, and show when something was last seen.
   They never make equipment present, unregistered or relocated.
-- A malformed address or a placeholder doesn't stop it, and is listed at the end of the report.
 - A cell with no letter or digit, such as a dash, is a placeholder.
 - Invisible characters are dropped from both files, and a no-break space or the like is a plain one.
 - Serials are compared without case, but with their punctuation. Sites and tags ignore case too.
@@ -69,15 +69,17 @@
   at two sites at once, can be missing, and unregistered too.
 - A long chain of addresses between two machines is cut at one link, chosen by the addresses' order.
 - A sighting with no identifier left to trust belongs to no machine, and is listed by itself.
-- If the latest sightings are a tie and one is at the registered site, that's where it was last seen,
-  and it's not relocated. Other ties go to the last in order of identifiers, and then of site names.
+- If the latest sightings are a tie and one is at the registered site, that's where it was last
+  seen, and it's not relocated. Other ties go to the last in order of identifiers, and then of site
+  names.
 - Which scan is later goes by the moment, with its offset, and not by the time as it's written.
 - If a machine may be several entries, the report names one: by its most trusted identifier, and
   then the last tag.
 - A word in `kind` ends at anything but a letter or a digit, and its case doesn't matter. So "USB-C
   Dock", "dock/hub" and "Laptop with dock" mark a dock, and "Docker host" doesn't. "DockingStation"
   marks one too.
-- A dock's finding lists the sightings of whatever used it, which still count for their own machines.
+- A dock's finding lists the sightings of whatever used it, which still count for their own
+  machines.
 - An entry with no site is never missing or relocated. Stored equipment is never missing.
 - "Lost", "stolen", "disposed" and "decommissioned" mean retired. "Spare", "in stock", "in storage"
   and "in repair" mean stored. "In use", "in service" and "deployed" mean active.

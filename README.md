@@ -95,8 +95,9 @@ identifier that's shared, but never proves to be, still joins its sightings. NOT
 - Each entry has one finding, and so does each other machine that was seen in the period.
 - A finding's own sightings are exactly its machine's, in order of time. A dock's also include every
   sighting of its addresses, though those belong to other machines or to none.
-- Equipment is called missing only if its site has scan rows in the period, and either one has a
-  kind of identifier that it's known by, or they all found nothing. A check-in never counts as one.
+- Equipment is called missing only if its site has scan rows in the period, and one of them has a
+  kind of identifier that it's known by, or else they all found nothing. A check-in never counts as
+  one.
 - Missing equipment's machine has no sighting in the period, and no sighting in the period has the
   serial that the register gives it. One that has its registered address or host name is of a
   machine with another serial or another entry. The same goes for an identifier that it was seen
@@ -126,9 +127,9 @@ The proofs say nothing of a run that panics. Indexes, and a few assumptions that
 - That the order of the rows and files changes nothing. Whole reports are compared after generated
   rows are shuffled and dealt among up to three files.
 - The `--all` report and the JSON, which are read back and compared with the findings. Their
-  wording, the "matched by" notes, the sightings shown as another machine's, the choice among several
-  entries that a machine may be, the brief report's five sightings and the exit code have only
-  examples.
+  wording, the "matched by" notes, the sightings shown as another machine's, the choice among
+  several entries that a machine may be, the brief report's five sightings and the exit code have
+  only examples.
 - That a renamed laptop keeps its addresses, that sharing docks doesn't make a laptop unregistered,
   that one isn't missing for what its scans leave out, and that guests with names don't put a stolen
   one in order. These are tried on generated laptops whose true state is known.
