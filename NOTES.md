@@ -1,10 +1,9 @@
 # Notes
 
 ## Open questions
-- **Could a scan of serials have found a dock?** It counts as one that could, if the register gives
-  the dock a serial, since the ticket goes by kinds of identifier. But a scan usually reports the
-  laptop's serial, so a dock in use is missing where the scans give no addresses. A dock could
-  instead be known by its addresses alone.
+- **Should a guest's `*` reach into a host name's domain?** Names are compared without their
+  domains, so `acme-7.example*` matches nothing, and is listed as unused. It could instead match
+  the name acme-7, in any domain.
 
 ## Rules that must always hold
 1. Two sightings with different valid serial numbers are never called one machine, even through a
@@ -15,9 +14,12 @@
 4. Nothing is called missing if it was seen during the period, as far as its identifiers can show.
    The rules below say where they can't.
 5. A machine is never paired with two register entries, or with an entry that has another serial.
-6. An identifier that proves to be shared or recycled joins nothing.
+6. An identifier that proves to be shared or recycled, or is ruled to be shared, joins nothing.
 7. The order of the rows and of the files doesn't change a finding.
 8. No entry is reported as in use on doubtful sightings alone.
+9. A finding is set aside only by decisions that fit it and haven't lapsed.
+10. No decision but `shared` changes a verdict or its sightings, and no finding that's set aside is
+    lost.
 
 ## Other rules
 - A malformed row, an unknown status or a repeated tag stops the run. So does a period with no
@@ -31,6 +33,8 @@
   ones that its machine had on any date. A site's scans could have found it if one of their rows in
   the period has a valid identifier of a kind that it's known by, or if all those rows record scans
   that found nothing. A row of placeholders does neither. If they couldn't, it's not checked.
+- A registered dock is known by the addresses among those alone. So one with no address is missing
+  only if its site's scans found nothing. A sighting of its own serial or name still shows it in use.
 - An entry's own identifiers are those in the register, and those of its sightings, on any date,
   that have its registered serial or a registered address. A sighting of it without its own serial
   is doubtful if it has a host name and the entry has its own names, but not that one, or if it has
@@ -83,5 +87,18 @@
 - An entry with no site is never missing or relocated. Stored equipment is never missing.
 - "Lost", "stolen", "disposed" and "decommissioned" mean retired. "Spare", "in stock", "in storage"
   and "in repair" mean stored. "In use", "in service" and "deployed" mean active.
-- Unconfirmed findings make the exit code 1. Unchecked equipment doesn't, and nor does a sighting
-  with no identifier to trust, even one with a serial that no entry has.
+- Unconfirmed findings make the exit code 1, unless they're set aside. Unchecked equipment doesn't,
+  and nor does a sighting with no identifier to trust, even one with a serial that no entry has.
+- A decision has no start, so it covers any period that ends on or before its `until`.
+- `lent` goes by the site that the report gives as last seen, even if another ties with it.
+- `checked` sets aside an entry's finding, and not that of a machine that may be the entry.
+- A guest's sites include those of its check-ins.
+- A discounted serial, or a discounted address that isn't private, such as a dock's, keeps a machine
+  from matching `private`. A placeholder is no identifier, so `iphone*` doesn't match "iPhone".
+- A `shared` value that only the register has still applies, and so does a dock's serial or name.
+- Decisions may repeat or overlap, and each one that fits is cited.
+- A decision's cell that holds only a dash isn't empty. A `mac` cell that lists several values is
+  refused, and so is one with only punctuation before its `*`. Any other value that ends in `*` is
+  accepted for a guest, even if nothing could start so, and is refused for `shared`.
+- With `--decisions`, the JSON has `unused_decisions` even if it's empty. Only a finding that's set
+  aside has `set_aside_by`.
