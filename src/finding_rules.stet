@@ -6,10 +6,11 @@ pub spec fn is_during(at: Size, rows: Rows, period: Period) -> Bool {
 }
 
 // The entry has an identifier of this kind in the register, or its machine had one on any date that
-// isn't discounted.
+// isn't discounted. A dock is known by its addresses alone.
 spec fn is_known_by(kind: Kind, entry: Size, rows: Rows, fleet: Fleet) -> Bool {
   entry < rows.entries.size and entry < fleet.machines.size and any identifier: Identifier {
     identifier.kind == kind
+      and (kind == :address or not rows.entries[entry].is_dock)
       and (rows.entries[entry].identifiers.has(identifier)
         or (not fleet.discounted.has(identifier) and any at in fleet.machines[entry].sightings {
           at < rows.sightings.size and rows.sightings[at].identifiers.has(identifier)

@@ -296,14 +296,16 @@ fn judge(
   if site.could_find(kinds_known_by(at, rows, fleet)) { :missing } else { :not_scanned }
 }
 
-// Returns the kinds of identifier that a scan could find an entry by.
+// Returns the kinds of identifier that a scan could find an entry by. Where a dock is in use, a
+// scan reports the laptop's serial and name, and not the dock's.
 fn kinds_known_by(entry: Size, rows: Rows, fleet: Fleet) -> List<Kind> {
   require entry < rows.entries.size and entry < fleet.machines.size
   claim every kind: Kind { result.has(kind) == is_known_by(kind, entry, rows, fleet) }
 
   trusted = fleet.machines[entry].identifiers(rows.sightings)
     .filter(identifier => not fleet.discounted.has(identifier))
-  (rows.entries[entry].identifiers.list() + trusted).map(identifier => identifier.kind)
+  kinds = (rows.entries[entry].identifiers.list() + trusted).map(identifier => identifier.kind)
+  if rows.entries[entry].is_dock { kinds.filter(kind => kind == :address) } else { kinds }
 }
 
 // Whether any of these sightings is in the period, and after the entry's retirement if it has one.

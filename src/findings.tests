@@ -119,6 +119,20 @@ test "a registered dock is wherever its address is, and is never taken for a lap
   expect verdicts([dock], [seen("@9", at: "03"), seen("")]) == [:missing]
 }
 
+test "a registered dock is missing only from scans that report addresses, or found nothing" {
+  dock = Entry { ..entry("D", "S9 @9 hub"), is_dock: true }
+  expect verdicts([dock], [seen(each("S1", "desk", "S1 desk"))])[0] == :not_scanned
+  expect verdicts([dock], [seen(each("@1", "S1 @1", ""))])[0] == :missing
+  expect verdicts([dock], [seen("S9")]) == [:present]
+}
+
+test "a dock that's registered with no address is known by one that it was seen with" {
+  dock = Entry { ..entry("D", "S9"), is_dock: true }
+  expect verdicts([dock], [seen("S1 @1")])[0] == :not_scanned
+  expect verdicts([dock], [seen("S9 @9", at: "01"), seen("S1 @1")])[0] == :missing
+  expect verdicts([dock], [seen("")]) == [:missing]
+}
+
 test "a sighting isn't listed both as an entry's own and as possibly its own" {
   retired = Entry { ..entry("A", "S1 @1 desk", status: :retired), retired_on: day(5) }
   entries = [retired, entry("B", "S1"), entry("C", "desk")]
