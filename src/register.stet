@@ -47,7 +47,7 @@ fn parse_entry(row: Row) -> Entry {
     site: if site.is_empty() { none } else { Site(site) },
     identifiers: row.identifiers(),
     status: parse_status(row),
-    retired_on: parse_retirement(row),
+    retired_on: row.date(:retired_on),
     description: row.get(:description),
     is_dock: names_a_dock(row.get(:kind)),
   }
@@ -63,10 +63,4 @@ fn parse_status(row: Row) -> Status {
   word = bare_word(written)
   Status.all.first_where(status => status.name == word or status.other_names.words().has(word))
     else fail row.problem("the status \"{written}\" isn't active, stored or retired")
-}
-
-fn parse_retirement(row: Row) -> time.Date? {
-  written = row.get(:retired_on)
-  if written.is_empty() { return none }
-  time.Date.parse(written) else fail row.problem("\"{written}\" isn't a date like 2027-01-31")
 }

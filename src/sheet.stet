@@ -1,5 +1,6 @@
 // Reads a CSV file whose columns are found by their headings, as other tools export it.
 import csv
+import time
 import unicode
 import ./identifiers { Identifiers, bare_word }
 
@@ -15,6 +16,9 @@ pub table Column | other_headings: Str {
   serial         | "serialnumber serialno sn"
   mac            | "macs macaddress macaddresses"
   hostname       | "host computername"
+  decision       | ""
+  until          | ""
+  note           | ""
 }
 
 // Why a file can't be used. No row is ever skipped, since that could make equipment look missing.
@@ -38,6 +42,19 @@ pub fn Row.required(self, column: Column) -> Str {
   cell
 }
 
+// Whether the cell isn't empty. Each adapter's column counts as the mac.
+pub fn Row.has(self, column: Column) -> Bool {
+  not @get(column).is_empty()
+    or (column == :mac and @layout.adapters.any(at => not @cells[at].is_blank()))
+}
+
+// Returns none if the cell is empty.
+pub fn Row.date(self, column: Column) -> time.Date? {
+  written = @get(column)
+  if written.is_empty() { return none }
+  time.Date.parse(written) else fail @problem("\"{written}\" isn't a date like 2027-01-31")
+}
+
 pub fn Row.identifiers(self) -> Identifiers {
   var addresses: Text = @get(:mac)
   for at in @layout.adapters { addresses.add(";{@cells[at]}") }
@@ -47,13 +64,23 @@ pub fn Row.identifiers(self) -> Identifiers {
 pub fn Row.problem(self, message: Str) -> BadInput { BadInput { line: @line, message } }
 
 // Calls `handle` for each row that isn't blank. Besides the required columns, the file has to have
-// one for an identifier.
-pub fn each_row(text: Str, required: [Column], optional: [Column], handle: fn(Row) fails BadInput) {
+// one for an identifier, if it needs one.
+pub fn each_row(
+  text: Str,
+  required: [Column],
+  optional: [Column],
+  handle: fn(Row) fails BadInput,
+  needs_identifier: Bool = true,
+) {
   visible = as_it_looks(text)
   var reader = csv.reader(visible, csv.guess_separator(visible))
   if not next_row(edit reader) { fail BadInput { line: 1, message: "the file is empty" } }
   width = reader.row.size
   layout = find_columns(reader.row, reader.line, required, optional)
+  if needs_identifier and not layout.has_identifier() {
+    fail BadInput { line: reader.line, message: "there's no serial, mac or hostname column" }
+  }
+
   while next_row(edit reader) {
     row = Row { line: reader.line, cells: reader.row, layout }
     if row.cells.size != width {
@@ -88,6 +115,10 @@ fn next_row(edit reader: csv.Reader) -> Bool {
 
 const identifier_columns: List<Column> = [:serial, :mac, :hostname]
 
+fn Layout.has_identifier(self) -> Bool {
+  not @adapters.is_empty() or identifier_columns.any(column => @positions.has(column))
+}
+
 fn find_columns(headings: [Text], line: Size, required: [Column], optional: [Column]) -> Layout {
   var positions = Map<Column, Size>()
   for column in required + optional + identifier_columns {
@@ -103,10 +134,6 @@ fn find_columns(headings: [Text], line: Size, required: [Column], optional: [Col
   var adapters = List<Size>()
   for at, heading in headings {
     if names_an_adapter(heading) { adapters.push(at) }
-  }
-
-  if adapters.is_empty() and not identifier_columns.any(column => positions.has(column)) {
-    fail BadInput { line, message: "there's no serial, mac or hostname column" }
   }
 
   Layout { positions, adapters }

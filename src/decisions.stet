@@ -1,0 +1,66 @@
+// What the team has decided about findings that it has already looked into.
+import time
+import unicode
+import ./scans { Period }
+import ./sheet { Column, Row }
+import ./sites { Site }
+
+// What a decision says. Tags and sites are given by their keys, so that two decisions which say the
+// same have equal rulings.
+pub type Ruling =
+  | away(tag: Text)
+  | lent(tag: Text, site: Text)
+  | kept(tag: Text)
+  | checked(tag: Text)
+
+pub data Decision { ruling: Ruling, until: time.Date?, note: Text, file: Text, line: Size }
+
+pub fn Decision.has_lapsed(self, period: Period) -> Bool {
+  @until is some(last_day) and period.last > last_day
+}
+
+// The words of the decision column, each with the cells that it may have beside a date and a note.
+table Word | cells: Str {
+  away     | "tag"
+  lent     | "tag site"
+  kept     | "tag"
+  checked  | "tag"
+}
+
+const subject_columns: List<Column> = [:tag, :serial, :mac, :hostname, :site]
+
+// Returns the decisions in the order of the file.
+pub fn parse(text: Str, file: Str) -> List<Decision> {
+  var decisions = List<Decision>()
+  sheet.each_row(text, [:decision], [:tag, :site, :until, :note], row => {
+    decisions.push(Decision {
+      ruling: parse_ruling(row),
+      until: row.date(:until),
+      note: row.get(:note),
+      file,
+      line: row.line,
+    })
+  }, needs_identifier: false)
+
+  decisions
+}
+
+fn parse_ruling(row: Row) -> Ruling {
+  written = row.required(:decision)
+  word = Word.from_name(written.lower_ascii())
+    else fail row.problem("the decision \"{written}\" isn't away, lent, kept or checked")
+  for column in subject_columns {
+    if row.has(column) and not word.cells.words().has(column.name) {
+      fail row.problem("{word.name} can't have a {column.name}")
+    }
+  }
+
+  match word {
+    :away => :away(parse_tag(row))
+    :lent => :lent(parse_tag(row), Site(row.required(:site)).key)
+    :kept => :kept(parse_tag(row))
+    :checked => :checked(parse_tag(row))
+  }
+}
+
+fn parse_tag(row: Row) -> Text { unicode.name_key(row.required(:tag)) }

@@ -1,0 +1,57 @@
+import ./examples { day }
+import ./sheet { BadInput }
+
+const heading = "decision,tag,serial,mac,hostname,site,until"
+
+fn ruling_of(row: Str) -> Ruling { parse("{heading}\n{row}", "d.csv")[0].ruling }
+
+test "decisions are read in order, from a file with no column for an identifier" {
+  text = """
+    Decision;Asset tag;Location;Until;Note;Decided by
+    LENT;Lt1;YORK;2027-01-05;Covering reception;Ann
+    ;;;;;
+    away;LT2;;;;
+    """
+  expect parse(text, "d.csv") == [
+    Decision {
+      ruling: :lent("lt1", "york"),
+      until: day(5),
+      note: "Covering reception",
+      file: "d.csv",
+      line: 2,
+    },
+    Decision { ruling: :away("lt2"), until: none, note: "", file: "d.csv", line: 4 },
+  ]
+  expect parse("decision\n", "d.csv") == []
+}
+
+expect ruling_of("Kept,SV1,,,,,") == :kept("sv1")
+expect ruling_of("checked,É1,,,,,") == :checked("é1")
+expect parse("tag,note\n", "d.csv") fails BadInput { line: 1, .. }
+
+test "a decision lapses if the period ends after its date" {
+  (until, has_lapsed) = each(("2027-01-04", true), ("2027-01-05", false), ("", false))
+  decision = parse("{heading}\naway,A,,,,,{until}", "d.csv")[0]
+  expect decision.has_lapsed(Period { first: day(1), last: day(5) }) == has_lapsed
+}
+
+test "a decision about an entry is refused if it can't be understood" {
+  (row, message) = each(
+    (",A,,,,,", "the decision is empty"),
+    ("away?,A,,,,,", "the decision \"away?\" isn't away, lent, kept or checked"),
+    ("away,,,,,,", "the tag is empty"),
+    ("lent,A,,,,,2000-01-01", "the site is empty"),
+    ("away,A,,,,York,", "away can't have a site"),
+    ("lent,A,S1,,,York,", "lent can't have a serial"),
+    ("kept,A,,-,,,", "kept can't have a mac"),
+    ("checked,A,,,desk,,", "checked can't have a hostname"),
+    ("away,A,,,,,2027-02-30", "\"2027-02-30\" isn't a date like 2027-01-31"),
+  )
+  expect ruling_of(row) fails BadInput(e) and e == BadInput { line: 2, message }
+}
+
+test "an adapter's column counts as the mac" {
+  expect parse("decision,tag,Wi-Fi MAC\naway,A, \n", "d.csv").size == 1
+  expect parse("decision,tag,Wi-Fi MAC\naway,A,000000000001\n", "d.csv") fails BadInput(e)
+    and e.message == "away can't have a mac"
+}
