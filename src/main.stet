@@ -1,13 +1,15 @@
-// assetscan REGISTER SCAN... [--check-ins FILE]...
+// assetscan REGISTER SCAN... [--check-ins FILE]... [--decisions FILE]
 //
 // Reads the files, and prints the report. No other module uses a port.
 import cli
 import io
 import system
 import time
+import ./decisions { Decision }
 import ./export
 import ./findings
 import ./links { Rows }
+import ./outcome { Outcome }
 import ./register { Entry }
 import ./report
 import ./scans { Period, Sighting, Source }
@@ -19,18 +21,23 @@ data Options {
   register: cli.File,
   scans: ScanFiles,
   check_ins: List<cli.File>,  // sightings that don't count as a scan of their site
+  decisions: DecisionFiles,   // findings to set aside, and identifiers that are shared
   from: time.Date?,           // the period's first day (the earliest row's, by default)
   to: time.Date?,             // the period's last day (the latest row's, by default)
-  all: Bool,                  // list every sighting, and the equipment that's in order too
+  all: Bool,                  // list every sighting, and what's in order or set aside too
   json: Bool,                 // print everything as JSON
 } where not (from is some(first) and to is some(last) and first > last), "--from is after --to"
 
 type ScanFiles = List<cli.File> where it.size > 0
 
+// This is a list because an optional file that's given twice would silently be the last.
+type DecisionFiles = List<cli.File> where it.size <= 1, "can be given only once"
+
 Options is cli.Cli {
   register as "REGISTER",
   scans as "SCAN",
   check_ins as "--check-ins FILE",
+  decisions as "--decisions FILE",
   from as "--from DATE",
   to as "--to DATE"
 }
@@ -89,22 +96,37 @@ fn read_sighting_file(file: cli.File, source: Source) -> List<Sighting> {
   scans.parse(text, file.text(), source) catch e { fail in_file(file, e) }
 }
 
+fn read_decisions(options: Options) -> List<Decision> {
+  file = options.decisions.first() else return []
+  text = read_text(file)
+  decisions.parse(text, file.text()) catch e { fail in_file(file, e) }
+}
+
 // Returns whether anything needs attention.
 fn run(options: Options) -> Bool {
   refuse_files_with_two_roles(options)
   entries = read_register(options.register)
+  decided = read_decisions(options)
   sightings = read_sightings(options)
 
   // A report on no scans would have no findings, and look like good news.
   period = Period.of(sightings, options.from, options.to)
     else fail Failure.bad_input("there are no scans in the period")
   audit = findings.reconcile(Rows { entries, sightings }, period)
-  output = if options.json { export.render(audit) } else { report.render(audit, options.all) }
+  outcome: Outcome? = if options.decisions.is_empty() { none } else { Outcome(audit, decided) }
+  output = if options.json {
+    export.render(audit)
+  } else {
+    report.render(audit, options.all, outcome)
+  }
+
   io.with_stdout(printer => printer(output)) catch e {
     fail Failure.write_failed("the report is incomplete: {e.text()}")
   }
 
-  audit.findings.any(finding => finding.verdict.needs_attention)
+  audit.findings.any(
+    finding => finding.verdict.needs_attention and outcome?.sets_aside(finding) != true
+  )
 }
 
 fn report_error(exit_code: u8, message: Str) -> u8 {

@@ -556,3 +556,111 @@ test "a time may have an offset and no seconds" with scenarios {
     }
   })
 }
+
+test "a decision about an entry sets aside its own finding, until it lapses" with scenarios {
+  with_tool(() => {
+    write_csv("r.csv", "tag,serial,site,status,retired_on", [
+      "LT1,S1,Leeds,active,", "LT2,S2,Leeds,active,", "LT3,S3,Leeds,active,",
+      "LT4,S4,Leeds,active,", "LT5,S5,Leeds,active,", "SV1,S6,Leeds,retired,2026-12-31",
+    ])
+    write_csv("s.csv", "time,site,serial", [
+      "2027-01-04 09:00,York,S3",
+      "2027-01-05 09:00,Bath,S4",
+      "2027-01-05 10:00,York,S5",
+      "2027-01-05 11:00,Leeds,S6",
+    ])
+    write_csv("d.csv", "decision,tag,site,until,note", [
+      "away,LT1,,2027-01-05,On leave",
+      "away,LT2,,2027-01-04,",
+      "Lent,lt3,york,,Covering reception",
+      "lent,LT4,York,,",
+      "away,LT5,,,",
+      "kept,SV1,,,",
+      "away,LT9,,,",
+    ])
+    expect run_command("r.csv s.csv --decisions d.csv --all") == CommandResult {
+      exit_code: 1,
+      stdout: """
+        Sites scanned from 2027-01-04 to 2027-01-05
+          Bath   1 day   1 sighting
+          Leeds  1 day   1 sighting
+          York   2 days  2 sightings
+
+        1 missing, 0 unregistered, 2 relocated, 0 retired in use, 0 unconfirmed, 0 not checked, 0 in order, 3 set aside
+
+        Missing (1)
+          LT2: registered at Leeds, but no scan in the period found it
+
+        Relocated (2)
+          LT4: registered at Leeds, but last seen at Bath on 2027-01-05
+            s.csv:3  2027-01-05 09:00  Bath  S4  matched by serial
+          LT5: registered at Leeds, but last seen at York on 2027-01-05
+            s.csv:4  2027-01-05 10:00  York  S5  matched by serial
+
+        Set aside (3)
+          LT1: registered at Leeds, but no scan in the period found it
+            by d.csv:2: On leave
+          LT3: registered at Leeds, but last seen at York on 2027-01-04
+            by d.csv:4: Covering reception
+            s.csv:2  2027-01-04 09:00  York  S3  matched by serial
+          SV1: retired on 2026-12-31, but last seen at Leeds on 2027-01-05
+            by d.csv:7
+            s.csv:5  2027-01-05 11:00  Leeds  S6  matched by serial
+
+        Unused decisions (4)
+          d.csv:3: lapsed after 2027-01-04
+          d.csv:5: applies to nothing
+          d.csv:6: applies to nothing
+          d.csv:8: applies to nothing
+
+        """,
+    }
+  })
+}
+
+fn with_one_missing(scene: fn()) {
+  with_tool(() => {
+    write_csv("r.csv", "tag,serial,site,status", ["LT1,S1,Leeds,active"])
+    write_csv("s.csv", "time,site,serial", ["2027-01-05 09:00,Leeds,"])
+    scene()
+  })
+}
+
+test "neither what's set aside nor an unused decision makes the exit code 1" with scenarios {
+  with_one_missing(() => {
+    write_csv("d.csv", "decision,tag,until", ["away,LT1,2027-01-05"] + List.filled(7, "kept,LT1,"))
+    result = run_command("r.csv s.csv --decisions d.csv")
+    expect result.exit_code == 0 and result.stdout.contains("0 in order, 1 set aside\n\nUnused")
+    expect result.stdout.count("applies to nothing") == 7
+
+    // It's the period's end that counts, and not the last scan.
+    expect run_command("r.csv s.csv --decisions d.csv --to 2027-01-06").exit_code == 1
+  })
+}
+
+test "a file with no decisions only adds a count" with scenarios {
+  with_one_missing(() => {
+    write_csv("d.csv", "decision", [])
+    expect run_command("r.csv s.csv --all --decisions d.csv").stdout
+      == run_command("r.csv s.csv --all").stdout.replace("in order\n", "in order, 0 set aside\n")
+  })
+}
+
+test "a note can't forge a line or control the terminal" with scenarios {
+  with_one_missing(() => {
+    write_csv("d.csv", "decision,tag,note", ["away,LT1,\"a\nMissing (0)\u{1b}[2J\""])
+    text = run_command("r.csv s.csv --all --decisions d.csv").stdout
+    expect text.contains("by d.csv:2: a")
+    expect not text.contains("\u{1b}") and not text.contains("\nMissing (0)")
+  })
+}
+
+test "decisions that can't be used give a reason and no report" with scenarios {
+  with_one_missing(() => {
+    write_csv("d.csv", "decision,tag,site,until", ["away,LT1,,", "lent,LT1,,2026-12-31"])
+    expect run_command("r.csv s.csv --decisions d.csv") == refusal("d.csv:3: the site is empty")
+    expect run_command("r.csv s.csv --decisions x") == refusal("x: no such file or folder")
+    twice = run_command("r.csv s.csv --decisions d.csv --decisions d.csv")
+    expect twice.exit_code == 2 and twice.stderr.contains("can be given only once")
+  })
+}

@@ -2,6 +2,7 @@
 import printf
 import unicode
 import ./findings { Audit, Finding, Verdict }
+import ./outcome { Outcome }
 import ./register { Entry }
 import ./scans { Sighting }
 
@@ -16,6 +17,7 @@ table Section    | title: Str {
   unconfirmed    | "Unconfirmed"
   not_checked    | "Not checked"
   in_order       | "In order"
+  set_aside      | "Set aside"
 }
 
 table section_of(verdict: Verdict) -> Section {
@@ -28,20 +30,26 @@ table section_of(verdict: Verdict) -> Section {
   :present or :dormant         => :in_order
 }
 
-type Report { audit: read Audit, is_full: Bool, text: Text = "" }
+type Report { audit: read Audit, outcome: read Outcome?, is_full: Bool, text: Text = "" }
 
-// A full report has every sighting, and the equipment that's in order too.
-pub fn render(audit: Audit, is_full: Bool) -> Text {
-  var report = Report { audit, is_full }
+// A full report has every sighting, and what's in order or set aside too. There's an outcome if a
+// file of decisions was given.
+pub fn render(audit: Audit, is_full: Bool, outcome: Outcome? = none) -> Text {
+  var report = Report { audit, outcome, is_full }
   report.add_summary()
   for section in Section.all {
-    if section != :in_order or is_full { report.add_section(section) }
+    if is_full or section is not :in_order | :set_aside { report.add_section(section) }
   }
 
   report.add_unidentified()
   report.add_discounted()
   report.add_ignored()
+  report.add_unused()
   report.text
+}
+
+fn Report.section_for(self, finding: Finding) -> Section {
+  if @outcome?.sets_aside(finding) == true { :set_aside } else { section_of(finding.verdict) }
 }
 
 // Cells come from the network, so they mustn't be able to forge a line or control the terminal.
@@ -61,8 +69,9 @@ fn Report.add_summary(edit self) {
     site.sightings.with_noun("sighting", "sightings"),
   ]))
   @add_line("")
-  counts = Section.all.map(section => {
-    count = @audit.findings.count(finding => section_of(finding.verdict) == section)
+  counted = Section.all.filter(section => section != :set_aside or @outcome is not none)
+  counts = counted.map(section => {
+    count = @audit.findings.count(finding => @section_for(finding) == section)
     "{count} {section.name.replace("_", " ")}"
   })
 
@@ -70,16 +79,25 @@ fn Report.add_summary(edit self) {
 }
 
 fn Report.add_section(edit self, section: Section) {
-  listed = @audit.findings.filter(finding => section_of(finding.verdict) == section)
+  listed = @audit.findings.filter(finding => @section_for(finding) == section)
   if listed.is_empty() { return }
   @add_heading(section.title, listed.size)
   for finding in listed {
     @add_line("  {subject(@audit, finding)}: {explanation(@audit, finding)}")
+    @add_citations(finding)
     shown = if @is_full { finding.sightings } else { most_telling(@audit, finding.sightings) }
     rows = (shown + finding.related).sorted()
       .map(at => sighting_cells(@audit.rows.sightings[at]) + [note(@audit, finding, at)])
     @add_table("    ", rows)
     @add_rest("    ", finding.sightings.size - shown.size)
+  }
+}
+
+fn Report.add_citations(edit self, finding: Finding) {
+  outcome = @outcome else return
+  for decision in outcome.cited_for(finding) {
+    ending = if decision.note.is_empty() { "" } else { ": {decision.note}" }
+    @add_line("    by {decision.file}:{decision.line}{ending}")
   }
 }
 
@@ -113,6 +131,21 @@ fn Report.add_ignored(edit self) {
   }
 
   @add_rest("  ", all.size - shown.size)
+}
+
+fn Report.add_unused(edit self) {
+  unused = @outcome?.unused() else return
+  if unused.is_empty() { return }
+  @add_heading("Unused decisions", unused.size)
+  for decision in unused {
+    reason = if decision.has_lapsed(@audit.period) and decision.until is some(last_day) {
+      "lapsed after {last_day}"
+    } else {
+      "applies to nothing"
+    }
+
+    @add_line("  {decision.file}:{decision.line}: {reason}")
+  }
 }
 
 fn Report.limit(self, count: Size) -> Size {

@@ -1,0 +1,79 @@
+// Which findings the decisions set aside. The findings themselves are only read.
+import unicode
+import ./decisions { Decision, Ruling }
+import ./findings { Audit, Finding }
+import ./register { Entry }
+import ./scans { Period }
+
+// The decisions that haven't lapsed. A finding looks up the rulings that could fit it, so the time
+// doesn't grow with the number of decisions.
+type Index { positions: Map<Ruling, List<Size>> = Map() }
+
+fn Index.new(decisions: [Decision], period: Period) -> Index {
+  var index = Index {}
+  for at, decision in decisions {
+    if decision.has_lapsed(period) { continue }
+    index.positions.get_or_insert(decision.ruling, []).push(at)
+  }
+
+  index
+}
+
+// Returns the rulings that set a finding aside, which are none if it stands.
+fn Index.grounds(self, finding: Finding, audit: Audit) -> List<Ruling> {
+  entry = audit.rows.entries.get(finding.machine) else return []
+  ruling = ruling_for(entry, finding, audit) else return []
+  if @positions.has(ruling) { [ruling] } else { [] }
+}
+
+// Returns the one ruling that would fit an entry's finding.
+fn ruling_for(entry: Entry, finding: Finding, audit: Audit) -> Ruling? {
+  tag = unicode.name_key(entry.tag)
+  match finding.verdict {
+    :missing => :away(tag)
+    :relocated => :lent(tag, try audit.last_seen(finding)?.site.key)
+    :retired_in_use => :kept(tag)
+    :unconfirmed => :checked(tag)
+    :unregistered | :unpaired | :not_scanned | :untraceable | :present | :dormant => none
+  }
+}
+
+pub type Outcome {
+  audit: read Audit,
+  decisions: [Decision],
+  index: Index,
+  machines_set_aside: Set<Size>,
+  used: Set<Ruling>,
+}
+
+pub fn Outcome.new(audit: Audit, decisions: [Decision]) -> Outcome {
+  index = Index(decisions, audit.period)
+  var machines_set_aside = Set<Size>(), used = Set<Ruling>()
+  for finding in audit.findings {
+    grounds = index.grounds(finding, audit)
+    if not grounds.is_empty() { _ = machines_set_aside.add(finding.machine) }
+    used.extend(grounds)
+  }
+
+  Outcome { audit, decisions, index, machines_set_aside, used }
+}
+
+pub fn Outcome.sets_aside(self, finding: Finding) -> Bool {
+  @machines_set_aside.has(finding.machine)
+}
+
+// Returns the decisions that set a finding aside, in the order of the file.
+pub fn Outcome.cited_for(self, finding: Finding) -> List<read Decision> {
+  if not @sets_aside(finding) { return [] }
+  @index.grounds(finding, @audit)
+    .flat_map(ruling => @index.positions[ruling])
+    .sorted()
+    .map(at => @decisions[at])
+}
+
+// Returns the decisions that did nothing, in the order of the file.
+pub fn Outcome.unused(self) -> List<Decision> {
+  @decisions.filter(
+    decision => decision.has_lapsed(@audit.period) or not @used.has(decision.ruling)
+  )
+}
