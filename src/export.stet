@@ -3,6 +3,7 @@ import json { Json }
 import time
 import ./findings { Audit, Finding, Verdict }
 import ./identifiers { Kind }
+import ./outcome { Outcome }
 import ./sharing { Reason }
 
 data Document is Json {
@@ -13,6 +14,7 @@ data Document is Json {
   unidentified: List<ExportedSighting>,
   discounted: List<Discounted>,
   ignored: List<Ignored>,
+  unused_decisions: List<Size>?,
 }
 
 data ExportedFinding {
@@ -23,6 +25,7 @@ data ExportedFinding {
   possible_tag: Text?,
   sightings: List<ExportedSighting>,
   related: List<ExportedSighting>,
+  set_aside_by: List<Size>?,
 }
 
 data ExportedSighting {
@@ -40,12 +43,13 @@ data ExportedSighting {
 data Discounted { kind: Kind, value: Text, reason: Reason }
 data Ignored { kind: Kind, value: Text, count: Int }
 
-pub fn render(audit: Audit) -> Text {
+// There's an outcome if a file of decisions was given.
+pub fn render(audit: Audit, outcome: Outcome? = none) -> Text {
   document = Document {
     from: audit.period.first,
     to: audit.period.last,
     scanned_sites: audit.scanned.map((_, site) => site.name).sorted(),
-    findings: audit.findings.map(finding => export_finding(audit, finding)),
+    findings: audit.findings.map(finding => export_finding(audit, finding, outcome)),
     unidentified: audit.unidentified().map(at => export_sighting(audit, at, none)),
     discounted: audit.fleet.discounted.map((identifier, discount) => Discounted {
       kind: identifier.kind,
@@ -54,12 +58,13 @@ pub fn render(audit: Audit) -> Text {
     }),
     ignored: audit.ignored_values()
       .map(((value, count)) => Ignored { kind: value.kind, value: value.value, count }),
+    unused_decisions: outcome?.unused().map(decision => decision.line),
   }
 
   json.encode(document) + "\n"
 }
 
-fn export_finding(audit: Audit, finding: Finding) -> ExportedFinding {
+fn export_finding(audit: Audit, finding: Finding, outcome: Outcome?) -> ExportedFinding {
   entry = audit.entry(finding)
   ExportedFinding {
     verdict: finding.verdict,
@@ -69,6 +74,11 @@ fn export_finding(audit: Audit, finding: Finding) -> ExportedFinding {
     possible_tag: finding.possible_entry.map(at => audit.rows.entries[at].tag),
     sightings: finding.sightings.map(at => export_sighting(audit, at, finding.machine)),
     related: finding.related.map(at => export_sighting(audit, at, finding.machine)),
+    set_aside_by: if outcome is some(decided) and decided.sets_aside(finding) {
+      decided.cited_for(finding).map(decision => decision.line)
+    } else {
+      none
+    },
   }
 }
 

@@ -1,3 +1,4 @@
+import ./decisions
 import ./examples { day, entry, seen }
 import ./links { Rows }
 import ./scans { Period }
@@ -20,5 +21,22 @@ test "the JSON has every part of the report" {
       `"discounted":[{"kind":"host","value":"desk","reason":"two_serials"}],`,
       `"ignored":[{"kind":"host","value":"localhost","count":1}]}`,
       "\n",
+    ].join("")
+}
+
+test "a finding that's set aside keeps its verdict, and gains the lines of its decisions" {
+  rows = Rows { entries: [entry("A", "S1"), entry("B", "S2")], sightings: [seen("")] }
+  audit = findings.reconcile(rows, Period { first: day(4), last: day(8) })
+  (more, unused) = each(("", "[]"), ("kept,B\naway,C", "[4,5]"))
+  decided = decisions.parse("decision,tag\naway,A\naway,a\n{more}", "d.csv")
+  expect render(audit, Outcome(audit, decided))
+    == [
+      `{"from":"2027-01-04","to":"2027-01-08","scanned_sites":["Leeds"],"findings":[`,
+      `{"verdict":"missing","tag":"A","registered_site":"Leeds","sightings":[],"related":[],`,
+      `"set_aside_by":[2,3]},`,
+      `{"verdict":"missing","tag":"B","registered_site":"Leeds","sightings":[],"related":[]}],`,
+      `"unidentified":[],"discounted":[],"ignored":[],"unused_decisions":`,
+      unused,
+      "}\n",
     ].join("")
 }

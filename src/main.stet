@@ -115,7 +115,7 @@ fn run(options: Options) -> Bool {
   audit = findings.reconcile(Rows { entries, sightings }, period)
   outcome: Outcome? = if options.decisions.is_empty() { none } else { Outcome(audit, decided) }
   output = if options.json {
-    export.render(audit)
+    export.render(audit, outcome)
   } else {
     report.render(audit, options.all, outcome)
   }
