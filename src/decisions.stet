@@ -1,9 +1,13 @@
 // What the team has decided about findings that it has already looked into.
 import time
 import unicode
+import ./identifiers { Identifier }
 import ./scans { Period }
 import ./sheet { Column, Row }
 import ./sites { Site }
+
+// Which machines a guest decision is about.
+pub type Pattern = exact(Identifier)
 
 // What a decision says. Tags and sites are given by their keys, so that two decisions which say the
 // same have equal rulings.
@@ -12,6 +16,7 @@ pub type Ruling =
   | lent(tag: Text, site: Text)
   | kept(tag: Text)
   | checked(tag: Text)
+  | guest(pattern: Pattern, site: Text?)  // With no site, it allows them all.
 
 pub data Decision { ruling: Ruling, until: time.Date?, note: Text, file: Text, line: Size }
 
@@ -25,6 +30,7 @@ table Word | cells: Str {
   lent     | "tag site"
   kept     | "tag"
   checked  | "tag"
+  guest    | "serial mac hostname site"
 }
 
 const subject_columns: List<Column> = [:tag, :serial, :mac, :hostname, :site]
@@ -48,7 +54,7 @@ pub fn parse(text: Str, file: Str) -> List<Decision> {
 fn parse_ruling(row: Row) -> Ruling {
   written = row.required(:decision)
   word = Word.from_name(written.lower_ascii())
-    else fail row.problem("the decision \"{written}\" isn't away, lent, kept or checked")
+    else fail row.problem("the decision \"{written}\" isn't away, lent, kept, checked or guest")
   for column in subject_columns {
     if row.has(column) and not word.cells.words().has(column.name) {
       fail row.problem("{word.name} can't have a {column.name}")
@@ -60,7 +66,24 @@ fn parse_ruling(row: Row) -> Ruling {
     :lent => :lent(parse_tag(row), Site(row.required(:site)).key)
     :kept => :kept(parse_tag(row))
     :checked => :checked(parse_tag(row))
+    :guest =>
+      :guest(parse_pattern(row), if row.has(:site) { Site(row.get(:site)).key } else { none })
   }
 }
 
 fn parse_tag(row: Row) -> Text { unicode.name_key(row.required(:tag)) }
+
+fn parse_pattern(row: Row) -> Pattern {
+  parsed = row.identifiers()
+  values = parsed.list() + parsed.ignored
+  if values.size != 1 or sheet.identifier_columns.count(column => row.has(column)) != 1 {
+    fail row.problem("expected just one serial, address or host name")
+  }
+
+  value = values[0]
+  if not parsed.ignored.is_empty() {
+    fail row.problem("the {value.kind.label} \"{value.value}\" is malformed or a placeholder")
+  }
+
+  :exact(value)
+}

@@ -1,4 +1,5 @@
 import ./examples { day }
+import ./identifiers { Kind }
 import ./sheet { BadInput }
 
 const heading = "decision,tag,serial,mac,hostname,site,until"
@@ -38,7 +39,7 @@ test "a decision lapses if the period ends after its date" {
 test "a decision about an entry is refused if it can't be understood" {
   (row, message) = each(
     (",A,,,,,", "the decision is empty"),
-    ("away?,A,,,,,", "the decision \"away?\" isn't away, lent, kept or checked"),
+    ("away?,A,,,,,", "the decision \"away?\" isn't away, lent, kept, checked or guest"),
     ("away,,,,,,", "the tag is empty"),
     ("lent,A,,,,,2000-01-01", "the site is empty"),
     ("away,A,,,,York,", "away can't have a site"),
@@ -54,4 +55,43 @@ test "an adapter's column counts as the mac" {
   expect parse("decision,tag,Wi-Fi MAC\naway,A, \n", "d.csv").size == 1
   expect parse("decision,tag,Wi-Fi MAC\naway,A,000000000001\n", "d.csv") fails BadInput(e)
     and e.message == "away can't have a mac"
+}
+
+fn exact(kind: Kind, value: Str) -> Pattern { :exact(Identifier { kind, value }) }
+
+test "a guest's value is read as a sighting's is" {
+  expect ruling_of("Guest,,g1,,,York,") == :guest(exact(:serial, "G1"), "york")
+  expect ruling_of("guest,,,3C22.FB00.0001,,,")
+    == :guest(exact(:address, "3c:22:fb:00:00:01"), none)
+  expect ruling_of("guest,,,,ACME-7.example.com,,") == :guest(exact(:host, "acme-7"), none)
+  expect parse("decision,Wi-Fi MAC\nguest,000000000001", "d.csv")[0].ruling
+    == :guest(exact(:address, "00:00:00:00:00:01"), none)
+}
+
+test "a guest needs just one value" {
+  cells = each(
+    ",,",
+    "G1,,acme-7",
+    "G1,,-",
+    "G1,;,",
+    ",;,",
+    ",000000000001 000000000002,",
+    ",000000000001;x,",
+  )
+  expect ruling_of("guest,,{cells},York,") fails BadInput(e)
+    and e == BadInput { line: 2, message: "expected just one serial, address or host name" }
+  expect ruling_of("guest,A,G1,,,,") fails BadInput(tagged)
+    and tagged.message == "guest can't have a tag"
+}
+
+test "an exact value can't be malformed or a placeholder, even if the decision has lapsed" {
+  (cells, value) = each(
+    ("N/A,,", `serial "N/A"`),
+    (",00:50:56,", `address "00:50:56"`),
+    (",ff:ff:ff:ff:ff:ff,", `address "ff:ff:ff:ff:ff:ff"`),
+    (",,localhost", `host name "localhost"`),
+    (",,*.example.com", `host name "*.example.com"`),
+  )
+  expect ruling_of("guest,,{cells},,2000-01-01") fails BadInput(e)
+    and e == BadInput { line: 2, message: "the {value} is malformed or a placeholder" }
 }

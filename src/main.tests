@@ -664,3 +664,55 @@ test "decisions that can't be used give a reason and no report" with scenarios {
     expect twice.exit_code == 2 and twice.stderr.contains("can be given only once")
   })
 }
+
+test "a guest is set aside if it's allowed wherever it was seen in the period" with scenarios {
+  with_tool(() => {
+    write_csv("r.csv", "tag,serial,site,status", [])
+    write_csv("s.csv", "time,site,serial", [
+      "2026-12-20 09:00,Bath,G1",
+      "2027-01-04 09:00,Leeds,G1",
+      "2027-01-04 10:00,Leeds,G2",
+      "2027-01-05 09:00,York,G1",
+      "2027-01-05 10:00,York,G2",
+    ])
+    write_csv("d.csv", "decision,serial,site,note", [
+      "guest,g1,Leeds,Engineer", "guest,G1,York,", "guest,G1,Bath,", "guest,G2,York,",
+    ])
+    expect run_command("r.csv s.csv --decisions d.csv --from 2027-01-01 --all") == CommandResult {
+      exit_code: 1,
+      stdout: """
+        Sites scanned from 2027-01-01 to 2027-01-05
+          Leeds  1 day  2 sightings
+          York   1 day  2 sightings
+
+        0 missing, 1 unregistered, 0 relocated, 0 retired in use, 0 unconfirmed, 0 not checked, 0 in order, 1 set aside
+
+        Unregistered (1)
+          serial G2: last seen at York on 2027-01-05
+            s.csv:4  2027-01-04 10:00  Leeds  G2
+            s.csv:6  2027-01-05 10:00  York   G2
+
+        Set aside (1)
+          serial G1: last seen at York on 2027-01-05
+            by d.csv:2: Engineer
+            by d.csv:3
+            s.csv:2  2026-12-20 09:00  Bath   G1  outside the period
+            s.csv:3  2027-01-04 09:00  Leeds  G1
+            s.csv:5  2027-01-05 09:00  York   G1
+
+        Unused decisions (2)
+          d.csv:4: applies to nothing
+          d.csv:5: applies to nothing
+
+        """,
+    }
+  })
+}
+
+test "a guest with two values is refused" with scenarios {
+  with_one_missing(() => {
+    write_csv("d.csv", "decision,serial,hostname", ["guest,G1,acme-7"])
+    expect run_command("r.csv s.csv --decisions d.csv")
+      == refusal("d.csv:2: expected just one serial, address or host name")
+  })
+}

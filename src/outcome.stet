@@ -1,19 +1,20 @@
 // Which findings the decisions set aside. The findings themselves are only read.
 import unicode
-import ./decisions { Decision, Ruling }
+import ./decisions { Decision, Pattern, Ruling }
 import ./findings { Audit, Finding }
 import ./register { Entry }
 import ./scans { Period }
 
 // The decisions that haven't lapsed. A finding looks up the rulings that could fit it, so the time
 // doesn't grow with the number of decisions.
-type Index { positions: Map<Ruling, List<Size>> = Map() }
+type Index { positions: Map<Ruling, List<Size>> = Map(), patterns: Set<Pattern> = Set() }
 
 fn Index.new(decisions: [Decision], period: Period) -> Index {
   var index = Index {}
   for at, decision in decisions {
     if decision.has_lapsed(period) { continue }
     index.positions.get_or_insert(decision.ruling, []).push(at)
+    if decision.ruling is :guest(pattern, _) { _ = index.patterns.add(pattern) }
   }
 
   index
@@ -21,7 +22,7 @@ fn Index.new(decisions: [Decision], period: Period) -> Index {
 
 // Returns the rulings that set a finding aside, which are none if it stands.
 fn Index.grounds(self, finding: Finding, audit: Audit) -> List<Ruling> {
-  entry = audit.rows.entries.get(finding.machine) else return []
+  entry = audit.rows.entries.get(finding.machine) else return @guest_grounds(finding, audit)
   ruling = ruling_for(entry, finding, audit) else return []
   if @positions.has(ruling) { [ruling] } else { [] }
 }
@@ -36,6 +37,38 @@ fn ruling_for(entry: Entry, finding: Finding, audit: Audit) -> Ruling? {
     :unconfirmed => :checked(tag)
     :unregistered | :unpaired | :not_scanned | :untraceable | :present | :dormant => none
   }
+}
+
+fn Index.guest_grounds(self, finding: Finding, audit: Audit) -> List<Ruling> {
+  patterns = @matching_patterns(finding, audit)
+  if patterns.is_empty() { return [] }
+  anywhere = @allowing(patterns, none)
+  var grounds = copy anywhere
+  for site in sites_of(finding, audit) {
+    here = @allowing(patterns, site)
+    if here.is_empty() and anywhere.is_empty() { return [] }
+    grounds.append(here)
+  }
+
+  grounds
+}
+
+// Returns the rulings that have one of these patterns, and just this site or lack of one.
+fn Index.allowing(self, patterns: [Pattern], site: Text?) -> List<Ruling> {
+  patterns.map(pattern => Ruling.guest(pattern, site)).filter(ruling => @positions.has(ruling))
+}
+
+fn Index.matching_patterns(self, finding: Finding, audit: Audit) -> List<Pattern> {
+  audit.fleet.machines[finding.machine].identifiers(audit.rows.sightings)
+    .filter(identifier => not audit.fleet.discounted.has(identifier))
+    .map(identifier => Pattern.exact(identifier))
+    .filter(pattern => @patterns.has(pattern))
+}
+
+// Returns the keys of the sites where the machine was seen in the period.
+fn sites_of(finding: Finding, audit: Audit) -> Set<Text> {
+  during = finding.sightings.filter(at => audit.period.has(audit.rows.sightings[at]))
+  Set.of(during.map(at => audit.rows.sightings[at].site.key))
 }
 
 pub type Outcome {

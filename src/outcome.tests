@@ -1,4 +1,4 @@
-import ./examples { day, entry, seen }
+import ./examples { checked_in, day, entry, seen }
 import ./links { Rows }
 import ./register { Status }
 import ./scans { Sighting }
@@ -38,4 +38,25 @@ test "lent equipment has to be last seen at the decision's site, as the report g
     lent,
   ) == "[[2]] unused [3, 4]"
   expect outline(laptop, [seen("S1", "Bath"), seen("S1", "York")], lent) == "[[3, 4]] unused [2]"
+}
+
+test "a guest matches by a value of any date, unless that's discounted" {
+  guest: List<Str> = ["guest,,,,visitor,"]
+  expect outline([], [seen("S1 visitor", "York", "01"), seen("S1")], guest) == "[[2]] unused []"
+  expect outline([], [seen("S1 visitor"), seen("S2 visitor")], guest) == "[[], []] unused [2]"
+  expect outline([], [seen("visitor", at: "01"), seen("")], guest) == "[] unused [2]"
+}
+
+test "a machine with an entry is never a guest" {
+  expect outline([entry("A", "S1", status: :retired)], [seen("S1")], ["guest,,S1,,,"])
+    == "[[]] unused [2]"
+}
+
+test "a guest has to be allowed at each of its sites, by any of its values" {
+  sightings = [seen("S1 visitor"), checked_in("S1", "York", "05")]
+  leeds = "guest,,S1,,,Leeds"
+  expect outline([], sightings, [leeds]) == "[[]] unused [2]"
+  expect outline([], sightings, ["guest,,,,visitor,YORK", leeds]) == "[[2, 3]] unused []"
+  expect outline([], sightings, [leeds, "guest,,S1,,,Bath", "guest,,,,visitor,"])
+    == "[[2, 4]] unused [3]"
 }

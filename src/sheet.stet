@@ -113,7 +113,7 @@ fn next_row(edit reader: csv.Reader) -> Bool {
   }
 }
 
-const identifier_columns: List<Column> = [:serial, :mac, :hostname]
+pub const identifier_columns: List<Column> = [:serial, :mac, :hostname]
 
 fn Layout.has_identifier(self) -> Bool {
   not @adapters.is_empty() or identifier_columns.any(column => @positions.has(column))
