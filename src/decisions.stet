@@ -7,7 +7,7 @@ import ./sheet { Column, Row }
 import ./sites { Site }
 
 // Which machines a guest decision is about.
-pub type Pattern = exact(Identifier)
+pub type Pattern = exact(Identifier) | prefix(Identifier) | private_addresses
 
 // What a decision says. Tags and sites are given by their keys, so that two decisions which say the
 // same have equal rulings.
@@ -73,16 +73,28 @@ fn parse_ruling(row: Row) -> Ruling {
 
 fn parse_tag(row: Row) -> Text { unicode.name_key(row.required(:tag)) }
 
+const not_one_value = "expected just one serial, address or host name"
+
 fn parse_pattern(row: Row) -> Pattern {
   parsed = row.identifiers()
-  values = parsed.list() + parsed.ignored
-  if values.size != 1 or sheet.identifier_columns.count(column => row.has(column)) != 1 {
-    fail row.problem("expected just one serial, address or host name")
+  [value] = (parsed.list() + parsed.ignored) else fail row.problem(not_one_value)
+  [column] =
+    sheet.identifier_columns.filter(each => row.has(each)) else fail row.problem(not_one_value)
+
+  // The addresses may be in an adapter's column. One that's malformed is still as it was written.
+  written = if column == :mac { value.value[..] } else { row.get(column) }
+  if column == :mac and written.equals_no_case_ascii("private") { return :private_addresses }
+  if written.strip_suffix("*") is some(start) {
+    prefix = Identifier.prefix(value.kind, start)
+    if prefix.value.is_empty() { fail row.problem("a * alone would match anything") }
+
+    // Punctuation is dropped from an address, which would run two of these into one.
+    if column == :mac and start.has('*') { fail row.problem(not_one_value) }
+    return :prefix(prefix)
   }
 
-  value = values[0]
   if not parsed.ignored.is_empty() {
-    fail row.problem("the {value.kind.label} \"{value.value}\" is malformed or a placeholder")
+    fail row.problem("the {value.kind.label} \"{written}\" is malformed or a placeholder")
   }
 
   :exact(value)

@@ -95,3 +95,35 @@ test "an exact value can't be malformed or a placeholder, even if the decision h
   expect ruling_of("guest,,{cells},,2000-01-01") fails BadInput(e)
     and e == BadInput { line: 2, message: "the {value} is malformed or a placeholder" }
 }
+
+test "a value that ends in a star is the start of one, however it's spelled" {
+  (cells, kind, value) = each(
+    ("vm-é *,,", Kind.serial, "VM-É "),
+    ("0*,,", Kind.serial, "0"),
+    (",0050.56*,", Kind.address, "00:50:56"),
+    (",DA-A1-1*,", Kind.address, "da:a1:1"),
+    (",00 50 56 00 00 05*,", Kind.address, "00:50:56:00:00:05"),
+    (",,Acme-*", Kind.host, "acme-"),
+    (",,ANN *", Kind.host, "ann "),
+    (",,iPhone*", Kind.host, "iphone"),
+    (",,acme-7.example*", Kind.host, "acme-7.example"),
+  )
+  expect ruling_of("guest,,{cells},,") == :guest(:prefix(Identifier { kind, value }), none)
+}
+
+test "a star needs something before it" {
+  expect ruling_of(
+    "guest,,{each("*,,", ",*,", ",,*", ",:-*,", ",**,")},,2000-01-01"
+  ) fails BadInput(e) and e == BadInput { line: 2, message: "a * alone would match anything" }
+}
+
+test "two starts of addresses aren't taken for one" {
+  expect ruling_of("guest,,,0050*{each(";", " ")}0c29*,,,") fails BadInput(e)
+    and e.message == not_one_value
+}
+
+test "private is a word only under mac" {
+  expect ruling_of("guest,,,Private,,York,") == :guest(:private_addresses, "york")
+  expect ruling_of("guest,,private,,,,") == :guest(exact(:serial, "PRIVATE"), none)
+  expect ruling_of("guest,,,,private,,") == :guest(exact(:host, "private"), none)
+}

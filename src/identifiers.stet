@@ -14,6 +14,24 @@ pub Identifier is Shown {
   fn text(self) -> Text { "{@kind.label} {@value}" }
 }
 
+// Spells the start of an identifier as a whole one would be spelled.
+pub fn Identifier.prefix(kind: Kind, written: Str) -> Identifier {
+  value: Text = match kind {
+    :serial => unicode.upper(written)
+    :address =>
+      bare_word(written).char_list().map(c => "{c}").chunks(2).map(pair => pair.join("")).join(":")
+    // The * keeps a space at the end from being trimmed.
+    :host => unicode.name_key("{written}*").trim_suffix("*")
+  }
+
+  Identifier { kind, value }
+}
+
+// A private address is one that a device made up, and not one that its maker gave it.
+pub fn Identifier.is_private_address(self) -> Bool {
+  @kind == :address and @value.get(1) is some(digit) and digit is '2' | '6' | 'a' | 'e'
+}
+
 // What one row of the register or of a scan says about a piece of equipment.
 pub data Identifiers {
   serial: Text? = none,

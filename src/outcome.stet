@@ -2,12 +2,17 @@
 import unicode
 import ./decisions { Decision, Pattern, Ruling }
 import ./findings { Audit, Finding }
+import ./identifiers { Identifier, Kind }
 import ./register { Entry }
 import ./scans { Period }
 
 // The decisions that haven't lapsed. A finding looks up the rulings that could fit it, so the time
 // doesn't grow with the number of decisions.
-type Index { positions: Map<Ruling, List<Size>> = Map(), patterns: Set<Pattern> = Set() }
+type Index {
+  positions: Map<Ruling, List<Size>> = Map(),
+  patterns: Set<Pattern> = Set(),
+  prefix_sizes: Set<(Kind, Size)> = Set(),
+}
 
 fn Index.new(decisions: [Decision], period: Period) -> Index {
   var index = Index {}
@@ -15,6 +20,9 @@ fn Index.new(decisions: [Decision], period: Period) -> Index {
     if decision.has_lapsed(period) { continue }
     index.positions.get_or_insert(decision.ruling, []).push(at)
     if decision.ruling is :guest(pattern, _) { _ = index.patterns.add(pattern) }
+    if decision.ruling is :guest(:prefix(start), _) {
+      _ = index.prefix_sizes.add((start.kind, start.value.size))
+    }
   }
 
   index
@@ -58,11 +66,38 @@ fn Index.allowing(self, patterns: [Pattern], site: Text?) -> List<Ruling> {
   patterns.map(pattern => Ruling.guest(pattern, site)).filter(ruling => @positions.has(ruling))
 }
 
+// Returns the guests' patterns that match a machine with no entry.
 fn Index.matching_patterns(self, finding: Finding, audit: Audit) -> List<Pattern> {
-  audit.fleet.machines[finding.machine].identifiers(audit.rows.sightings)
+  had = audit.fleet.machines[finding.machine].identifiers(audit.rows.sightings)
+  var patterns = had
     .filter(identifier => not audit.fleet.discounted.has(identifier))
     .map(identifier => Pattern.exact(identifier))
-    .filter(pattern => @patterns.has(pattern))
+
+  // A broad pattern mustn't hide what may be the company's own equipment.
+  if finding.possible_entry is none {
+    patterns.append(@prefixes_of(had).map(start => Pattern.prefix(start)))
+    if are_private(had) { patterns.push(:private_addresses) }
+  }
+
+  patterns.filter(pattern => @patterns.has(pattern))
+}
+
+// Returns the starts of these identifiers that are as long as some guest's prefix.
+fn Index.prefixes_of(self, identifiers: [Identifier]) -> Set<Identifier> {
+  var found = Set<Identifier>()
+  for identifier in identifiers {
+    for (kind, size) in @prefix_sizes {
+      if kind != identifier.kind { continue }
+      _ = found.add(Identifier { kind, value: identifier.value.first_bytes(size) })
+    }
+  }
+
+  found
+}
+
+fn are_private(had: [Identifier]) -> Bool {
+  had.any(identifier => identifier.kind == :address)
+    and had.all(identifier => identifier.kind == :host or identifier.is_private_address())
 }
 
 // Returns the keys of the sites where the machine was seen in the period.

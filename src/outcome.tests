@@ -60,3 +60,33 @@ test "a guest has to be allowed at each of its sites, by any of its values" {
   expect outline([], sightings, [leeds, "guest,,S1,,,Bath", "guest,,,,visitor,"])
     == "[[2, 4]] unused [3]"
 }
+
+test "the start of a value matches though it's discounted, and only in its own kind" {
+  sightings = [seen("S1 visitor"), seen("S2 visitor")]
+  rows: List<Str> = [
+    "guest,,,,VIS*,", "guest,,,,visitor*,", "guest,,,,visitors*,", "guest,,vis*,,,",
+    "guest,,s2*,,,",
+  ]
+  expect outline([], sightings, rows) == "[[2, 3], [2, 3, 6]] unused [4, 5]"
+}
+
+test "a start is found in a name whose characters take several bytes" {
+  expect outline([], [seen("zoë-pc")], ["guest,,,,zoe*,", "guest,,,,ZOË*,"]) == "[[3]] unused [2]"
+}
+
+const phones: List<Str> = ["guest,,,private,,"]
+
+test "an address is private if its second digit is 2, 6, A or E" {
+  digit = each("0", "2", "4", "6", "8", "A", "C", "E")
+  expect outline([], [seen("@2{digit}0000000001 phone")], phones)
+    == if "26AE".contains(digit) { "[[2]] unused []" } else { "[[]] unused [2]" }
+}
+
+test "a machine isn't private if it ever had a serial or another address, or has no address" {
+  phone = seen("@da0000000001 phone")
+  expect outline([], [seen(each("S1 phone", "@1 phone"), at: "01"), phone], phones)
+    == "[[]] unused [2]"
+  expect outline([], [seen("phone")], phones) == "[[]] unused [2]"
+  dock = Entry { ..entry("D", "@9"), is_dock: true }
+  expect outline([dock], [seen("@9 phone"), phone], phones) == "[[], []] unused [2]"
+}
