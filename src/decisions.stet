@@ -17,11 +17,23 @@ pub type Ruling =
   | kept(tag: Text)
   | checked(tag: Text)
   | guest(pattern: Pattern, site: Text?)  // With no site, it allows them all.
+  | shared(Identifier)
 
 pub data Decision { ruling: Ruling, until: time.Date?, note: Text, file: Text, line: Size }
 
 pub fn Decision.has_lapsed(self, period: Period) -> Bool {
   @until is some(last_day) and period.last > last_day
+}
+
+// Returns the identifiers that are ruled to be shared, which is all that the matching is told.
+pub fn ruled_shared(decisions: [Decision], period: Period) -> List<Identifier> {
+  decisions.filter_map(decision => {
+    if decision.ruling is :shared(identifier) and not decision.has_lapsed(period) {
+      identifier
+    } else {
+      none
+    }
+  })
 }
 
 // The words of the decision column, each with the cells that it may have beside a date and a note.
@@ -31,6 +43,7 @@ table Word | cells: Str {
   kept     | "tag"
   checked  | "tag"
   guest    | "serial mac hostname site"
+  shared   | "serial mac hostname"
 }
 
 const subject_columns: List<Column> = [:tag, :serial, :mac, :hostname, :site]
@@ -53,8 +66,9 @@ pub fn parse(text: Str, file: Str) -> List<Decision> {
 
 fn parse_ruling(row: Row) -> Ruling {
   written = row.required(:decision)
-  word = Word.from_name(written.lower_ascii())
-    else fail row.problem("the decision \"{written}\" isn't away, lent, kept, checked or guest")
+  word = Word.from_name(written.lower_ascii()) else fail row.problem(
+    "the decision \"{written}\" isn't away, lent, kept, checked, guest or shared"
+  )
   for column in subject_columns {
     if row.has(column) and not word.cells.words().has(column.name) {
       fail row.problem("{word.name} can't have a {column.name}")
@@ -68,6 +82,10 @@ fn parse_ruling(row: Row) -> Ruling {
     :checked => :checked(parse_tag(row))
     :guest =>
       :guest(parse_pattern(row), if row.has(:site) { Site(row.get(:site)).key } else { none })
+    :shared => {
+      :exact(identifier) = parse_pattern(row) else fail row.problem("shared needs an exact value")
+      :shared(identifier)
+    }
   }
 }
 

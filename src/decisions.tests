@@ -39,7 +39,7 @@ test "a decision lapses if the period ends after its date" {
 test "a decision about an entry is refused if it can't be understood" {
   (row, message) = each(
     (",A,,,,,", "the decision is empty"),
-    ("away?,A,,,,,", "the decision \"away?\" isn't away, lent, kept, checked or guest"),
+    ("away?,A,,,,,", "the decision \"away?\" isn't away, lent, kept, checked, guest or shared"),
     ("away,,,,,,", "the tag is empty"),
     ("lent,A,,,,,2000-01-01", "the site is empty"),
     ("away,A,,,,York,", "away can't have a site"),
@@ -126,4 +126,21 @@ test "private is a word only under mac" {
   expect ruling_of("guest,,,Private,,York,") == :guest(:private_addresses, "york")
   expect ruling_of("guest,,private,,,,") == :guest(exact(:serial, "PRIVATE"), none)
   expect ruling_of("guest,,,,private,,") == :guest(exact(:host, "private"), none)
+}
+
+expect ruling_of("SHARED,,s1,,,,") == :shared(Identifier { kind: :serial, value: "S1" })
+
+test "what's shared is one exact value, with no tag or site" {
+  (cells, message) = each(
+    (",,,,", not_one_value),
+    (",S1,,desk,", not_one_value),
+    (",S*,,,", "shared needs an exact value"),
+    (",,private,,", "shared needs an exact value"),
+    (",,,*,", "a * alone would match anything"),
+    (",none,,,", `the serial "none" is malformed or a placeholder`),
+    ("A,S1,,,", "shared can't have a tag"),
+    (",S1,,,York", "shared can't have a site"),
+  )
+  expect ruling_of("shared,{cells},2000-01-01") fails BadInput(e)
+    and e == BadInput { line: 2, message }
 }

@@ -2,8 +2,9 @@ import ./examples { entry, seen }
 import ./register { Entry }
 
 // Gives each machine's tag and sightings, and then the ends of the discounted identifiers.
-fn outline(entries: [Entry], sightings: [Sighting]) -> Text {
-  fleet = group(Rows { entries, sightings })
+fn outline(entries: [Entry], sightings: [Sighting], ruled: Str = "") -> Text {
+  ruled_shared = examples.identifiers(ruled).list()
+  fleet = group(Rows { entries, sightings, ruled_shared })
   machines = fleet.machines.map(machine => {
     tag = if machine.identity.entry is some(at) { entries[at].tag } else { "" }
     "{tag}{machine.sightings}"
@@ -135,4 +136,26 @@ test "an address is kept if its two names prove to be one machine's, and only th
   // Another laptop has taken the old name, so it may be that one on a dock.
   expect outline([entry("A", "S1 amy"), entry("B", "S2 ann")], sightings + [seen("@1 ann")])
     == "A[0, 1] B[] @1=passed_around ann=two_serials"
+}
+
+test "what's ruled to be shared joins nothing, whatever else shows it" {
+  expect outline([], [seen("S1 @1"), seen("S1 @2")], "S1") == "[0] [1] S1=ruled_shared"
+  expect outline([], [seen("S1 @9"), seen("S2 @9")], "@9") == "[0] [1] @9=ruled_shared"
+  expect outline(
+    [],
+    [seen("@1 ann", "Leeds", "04 09:00"), seen("@2 ann", "York", "04 09:00")],
+    "ann",
+  ) == "[0] [1] ann=ruled_shared"
+}
+
+test "a laptop's renaming doesn't clear an address that's ruled to be shared" {
+  laptop = [entry("A", "S1 amy")]
+  sightings = [seen("S1 @1 ann"), seen("@1 amy"), seen("@1")]
+  expect outline(laptop, sightings) == "A[0, 1, 2]"
+  expect outline(laptop, sightings, "@1") == "A[0, 1] @1=ruled_shared"
+}
+
+test "a ruling leaves alone a registered dock's address, and a value that no row has" {
+  dock = Entry { ..entry("D", "S9 @9"), is_dock: true }
+  expect outline([dock], [seen("S1 @9")], "S9 @9 @8") == "D[] [0] @9=dock S9=ruled_shared"
 }

@@ -112,7 +112,8 @@ fn run(options: Options) -> Bool {
   // A report on no scans would have no findings, and look like good news.
   period = Period.of(sightings, options.from, options.to)
     else fail Failure.bad_input("there are no scans in the period")
-  audit = findings.reconcile(Rows { entries, sightings }, period)
+  ruled_shared = decisions.ruled_shared(decided, period)
+  audit = findings.reconcile(Rows { entries, sightings, ruled_shared }, period)
   outcome: Outcome? = if options.decisions.is_empty() { none } else { Outcome(audit, decided) }
   output = if options.json {
     export.render(audit, outcome)

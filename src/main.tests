@@ -791,3 +791,76 @@ test "only an exact value sets aside a machine that may be a registered entry" w
     }
   })
 }
+
+test "an address that's ruled to be shared no longer stands for a laptop" with scenarios {
+  with_tool(() => {
+    write_csv("r.csv", "tag,serial,mac,site,status,kind", [
+      "D1,DS1,80:6d:97:00:00:01,Leeds,active,dock", "LT1,S1,3c:22:fb:00:00:01,Leeds,active,laptop",
+    ])
+    write_csv("s.csv", "time,site,serial,mac", [
+      "2026-12-14 09:00,Leeds,S1,3c:22:fb:00:00:01;80:6d:97:00:00:09",
+      "2027-01-05 09:00,Leeds,,80:6d:97:00:00:09",
+      "2027-01-05 10:00,Leeds,,80:6d:97:00:00:01",
+    ])
+    write_csv("d.csv", "decision,mac,note", [
+      "shared,80-6D-97-00-00-09,Hot desk",
+      "shared,80:6d:97:00:00:01,",
+      "shared,80:6d:97:00:00:77,",
+    ])
+    expect run_command("r.csv s.csv --decisions d.csv --from 2027-01-01") == CommandResult {
+      exit_code: 1,
+      stdout: """
+        Sites scanned from 2027-01-01 to 2027-01-05
+          Leeds  1 day  2 sightings
+
+        1 missing, 0 unregistered, 0 relocated, 0 retired in use, 0 unconfirmed, 0 not checked, 1 in order, 0 set aside
+
+        Missing (1)
+          LT1: registered at Leeds, but no scan in the period found it
+            s.csv:2  2026-12-14 09:00  Leeds  S1 3c:22:fb:00:00:01 80:6d:97:00:00:09  matched by serial, outside the period
+
+        Sightings with no identifier to trust (2)
+          s.csv:3  2027-01-05 09:00  Leeds  80:6d:97:00:00:09
+          s.csv:4  2027-01-05 10:00  Leeds  80:6d:97:00:00:01
+
+        Discounted identifiers (2)
+          address 80:6d:97:00:00:01 belongs to a registered dock
+          address 80:6d:97:00:00:09 was ruled to be shared
+
+        Unused decisions (2)
+          d.csv:3: applies to nothing
+          d.csv:4: applies to nothing
+
+        """,
+    }
+  })
+}
+
+test "the JSON says which decisions set a finding aside, and which are unused" with scenarios {
+  with_tool(() => {
+    write_csv("r.csv", "tag,serial,mac,site,status,kind", [
+      "D1,DS1,80:6d:97:00:00:01,Leeds,active,dock", "LT1,S1,,Leeds,active,laptop",
+    ])
+    write_csv("s.csv", "time,site,serial", ["2027-01-05 09:00,Leeds,G1"])
+    write_csv("d.csv", "decision,tag,serial,until", [
+      "away,LT1,,", "guest,,G*,2027-03-31", "guest,,G1,", "shared,,G1,2026-12-31",
+    ])
+    stdout = [
+      `{"from":"2027-01-05","to":"2027-01-05","scanned_sites":["Leeds"],`,
+      `"findings":[{"verdict":"not_scanned","tag":"D1","registered_site":"Leeds",`,
+      `"sightings":[],"related":[]},{"verdict":"missing","tag":"LT1",`,
+      `"registered_site":"Leeds","sightings":[],"related":[],"set_aside_by":[2]},`,
+      `{"verdict":"unregistered","last_seen_site":"Leeds","sightings":[{"file":"s.csv",`,
+      `"line":2,"time":"2027-01-05 09:00","in_period":true,"site":"Leeds","serial":"G1",`,
+      `"addresses":[]}],"related":[],"set_aside_by":[3,4]}],"unidentified":[],`,
+      `"discounted":[{"kind":"address","value":"80:6d:97:00:00:01","reason":"dock"}],`,
+      `"ignored":[],"unused_decisions":[5]}`,
+      "\n",
+    ].join("")
+    expect run_command("r.csv s.csv --decisions d.csv --json")
+      == CommandResult { exit_code: 0, stdout }
+    write_csv("d.csv", "decision,serial", ["shared,G1"])
+    expect run_command("r.csv s.csv --decisions d.csv --json").stdout
+      .contains(`{"kind":"serial","value":"G1","reason":"ruled_shared"}`)
+  })
+}

@@ -13,6 +13,7 @@ import ./sharing { Reason }
 type Model {
   entries: [Entry],
   sightings: [Sighting],
+  ruled_shared: [Identifier],
   carried: List<Identifiers>,
   labels: List<Int>,
   discounted: Map<Identifier, Reason> = Map(),
@@ -70,6 +71,7 @@ fn Model.sign_of_sharing(self, identifier: Identifier) -> Reason? {
     return :dock
   }
 
+  if @ruled_shared.has(identifier) { return :ruled_shared }
   found = @sightings_with(identifier)
   if any_at_once(found, (a, b) => a.site.key != b.site.key and a.identifiers != b.identifiers) {
     return :two_sites
@@ -112,20 +114,25 @@ fn Model.has_one_user(self, address: Identifier) -> Bool {
   named.all(a => named.all(b => @labels[a] == @labels[b]))
 }
 
-fn Model.new(entries: [Entry], sightings: [Sighting]) -> Model {
-  wary = model_of(entries, sightings, [])
+fn Model.new(entries: [Entry], sightings: [Sighting], ruled_shared: [Identifier]) -> Model {
+  wary = model_of(entries, sightings, ruled_shared, [])
   cleared = wary.discounted.keys()
     .filter(each => wary.discounted[each] == :passed_around and wary.has_one_user(each))
-  model_of(entries, sightings, cleared)
+  model_of(entries, sightings, ruled_shared, cleared)
 }
 
-fn model_of(entries: [Entry], sightings: [Sighting], cleared: [Identifier]) -> Model {
-  from entries, sightings
+fn model_of(
+  entries: [Entry],
+  sightings: [Sighting],
+  ruled_shared: [Identifier],
+  cleared: [Identifier],
+) -> Model {
+  from entries, sightings, ruled_shared
 
   carried = entries.map(each => each.identifiers) + sightings.map(each => each.identifiers)
   all = Set.of(carried.flat_map(each => each.list())).keys().sorted_by(each => each.value[..])
   labels = List.filled_by(carried.size, row => Int(row))
-  var model = Model { entries, sightings, carried, labels }
+  var model = Model { entries, sightings, ruled_shared, carried, labels }
   for identifier in all.filter(each => not cleared.has(each)) {
     if model.sign_of_sharing(identifier) is some(reason) { model.discounted[identifier] = reason }
   }
@@ -242,7 +249,9 @@ type ScanRows = List<Scanned> where it.size <= 12
 test "the discounts and the doubts are those of a slow model" (
   register: RegisterRows,
   scanned: ScanRows,
+  ruled: Marks,
 ) {
+  ruled_shared = examples.identifiers(each("", ruled.words())).list()
   entries = List.filled_by(register.size, at => {
     row = register[at].drawn
     Entry {
@@ -255,8 +264,9 @@ test "the discounts and the doubts are those of a slow model" (
   var sightings =
     scanned.map(row => seen(row.marks.words(), row.place.name, "0{row.day}{row.clock.written}"))
   scans.sort(edit sightings)
-  audit = reconcile(Rows { entries, sightings }, Period { first: day(2), last: day(4) })
-  model = Model(entries, sightings)
+  audit =
+    reconcile(Rows { entries, sightings, ruled_shared }, Period { first: day(2), last: day(4) })
+  model = Model(entries, sightings, ruled_shared)
   expect Map.of_pairs(
     audit.fleet.discounted.map((identifier, discount) => (identifier, discount.reason))
   ) == model.discounted

@@ -141,7 +141,10 @@ pub fn Outcome.cited_for(self, finding: Finding) -> List<read Decision> {
 
 // Returns the decisions that did nothing, in the order of the file.
 pub fn Outcome.unused(self) -> List<Decision> {
-  @decisions.filter(
-    decision => decision.has_lapsed(@audit.period) or not @used.has(decision.ruling)
-  )
+  @decisions.filter(decision => decision.has_lapsed(@audit.period) or not @applies(decision.ruling))
+}
+
+fn Outcome.applies(self, ruling: Ruling) -> Bool {
+  :shared(identifier) = ruling else return @used.has(ruling)
+  @audit.fleet.discounted.get(identifier)?.reason == :ruled_shared
 }

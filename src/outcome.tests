@@ -6,8 +6,10 @@ import ./scans { Sighting }
 // Gives each finding's citations as lines, and then the unused lines. The first decision is on line
 // 2, and the period is January 4 to 8.
 fn outline(entries: [Entry], sightings: [Sighting], rows: [Str]) -> Text {
-  audit = findings.reconcile(Rows { entries, sightings }, Period { first: day(4), last: day(8) })
   decided = decisions.parse("decision,tag,serial,mac,hostname,site\n{rows.join("\n")}", "d.csv")
+  period = Period { first: day(4), last: day(8) }
+  ruled_shared = decisions.ruled_shared(decided, period)
+  audit = findings.reconcile(Rows { entries, sightings, ruled_shared }, period)
   outcome = Outcome(audit, decided)
   cited = audit.findings.map(finding => outcome.cited_for(finding).map(decision => decision.line))
   "{cited} unused {outcome.unused().map(decision => decision.line)}"
@@ -89,4 +91,11 @@ test "a machine isn't private if it ever had a serial or another address, or has
   expect outline([], [seen("phone")], phones) == "[[]] unused [2]"
   dock = Entry { ..entry("D", "@9"), is_dock: true }
   expect outline([dock], [seen("@9 phone"), phone], phones) == "[[], []] unused [2]"
+}
+
+test "a shared value applies if any row has it, and is then no guest's exact value" {
+  rows: List<Str> = [
+    "shared,,S1,,,", "shared,,S1,,,", "shared,,,,desk,", "shared,,S2,,,", "guest,,S1,,,",
+  ]
+  expect outline([entry("A", "desk", "York")], [seen("S1 @1")], rows) == "[[], []] unused [5, 6]"
 }

@@ -11,6 +11,7 @@ pub table Reason | text: Str {
   two_names      | "had two host names at the same moment"
   passed_around  | "passed between machines with different host names"
   dock           | "belongs to a registered dock"
+  ruled_shared   | "was ruled to be shared"
 }
 
 spec fn are_simultaneous(a: Sighting, b: Sighting) -> Bool {
@@ -30,15 +31,17 @@ pub spec fn is_shown_by(reason: Reason, identifier: Identifier, a: Sighting, b: 
     :two_names =>
       identifier.kind == :serial and are_simultaneous(a, b) and have_different_names(a, b)
     :passed_around => identifier.kind == :address and have_different_names(a, b)
-    :two_serials | :two_entries | :contested | :dock => false
+    :two_serials | :two_entries | :contested | :dock | :ruled_shared => false
   }
 }
 
-// The register or the scans have rows that bear out this reason.
+// The register or the scans have rows that bear out this reason, or else it was ruled.
 pub spec fn is_shown(reason: Reason, identifier: Identifier, rows: Rows) -> Bool {
   if reason == :dock {
     identifier.kind == :address
       and any entry in rows.entries { entry.is_dock and entry.identifiers.has(identifier) }
+  } else if reason == :ruled_shared {
+    rows.ruled_shared.has(identifier)
   } else {
     any a in rows.sightings {
       any b in rows.sightings { is_shown_by(reason, identifier, a, b) }
@@ -46,7 +49,11 @@ pub spec fn is_shown(reason: Reason, identifier: Identifier, rows: Rows) -> Bool
   }
 }
 
-pub type Evidence { pub readonly rows: Rows, established_hosts: Set<Text> }
+pub type Evidence {
+  pub readonly rows: Rows,
+  established_hosts: Set<Text>,
+  ruled_shared: Set<Identifier>,
+}
 
 // A host name is established if it's known to stand for a machine: either the register lists it
 // for equipment that isn't retired, or some serial or address was seen with that name alone.
@@ -64,7 +71,7 @@ pub fn Evidence.new(rows: Rows, links: [Link]) -> Evidence {
     if hosts.size == 1 { established_hosts.add_all(hosts) }
   }
 
-  Evidence { rows, established_hosts }
+  Evidence { rows, established_hosts, ruled_shared: Set.of(rows.ruled_shared) }
 }
 
 // Returns none if nothing here shows that the link's identifier is shared.
@@ -73,6 +80,7 @@ pub fn Evidence.against(self, link: Link) -> Reason? {
   claim if result is some(reason) { is_shown(reason, link.identifier, @rows) }
 
   if link.identifier.kind == :address and link.rows.any(row => @rows.is_dock(row)) { return :dock }
+  if @ruled_shared.has(link.identifier) { return :ruled_shared }
   sightings = sightings_of(link, @rows)
 
   // A date alone doesn't show that two sightings were simultaneous.
