@@ -2,6 +2,7 @@
 import json
 import random
 import server/scenarios { CommandResult, run_command, start_command, write_file }
+import ./decided { Decided, Document, decision_heading, with_private_addresses }
 import ./drawn { DrawnEntry, Few, Marks }
 
 const example_register: [u8] = embed "../example/register.csv"
@@ -862,5 +863,57 @@ test "the JSON says which decisions set a finding aside, and which are unused" w
     write_csv("d.csv", "decision,serial", ["shared,G1"])
     expect run_command("r.csv s.csv --decisions d.csv --json").stdout
       .contains(`{"kind":"serial","value":"G1","reason":"ruled_shared"}`)
+  })
+}
+
+type DecidedRows = List<Decided> where it.size <= 16
+type FewEntries = List<DrawnEntry> where it.size <= 3
+type FewScanRows = List<ScanRow> where it.size <= 8
+
+fn run_with(decided: [Decided], option: Str) -> CommandResult {
+  write_csv("d.csv", decision_heading, decided.map(each => each.row()))
+  run_command("r.csv s.csv --from 2027-01-04 --to 2027-01-05 --decisions d.csv {option}")
+}
+
+// Returns the indented lines of a report, in no particular order.
+fn listed_lines(report: Str) -> List<Text> {
+  report.cut_text("\nUnused").0
+    .lines()
+    .filter(line => line.starts_with(" "))
+    .map(line => "{line}")
+    .sorted()
+}
+
+test "decisions set aside what a slow model does, and change or lose nothing else" (
+  register: FewEntries,
+  scanned: FewScanRows,
+  decided: DecidedRows,
+) with scenarios {
+  with_tool(() => {
+    write_csv("r.csv", register_heading, List.filled_by(register.size, at => {
+      entry = register[at]
+      kind = if entry.kind == 5 { "dock" } else { "laptop" }
+      with_private_addresses(
+        "T{at},{entry.marks.cells()},{entry.place.name},{entry.status.name},{kind}"
+      )
+    }))
+
+    scan_rows = scanned.map(row => with_private_addresses(row.line()))
+    write_csv("s.csv", scan_heading, scan_rows + ["2027-01-04,Leeds,,,"])
+
+    only_shared = decided.filter(each => each.is_shared())
+    expected = json.decode<Document>(run_with(only_shared, "--json").stdout).after(decided)
+    result = run_with(decided, "--json")
+    expect json.decode<Document>(result.stdout) == expected
+    expect (result.exit_code == 1) == expected.findings.any(
+      found => found.verdict.needs_attention and found.set_aside_by is none
+    )
+
+    cited = expected.findings.filter_map(found => found.set_aside_by)
+    citations = cited.flat_map(lines => lines.map(line => "    by d.csv:{line}"))
+    full = run_with(decided, "--all").stdout
+    expect full.contains(", {cited.size} set aside\n")
+    expect listed_lines(full)
+      == (listed_lines(run_with(only_shared, "--all").stdout) + citations).sorted()
   })
 }

@@ -68,3 +68,28 @@ echo tag,serial,site,status > empty.csv
 expect_summary \
   "0 missing, 2 unregistered, 0 relocated, 0 retired in use, 0 unconfirmed, 0 not checked, 0 in order" \
   empty.csv chain.csv
+
+# Thousands of decisions, of every kind. Half the stolen laptops are away, and a ruling on the VPN
+# adapter changes nothing. Each phone is private, and one in ten is at a site that allows none.
+awk -v laptops="$laptops" 'BEGIN {
+  print "decision,tag,serial,mac,hostname,site,until" > "decisions.csv"
+  print "time,site,mac,hostname" > "phones.csv"
+  print "shared,,,00:05:9a:3c:7a:00,,," > "decisions.csv"
+  for (n = 0; n < laptops; n++) {
+    until = n % 200 == 0 ? "2027-01-19" : ""
+    if (n % 100 == 0) printf "away,T%d,,,,,%s\nguest,,SN%d,,,,\n", n, until, laptops + n > "decisions.csv"
+    if (n % 100 == 1) printf "lent,T%d,,,,site%d,\n", n, (n + 1) % 7 > "decisions.csv"
+    if (n % 100 == 2) printf "kept,T%d,,,,,\n", n > "decisions.csv"
+    if (n % 10 == 3) printf "guest,,,,visitor-%d-*,,\n", n > "decisions.csv"
+    if (n % 10 == 4) printf "guest,,,private,,lobby,\n" > "decisions.csv"
+    if (n % 10 == 5) printf "guest,,,private,,annex%d,\n", n > "decisions.csv"
+    site = n % 10 == 0 || n % 10 == 3 ? "roof" : "lobby"
+    for (k = 0; k < 5; k++) {
+      printf "2027-01-20,%s,da%02x00%06x,visitor-%d-%d\n", site, k, n, n, k > "phones.csv"
+    }
+  }
+}'
+expect_summary "$((each - each / 2)) missing, $((laptops / 2)) unregistered, 0 relocated, 0 retired in use, \
+0 unconfirmed, 0 not checked, $((laptops - 3 * each)) in order, \
+$((each / 2 + 3 * each + laptops * 9 / 2)) set aside" \
+  register.csv scans.csv phones.csv --decisions decisions.csv
