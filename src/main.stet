@@ -21,7 +21,7 @@ data Options {
   register: cli.File,
   scans: ScanFiles,
   check_ins: List<cli.File>,  // sightings that don't count as a scan of their site
-  decisions: DecisionFiles,   // findings to set aside, and identifiers that are shared
+  decisions: cli.File?,       // findings to set aside, and identifiers that are shared
   from: time.Date?,           // the period's first day (the earliest row's, by default)
   to: time.Date?,             // the period's last day (the latest row's, by default)
   all: Bool,                  // list every sighting, and what's in order or set aside too
@@ -29,9 +29,6 @@ data Options {
 } where not (from is some(first) and to is some(last) and first > last), "--from is after --to"
 
 type ScanFiles = List<cli.File> where it.size > 0
-
-// This is a list because an optional file that's given twice would silently be the last.
-type DecisionFiles = List<cli.File> where it.size <= 1, "can be given only once"
 
 Options is cli.Cli {
   register as "REGISTER",
@@ -96,14 +93,26 @@ fn read_sighting_file(file: cli.File, source: Source) -> List<Sighting> {
   scans.parse(text, file.text(), source) catch e { fail in_file(file, e) }
 }
 
+// The parser keeps the last of a repeated option, and can refuse that only for all of them at once.
+fn refuse_repeated_decisions() {
+  var count = 0
+  for argument in Env.args() {
+    if argument == "--" { break }
+    if argument == "--decisions" or argument.starts_with("--decisions=") { count += 1 }
+  }
+
+  if count > 1 { fail Failure.bad_input("--decisions can be given only once") }
+}
+
 fn read_decisions(options: Options) -> List<Decision> {
-  file = options.decisions.first() else return []
+  file = options.decisions else return []
   text = read_text(file)
   decisions.parse(text, file.text()) catch e { fail in_file(file, e) }
 }
 
 // Returns whether anything needs attention.
 fn run(options: Options) -> Bool {
+  refuse_repeated_decisions()
   refuse_files_with_two_roles(options)
   entries = read_register(options.register)
   decided = read_decisions(options)
@@ -114,7 +123,7 @@ fn run(options: Options) -> Bool {
     else fail Failure.bad_input("there are no scans in the period")
   ruled_shared = decisions.ruled_shared(decided, period)
   audit = findings.reconcile(Rows { entries, sightings, ruled_shared }, period)
-  outcome: Outcome? = if options.decisions.is_empty() { none } else { Outcome(audit, decided) }
+  outcome: Outcome? = if options.decisions is none { none } else { Outcome(audit, decided) }
   output = if options.json {
     export.render(audit, outcome)
   } else {

@@ -661,8 +661,19 @@ test "decisions that can't be used give a reason and no report" with scenarios {
     write_csv("d.csv", "decision,tag,site,until", ["away,LT1,,", "lent,LT1,,2026-12-31"])
     expect run_command("r.csv s.csv --decisions d.csv") == refusal("d.csv:3: the site is empty")
     expect run_command("r.csv s.csv --decisions x") == refusal("x: no such file or folder")
-    twice = run_command("r.csv s.csv --decisions d.csv --decisions d.csv")
-    expect twice.exit_code == 2 and twice.stderr.contains("can be given only once")
+  })
+}
+
+test "--decisions is given once at most, though other options may be repeated" with scenarios {
+  with_one_missing(() => {
+    write_csv("d.csv", "decision,tag", ["away,LT1"])
+    once = "r.csv s.csv --to 2027-01-01 --to 2027-01-05 --decisions d.csv"
+    expect run_command(once).exit_code == 0
+    expect run_command("{once} --decisions{each(" ", "=")}d.csv")
+      == refusal("--decisions can be given only once")
+    write_csv("--decisions", scan_heading, [])
+    expect run_command("{once} -- --decisions").exit_code == 0
+    expect run_command("--help").stdout.contains("identifiers that are shared\n")
   })
 }
 
