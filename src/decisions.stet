@@ -21,12 +21,30 @@ pub type Ruling =
 
 pub data Decision { ruling: Ruling, until: time.Date?, note: Text, file: Text, line: Size }
 
+pub spec fn Decision.is_in_force(self, period: Period) -> Bool {
+  match @until {
+    none => true
+    some(last_day) => period.last <= last_day
+  }
+}
+
+// Some decision says this, and hasn't lapsed.
+pub spec fn is_ruled(ruling: Ruling, decisions: [Decision], period: Period) -> Bool {
+  any decision in decisions { decision.ruling == ruling and decision.is_in_force(period) }
+}
+
 pub fn Decision.has_lapsed(self, period: Period) -> Bool {
+  claim result == not @is_in_force(period)
+
   @until is some(last_day) and period.last > last_day
 }
 
 // Returns the identifiers that are ruled to be shared, which is all that the matching is told.
 pub fn ruled_shared(decisions: [Decision], period: Period) -> List<Identifier> {
+  claim every identifier: Identifier {
+    result.has(identifier) == is_ruled(:shared(identifier), decisions, period)
+  }
+
   decisions.filter_map(decision => {
     if decision.ruling is :shared(identifier) and not decision.has_lapsed(period) {
       identifier

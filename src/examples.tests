@@ -1,5 +1,6 @@
 // Builds entries and sightings for tests, from a few words.
 import time
+import unicode
 import ./identifiers { Identifiers }
 import ./register { Entry, Status }
 import ./scans { ScanTime, Sighting }
@@ -18,7 +19,13 @@ pub fn identifiers(words: Str) -> Identifiers {
 }
 
 pub fn entry(tag: Str, words: Str, site: Str = "Leeds", status: Status = :active) -> Entry {
-  Entry { tag, site: Site(site), identifiers: identifiers(words), status }
+  Entry {
+    tag,
+    tag_key: unicode.name_key(tag),
+    site: Site(site),
+    identifiers: identifiers(words),
+    status,
+  }
 }
 
 // `at` is a day in January 2027, such as "04" or "04 09:30".

@@ -61,7 +61,12 @@ spec fn lists_its_machine(finding: Finding, rows: Rows, fleet: Fleet) -> Bool {
 }
 
 // Each entry has one finding, and so does each other machine that was seen during the period.
-spec fn reports_each_once(findings: [Finding], rows: Rows, period: Period, fleet: Fleet) -> Bool {
+pub spec fn reports_each_once(
+  findings: [Finding],
+  rows: Rows,
+  period: Period,
+  fleet: Fleet,
+) -> Bool {
   every later, finding in findings {
     every earlier in 0..later { findings[earlier].machine < finding.machine }
   }

@@ -50,6 +50,13 @@ pub fn Audit.entry(self, finding: Finding) -> read Entry? {
 
 // Returns the finding's last sighting during the period.
 pub fn Audit.last_seen(self, finding: Finding) -> read Sighting? {
+  claim (result is not none) == any at in finding.sightings { is_during(at, @rows, @period) }
+  claim if result is some(last) {
+    any at in finding.sightings {
+      is_latest(at, finding.sightings, @rows, @period) and @rows.sightings[at] == last
+    }
+  }
+
   @rows.sightings[try latest(finding.sightings, @entry(finding)?.site, @rows, @period)]
 }
 

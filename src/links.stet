@@ -35,9 +35,10 @@ pub spec fn Rows.carries(self, row: Int, identifier: Identifier) -> Bool {
   }
 }
 
-// The list has every row that carries the identifier, and no other.
+// The list has every row that carries the identifier, and no other. There's at least one.
 pub spec fn Rows.are_carriers(self, found: [Size], identifier: Identifier) -> Bool {
-  every row in found { @carries(row, identifier) }
+  found.size > 0
+    and every row in found { @carries(row, identifier) }
     and every row in 0..@entries.size + @sightings.size {
       if @carries(row, identifier) { found.has(row) }
     }
@@ -93,7 +94,7 @@ pub fn find(rows: Rows) -> List<Link> {
   var carriers = Map<Identifier, List<Size>>()
   for row in 0..rows.size() {
     invariant every identifier, found in carriers {
-      every each in found { rows.carries(each, identifier) }
+      found.size > 0 and every each in found { rows.carries(each, identifier) }
     }
 
     invariant every each in 0..row {
@@ -107,7 +108,7 @@ pub fn find(rows: Rows) -> List<Link> {
     carried = rows.identifiers(row).list()
     for at, identifier in carried {
       invariant every key, found in carriers {
-        every each in found { rows.carries(each, key) }
+        found.size > 0 and every each in found { rows.carries(each, key) }
       }
 
       invariant every each in 0..row {

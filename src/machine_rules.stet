@@ -176,6 +176,18 @@ pub spec fn discounts_with_cause(discounted: Map<Identifier, Discount>, rows: Ro
   }
 }
 
+// What's ruled to be shared is discounted for that reason if a row has it, unless it's a registered
+// dock's address.
+pub spec fn obeys_rulings(discounted: Map<Identifier, Discount>, rows: Rows) -> Bool {
+  every identifier in rows.ruled_shared {
+    every row: Size {
+      if rows.carries(row, identifier) {
+        discounted.get(identifier)?.reason == sharing.reason_if_ruled(identifier, rows)
+      }
+    }
+  }
+}
+
 // A machine's identity is the serial of its rows, if they have one, and its own entry, if it has
 // one.
 pub spec fn has_true_identities(fleet: Fleet, rows: Rows) -> Bool {
@@ -205,4 +217,5 @@ pub spec fn is_grouping_of(fleet: Fleet, rows: Rows) -> Bool {
     and joins_only_by_trusted(fleet, rows)
     and records_carriers(fleet.discounted, rows)
     and discounts_with_cause(fleet.discounted, rows)
+    and obeys_rulings(fleet.discounted, rows)
 }

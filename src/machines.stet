@@ -80,6 +80,8 @@ pub fn group(rows: Rows) -> Fleet {
 
 // Finds the addresses that seemed to be passed around, but whose named sightings are one machine's.
 fn addresses_of_renamed(fleet: Fleet, rows: Rows) -> Set<Identifier> {
+  claim every address in result { fleet.discounted.get(address)?.reason == :passed_around }
+
   var found = Set<Identifier>()
   for address, discount in fleet.discounted {
     if discount.reason != :passed_around { continue }
@@ -92,9 +94,18 @@ fn addresses_of_renamed(fleet: Fleet, rows: Rows) -> Set<Identifier> {
   found
 }
 
+spec fn clears_no_ruling(cleared: Set<Identifier>, rows: Rows) -> Bool {
+  every identifier in rows.ruled_shared {
+    every row: Size {
+      not (rows.carries(row, identifier) and cleared.has(identifier))
+    }
+  }
+}
+
 // Follows the identifiers one rank at a time, so that a weaker one is judged against the machines
 // that the stronger ones have formed. Each identifier joins all of its rows, or else none of them.
 fn group_once(rows: Rows, cleared: Set<Identifier>) -> Fleet {
+  proved require clears_no_ruling(cleared, rows)
   proved require scans.is_in_time_order(rows.sightings)
   claim is_grouping_of(result, rows)
 
@@ -110,6 +121,7 @@ fn group_once(rows: Rows, cleared: Set<Identifier>) -> Fleet {
     invariant has_followed(candidates, start, groups.roots, discounted)
     invariant records_carriers(discounted, rows)
     invariant discounts_with_cause(discounted, rows)
+    invariant obeys_rulings(discounted, rows)
     invariant covers(candidates, discounted, rows)
 
     rank = candidates[start].rank
@@ -250,9 +262,18 @@ fn discount_shared(
 
   proved require are_ranked(candidates)
   claim are_ranked(candidates) and discounts_with_cause(discounted, rows)
+  proved require clears_no_ruling(cleared, rows)
+  claim obeys_rulings(discounted, rows)
 
   evidence = Evidence(rows, candidates)
-  for link in candidates {
+  for done, link in candidates {
+    invariant every earlier in candidates[..done] {
+      if rows.ruled_shared.has(earlier.identifier) and not cleared.has(earlier.identifier) {
+        discounted.get(earlier.identifier)?.reason
+          == sharing.reason_if_ruled(earlier.identifier, rows)
+      }
+    }
+
     if cleared.has(link.identifier) { continue }
     reason = evidence.against(link) else continue
     discounted[link.identifier] = Discount { reason, rows: link.rows }

@@ -1,6 +1,6 @@
 import ./examples { checked_in, day, entry, seen }
 import ./links { Rows }
-import ./register { Status }
+import ./register { Entry, Status }
 import ./scans { Sighting }
 
 // Gives each finding's citations as lines, and then the unused lines. The first decision is on line

@@ -14,6 +14,7 @@ pub table Status | other_names: Str {
 
 pub data Entry {
   tag: Text,
+  tag_key: Text,  // Two tags are the same if their keys are equal.
   site: Site?,
   identifiers: Identifiers,
   status: Status = :active,
@@ -27,12 +28,11 @@ pub fn parse(text: Str) -> List<Entry> {
   var entries = List<Entry>(), line_of_tag = Map<Text, Size>()
   sheet.each_row(text, [:tag, :site, :status], [:retired_on, :description, :kind], row => {
     entry = parse_entry(row)
-    key = unicode.name_key(entry.tag)
-    if line_of_tag.get(key) is some(line) {
+    if line_of_tag.get(entry.tag_key) is some(line) {
       fail row.problem("the tag {entry.tag} is also on line {line}")
     }
 
-    line_of_tag[key] = row.line
+    line_of_tag[entry.tag_key] = row.line
     entries.push(entry)
   })
 
@@ -41,9 +41,11 @@ pub fn parse(text: Str) -> List<Entry> {
 }
 
 fn parse_entry(row: Row) -> Entry {
+  tag = row.required(:tag)
   site = row.get(:site)
   Entry {
-    tag: row.required(:tag),
+    tag,
+    tag_key: unicode.name_key(tag),
     site: if site.is_empty() { none } else { Site(site) },
     identifiers: row.identifiers(),
     status: parse_status(row),

@@ -9,12 +9,14 @@ test "entries are read in order of their tags" {
   expect parse(text) == [
     Entry {
       tag: "A",
+      tag_key: "a",
       site: Site("Leeds"),
       identifiers: Identifiers { serial: "S1", addresses: ["00:00:00:00:00:01"], host: "lt-ann" },
       description: "ThinkPad",
     },
     Entry {
       tag: "B",
+      tag_key: "b",
       site: none,
       identifiers: Identifiers {},
       status: :retired,

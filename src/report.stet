@@ -95,6 +95,7 @@ fn Report.add_section(edit self, section: Section) {
 
 fn Report.add_citations(edit self, finding: Finding) {
   outcome = @outcome else return
+  if not outcome.sets_aside(finding) { return }
   for decision in outcome.cited_for(finding) {
     ending = if decision.note.is_empty() { "" } else { ": {decision.note}" }
     @add_line("    by {decision.file}:{decision.line}{ending}")

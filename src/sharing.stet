@@ -35,11 +35,20 @@ pub spec fn is_shown_by(reason: Reason, identifier: Identifier, a: Sighting, b: 
   }
 }
 
+pub spec fn is_dock_address(identifier: Identifier, rows: Rows) -> Bool {
+  identifier.kind == :address
+    and any entry in rows.entries { entry.is_dock and entry.identifiers.has(identifier) }
+}
+
+// The reason that an identifier has to be given if it's ruled to be shared.
+pub spec fn reason_if_ruled(identifier: Identifier, rows: Rows) -> Reason {
+  if is_dock_address(identifier, rows) { :dock } else { :ruled_shared }
+}
+
 // The register or the scans have rows that bear out this reason, or else it was ruled.
 pub spec fn is_shown(reason: Reason, identifier: Identifier, rows: Rows) -> Bool {
   if reason == :dock {
-    identifier.kind == :address
-      and any entry in rows.entries { entry.is_dock and entry.identifiers.has(identifier) }
+    is_dock_address(identifier, rows)
   } else if reason == :ruled_shared {
     rows.ruled_shared.has(identifier)
   } else {
@@ -54,6 +63,9 @@ pub type Evidence {
   established_hosts: Set<Text>,
   ruled_shared: Set<Identifier>,
 }
+  claim every identifier: Identifier {
+    @ruled_shared.has(identifier) == @rows.ruled_shared.has(identifier)
+  }
 
 // A host name is established if it's known to stand for a machine: either the register lists it
 // for equipment that isn't retired, or some serial or address was seen with that name alone.
@@ -78,6 +90,9 @@ pub fn Evidence.new(rows: Rows, links: [Link]) -> Evidence {
 pub fn Evidence.against(self, link: Link) -> Reason? {
   proved require @rows.are_carriers(link.rows, link.identifier)
   claim if result is some(reason) { is_shown(reason, link.identifier, @rows) }
+  claim if @rows.ruled_shared.has(link.identifier) {
+    result == reason_if_ruled(link.identifier, @rows)
+  }
 
   if link.identifier.kind == :address and link.rows.any(row => @rows.is_dock(row)) { return :dock }
   if @ruled_shared.has(link.identifier) { return :ruled_shared }
