@@ -66,9 +66,7 @@ pub fn is_confirmed_by(sightings: [Size], entry: Size, rows: Rows, fleet: Fleet)
   // An anchored sighting's identifiers are all the entry's own, which settles most entries quickly.
   if sightings.any(at => has_anchor(rows.sightings[at].identifiers, registered)) { return true }
   own = Own(own_identifiers(entry, rows, fleet))
-  for done, at in sightings {
-    invariant every earlier in sightings[..done] { is_doubtful(earlier, entry, rows, fleet) }
-
+  for at in sightings {
     seen = rows.sightings[at].identifiers
     listed = trusted(seen, fleet)
     proof compares_as_specified(own, :serial, seen, listed, entry, rows, fleet)

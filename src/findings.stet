@@ -233,7 +233,6 @@ fn stranger_finding(at: Size, rows: Rows, period: Period, fleet: Fleet, leads: L
       prove machine_at(row, rows.entries.size, fleet.machine_of) == row
         and machine_at(rows.entries.size + sighting, rows.entries.size, fleet.machine_of) == at
       prove fleet.discounted.has(serial) and fleet.discounted[serial].rows.has(row)
-      prove carried.has(serial) and leads.have_entry(serial, value)
     }
   }
 

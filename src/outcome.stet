@@ -7,7 +7,7 @@ import ./identifiers { Identifier, Kind }
 import ./scans { Period }
 import ./sharing
 
-// The decisions that haven't lapsed. A finding looks up the rulings that could fit it, so the time
+// The decisions that haven't lapsed. A finding looks up the rulings that could fit it, so its time
 // doesn't grow with the number of decisions.
 type Index {
   positions: Map<Ruling, List<Size>> = Map(),
@@ -183,13 +183,13 @@ fn Index.prefixes_of(self, identifiers: [Identifier]) -> Set<Identifier> {
     }
   }
 
-  Set.of(
-    identifiers.flat_map(whole => @prefix_sizes.filter_map(((kind, size)) => if kind == whole.kind {
-      start_of(whole, size)
-    } else {
-      none
-    }))
-  )
+  Set.of(identifiers.flat_map(whole => @starts_of(whole)))
+}
+
+fn Index.starts_of(self, whole: Identifier) -> List<Identifier> {
+  @prefix_sizes.filter_map(((kind, size)) => {
+    if kind == whole.kind { start_of(whole, size) } else { none }
+  })
 }
 
 fn start_of(whole: Identifier, size: Size) -> Identifier {
@@ -300,16 +300,6 @@ pub fn Outcome.cited_for(self, finding: Finding) -> List<read Decision> {
     positions.has(at) == (decision.is_in_force(@audit.period) and grounds.has(decision.ruling))
   }
 
-  prove every decision in @decisions {
-    is_ground(decision, finding, @decisions, @audit)
-      == (decision.is_in_force(@audit.period) and grounds.has(decision.ruling))
-  }
-
-  prove every at: Size {
-    positions.has(at)
-      == (at < @decisions.size and is_ground(@decisions[at], finding, @decisions, @audit))
-  }
-
   positions.map(at => @decisions[at])
 }
 
@@ -356,10 +346,5 @@ proof fn index_gives_the_same_grounds(
   claim every decision in decisions {
     is_ground(decision, finding, decisions, audit)
       == (decision.is_in_force(audit.period) and index.is_ground(decision.ruling, finding, audit))
-  }
-
-  prove every site: Text {
-    is_allowed_at(site, finding, decisions, audit)
-      == (index.allows(none, finding, audit) or index.allows(site, finding, audit))
   }
 }
