@@ -34,7 +34,7 @@
   the period has a valid identifier of a kind that it's known by, or if all those rows record scans
   that found nothing. A row of placeholders does neither. If they couldn't, it's not checked.
 - A registered dock is known by the addresses among those alone. So one with no address is missing
-  only if its site's scans found nothing. A sighting of its own serial or name still shows it in use.
+  only if its site's scans found nothing. A sighting of its serial or name still shows it in use.
 - An entry's own identifiers are those in the register, and those of its sightings, on any date,
   that have its registered serial or a registered address. A sighting of it without its own serial
   is doubtful if it has a host name and the entry has its own names, but not that one, or if it has

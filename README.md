@@ -9,10 +9,11 @@ supposedly retired equipment, with the sightings behind each finding.
 
 [example/report.txt](example/report.txt) is the report on those files.
 
-    assetscan REGISTER SCAN... [--check-ins FILE]... [--from DATE] [--to DATE] [--all] [--json]
+    assetscan REGISTER SCAN... [--check-ins FILE]... [--decisions FILE]
+              [--from DATE] [--to DATE] [--all] [--json]
 
 The period includes both dates, and by default covers every row. A finding lists the period's five
-latest sightings. `--all` lists all of them, and the equipment that's in order too, and `--json`
+latest sightings. `--all` lists all of them, and what's in order or set aside too, and `--json`
 prints everything as JSON.
 
 Give `--check-ins` before each file of machines that reported in by themselves. It's written like a
@@ -21,7 +22,8 @@ reports in from Bath doesn't make the rest of Bath missing.
 
 The exit code is 0 if nothing needs attention, 1 if something does, 2 if the input can't be used,
 and 3 if the report couldn't be written. A million sightings take about 7 seconds and 800 MB, or
-1.3 GB as JSON. It can take half as long again if machines were renamed.
+1.3 GB as JSON. It can take half as long again if machines were renamed. Thousands of
+decisions add little to that.
 
 ## The files
 Both kinds are UTF-8 CSV, with headings. Case and punctuation in a heading don't matter, common
@@ -36,7 +38,7 @@ addresses too, beside `mac` or in its place. Others, such as "Switch MAC", are i
 | | `site` | May be empty |
 | | `status` | `active`, `stored` or `retired` |
 | | `retired_on`, `description` | Optional |
-| | `kind` | Optional. The word "dock", "docks" or "docking" marks a dock, which is found wherever its address is, whichever laptop used it |
+| | `kind` | Optional. The word "dock", "docks" or "docking" marks a dock, which is found wherever its address is, whichever laptop used it. Scans of only serials or names leave it not checked |
 | Scan | `time` | `2027-01-04`, `2027-01-04 09:30` or `2027-01-04T09:30:00+01:00`. Seconds and the offset are each optional |
 | | `site` | A row with only a time and a site records a scan that found nothing |
 
@@ -50,7 +52,8 @@ a serial, other addresses, and then host names. Placeholders such as "To Be Fill
 - it and another of its rank would give a sighting to different machines
 - it was at two sites at the same moment, in rows that otherwise differ
 - it's a serial that had two host names at the same moment
-- it's an address that passed between machines with different host names, or a registered dock's.
+- it's an address that passed between machines with different host names, or a registered dock's
+- a decision says that it's shared.
 
 | The report says | When |
 |-|-|
@@ -65,6 +68,50 @@ A sighting is doubtful if it lacks the entry's own serial, and has another name 
 entry's own. Those are the ones in the register, and the ones seen with its registered serial or a
 registered address. NOTES.md has the exact rule.
 
+## Decisions
+`--decisions FILE`, given once at most, records what you've already looked into. It's read like the
+other files, and has a `decision` column and any of `tag`, `serial`, `mac`, `hostname`, `site`,
+`until` and `note`. Words and tags ignore case. Any decision may have a note and an `until` date. It
+lapses, and does nothing, if the period ends after that date.
+
+    decision,tag,mac,hostname,site,until,note
+    away,LT1,,,,2027-03-31,On leave
+    lent,LT3,,,York,,Covering reception
+    guest,,private,,Leeds,,Phones
+    guest,,,acme-*,,2027-01-31,Auditors
+    shared,,80:6d:97:00:00:09,,,,Hot desk
+
+| Decision | Has | What it does |
+|-|-|-|
+| `away` | A tag | Sets the entry aside if it's missing |
+| `lent` | A tag and a site | Sets it aside if it's relocated, and was last seen at that site |
+| `kept` | A tag | Sets it aside if it's retired, but still seen |
+| `checked` | A tag | Sets it aside if it's unconfirmed |
+| `guest` | One serial, address or host name, and perhaps a site | Allows a machine with no entry at that site, or else at all of them. The machine is set aside if it's allowed wherever it was seen in the period |
+| `shared` | One exact serial, address or host name | Discounts that before any matching, unless it's a registered dock's address or no row has it |
+
+A guest matches a machine by its sightings on any date:
+- An exact value matches if the machine had it, and it isn't discounted.
+- A value that ends in `*` matches if the machine had one that starts so, discounted or not. Case is
+  ignored, and in an address so is punctuation.
+- `private`, under `mac`, matches if the machine had no serial, and had addresses, all with 2, 6, A
+  or E as their second digit.
+- Only an exact value matches a machine that may be a registered entry.
+
+**Any machine can hide behind a private address.** Whoever uses a device can give it one, so
+`private` sets aside an intruder's laptop as readily as a visitor's phone. Give it a site or a date
+where you can, and look over what it covers with `--all`.
+
+A finding that's set aside leaves its section and its count, and doesn't make the exit code 1.
+`--all` lists it under "Set aside", with each decision that fits it. In the JSON it keeps its
+verdict, and `set_aside_by` gives those decisions' lines. The report ends with the decisions that
+have lapsed or apply to nothing, whose lines are `unused_decisions` in the JSON. They don't affect
+the exit code.
+
+A decision stops the run, even if it has lapsed, if its word is unknown, if it lacks a cell that it
+needs or has one that it can't, or if it has a bad date, an exact value that's malformed or a
+placeholder, or `*` alone.
+
 ## Limits
 - A cloned serial can go unnoticed. Two PCs that have it are one machine, unless they were scanned
   at the very same moment.
@@ -76,9 +123,10 @@ registered address. NOTES.md has the exact rule.
 
 ## What's proved and what's tested
 The proofs start from the rows as they were read, and end at the findings that the report is written
-from. Their exact words are in src/machine_rules.stet, src/finding_rules.stet, src/coverage.stet and
-src/confirmation.stet. They don't show that a machine in the report is one real machine: an
-identifier that's shared, but never proves to be, still joins its sightings. NOTES.md has the cases.
+from. Their exact words are in src/machine_rules.stet, src/finding_rules.stet, src/coverage.stet,
+src/confirmation.stet and src/outcome_rules.stet. They don't show that a machine in the report is
+one real machine: an identifier that's shared, but never proves to be, still joins its sightings.
+NOTES.md has the cases.
 
 **Proved of the machines:**
 - No machine has two sightings with different valid serials, however the matches chain.
@@ -86,10 +134,11 @@ identifier that's shared, but never proves to be, still joins its sightings. NOT
   isn't discounted.
 - Each register entry has a machine to itself, none of whose sightings has a different serial.
 - Rows are one machine exactly when a chain of identifiers that aren't discounted ties them.
-- No identifier is discounted without some cause. It's a registered dock's address, or it was seen
-  at two sites at once, or with two host names (at once, for a serial), or it leads to two serials
-  or two entries through identifiers of its kind or a more trusted one. Which of the identifiers
-  with such a cause are discounted is only tested.
+- No identifier is discounted without some cause. It's a registered dock's address, or it was ruled
+  to be shared, or it was seen at two sites at once, or with two host names (at once, for a serial),
+  or it leads to two serials or two entries through identifiers of its kind or a more trusted one.
+- One that's ruled to be shared is discounted for that reason if any row has it, unless it's a
+  registered dock's address. Which of those with another cause are discounted is only tested.
 
 **Proved of the findings:**
 - Each entry has one finding, and so does each other machine that was seen in the period.
@@ -97,7 +146,7 @@ identifier that's shared, but never proves to be, still joins its sightings. NOT
   sighting of its addresses, though those belong to other machines or to none.
 - Equipment is called missing only if its site has scan rows in the period, and one of them has a
   kind of identifier that it's known by, or else they all found nothing. A check-in never counts as
-  one.
+  one, and a dock is known by its addresses alone.
 - Missing equipment's machine has no sighting in the period, and no sighting in the period has the
   serial that the register gives it. One that has its registered address or host name is of a
   machine with another serial or another entry. The same goes for an identifier that it was seen
@@ -115,6 +164,17 @@ identifier that's shared, but never proves to be, still joins its sightings. NOT
   when one of them is a scan. Sorting loses no sighting, and they reach the matching in order of
   their moments.
 
+**Proved of the decisions:**
+- A finding is set aside just when a decision that hasn't lapsed fits it, and for a machine with no
+  entry, such decisions allow each site where it was seen in the period. It's given all the
+  decisions that fit it and haven't lapsed, and no others.
+- An entry's finding is never set aside without a decision that names its tag.
+- The machines and findings are worked out from the rows, the period and the `shared` values that
+  haven't lapsed. The other decisions only mark findings afterward, and can't change or remove one.
+  That the report and the JSON then show each one that's marked is only tested.
+- A decision is unused just when it has lapsed, or is a `shared` that doesn't apply, or is another
+  that fits no finding that's set aside.
+
 The proofs say nothing of a run that panics. Indexes, and a few assumptions that are written as
 `require` or `panic`, are checked as the program runs.
 
@@ -122,15 +182,18 @@ The proofs say nothing of a run that panics. Indexes, and a few assumptions that
 - Reading the files, including headings, times, which kinds are docks, which serials are valid and
   which site names are the same. So is marking the rows of a `--check-ins` file as check-ins, and
   refusing a file that's given in two roles.
+- Reading and refusing decisions, including how case and punctuation are ignored in them.
+- What the decisions do to the JSON, the `--all` report and the exit code, and the order that
+  they're cited in. Whole runs on generated rows and decisions are compared with a slow model.
 - Just which identifiers are discounted, and just when one leaves a finding unconfirmed. Both are
   compared with a slow model on generated rows, and so are the doubtful sightings.
 - That the order of the rows and files changes nothing. Whole reports are compared after generated
   rows are shuffled and dealt among up to three files.
 - The `--all` report and the JSON, which are read back and compared with the findings. Their
   wording, the "matched by" notes, the sightings shown as another machine's, the choice among
-  several entries that a machine may be, the brief report's five sightings and the exit code have
-  only examples.
+  several entries that a machine may be and the brief report's five sightings have only examples.
 - That a renamed laptop keeps its addresses, that sharing docks doesn't make a laptop unregistered,
   that one isn't missing for what its scans leave out, and that guests with names don't put a stolen
   one in order. These are tried on generated laptops whose true state is known.
-- A made-up company of 10,000 laptops whose true state is known, through the built program.
+- A made-up company of 10,000 laptops whose true state is known, through the built program, and
+  again with 50,000 phones and 3,400 decisions.
