@@ -98,7 +98,7 @@
 - A `shared` value that only the register has still applies, and so does a dock's serial or name.
 - Decisions may repeat or overlap, and each one that fits is cited.
 - A decision's cell that holds only a dash isn't empty. A `mac` cell that lists several values is
-  refused, and so is one with only punctuation before its `*`. Any other value that ends in `*` is
-  accepted for a guest, even if nothing could start so, and is refused for `shared`.
+  refused, and so is one with two `*`, or only punctuation before its `*`. Any other value that ends
+  in `*` is accepted for a guest, even if nothing could start so, and is refused for `shared`.
 - With `--decisions`, the JSON has `unused_decisions` even if it's empty. Only a finding that's set
   aside has `set_aside_by`.
