@@ -1,9 +1,10 @@
 # Notes
 
 ## Open questions
-- **Should a guest's `*` reach into a host name's domain?** Names are compared without their
-  domains, so `acme-7.example*` matches nothing, and is listed as unused. It could instead match
-  the name acme-7, in any domain.
+- **Should a site's report have an entry that may have been seen there?** If York's laptop is
+  unconfirmed because only a discounted identifier of its was seen at Leeds, it has no last
+  sighting. So it's in York's report alone, and if it has no site, in none. It could instead be in
+  Leeds's too.
 
 ## Rules that must always hold
 1. Two sightings with different valid serial numbers are never called one machine, even through a
@@ -20,6 +21,11 @@
 9. A finding is set aside only by decisions that fit it and haven't lapsed.
 10. No decision but `shared` changes a verdict or its sightings, and no finding that's set aside is
     lost.
+11. A site's report has every finding that concerns that site, and no other. Those are the entries
+    that are registered there, the other entries that were last seen there in the period, and the
+    machines with no entry that were seen there in the period.
+12. `--site` only leaves things out. It changes no verdict, no finding's sightings, nothing that a
+    decision does, and not the period.
 
 ## Other rules
 - A malformed row, an unknown status or a repeated tag stops the run. So does a period with no
@@ -45,7 +51,8 @@
 - Sightings outside the period help to tell machines apart, and show when something was last seen.
   They never make equipment present, unregistered or relocated.
 - A cell with no letter or digit, such as a dash, is a placeholder.
-- Invisible characters are dropped from both files, and a no-break space or the like is a plain one.
+- Invisible characters are dropped from the files and from `--site`'s name, and a no-break space or
+  the like is a plain one.
 - Serials are compared without case, but with their punctuation. Sites and tags ignore case too.
 - Host names are compared without their domains, so printer.leeds.corp and printer.york.corp are one
   name. One that spells out an IP address is ignored.
@@ -102,3 +109,10 @@
   in `*` is accepted for a guest, even if nothing could start so, and is refused for `shared`.
 - With `--decisions`, the JSON has `unused_decisions` even if it's empty. Only a finding that's set
   aside has `set_aside_by`.
+- `--site` goes by the site that the whole report gives as last seen, even if another ties with it.
+  A doubtful sighting can be that one, and for a dock, so can a sighting of whatever used it.
+- A check-in at a site counts as being seen there for `--site`, and one with no identifier to trust
+  is listed in that site's report.
+- A machine that may be an entry goes by where it was seen, and not by that entry's site.
+- A guest that's allowed at one of its sites, but not at another, stands in the reports of both.
+- If the period has no scans at all, the refusal still names the `--site`.
