@@ -1,12 +1,15 @@
-// The report as JSON, for other programs. It leaves out no finding and no sighting behind one.
+// The report as JSON, for other programs. It leaves out no finding that's in its scope, and no
+// sighting behind one.
 import json { Json }
 import time
 import ./findings { Audit, Finding, Verdict }
 import ./identifiers { Kind }
 import ./outcome { Outcome }
+import ./scope { Scope }
 import ./sharing { Reason }
 
 data Document is Json {
+  site: Text?,
   from: time.Date,
   to: time.Date,
   scanned_sites: List<Text>,
@@ -44,13 +47,14 @@ data Discounted { kind: Kind, value: Text, reason: Reason }
 data Ignored { kind: Kind, value: Text, count: Int }
 
 // There's an outcome if a file of decisions was given.
-pub fn render(audit: Audit, outcome: Outcome? = none) -> Text {
+pub fn render(audit: Audit, outcome: Outcome? = none, scope: Scope = Scope {}) -> Text {
   document = Document {
+    site: scope.site?.name,
     from: audit.period.first,
     to: audit.period.last,
-    scanned_sites: audit.scanned.map((_, site) => site.name).sorted(),
-    findings: audit.findings.map(finding => export_finding(audit, finding, outcome)),
-    unidentified: audit.unidentified().map(at => export_sighting(audit, at, none)),
+    scanned_sites: scope.scanned(audit).map(site => site.name).sorted(),
+    findings: scope.findings(audit).map(finding => export_finding(audit, finding, outcome)),
+    unidentified: scope.unidentified(audit).map(at => export_sighting(audit, at, none)),
     discounted: audit.fleet.discounted.map((identifier, discount) => Discounted {
       kind: identifier.kind,
       value: identifier.value,

@@ -1,4 +1,4 @@
-// assetscan REGISTER SCAN... [--check-ins FILE]... [--decisions FILE]
+// assetscan REGISTER SCAN... [--check-ins FILE]... [--decisions FILE] [--site NAME]
 //
 // Reads the files, and prints the report. No other module uses a port.
 import cli
@@ -7,13 +7,15 @@ import system
 import time
 import ./decisions { Decision }
 import ./export
-import ./findings
+import ./findings { Audit }
 import ./links { Rows }
 import ./outcome { Outcome }
 import ./register { Entry }
 import ./report
 import ./scans { Period, Sighting, Source }
+import ./scope { Scope }
 import ./sheet { BadInput }
+import ./sites { Site }
 
 // Reconciles an equipment register with the results of discovery scans. Both are CSV files.
 // Exits with 1 if anything needs attention.
@@ -22,6 +24,7 @@ data Options {
   scans: ScanFiles,
   check_ins: List<cli.File>,  // sightings that don't count as a scan of their site
   decisions: cli.File?,       // findings to set aside, and identifiers that are shared
+  site: Text?,                // report only what concerns this site
   from: time.Date?,           // the period's first day (the earliest row's, by default)
   to: time.Date?,             // the period's last day (the latest row's, by default)
   all: Bool,                  // list every sighting, and what's in order or set aside too
@@ -35,6 +38,7 @@ Options is cli.Cli {
   scans as "SCAN",
   check_ins as "--check-ins FILE",
   decisions as "--decisions FILE",
+  site as "--site NAME",
   from as "--from DATE",
   to as "--to DATE"
 }
@@ -94,14 +98,14 @@ fn read_sighting_file(file: cli.File, source: Source) -> List<Sighting> {
 }
 
 // The parser keeps the last of a repeated option, and can refuse that only for all of them at once.
-fn refuse_repeated_decisions() {
+fn refuse_repeated(option: Str) {
   var count = 0
   for argument in Env.args() {
     if argument == "--" { break }
-    if argument == "--decisions" or argument.starts_with("--decisions=") { count += 1 }
+    if argument == option or argument.starts_with("{option}=") { count += 1 }
   }
 
-  if count > 1 { fail Failure.bad_input("--decisions can be given only once") }
+  if count > 1 { fail Failure.bad_input("{option} can be given only once") }
 }
 
 fn read_decisions(options: Options) -> List<Decision> {
@@ -110,33 +114,43 @@ fn read_decisions(options: Options) -> List<Decision> {
   decisions.parse(text, file.text()) catch e { fail in_file(file, e) }
 }
 
+// A report on no scans would have no findings, and look like good news.
+fn no_scans(site: Text?) -> Failure {
+  name = site else return :bad_input("there are no scans in the period")
+  :bad_input("there are no scans of \"{name}\" in the period")
+}
+
+// The name is read as a cell is, so that one that's copied from a file names that file's site.
+fn scope_of(site: Text?, audit: Audit) -> Scope {
+  name = site else return Scope {}
+  Scope.of_site(Site(sheet.as_it_looks(name)), audit) else fail no_scans(site)
+}
+
 // Returns whether anything needs attention.
 fn run(options: Options) -> Bool {
-  refuse_repeated_decisions()
+  refuse_repeated("--decisions")
+  refuse_repeated("--site")
   refuse_files_with_two_roles(options)
   entries = read_register(options.register)
   decided = read_decisions(options)
   sightings = read_sightings(options)
-
-  // A report on no scans would have no findings, and look like good news.
-  period = Period.of(sightings, options.from, options.to)
-    else fail Failure.bad_input("there are no scans in the period")
+  period = Period.of(sightings, options.from, options.to) else fail no_scans(options.site)
   ruled_shared = decisions.ruled_shared(decided, period)
   audit = findings.reconcile(Rows { entries, sightings, ruled_shared }, period)
+  scope = scope_of(options.site, audit)
   outcome: Outcome? = if options.decisions is none { none } else { Outcome(audit, decided) }
   output = if options.json {
-    export.render(audit, outcome)
+    export.render(audit, outcome, scope)
   } else {
-    report.render(audit, options.all, outcome)
+    report.render(audit, options.all, outcome, scope)
   }
 
   io.with_stdout(printer => printer(output)) catch e {
     fail Failure.write_failed("the report is incomplete: {e.text()}")
   }
 
-  audit.findings.any(
-    finding => finding.verdict.needs_attention and outcome?.sets_aside(finding) != true
-  )
+  scope.findings(audit)
+    .any(finding => finding.verdict.needs_attention and outcome?.sets_aside(finding) != true)
 }
 
 fn report_error(exit_code: u8, message: Str) -> u8 {

@@ -5,6 +5,7 @@ import ./findings { Audit, Finding, Verdict }
 import ./outcome { Outcome }
 import ./register { Entry }
 import ./scans { Sighting }
+import ./scope { Scope }
 
 // How many sightings or values are listed in one place, unless the report is full.
 const brief_count = 5
@@ -30,12 +31,24 @@ table section_of(verdict: Verdict) -> Section {
   :present or :dormant         => :in_order
 }
 
-type Report { audit: read Audit, outcome: read Outcome?, is_full: Bool, text: Text = "" }
+type Report {
+  audit: read Audit,
+  outcome: read Outcome?,
+  scope: read Scope,
+  findings: List<read Finding>,  // Those that are in the scope.
+  is_full: Bool,
+  text: Text = "",
+}
 
 // A full report has every sighting, and what's in order or set aside too. There's an outcome if a
 // file of decisions was given.
-pub fn render(audit: Audit, is_full: Bool, outcome: Outcome? = none) -> Text {
-  var report = Report { audit, outcome, is_full }
+pub fn render(
+  audit: Audit,
+  is_full: Bool,
+  outcome: Outcome? = none,
+  scope: Scope = Scope {},
+) -> Text {
+  var report = Report { audit, outcome, scope, findings: scope.findings(audit), is_full }
   report.add_summary()
   for section in Section.all {
     if is_full or section is not :in_order | :set_aside { report.add_section(section) }
@@ -62,8 +75,9 @@ fn Report.add_table(edit self, indent: Str, rows: [List<Text>]) {
 fn Report.add_heading(edit self, title: Str, count: Int) { @text.add("\n{title} ({count})\n") }
 
 fn Report.add_summary(edit self) {
+  if @scope.site is some(site) { @add_line("Report for {site.name}") }
   @add_line("Sites scanned from {@audit.period.first} to {@audit.period.last}")
-  @add_table("  ", @audit.scanned.values().sorted_by(site => site.name[..]).map(site => [
+  @add_table("  ", @scope.scanned(@audit).sorted_by(site => site.name[..]).map(site => [
     site.name,
     site.days.size.with_noun("day", "days"),
     site.sightings.with_noun("sighting", "sightings"),
@@ -71,7 +85,7 @@ fn Report.add_summary(edit self) {
   @add_line("")
   counted = Section.all.filter(section => section != :set_aside or @outcome is not none)
   counts = counted.map(section => {
-    count = @audit.findings.count(finding => @section_for(finding) == section)
+    count = @findings.count(finding => @section_for(finding) == section)
     "{count} {section.name.replace("_", " ")}"
   })
 
@@ -79,7 +93,7 @@ fn Report.add_summary(edit self) {
 }
 
 fn Report.add_section(edit self, section: Section) {
-  listed = @audit.findings.filter(finding => @section_for(finding) == section)
+  listed = @findings.filter(finding => @section_for(finding) == section)
   if listed.is_empty() { return }
   @add_heading(section.title, listed.size)
   for finding in listed {
@@ -103,7 +117,7 @@ fn Report.add_citations(edit self, finding: Finding) {
 }
 
 fn Report.add_unidentified(edit self) {
-  all = @audit.unidentified()
+  all = @scope.unidentified(@audit)
   if all.is_empty() { return }
   @add_heading("Sightings with no identifier to trust", all.size)
   shown = all.last_items(@limit(all.size))

@@ -92,7 +92,7 @@ pub fn each_row(
 }
 
 // Pasted text brings no-break spaces and invisible marks, which would keep a value from matching.
-fn as_it_looks(text: Str) -> Text {
+pub fn as_it_looks(text: Str) -> Text {
   if text.is_ascii() { return text }
   var visible = ""
   for c in text.chars {
