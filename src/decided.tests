@@ -7,6 +7,10 @@ import ./identifiers { Kind }
 import ./sharing { Reason }
 
 pub data Document is Json {
+  site: Text?,
+  from: Text,
+  to: Text,
+  scanned_sites: List<Text>,
   findings: List<Found>,
   unidentified: List<Seen>,
   discounted: List<Discounted>,
@@ -16,6 +20,7 @@ pub data Document is Json {
 pub data Found {
   verdict: Verdict,
   tag: Text?,
+  registered_site: Text?,
   last_seen_site: Text?,
   possible_tag: Text?,
   sightings: List<Seen>,

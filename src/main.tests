@@ -4,6 +4,7 @@ import random
 import server/scenarios { CommandResult, run_command, start_command, write_file }
 import ./decided { Decided, Document, decision_heading, with_private_addresses }
 import ./drawn { DrawnEntry, Few, Marks }
+import ./limited
 
 const example_register: [u8] = embed "../example/register.csv"
 const example_scans: [u8] = embed "../example/scans.csv"
@@ -1154,5 +1155,43 @@ test "a site's name can't control the terminal" with scenarios {
     write_csv("s.csv", "time,site,serial", ["2027-01-04,{name},"])
     text = run_command("r.csv s.csv --site '{name}'").stdout
     expect text.starts_with("Report for Leeds") and not text.contains("\u{1b}")
+  })
+}
+
+// An entry with no place has no site in the register.
+type PlacedEntry { drawn: DrawnEntry, place: Where? }
+type PlacedEntries = List<PlacedEntry> where it.size <= 4
+
+test "a site's report is what a slow model keeps of the whole one" (
+  register: PlacedEntries,
+  scanned: FewScanRows,
+  checked_in: CheckInRows,
+  decided: DecidedRows,
+) with scenarios {
+  with_tool(() => {
+    write_csv("r.csv", register_heading, List.filled_by(register.size, at => {
+      PlacedEntry { drawn, place } = register[at]
+      kind = if drawn.kind == 5 { "dock" } else { "laptop" }
+      "T{at},{drawn.marks.cells()},{place?.written else ""},{drawn.status.name},{kind}"
+    }))
+
+    write_csv("s.csv", scan_heading, scanned.map(row => row.line()) + ["2027-01-05,Leeds,,,"])
+    write_csv("c.csv", scan_heading, checked_in.map(row => row.line()))
+    whole = json.decode<Document>(run_with(decided, "--check-ins c.csv --json").stdout)
+    whole_report = run_with(decided, "--check-ins c.csv --all").stdout
+    for site in ["leeds", "YORK", "Bath"] {
+      result = run_with(decided, "--check-ins c.csv --site {site} --json")
+      expected = limited.document(whole, site) else {
+        expect result == refusal("there are no scans of \"{site}\" in the period")
+        continue
+      }
+
+      expect json.decode<Document>(result.stdout) == expected
+      needs_attention =
+        expected.findings.any(found => found.verdict.needs_attention and found.set_aside_by is none)
+      full = run_with(decided, "--check-ins c.csv --site {site} --all")
+      expect result.exit_code == full.exit_code == if needs_attention { 1 } else { 0 }
+      expect limited.unaligned(full.stdout) == limited.report(whole_report, expected)
+    }
   })
 }

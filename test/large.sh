@@ -93,3 +93,14 @@ expect_summary "$((each - each / 2)) missing, $((laptops / 2)) unregistered, 0 r
 0 unconfirmed, 0 not checked, $((laptops - 3 * each)) in order, \
 $((each / 2 + 3 * each + laptops * 9 / 2)) set aside" \
   register.csv scans.csv phones.csv --decisions decisions.csv
+
+# The sites' reports share out the whole one. Only a relocated laptop is in two of them.
+for site in 0 1 2 3 4 5 6; do
+  code=0
+  "$PROGRAM" register.csv scans.csv --site "SITE$site" > "site$site" || code=$?
+  [ "$code" = 1 ] || { echo "site$site: expected exit code 1, but got $code"; exit 1; }
+done
+totals=$(awk '/ in order$/ { for (n = 1; n <= 7; n++) { split($0, counts, ", "); sum[n] += counts[n] } }
+  END { print sum[1], sum[2], sum[3], sum[4], sum[5], sum[6], sum[7] }' site[0-6])
+[ "$totals" = "$each $each $((2 * each)) $each 0 0 $((laptops - 3 * each))" ] ||
+  { echo "the sites' counts add up to $totals"; exit 1; }
