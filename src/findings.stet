@@ -105,6 +105,7 @@ pub fn reconcile(rows: Rows, period: Period) -> Audit {
   proved require scans.is_in_time_order(rows.sightings)
   claim identical(result.rows, rows) and result.period == period
   claim machines.is_grouping_of(result.fleet, rows)
+  claim is_coverage_of(result.scanned, rows.sightings, period)
   claim reports_each_once(result.findings, rows, period, result.fleet)
   claim every finding in result.findings { lists_its_machine(finding, rows, result.fleet) }
   claim every finding in result.findings { is_judged_rightly(finding, rows, period, result.fleet) }

@@ -5,6 +5,7 @@ import cli
 import io
 import system
 import time
+import ./coverage
 import ./decisions { Decision }
 import ./export
 import ./findings { Audit }
@@ -122,6 +123,8 @@ fn no_scans(site: Text?) -> Failure {
 
 // The name is read as a cell is, so that one that's copied from a file names that file's site.
 fn scope_of(site: Text?, audit: Audit) -> Scope {
+  proved require coverage.is_coverage_of(audit.scanned, audit.rows.sightings, audit.period)
+
   name = site else return Scope {}
   Scope.of_site(Site(sheet.as_it_looks(name)), audit) else fail no_scans(site)
 }
