@@ -10,7 +10,7 @@ supposedly retired equipment, with the sightings behind each finding.
 [example/report.txt](example/report.txt) is the report on those files.
 
     assetscan REGISTER SCAN... [--check-ins FILE]... [--decisions FILE]
-              [--from DATE] [--to DATE] [--all] [--json]
+              [--site NAME] [--from DATE] [--to DATE] [--all] [--json]
 
 The period includes both dates, and by default covers every row. A finding lists the period's five
 latest sightings. `--all` lists all of them, and what's in order or set aside too, and `--json`
@@ -93,7 +93,8 @@ lapses, and does nothing, if the period ends after that date.
 A guest matches a machine by its sightings on any date:
 - An exact value matches if the machine had it, and it isn't discounted.
 - A value that ends in `*` matches if the machine had one that starts so, discounted or not. Case is
-  ignored, and in an address so is punctuation.
+  ignored, and in an address so is punctuation. The `*` doesn't reach into a host name's domain,
+  since names are compared without theirs. So `acme-7.example*` matches nothing.
 - `private`, under `mac`, matches if the machine had no serial, and had addresses, all with 2, 6, A
   or E as their second digit.
 - Only an exact value matches a machine that may be a registered entry.
@@ -112,6 +113,29 @@ A decision stops the run, even if it has lapsed, if its word is unknown, if it l
 needs or has one that it can't, or if it has a bad date, an exact value that's malformed or a
 placeholder, or `*` alone.
 
+## One site at a time
+`--site NAME`, given once at most, reports on one site and leaves the others out. The name ignores
+case. The report begins with a line such as "Report for Leeds", and has only:
+
+- entries that are registered at that site
+- other entries, with another site or none, that were last seen there in the period
+- machines with no entry that were seen there in the period.
+
+The counts, "Set aside" and the exit code go by those alone. "Sites scanned" and "Sightings with no
+identifier to trust" have only that site. The JSON is limited in the same way, and begins with
+`site`.
+
+Still give it every site's files. Each finding is as the whole report has it, with its sightings at
+other sites too. So are the period, the order of the findings, and the lists of discounted
+identifiers, ignored values and unused decisions.
+
+A site that has no scan in the period is refused, so that a slip in typing doesn't look like good
+news. Check-ins alone aren't a scan.
+
+**An entry with no site is in no site's report unless it was seen in the period.** A finding that
+only concerns sites with no scan, such as a stranger that checked in from one, isn't in any either.
+Look at the whole report for those.
+
 ## Limits
 - A cloned serial can go unnoticed. Two PCs that have it are one machine, unless they were scanned
   at the very same moment.
@@ -124,9 +148,9 @@ placeholder, or `*` alone.
 ## What's proved and what's tested
 The proofs start from the rows as they were read, and end at the findings that the report is written
 from. Their exact words are in src/machine_rules.stet, src/finding_rules.stet, src/coverage.stet,
-src/confirmation.stet and src/outcome_rules.stet. They don't show that a machine in the report is
-one real machine: an identifier that's shared, but never proves to be, still joins its sightings.
-NOTES.md has the cases.
+src/confirmation.stet, src/outcome_rules.stet and src/scope.stet. They don't show that a machine in
+the report is one real machine: an identifier that's shared, but never proves to be, still joins its
+sightings. NOTES.md has the cases.
 
 **Proved of the machines:**
 - No machine has two sightings with different valid serials, however the matches chain.
@@ -175,6 +199,13 @@ NOTES.md has the cases.
 - A decision is unused just when it has lapsed, or is a `shared` that doesn't apply, or is another
   that fits no finding that's set aside.
 
+**Proved of `--site`:**
+- The findings that are chosen for a site are just those of the three kinds above, unchanged and in
+  the same order. With no site, they're all chosen.
+- Each is of equipment that's registered at the site or was seen there in the period, and none
+  that was seen there and nowhere else in the period is left out.
+- A site is accepted just when it has a scan in the period.
+
 The proofs say nothing of a run that panics. Indexes, and a few assumptions that are written as
 `require` or `panic`, are checked as the program runs.
 
@@ -185,6 +216,9 @@ The proofs say nothing of a run that panics. Indexes, and a few assumptions that
 - Reading and refusing decisions, including how case and punctuation are ignored in them.
 - What the decisions do to the JSON, the `--all` report and the exit code, and the order that
   they're cited in. Whole runs on generated rows and decisions are compared with a slow model.
+- That a site's report, JSON and exit code go by the findings that were chosen, and all else that
+  `--site` does to them. Whole runs on generated rows are compared with a slow model. Refusing a
+  second `--site`, and keeping the ignored values, have only examples.
 - Just which identifiers are discounted, and just when one leaves a finding unconfirmed. Both are
   compared with a slow model on generated rows, and so are the doubtful sightings.
 - That the order of the rows and files changes nothing. Whole reports are compared after generated
@@ -196,4 +230,4 @@ The proofs say nothing of a run that panics. Indexes, and a few assumptions that
   that one isn't missing for what its scans leave out, and that guests with names don't put a stolen
   one in order. These are tried on generated laptops whose true state is known.
 - A made-up company of 10,000 laptops whose true state is known, through the built program, and
-  again with 50,000 phones and 3,400 decisions.
+  again one site at a time, and with 50,000 phones and 3,400 decisions.
