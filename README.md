@@ -154,35 +154,38 @@ sightings. NOTES.md has the cases.
 
 **Proved of the machines:**
 - No machine has two sightings with different valid serials, however the matches chain.
-- No sighting belongs to two machines, and one belongs to none only if it has no identifier that
-  isn't discounted.
+- No sighting belongs to two machines. Any that has an identifier left to trust belongs to one.
 - Each register entry has a machine to itself, none of whose sightings has a different serial.
 - Rows are one machine exactly when a chain of identifiers that aren't discounted ties them.
-- No identifier is discounted without some cause. It's a registered dock's address, or it was ruled
-  to be shared, or it was seen at two sites at once, or with two host names (at once, for a serial),
-  or it leads to two serials or two entries through identifiers of its kind or a more trusted one.
-- One that's ruled to be shared is discounted for that reason if any row has it, unless it's a
-  registered dock's address. Which of those with another cause are discounted is only tested.
+- An identifier that's ruled to be shared is discounted, if any row has it.
+- Any other is discounted only if one of these holds, which isn't always enough:
+  - it's a registered dock's address
+  - it was seen at two sites at once
+  - it's an address that was seen with two host names, or a serial that had two at once
+  - it leads to two serials or two entries, through identifiers of its kind or a more trusted one.
 
 **Proved of the findings:**
 - Each entry has one finding, and so does each other machine that was seen in the period.
 - A finding's own sightings are exactly its machine's, in order of time. A dock's also include every
   sighting of its addresses, though those belong to other machines or to none.
-- Equipment is called missing only if its site has scan rows in the period, and one of them has a
-  kind of identifier that it's known by, or else they all found nothing. A check-in never counts as
-  one, and a dock is known by its addresses alone.
-- Missing equipment's machine has no sighting in the period, and no sighting in the period has the
-  serial that the register gives it. One that has its registered address or host name is of a
-  machine with another serial or another entry. The same goes for an identifier that it was seen
-  with, if that was discounted only because another of its rank disagreed.
+- Equipment is called missing only if its site was scanned in the period, and those scans reported a
+  kind of identifier that it's known by, or found nothing. A check-in is no scan, and a dock is
+  known by its addresses alone. "Found nothing" means that every row's serial, address and host name
+  are empty, so a scan that lists only IP addresses counts as that.
+- Missing equipment has no sighting of its own in the period, and its registered serial wasn't seen
+  then.
+- If another of its clues was seen then, that sighting went to a machine with another serial or
+  another entry. An entry's clues are its identifiers in the register, and any that it was seen with
+  and lost because another of that rank disagreed. A host name can be all that ties the sighting to
+  the other entry, so a PC that takes another's name can be missing though its address was seen.
 - No entry is reported as present, relocated or retired but still seen unless a sighting that isn't
   doubtful shows it in use. If some show it in use, it's unconfirmed just when they're all doubtful.
 - An entry is missing, relocated, retired but still seen, not checked or in order just when the
   table above and NOTES.md say, unless it's unconfirmed. If none of its sightings shows it in use,
-  it's unconfirmed only if another that would has a discounted identifier that the register gives
-  it, or that it lost because another of its rank disagreed.
-- A machine with no entry that was seen in the period is unregistered, unless the finding names an
-  entry that it shares such an identifier with. It's never unregistered if the register has its
+  it's unconfirmed only if one of its clues is discounted, and was seen at a time that would show
+  it in use.
+- A machine with no entry that was seen in the period is unregistered, unless it has a discounted
+  clue to an entry, which the finding then names. It's never unregistered if the register has its
   serial.
 - The period holds just the scans and check-ins from `--from` to `--to`, and there's a period just
   when one of them is a scan. Sorting loses no sighting, and they reach the matching in order of
@@ -195,15 +198,15 @@ sightings. NOTES.md has the cases.
 - An entry's finding is never set aside without a decision that names its tag.
 - The machines and findings are worked out from the rows, the period and the `shared` values that
   haven't lapsed. The other decisions only mark findings afterward, and can't change or remove one.
-  That the report and the JSON then show each one that's marked is only tested.
-- A decision is unused just when it has lapsed, or is a `shared` that doesn't apply, or is another
-  that fits no finding that's set aside.
+- A decision is unused just when it has lapsed or does nothing. A `shared` does nothing if no row
+  has its value, or that's a registered dock's address. Any other does nothing if it fits no finding
+  that's set aside.
 
 **Proved of `--site`:**
-- The findings that are chosen for a site are just those of the three kinds above, unchanged and in
-  the same order. With no site, they're all chosen.
-- Each is of equipment that's registered at the site or was seen there in the period, and none
-  that was seen there and nowhere else in the period is left out.
+- The findings that are chosen for a site are just those listed under "One site at a time",
+  unchanged and in the same order. Without `--site`, they're all chosen.
+- Each is of equipment that's registered at the site or was seen there in the period. If all of a
+  finding's sightings in the period are at the site, and it has some, it's chosen.
 - A site is accepted just when it has a scan in the period.
 
 The proofs say nothing of a run that panics. Indexes, and a few assumptions that are written as
@@ -214,6 +217,9 @@ The proofs say nothing of a run that panics. Indexes, and a few assumptions that
   which site names are the same. So is marking the rows of a `--check-ins` file as check-ins, and
   refusing a file that's given in two roles.
 - Reading and refusing decisions, including how case and punctuation are ignored in them.
+- The date that the period ends on, which says whether a decision has lapsed. The proof covers only
+  which rows are in the period.
+- Which site is "last seen" when the latest sightings tie. `lent` and `--site` both go by that site.
 - What the decisions do to the JSON, the `--all` report and the exit code, and the order that
   they're cited in. Whole runs on generated rows and decisions are compared with a slow model.
 - That a site's report, JSON and exit code go by the findings that were chosen, and all else that
@@ -226,6 +232,7 @@ The proofs say nothing of a run that panics. Indexes, and a few assumptions that
 - The `--all` report and the JSON, which are read back and compared with the findings. Their
   wording, the "matched by" notes, the sightings shown as another machine's, the choice among
   several entries that a machine may be and the brief report's five sightings have only examples.
+- The exit code.
 - That a renamed laptop keeps its addresses, that sharing docks doesn't make a laptop unregistered,
   that one isn't missing for what its scans leave out, and that guests with names don't put a stolen
   one in order. These are tried on generated laptops whose true state is known.
