@@ -1195,3 +1195,79 @@ test "a site's report is what a slow model keeps of the whole one" (
     }
   })
 }
+
+test "a dock that's registered by serial alone doesn't hide a stolen laptop" with scenarios {
+  with_tool(() => {
+    write_csv("r.csv", "tag,site,status,kind,serial,mac,hostname", [
+      "D1,Leeds,active,dock,DS1,,",
+      "LT1,Leeds,stolen,laptop,S1,,lt1",
+      "LT2,Leeds,active,laptop,S2,,lt2",
+    ])
+    write_csv("s.csv", scan_heading, [
+      "2027-01-04,Leeds,DS1,80:6d:97:00:00:09,",
+      "2027-01-05,Leeds,,80:6d:97:00:00:09,lt1",
+      "2027-01-05,Leeds,S2,,lt2",
+    ])
+    expect run_command("r.csv s.csv --all") == CommandResult {
+      exit_code: 1,
+      stdout: """
+        Sites scanned from 2027-01-04 to 2027-01-05
+          Leeds  2 days  3 sightings
+
+        0 missing, 0 unregistered, 0 relocated, 1 retired in use, 0 unconfirmed, 0 not checked, 2 in order
+
+        Retired, but still seen (1)
+          LT1: retired, but last seen at Leeds on 2027-01-05
+            s.csv:3  2027-01-05  Leeds  80:6d:97:00:00:09 lt1  matched by host name
+
+        In order (2)
+          D1: registered at Leeds, and last seen at Leeds on 2027-01-05
+            s.csv:2  2027-01-04  Leeds  DS1 80:6d:97:00:00:09  matched by serial
+            s.csv:3  2027-01-05  Leeds  80:6d:97:00:00:09 lt1  used this dock
+          LT2: registered at Leeds, and last seen at Leeds on 2027-01-05
+            s.csv:4  2027-01-05  Leeds  S2 lt2  matched by serial
+
+        Discounted identifiers (1)
+          address 80:6d:97:00:00:09 belongs to a registered dock
+
+        """,
+    }
+  })
+}
+
+test "a dock's address may be learned before the period" with scenarios {
+  with_tool(() => {
+    write_csv("r.csv", "tag,site,status,kind,serial,mac", [
+      "D1,Leeds,active,dock,DS1,",
+      "LT1,Leeds,active,laptop,S1,00:11:22:33:44:01",
+    ])
+    write_csv("s.csv", scan_heading, [
+      "2026-12-04,Leeds,DS1,80:6d:97:00:00:09,",
+      "2027-01-04,Leeds,,00:11:22:33:44:01,lt1",
+      "2027-01-05,York,,80:6d:97:00:00:09,intruder",
+    ])
+    expect run_command("r.csv s.csv --from 2027-01-01") == CommandResult {
+      exit_code: 1,
+      stdout: """
+        Sites scanned from 2027-01-01 to 2027-01-05
+          Leeds  1 day  1 sighting
+          York   1 day  1 sighting
+
+        0 missing, 1 unregistered, 1 relocated, 0 retired in use, 0 unconfirmed, 0 not checked, 1 in order
+
+        Unregistered (1)
+          host name intruder: last seen at York on 2027-01-05
+            s.csv:4  2027-01-05  York  80:6d:97:00:00:09 intruder
+
+        Relocated (1)
+          D1: registered at Leeds, but last seen at York on 2027-01-05
+            s.csv:4  2027-01-05  York  80:6d:97:00:00:09 intruder  used this dock
+            and 1 more, which --all lists
+
+        Discounted identifiers (1)
+          address 80:6d:97:00:00:09 belongs to a registered dock
+
+        """,
+    }
+  })
+}
