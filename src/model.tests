@@ -121,6 +121,20 @@ fn Model.new(entries: [Entry], sightings: [Sighting], ruled_shared: [Identifier]
   model_of(entries, sightings, ruled_shared, cleared)
 }
 
+// The register as it would be if it listed the addresses that were seen with its docks' serials.
+fn Model.completed_register(self) -> List<Entry> {
+  @entries.map(each => {
+    value = each.identifiers.serial else return each
+    serial = Identifier { kind: :serial, value }
+    if not each.is_dock or @discounted.has(serial) { return each }
+    learned = @sightings_with(serial)
+      .flat_map(sighting => sighting.identifiers.addresses)
+      .filter(address => not @entries.any(other => other.identifiers.addresses.has(address)))
+    addresses = Set.of(each.identifiers.addresses + learned).keys().sorted()
+    Entry { ..each, identifiers: Identifiers { ..each.identifiers, addresses } }
+  })
+}
+
 fn model_of(
   entries: [Entry],
   sightings: [Sighting],
@@ -252,11 +266,12 @@ test "the discounts and the doubts are those of a slow model" (
   ruled: Marks,
 ) {
   ruled_shared = examples.identifiers(each("", ruled.words())).list()
+  first_dock_kind = each(5, 2)  // Docks are either rare or common.
   entries = List.filled_by(register.size, at => {
     row = register[at].drawn
     Entry {
       ..entry("T{at}", row.marks.words(), row.place.name, row.status),
-      is_dock: row.kind == 5,
+      is_dock: row.kind >= first_dock_kind,
       retired_on: register[at].retired_on.map(n => day(n)),
     }
   })
@@ -264,9 +279,12 @@ test "the discounts and the doubts are those of a slow model" (
   var sightings =
     scanned.map(row => seen(row.marks.words(), row.place.name, "0{row.day}{row.clock.written}"))
   scans.sort(edit sightings)
-  audit =
-    reconcile(Rows { entries, sightings, ruled_shared }, Period { first: day(2), last: day(4) })
-  model = Model(entries, sightings, ruled_shared)
+  period = Period { first: day(2), last: day(4) }
+  audit = reconcile(Rows { entries, sightings, ruled_shared }, period)
+  completed = Model(entries, sightings, ruled_shared).completed_register()
+  expect audit.findings
+    == reconcile(Rows { entries: completed, sightings, ruled_shared }, period).findings
+  model = Model(completed, sightings, ruled_shared)
   expect Map.of_pairs(
     audit.fleet.discounted.map((identifier, discount) => (identifier, discount.reason))
   ) == model.discounted

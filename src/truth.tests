@@ -4,7 +4,7 @@ import ./drawn { Few }
 import ./examples { day, entry, seen }
 import ./findings { Audit, reconcile }
 import ./links { Rows }
-import ./register { Entry }
+import ./register { Entry, Status }
 import ./scans { Period, Sighting }
 
 type Day = Int where 2 <= it <= 5
@@ -123,4 +123,44 @@ test "a stolen laptop isn't in use because guests with names use its dock" (
   scans.sort(edit sightings)
   expect audit_of([entry("T1", registered.words(1))], sightings).findings[0].verdict is not :present
     | :relocated
+}
+
+type Visit { laptop: Few, day: Day, dock: Few, has_serial: Bool }
+type Visits = List<Visit> where it.size <= 8
+
+// Dock n has the serial S9n and the address @9n. The third laptop is a stranger here.
+test "a registered dock hides none of its users, however its address is known" (
+  statuses: [Status; 2],
+  lists_address: [Bool; 3],
+  visits: Visits,
+) {
+  var entries = List.filled_by(2, at => {
+    entry("T{at + 1}", "S{at + 1} pc{at + 1}", status: statuses[at])
+  })
+
+  var sightings = visits.map(visit => {
+    words = Reported { serial: visit.has_serial, address: false, name: true }.words(visit.laptop)
+    sighting_of(visit.laptop, "{words} @9{visit.dock}", visit.day)
+  })
+
+  outside_period = each(1, 9)
+  for n in 1..=3 {
+    words = if lists_address[n - 1] { "S9{n} @9{n}" } else { "S9{n}" }
+    entries.push(Entry { ..entry("D{n}", words), is_dock: true })
+    sightings.push(sighting_of(0, "S9{n} @9{n}", outside_period))
+  }
+
+  scans.sort(edit sightings)
+  verdicts = audit_of(entries, sightings).findings.map(finding => finding.verdict)
+  during = visits.filter(visit => visit.day >= 4)
+  for at, status in statuses {
+    is_in_use = verdicts[at] == if status == :retired { :retired_in_use } else { :present }
+    expect is_in_use == during.any(visit => visit.laptop == at + 1)
+  }
+
+  for n in 1..=3 {
+    expect (verdicts[n + 1] == :present) == during.any(visit => visit.dock == n)
+  }
+
+  expect verdicts.has(:unregistered) == during.any(visit => visit.laptop == 3)
 }
