@@ -26,6 +26,8 @@
     machines with no entry that were seen there in the period.
 12. `--site` only leaves things out. It changes no verdict, no finding's sightings, nothing that a
     decision does, and not the period.
+13. A dock's address gives the same verdicts whether the register lists it or it's learned from a
+    sighting with the dock's serial.
 
 ## Other rules
 - A malformed row, an unknown status or a repeated tag stops the run. So does a period with no
@@ -41,6 +43,9 @@
   that found nothing. A row of placeholders does neither. If they couldn't, it's not checked.
 - A registered dock is known by the addresses among those alone. So one with no address is missing
   only if its site's scans found nothing. A sighting of its serial or name still shows it in use.
+- A dock learns addresses only by the serial that the register gives it, and from check-ins too. Two
+  docks may learn the same one. Wherever these rules speak of an address in the register, a learned
+  one counts, so a `shared` decision about it applies to nothing.
 - An entry's own identifiers are those in the register, and those of its sightings, on any date,
   that have its registered serial or a registered address. A sighting of it without its own serial
   is doubtful if it has a host name and the entry has its own names, but not that one, or if it has

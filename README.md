@@ -55,6 +55,10 @@ a serial, other addresses, and then host names. Placeholders such as "To Be Fill
 - it's an address that passed between machines with different host names, or a registered dock's
 - a decision says that it's shared.
 
+An address that was seen with a registered dock's serial, on any date, counts just as if the
+register listed it for that dock. That doesn't apply if the serial is discounted, or the register
+gives the address to another entry.
+
 | The report says | When |
 |-|-|
 | Missing | Active equipment wasn't seen in the period, though a scan of its site could have found it |
@@ -140,19 +144,24 @@ Look at the whole report for those.
 - A cloned serial can go unnoticed. Two PCs that have it are one machine, unless they were scanned
   at the very same moment.
 - An unregistered dock still stands for its laptop if its next user gives no name, or if the laptop
-  has no name of its own to compare. So a stolen laptop can be in order. Registering docks prevents
-  this.
+  has no name of its own to compare. So a stolen laptop can be in order. Registering docks by
+  address prevents this, and so does registering them by a serial that's seen with the address.
+- A dock that's registered by name alone can still hide its user, whose sightings on its address are
+  taken for the dock's own. So can one whose address is seen with its name, but never its serial.
 - A replacement that takes a PC's name still stands for it if either has no address to compare, and
   their serials don't tell them apart.
 
 ## What's proved and what's tested
 The proofs start from the rows as they were read, and end at the findings that the report is written
 from. Their exact words are in src/machine_rules.stet, src/finding_rules.stet, src/coverage.stet,
-src/confirmation.stet, src/outcome_rules.stet and src/scope.stet. They don't show that a machine in
-the report is one real machine: an identifier that's shared, but never proves to be, still joins its
-sightings. NOTES.md has the cases.
+src/confirmation.stet, src/docks.stet, src/outcome_rules.stet and src/scope.stet. They don't show
+that a machine in the report is one real machine: an identifier that's shared, but never proves to
+be, still joins its sightings. NOTES.md has the cases.
 
 **Proved of the machines:**
+- Before any matching, a dock gains just the addresses that were seen with its registered serial and
+  that no entry lists, unless that serial is held to be discounted. Nothing else in the rows
+  changes, and all that follows is proved of the register with those addresses in it.
 - No machine has two sightings with different valid serials, however the matches chain.
 - No sighting belongs to two machines. Any that has an identifier left to trust belongs to one.
 - Each register entry has a machine to itself, none of whose sightings has a different serial.
@@ -227,6 +236,8 @@ The proofs say nothing of a run that panics. Indexes, and a few assumptions that
   second `--site`, and keeping the ignored values, have only examples.
 - Just which identifiers are discounted, and just when one leaves a finding unconfirmed. Both are
   compared with a slow model on generated rows, and so are the doubtful sightings.
+- That the serials which teach a dock nothing are the ones that the report discounts. The slow model
+  covers that too.
 - That the order of the rows and files changes nothing. Whole reports are compared after generated
   rows are shuffled and dealt among up to three files.
 - The `--all` report and the JSON, which are read back and compared with the findings. Their
@@ -234,7 +245,8 @@ The proofs say nothing of a run that panics. Indexes, and a few assumptions that
   several entries that a machine may be and the brief report's five sightings have only examples.
 - The exit code.
 - That a renamed laptop keeps its addresses, that sharing docks doesn't make a laptop unregistered,
-  that one isn't missing for what its scans leave out, and that guests with names don't put a stolen
-  one in order. These are tried on generated laptops whose true state is known.
+  that one isn't missing for what its scans leave out, that a dock that's registered by serial hides
+  none of its users, and that guests with names don't put a stolen one in order. These are tried on
+  generated laptops whose true state is known.
 - A made-up company of 10,000 laptops whose true state is known, through the built program, and
-  again one site at a time, and with 50,000 phones and 3,400 decisions.
+  again one site at a time, with 10,000 docks, and with 50,000 phones and 3,400 decisions.

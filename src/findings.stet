@@ -3,6 +3,7 @@ part finding_rules
 
 import ./confirmation { is_confirmed_by, is_doubtful }
 import ./coverage { ScannedSite, found_nothing, is_coverage_of, reported, was_scanned }
+import ./docks
 import ./identifiers { Identifier, Kind }
 import ./leads { Leads, clues_to, is_of_an_entry, may_stand_for, serial_behind }
 import ./links { Rows }
@@ -101,34 +102,41 @@ pub fn Audit.ignored_values(self) -> List<(Identifier, Int)> {
     .sorted_by(((value, count)) => (-count, Int(value.kind), value.value[..]))
 }
 
-pub fn reconcile(rows: Rows, period: Period) -> Audit {
-  proved require scans.is_in_time_order(rows.sightings)
-  claim identical(result.rows, rows) and result.period == period
-  claim machines.is_grouping_of(result.fleet, rows)
-  claim is_coverage_of(result.scanned, rows.sightings, period)
-  claim reports_each_once(result.findings, rows, period, result.fleet)
-  claim every finding in result.findings { lists_its_machine(finding, rows, result.fleet) }
-  claim every finding in result.findings { is_judged_rightly(finding, rows, period, result.fleet) }
+// The audit's rows are the given ones, with the addresses that the docks have learned.
+pub fn reconcile(take given: Rows, period: Period) -> Audit {
+  proved require scans.is_in_time_order(given.sightings)
+  claim identical(result.rows, docks.with_learned_addresses(old given)) and result.period == period
+  claim machines.is_grouping_of(result.fleet, result.rows)
+  claim is_coverage_of(result.scanned, result.rows.sightings, period)
+  claim reports_each_once(result.findings, result.rows, period, result.fleet)
+  claim every finding in result.findings { lists_its_machine(finding, result.rows, result.fleet) }
   claim every finding in result.findings {
-    if finding.verdict == :missing { is_fairly_missing(finding, rows, period, result.fleet) }
+    is_judged_rightly(finding, result.rows, period, result.fleet)
   }
 
   claim every finding in result.findings {
     if finding.verdict == :missing {
-      was_really_not_seen(finding.machine, rows, period, result.fleet)
+      is_fairly_missing(finding, result.rows, period, result.fleet)
+    }
+  }
+
+  claim every finding in result.findings {
+    if finding.verdict == :missing {
+      was_really_not_seen(finding.machine, result.rows, period, result.fleet)
     }
   }
 
   claim every finding in result.findings {
     if finding.verdict is :present | :relocated | :retired_in_use {
-      has_good_evidence(finding, rows, period, result.fleet)
+      has_good_evidence(finding, result.rows, period, result.fleet)
     }
   }
 
   claim every finding in result.findings {
-    if finding.verdict == :unregistered { has_no_registered_serial(finding, rows) }
+    if finding.verdict == :unregistered { has_no_registered_serial(finding, result.rows) }
   }
 
+  rows = docks.with_learned_addresses(given)
   fleet = machines.group(rows)
   scanned = coverage.scanned_sites(rows.sightings, period)
   leads = Leads(rows, fleet, period)

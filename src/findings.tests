@@ -133,6 +133,11 @@ test "a dock that's registered with no address is known by one that it was seen 
   expect verdicts([dock], [seen("")]) == [:missing]
 }
 
+test "a dock that's registered by name alone is known by its address too" {
+  dock = Entry { ..entry("D", "hub"), is_dock: true }
+  expect verdicts([dock], [seen("@9 hub", at: "01"), seen("S1 @1")])[0] == :missing
+}
+
 test "a sighting isn't listed both as an entry's own and as possibly its own" {
   retired = Entry { ..entry("A", "S1 @1 desk", status: :retired), retired_on: day(5) }
   entries = [retired, entry("B", "S1"), entry("C", "desk")]

@@ -7,7 +7,7 @@ import ./scans { Sighting }
 // The register's entries and then the sightings, numbered as one list. Entries are matched along
 // with sightings, since an entry may be all that ties a laptop's wired address to its wireless one.
 pub data Rows {
-  entries: [Entry],
+  entries: List<Entry>,
   sightings: [Sighting],
   ruled_shared: [Identifier] = [],  // What the team knows to be shared, whatever the rows show.
 }

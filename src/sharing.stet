@@ -59,7 +59,7 @@ pub spec fn is_shown(reason: Reason, identifier: Identifier, rows: Rows) -> Bool
 }
 
 pub type Evidence {
-  pub readonly rows: Rows,
+  pub readonly rows: read Rows,
   established_hosts: Set<Text>,
   ruled_shared: Set<Identifier>,
 }

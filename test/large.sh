@@ -39,6 +39,27 @@ expect_summary "$each missing, $each unregistered, $each relocated, \
 $each retired in use, 0 unconfirmed, 0 not checked, $((laptops - 3 * each)) in order" \
   register.csv scans.csv
 
+# The docks are registered too, with no site, and by serial alone. A scan before the period gives
+# their addresses, and the report is the same as when the register lists them.
+awk -F, -v laptops="$laptops" '
+  { print $0 "," (NR == 1 ? "kind" : "laptop") > "listed.csv" }
+  { print $0 "," (NR == 1 ? "kind" : "laptop") > "unlisted.csv" }
+  END {
+    print "time,site,serial,mac" > "docks.csv"
+    for (n = 0; n < laptops; n++) {
+      printf "D%d,DS%d,806d97%06x,,,active,dock\n", n, n, n > "listed.csv"
+      printf "D%d,DS%d,,,,active,dock\n", n, n > "unlisted.csv"
+      printf "2026-12-01,site0,DS%d,806d97%06x\n", n, n > "docks.csv"
+    }
+  }' register.csv
+for register in listed unlisted; do
+  expect_summary "$each missing, $each unregistered, $each relocated, \
+$each retired in use, 0 unconfirmed, 0 not checked, $((2 * laptops - 3 * each)) in order" \
+    $register.csv scans.csv docks.csv --from 2027-01-01
+  mv out $register.txt
+done
+cmp listed.txt unlisted.txt
+
 # Every laptop at one site was replaced by one that took its name. The other sites only have
 # check-ins, each from a stranger.
 awk -v laptops="$laptops" 'BEGIN {
