@@ -1271,3 +1271,47 @@ test "a dock's address may be learned before the period" with scenarios {
     }
   })
 }
+
+test "a name that's made from an IP address doesn't hide a stranger" with scenarios {
+  with_tool(() => {
+    write_csv("r.csv", "tag,site,status,mac,hostname", [
+      "LT1,Leeds,active,00:11:22:33:44:01,",
+      "LT2,Leeds,active,00:11:22:33:44:02,",
+      "LT3,Leeds,active,00:11:22:33:44:03,",
+      "PC1,Leeds,active,,pc2027-1-2-3",
+    ])
+    write_csv("s.csv", "time,site,mac,hostname", [
+      "2027-01-04,Leeds,00:11:22:33:44:01,dhcp10-0-0-5.corp",
+      "2027-01-05,Leeds,00:11:22:33:44:11,dhcp10-0-0-5.corp",
+      "2027-01-04,Leeds,00:11:22:33:44:02,dhcp_10_0_0_6",
+      "2027-01-05,Leeds,00:11:22:33:44:12,dhcp_10_0_0_6",
+      "2027-01-04,Leeds,00:11:22:33:44:03,(10.0.0.7)",
+      "2027-01-05,Leeds,00:11:22:33:44:13,(10.0.0.8)",
+      "2027-01-05,Leeds,,pc2027-1-2-3",
+    ])
+    expect run_command("r.csv s.csv") == CommandResult {
+      exit_code: 1,
+      stdout: """
+        Sites scanned from 2027-01-04 to 2027-01-05
+          Leeds  2 days  7 sightings
+
+        0 missing, 3 unregistered, 0 relocated, 0 retired in use, 0 unconfirmed, 0 not checked, 4 in order
+
+        Unregistered (3)
+          address 00:11:22:33:44:11: last seen at Leeds on 2027-01-05
+            s.csv:3  2027-01-05  Leeds  00:11:22:33:44:11
+          address 00:11:22:33:44:12: last seen at Leeds on 2027-01-05
+            s.csv:5  2027-01-05  Leeds  00:11:22:33:44:12
+          address 00:11:22:33:44:13: last seen at Leeds on 2027-01-05
+            s.csv:7  2027-01-05  Leeds  00:11:22:33:44:13
+
+        Ignored as placeholders or malformed (4)
+          host name "dhcp10-0-0-5.corp", 2 times
+          host name "dhcp_10_0_0_6", 2 times
+          host name "(10.0.0.7)", 1 time
+          host name "(10.0.0.8)", 1 time
+
+        """,
+    }
+  })
+}
