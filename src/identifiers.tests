@@ -93,3 +93,54 @@ test "an adapter's address is read in any maker's layout" (octets: [u8; 6]) {
   expect parse_address(groups.join(each(":", "-", ".", " ", " - ")))
     == parse_address(pairs.join(":"))
 }
+
+table Wrapping | before: Str | after: Str {
+  bare         | ""          | ""
+  glued        | "dhcp"      | ".corp"
+  dashed       | "ip-"       | "-dyn"
+  underscored  | "DHCP_"     | "_lan"
+  bracketed    | "("         | ")"
+  subnet       | ""          | "/24"
+  accented     | "hôte"      | "é"
+  in_domain    | "pc.net"    | ".example"
+  numbered     | "pc2027-"   | "-300"
+  near_misses  | "r1-2-3x"   | "x4-5-6"
+}
+
+table Gap    | written: Str {
+  dot        | "."
+  dash       | "-"
+  underscore | "_"
+}
+
+type SpelledAddress { wrapping: Wrapping, octets: [u8; 4], gaps: [Gap; 3], is_padded: Bool }
+
+// Returns the four numbers at the even positions, and what's between them at the odd ones.
+fn SpelledAddress.pieces(self) -> List<Text> {
+  width = if @is_padded { 3 } else { 1 }
+  List.filled_by(7, at => {
+    if at % 2 == 0 { @octets[at / 2].zero_pad(width) } else { "{@gaps[at / 2].written}" }
+  })
+}
+
+fn Wrapping.around(self, pieces: [Text]) -> Text { "{@before}{pieces.join("")}{@after}" }
+
+test "an IP address is no host name, whatever is around it" (spelled: SpelledAddress) {
+  value = spelled.wrapping.around(spelled.pieces())
+  expect Identifiers.parse("", "", value)
+    == Identifiers { ignored: [Identifier { kind: :host, value }] }
+}
+
+test "a name is kept if one of its numbers or gaps couldn't be an IP address's" (
+  spelled: SpelledAddress,
+) {
+  var pieces = spelled.pieces()
+  at = each(0..7)
+  pieces[at] = if at % 2 == 0 {
+    each("256", "1000", "99999999999999999999", "x")
+  } else {
+    each("--", "._", " ", "x")
+  }
+
+  expect parse_host(spelled.wrapping.around(pieces)) is not none
+}
