@@ -60,7 +60,8 @@
   the like is a plain one.
 - Serials are compared without case, but with their punctuation. Sites and tags ignore case too.
 - Host names are compared without their domains, so printer.leeds.corp and printer.york.corp are one
-  name. One that spells out an IP address is ignored.
+  name. One that has a colon is ignored, as an IPv6 address, and so is one whose domain spells out
+  an IP address.
 - Multicast and all-zero addresses are ignored, and so is an IP address in the `mac` column.
 - A serial that a spreadsheet has rounded, such as 1.23457E+11 or 1,23457E+11, is ignored.
 - A time with no offset is in UTC, and a date alone is the start of its day, though never "the same

@@ -45,7 +45,14 @@ addresses too, beside `mac` or in its place. Others, such as "Switch MAC", are i
 ## Matching
 Identifiers are followed in order of trust: serials, addresses in the register, addresses seen with
 a serial, other addresses, and then host names. Placeholders such as "To Be Filled By O.E.M." and
-"localhost" are ignored. An identifier is discounted, and joins nothing, if:
+"localhost" are ignored.
+
+So is a host name that's made from an IP address, such as `dhcp10-0-0-5.corp`. That's any name with
+four whole runs of digits in a row, each from 0 to 255, and one dot, dash or underscore between each
+and the next. **This catches a real name such as `lab2-1-14-3` too,** so a PC that's seen only by
+such a name can be missing or not checked.
+
+An identifier is discounted, and joins nothing, if:
 
 - it would join two serials or two register entries, directly or through matches that are at least
   as trusted

@@ -200,17 +200,18 @@ fn parse_host(written: Str) -> Text? {
   if names_an_ip_address(full_name) { none } else { name }
 }
 
-const host_punctuation = ascii_set(".-")
+const host_punctuation = ascii_set(".-_")
 
-// Recognizes 10.0.0.5, fe80::1 and dhcp-10-0-0-5.example, which pass to whoever has the lease next.
+// Recognizes 10.0.0.5, fe80::1 and dhcp10-0-0-5.example, which pass to whoever has the lease next.
 fn names_an_ip_address(name: Str) -> Bool {
   var octets_in_a_row = 0
-  for part in name.split_in(host_punctuation) {
-    octets_in_a_row = if is_octet(part) { octets_in_a_row + 1 } else { 0 }
+  for run in name.bytes.chunks_by(byte => byte.is_digit()) {
+    if run.size == 1 and host_punctuation.has(run[0]) { continue }
+    octets_in_a_row = if is_octet(run) { octets_in_a_row + 1 } else { 0 }
     if octets_in_a_row == 4 { return true }
   }
 
   name.has(':')
 }
 
-fn is_octet(part: Str) -> Bool { part.to_u64() is some(number) and number <= 255 }
+fn is_octet(part: [u8]) -> Bool { part.to_u64() is some(number) and number <= 255 }
