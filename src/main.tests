@@ -1315,3 +1315,47 @@ test "a name that's made from an IP address doesn't hide a stranger" with scenar
     }
   })
 }
+
+test "a placeholder with other punctuation doesn't hide a stranger" with scenarios {
+  with_tool(() => {
+    write_csv("r.csv", "tag,site,status,mac,hostname", [
+      "LT1,Leeds,active,00:11:22:33:44:01,",
+      "LT2,Leeds,active,00:11:22:33:44:02,",
+      "NS1,Leeds,active,,nas",
+    ])
+    write_csv("s.csv", "time,site,mac,hostname", [
+      "2027-01-04,Leeds,00:11:22:33:44:01,n.a.",
+      "2027-01-04,Leeds,00:11:22:33:44:11,n.a.",
+      "2027-01-04,Leeds,00:11:22:33:44:02,MacBook Pro",
+      "2027-01-05,Leeds,00:11:22:33:44:12,MacBook Pro",
+      "2027-01-05,Leeds,00:11:22:33:44:13,t.b.c.",
+      "2027-01-05,Leeds,00:11:22:33:44:14,t.b.c.",
+      "2027-01-05,Leeds,,nas.corp",
+    ])
+    expect run_command("r.csv s.csv") == CommandResult {
+      exit_code: 1,
+      stdout: """
+        Sites scanned from 2027-01-04 to 2027-01-05
+          Leeds  2 days  7 sightings
+
+        0 missing, 4 unregistered, 0 relocated, 0 retired in use, 0 unconfirmed, 0 not checked, 3 in order
+
+        Unregistered (4)
+          address 00:11:22:33:44:11: last seen at Leeds on 2027-01-04
+            s.csv:3  2027-01-04  Leeds  00:11:22:33:44:11
+          address 00:11:22:33:44:12: last seen at Leeds on 2027-01-05
+            s.csv:5  2027-01-05  Leeds  00:11:22:33:44:12
+          address 00:11:22:33:44:13: last seen at Leeds on 2027-01-05
+            s.csv:6  2027-01-05  Leeds  00:11:22:33:44:13
+          address 00:11:22:33:44:14: last seen at Leeds on 2027-01-05
+            s.csv:7  2027-01-05  Leeds  00:11:22:33:44:14
+
+        Ignored as placeholders or malformed (3)
+          host name "MacBook Pro", 2 times
+          host name "n.a.", 2 times
+          host name "t.b.c.", 2 times
+
+        """,
+    }
+  })
+}
