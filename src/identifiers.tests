@@ -144,3 +144,43 @@ test "a name is kept if one of its numbers or gaps couldn't be an IP address's" 
 
   expect parse_host(spelled.wrapping.around(pieces)) is not none
 }
+
+const placeholder_names: List<Text> = [
+  "na", "nil", "none", "null", "unknown", "notapplicable", "notavailable", "notprovided",
+  "notspecified", "tbc", "tbd", "android", "debian", "ipad", "iphone", "localhost", "macbookair",
+  "macbookpro", "raspberrypi", "ubuntu",
+]
+
+const marks: List<Text> = ["", ".", " ", "-", "_", "/", ". ", "(", "’", "—"]
+
+type Flourish { is_upper: Bool, mark: u8 }
+
+// Writes a word with its letters in any case, and any mark before each.
+fn flourished(word: Str, flourishes: [Flourish]) -> Text {
+  var written = ""
+  for at, letter in word.char_list() {
+    flourish = flourishes[at]
+    written.add(marks[Int(flourish.mark) % marks.size])
+    written.add(if flourish.is_upper { "{letter}".upper_ascii() } else { "{letter}" })
+  }
+
+  written
+}
+
+test "a placeholder is no host name, whatever its case, spaces, punctuation and domain" (
+  flourishes: [Flourish; 13],
+) {
+  for placeholder in placeholder_names {
+    for ending in ["", ".", ")", ".local", "..corp.example", " .Corp."] {
+      name = flourished(placeholder, flourishes) + ending
+      expect parse_host(name) is none
+      expect parse_host("z{name}") is not none
+    }
+  }
+}
+
+test "a name may begin with a placeholder, or have one in its domain" {
+  expect parse_host(each("nas.corp", "n.as", "iPhone-7", "MacBook Pro 2", "pc.na.corp")) is not none
+}
+
+expect parse_host(each(".corp", "-.corp")) is none
