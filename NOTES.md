@@ -28,6 +28,7 @@
     decision does, and not the period.
 13. A dock's address gives the same verdicts whether the register lists it or it's learned from a
     sighting with the dock's serial.
+14. A placeholder or an IP address, given as a host name, never joins two sightings.
 
 ## Other rules
 - A malformed row, an unknown status or a repeated tag stops the run. So does a period with no
@@ -62,6 +63,8 @@
 - Host names are compared without their domains, so printer.leeds.corp and printer.york.corp are one
   name. One that has a colon is ignored, as an IPv6 address, and so is one whose domain spells out
   an IP address.
+- A host name is a placeholder if the letters and digits before any of its dots, or all of them,
+  spell one. So `n.a.corp` is one, and `nas.corp` and `pc.na.corp` aren't.
 - Multicast and all-zero addresses are ignored, and so is an IP address in the `mac` column.
 - A serial that a spreadsheet has rounded, such as 1.23457E+11 or 1,23457E+11, is ignored.
 - A time with no offset is in UTC, and a date alone is the start of its day, though never "the same

@@ -45,12 +45,13 @@ addresses too, beside `mac` or in its place. Others, such as "Switch MAC", are i
 ## Matching
 Identifiers are followed in order of trust: serials, addresses in the register, addresses seen with
 a serial, other addresses, and then host names. Placeholders such as "To Be Filled By O.E.M." and
-"localhost" are ignored.
+"localhost" are ignored. A host name that's a placeholder, with or without a domain, is one whatever
+its case, spaces and punctuation, as `n.a.` and `MacBook Pro` are.
 
-So is a host name that's made from an IP address, such as `dhcp10-0-0-5.corp`. That's any name with
-four whole runs of digits in a row, each from 0 to 255, and one dot, dash or underscore between each
-and the next. **This catches a real name such as `lab2-1-14-3` too,** so a PC that's seen only by
-such a name can be missing or not checked.
+A host name that's made from an IP address, such as `dhcp10-0-0-5.corp`, is ignored too. That's any
+name with four whole runs of digits in a row, each from 0 to 255, and one dot, dash or underscore
+between each and the next. **This catches a real name such as `lab2-1-14-3` too,** so a PC that's
+seen only by such a name can be missing or not checked.
 
 An identifier is discounted, and joins nothing, if:
 
@@ -229,9 +230,9 @@ The proofs say nothing of a run that panics. Indexes, and a few assumptions that
 `require` or `panic`, are checked as the program runs.
 
 **Only tested:**
-- Reading the files, including headings, times, which kinds are docks, which serials are valid and
-  which site names are the same. So is marking the rows of a `--check-ins` file as check-ins, and
-  refusing a file that's given in two roles.
+- Reading the files, including headings, times, which kinds are docks, which serials and host names
+  are valid and which site names are the same. So is marking the rows of a `--check-ins` file as
+  check-ins, and refusing a file that's given in two roles.
 - Reading and refusing decisions, including how case and punctuation are ignored in them.
 - The date that the period ends on, which says whether a decision has lapsed. The proof covers only
   which rows are in the period.

@@ -90,6 +90,8 @@ test "an exact value can't be malformed or a placeholder, even if the decision h
     (",00:50:56,", `address "00:50:56"`),
     (",ff:ff:ff:ff:ff:ff,", `address "ff:ff:ff:ff:ff:ff"`),
     (",,localhost", `host name "localhost"`),
+    (",,MacBook Pro", `host name "MacBook Pro"`),
+    (",,dhcp10-0-0-5", `host name "dhcp10-0-0-5"`),
     (",,*.example.com", `host name "*.example.com"`),
   )
   expect ruling_of("guest,,{cells},,2000-01-01") fails BadInput(e)

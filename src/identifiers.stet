@@ -150,9 +150,9 @@ const placeholder_serials: List<Text> = [
   "serial", "serialnumber", "systemserialnumber", "tobefilledbyoem",
 ]
 
-// Names that devices have until someone chooses one.
+// Names that devices have until someone chooses one, as bare words.
 const factory_hosts: List<Text> = [
-  "android", "debian", "ipad", "iphone", "localhost", "macbook-air", "macbook-pro", "raspberrypi",
+  "android", "debian", "ipad", "iphone", "localhost", "macbookair", "macbookpro", "raspberrypi",
   "ubuntu",
 ]
 
@@ -195,9 +195,19 @@ fn parse_address(written: Str) -> Text? {
 // Returns a host name in lower case without its domain, which one source gives and another omits.
 fn parse_host(written: Str) -> Text? {
   full_name = unicode.name_key(written)
-  (name, _) = full_name.cut('.')
-  if blanks.has(bare_word(name)) or factory_hosts.has(name) { return none }
-  if names_an_ip_address(full_name) { none } else { name }
+  if is_placeholder_host(full_name) or names_an_ip_address(full_name) { return none }
+  full_name.cut('.').0
+}
+
+// A placeholder may have dots of its own, as in n.a.corp, so its domain could begin at any of them.
+fn is_placeholder_host(full_name: Str) -> Bool {
+  var word = ""
+  for part in full_name.split('.') {
+    word.add(bare_word(part))
+    if blanks.has(word) or factory_hosts.has(word) { return true }
+  }
+
+  false
 }
 
 const host_punctuation = ascii_set(".-_")
