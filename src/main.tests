@@ -1359,3 +1359,38 @@ test "a placeholder with other punctuation doesn't hide a stranger" with scenari
     }
   })
 }
+
+test "a scan of IP addresses alone doesn't make its site's equipment missing" with scenarios {
+  with_tool(() => {
+    write_csv("r.csv", "tag,site,status,mac", [
+      "LT1,Leeds,active,00:11:22:33:44:01",
+      "LT2,York,active,00:11:22:33:44:02",
+    ])
+    write_csv("s.csv", "time,site,ip,mac", [
+      "2027-01-04,Leeds,10.0.0.5,",
+      "2027-01-04,Leeds,10.0.0.6,",
+      "2027-01-04,York,,",
+    ])
+    expect run_command("r.csv s.csv") == CommandResult {
+      exit_code: 1,
+      stdout: """
+        Sites scanned from 2027-01-04 to 2027-01-04
+          Leeds  1 day  2 sightings
+          York   1 day  0 sightings
+
+        1 missing, 0 unregistered, 0 relocated, 0 retired in use, 0 unconfirmed, 1 not checked, 0 in order
+
+        Missing (1)
+          LT2: registered at York, but no scan in the period found it
+
+        Not checked (1)
+          LT1: registered at Leeds, whose scans don't report its kinds of identifier
+
+        Sightings with no identifier to trust (2)
+          s.csv:2  2027-01-04  Leeds
+          s.csv:3  2027-01-04  Leeds
+
+        """,
+    }
+  })
+}
