@@ -1394,3 +1394,39 @@ test "a scan of IP addresses alone doesn't make its site's equipment missing" wi
     }
   })
 }
+
+// None of these is an identifier, in any column.
+table Filler  | written: Str | is_empty: Bool {
+  space       | " \u{a0}"    | true
+  quoted      | `""`         | true
+  ip_address  | "10.0.0.5"   | false
+  dash        | "-"          | false
+  separator   | "|"          | false
+  placeholder | "unknown"    | false
+}
+
+const other_headings: List<Text> = ["ip", "mac", "Wi-Fi MAC", "hostname", "Location", "Notes", ""]
+
+type OtherColumn = Int where 0 <= it < 7
+type FilledRows = List<(OtherColumn, Filler)> where 1 <= it.size <= 4
+
+test "a scan found nothing just when its rows have only times and sites" (
+  filled: FilledRows,
+  split: OtherColumn,
+) with scenarios {
+  with_tool(() => {
+    write_csv("r.csv", register_heading, ["A,S1,000000000001,desk,Leeds,active,"])
+    heading = (other_headings[..split] + ["time", "site"] + other_headings[split..]).join(",")
+    write_csv("s.csv", heading, filled.map(((column, filler)) => {
+      var cells = List.filled(other_headings.size, "")
+      cells[column] = filler.written
+      cells.insert(split, "2027-01-04,Leeds")
+      cells.join(",")
+    }))
+
+    found = filled.count(((_, filler)) => not filler.is_empty)
+    expect counts_for("r.csv s.csv") == if found == 0 { "1 missing" } else { "1 not checked" }
+    report = run_command("r.csv s.csv").stdout
+    expect report.contains("Leeds  1 day  {found} sighting") and report.count("s.csv:") == found
+  })
+}
