@@ -41,7 +41,8 @@
 - An entry is known by its identifiers in the register, discounted or not, and by the undiscounted
   ones that its machine had on any date. A site's scans could have found it if one of their rows in
   the period has a valid identifier of a kind that it's known by, or if all those rows record scans
-  that found nothing. A row of placeholders does neither. If they couldn't, it's not checked.
+  that found nothing. A row of placeholders or of ignored cells does neither. If they couldn't, it's
+  not checked. So one row with an address is enough, though the others have only an IP address.
 - A registered dock is known by the addresses among those alone. So one with no address is missing
   only if its site's scans found nothing. A sighting of its serial or name still shows it in use.
 - A dock learns addresses only by the serial that the register gives it, and from check-ins too. Two

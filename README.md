@@ -42,6 +42,10 @@ addresses too, beside `mac` or in its place. Others, such as "Switch MAC", are i
 | Scan | `time` | `2027-01-04`, `2027-01-04 09:30` or `2027-01-04T09:30:00+01:00`. Seconds and the offset are each optional |
 | | `site` | A row with only a time and a site records a scan that found nothing |
 
+**Every other cell of such a row has to be empty,** in ignored columns too. Any other row without
+identifiers is a sighting with none to trust, as a row of IP addresses alone is. Even a remark such
+as "nothing found" has this effect, and can leave the site's equipment not checked, and not missing.
+
 ## Matching
 Identifiers are followed in order of trust: serials, addresses in the register, addresses seen with
 a serial, other addresses, and then host names. Placeholders such as "To Be Filled By O.E.M." and
@@ -187,8 +191,8 @@ be, still joins its sightings. NOTES.md has the cases.
   sighting of its addresses, though those belong to other machines or to none.
 - Equipment is called missing only if its site was scanned in the period, and those scans reported a
   kind of identifier that it's known by, or found nothing. A check-in is no scan, and a dock is
-  known by its addresses alone. "Found nothing" means that every row's serial, address and host name
-  are empty, so a scan that lists only IP addresses counts as that.
+  known by its addresses alone. "Found nothing" means that every row was read as having only a time
+  and a site. Reading that from its cells is only tested.
 - Missing equipment has no sighting of its own in the period, and its registered serial wasn't seen
   then.
 - If another of its clues was seen then, that sighting went to a machine with another serial or

@@ -42,11 +42,12 @@ pub spec fn reported(site_key: Text, kind: Kind, sightings: [Sighting], period: 
   }
 }
 
-// No scan row of the site has an identifier, or even a placeholder.
+// No scan row of the site has an identifier, a placeholder or anything else but its time and site.
 pub spec fn found_nothing(site_key: Text, sightings: [Sighting], period: Period) -> Bool {
   every sighting in sightings {
     if is_scan_of(site_key, sighting, period) {
-      sighting.identifiers.serial is none
+      not sighting.has_other_cells
+        and sighting.identifiers.serial is none
         and sighting.identifiers.addresses.size == 0
         and sighting.identifiers.host is none
         and sighting.identifiers.ignored.size == 0

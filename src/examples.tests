@@ -34,6 +34,7 @@ pub fn seen(words: Str, site: Str = "Leeds", at: Str = "04") -> Sighting {
     time: ScanTime.parse("2027-01-{at}") else panic("a test gives a real time"),
     site: Site(site),
     identifiers: identifiers(words),
+    has_other_cells: not words.is_empty(),
     source: :scan,
     file: "scan.csv",
     line: 2,

@@ -37,6 +37,7 @@ pub data Sighting {
   time: ScanTime,
   site: Site,
   identifiers: Identifiers,
+  has_other_cells: Bool,  // Its row has more than a time and a site, in any column.
   source: Source,
   file: Text,
   line: Size,
@@ -44,7 +45,7 @@ pub data Sighting {
 
 // A row with just a time and a site records a scan that found nothing.
 pub fn Sighting.is_empty_scan(self) -> Bool {
-  @identifiers.is_empty() and @identifiers.ignored.is_empty()
+  not @has_other_cells and @identifiers.is_empty() and @identifiers.ignored.is_empty()
 }
 
 pub fn parse(text: Str, file: Str, source: Source = :scan) -> List<Sighting> {
@@ -56,6 +57,7 @@ pub fn parse(text: Str, file: Str, source: Source = :scan) -> List<Sighting> {
         else fail row.problem("\"{written}\" isn't a time like 2027-01-31 or 2027-01-31T09:30:00Z"),
       site: Site(row.required(:site)),
       identifiers: row.identifiers(),
+      has_other_cells: row.has_more_than([:time, :site]),
       source,
       file,
       line: row.line,

@@ -48,6 +48,16 @@ pub fn Row.has(self, column: Column) -> Bool {
     or (column == :mac and @layout.adapters.any(at => not @cells[at].is_blank()))
 }
 
+// Whether any other cell isn't empty, even one in a column that's ignored.
+pub fn Row.has_more_than(self, columns: [Column]) -> Bool {
+  for at, cell in @cells {
+    if cell.is_blank() { continue }
+    if not columns.any(column => @layout.positions.get(column) == at) { return true }
+  }
+
+  false
+}
+
 // Returns none if the cell is empty.
 pub fn Row.date(self, column: Column) -> time.Date? {
   written = @get(column)
