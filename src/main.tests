@@ -1430,3 +1430,55 @@ test "a scan found nothing just when its rows have only times and sites" (
     expect report.contains("Leeds  1 day  {found} sighting") and report.count("s.csv:") == found
   })
 }
+
+test "a dash or N/A under the register's site or retired_on is empty" with scenarios {
+  with_tool(() => {
+    write_csv("r.csv", "tag,site,status,serial,retired_on", [
+      "LT1,-,active,S1,-",
+      "LT2,n/a,active,S2,N/A",
+      "LT3,NA,active,S3,",
+      "LT4,Leeds,retired,S4,?",
+    ])
+    write_csv("s.csv", "time,site,serial", [
+      "2027-01-04,Leeds,S1",
+      "2027-01-04,Leeds,S3",
+      "2027-01-04,Leeds,S4",
+    ])
+    expect run_command("r.csv s.csv --all") == CommandResult {
+      exit_code: 1,
+      stdout: """
+        Sites scanned from 2027-01-04 to 2027-01-04
+          Leeds  1 day  3 sightings
+
+        0 missing, 0 unregistered, 1 relocated, 1 retired in use, 0 unconfirmed, 1 not checked, 1 in order
+
+        Relocated (1)
+          LT3: registered at NA, but last seen at Leeds on 2027-01-04
+            s.csv:3  2027-01-04  Leeds  S3  matched by serial
+
+        Retired, but still seen (1)
+          LT4: retired, but last seen at Leeds on 2027-01-04
+            s.csv:4  2027-01-04  Leeds  S4  matched by serial
+
+        Not checked (1)
+          LT2: has no site in the register, and wasn't seen
+
+        In order (1)
+          LT1: registered, and last seen at Leeds on 2027-01-04
+            s.csv:2  2027-01-04  Leeds  S1  matched by serial
+
+        """,
+    }
+  })
+}
+
+test "a scan's site can't be a dash" with scenarios {
+  with_tool(() => {
+    write_csv("r.csv", "tag,site,status,serial", ["LT1,Leeds,active,S1"])
+    write_csv("s.csv", "time,site,serial", [
+      "2027-01-04,Leeds,S1",
+      "2027-01-05,-,S1",
+    ])
+    expect run_command("r.csv s.csv") == refusal("s.csv:3: the site is empty")
+  })
+}
