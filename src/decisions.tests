@@ -146,3 +146,9 @@ test "what's shared is one exact value, with no tag or site" {
   expect ruling_of("shared,{cells},2000-01-01") fails BadInput(e)
     and e == BadInput { line: 2, message }
 }
+
+test "a dash or N/A doesn't allow a guest everywhere, or for ever" {
+  cell = each("-", "n/a")
+  expect ruling_of("guest,,G1,,,{cell},") == :guest(exact(:serial, "G1"), cell)
+  expect ruling_of("guest,,G1,,,,{cell}") fails BadInput { line: 2, .. }
+}

@@ -122,3 +122,35 @@ test "both files read a machine's own addresses from any columns, as if they wer
   expect register.parse(text)[0].identifiers == expected
   expect scans.parse(text, "a.csv")[0].identifiers == expected
 }
+
+const non_letters: List<Text> = ["-", "–", "—", "?", ".", "/", "_", "*", "(", ",", " ", "∅", "・"]
+
+type NoValue = marks(List<u8>) | not_applicable(Bool, Bool)
+
+fn NoValue.written(self) -> Text {
+  match self {
+    :marks(choices) => choices.map(choice => non_letters[Int(choice) % non_letters.size]).join("")
+    :not_applicable(is_n_upper, is_a_upper) => (if is_n_upper { "N" } else { "n" })
+      + if is_a_upper { "/A" } else { "/a" }
+  }
+}
+
+fn register_with(site: Str, retired_on: Str) -> Text {
+  "tag,serial,status,site,retired_on\nA,S1,retired,\"{site}\",\"{retired_on}\""
+}
+
+fn scan_at(site: Str) -> Text { "time,serial,site\n2027-01-04,S1,\"{site}\"" }
+
+test "a site or a date of retirement that says nothing is read as an empty one" (value: NoValue) {
+  cell = value.written()
+  expect register.parse(register_with(cell, cell)) == register.parse(register_with("", ""))
+  expect scans.parse(scan_at(cell), "a.csv", each(:scan, :check_in)) fails BadInput(e)
+    and e == BadInput { line: 2, message: "the site is empty" }
+}
+
+test "any other cell with a letter or a digit is a site, and has to be a date" (value: NoValue) {
+  cell = each("NA", "n.a.", "none", "{value.written()}7", "東{value.written()}").trim()
+  expect register.parse(register_with(cell, ""))[0].site?.name == cell
+  expect scans.parse(scan_at(cell), "a.csv")[0].site.name == cell
+  expect register.parse(register_with("", cell)) fails BadInput { line: 2, .. }
+}
