@@ -34,7 +34,8 @@
 - A malformed row, an unknown status or a repeated tag stops the run. So does a period with no
   scans, even if it has check-ins, a file that's given both as a scan and as check-ins, or the
   register given as either.
-- A malformed address or a placeholder doesn't stop it, and is listed at the end of the report.
+- A malformed address or a placeholder for an identifier doesn't stop it, and is listed at the end
+  of the report.
 - Any row of a scan file scans the site that it names. A row of a `--check-ins` file scans none, and
   isn't counted under "Sites scanned". It's otherwise a sighting like any other, and helps to set
   the default period.
@@ -57,7 +58,9 @@
   one isn't, they all count, so a doubtful one can still say where it was last seen.
 - Sightings outside the period help to tell machines apart, and show when something was last seen.
   They never make equipment present, unregistered or relocated.
-- A cell with no letter or digit, such as a dash, is a placeholder.
+- An identifier's cell with no letter or digit, such as a dash, is a placeholder.
+- Of the words for no value, only `N/A` is an empty site or `retired_on`. So `n.a.` and `none` are
+  sites, and stop the run as dates.
 - Invisible characters are dropped from the files and from `--site`'s name, and a no-break space or
   the like is a plain one.
 - Serials are compared without case, but with their punctuation. Sites and tags ignore case too.

@@ -43,8 +43,11 @@ addresses too, beside `mac` or in its place. Others, such as "Switch MAC", are i
 | | `site` | A row with only a time and a site records a scan that found nothing |
 
 **Every other cell of such a row has to be empty,** in ignored columns too. Any other row without
-identifiers is a sighting with none to trust, as a row of IP addresses alone is. Even a remark such
-as "nothing found" has this effect, and can leave the site's equipment not checked, and not missing.
+identifiers, such as one with only an IP address, is a sighting with none to trust. Even a remark
+such as "nothing found" has this effect, so equipment that's missing can be left as not checked.
+
+Under the register's `site` and `retired_on`, a cell with no letter or digit, or `N/A` in any case,
+is empty. `NA` is still a site. In a scan or a check-in, such a site is refused as an empty one is.
 
 ## Matching
 Identifiers are followed in order of trust: serials, addresses in the register, addresses seen with

@@ -135,7 +135,7 @@ pub fn bare_words(text: Str) -> List<Text> {
   spaced.words().map(word => "{word}")
 }
 
-fn is_in_a_word(c: Char) -> Bool { unicode.is_letter(c) or unicode.is_digit(c) }
+pub fn is_in_a_word(c: Char) -> Bool { unicode.is_letter(c) or unicode.is_digit(c) }
 
 // What people and scanners write in a cell when they have no value, as bare words.
 const blanks: List<Text> = [

@@ -42,14 +42,13 @@ pub fn parse(text: Str) -> List<Entry> {
 
 fn parse_entry(row: Row) -> Entry {
   tag = row.required(:tag)
-  site = row.get(:site)
   Entry {
     tag,
     tag_key: unicode.name_key(tag),
-    site: if site.is_empty() { none } else { Site(site) },
+    site: if row.says_nothing(:site) { none } else { Site(row.get(:site)) },
     identifiers: row.identifiers(),
     status: parse_status(row),
-    retired_on: row.date(:retired_on),
+    retired_on: if row.says_nothing(:retired_on) { none } else { row.date(:retired_on) },
     description: row.get(:description),
     is_dock: names_a_dock(row.get(:kind)),
   }

@@ -1,7 +1,7 @@
 // Scan results, which say what has been connected, where and when.
 import time
 import ./identifiers { Identifiers }
-import ./sheet
+import ./sheet { Row }
 import ./sites { Site }
 
 // The date is the one that was written, so a scan at 23:00 belongs to that day in any time zone.
@@ -55,7 +55,7 @@ pub fn parse(text: Str, file: Str, source: Source = :scan) -> List<Sighting> {
     sightings.push(Sighting {
       time: ScanTime.parse(written)
         else fail row.problem("\"{written}\" isn't a time like 2027-01-31 or 2027-01-31T09:30:00Z"),
-      site: Site(row.required(:site)),
+      site: parse_site(row),
       identifiers: row.identifiers(),
       has_other_cells: row.has_more_than([:time, :site]),
       source,
@@ -65,6 +65,11 @@ pub fn parse(text: Str, file: Str, source: Source = :scan) -> List<Sighting> {
   })
 
   sightings
+}
+
+fn parse_site(row: Row) -> Site {
+  if row.says_nothing(:site) { fail row.problem("the site is empty") }
+  Site(row.get(:site))
 }
 
 pub spec fn is_in_time_order(sightings: [Sighting]) -> Bool {

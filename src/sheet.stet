@@ -2,7 +2,7 @@
 import csv
 import time
 import unicode
-import ./identifiers { Identifiers, bare_word }
+import ./identifiers { Identifiers, bare_word, is_in_a_word }
 
 // The other headings that a column goes by are given as bare words.
 pub table Column | other_headings: Str {
@@ -46,6 +46,12 @@ pub fn Row.required(self, column: Column) -> Str {
 pub fn Row.has(self, column: Column) -> Bool {
   not @get(column).is_empty()
     or (column == :mac and @layout.adapters.any(at => not @cells[at].is_blank()))
+}
+
+// Whether the cell is empty, or has what people write for that, such as a dash or N/A.
+pub fn Row.says_nothing(self, column: Column) -> Bool {
+  cell = @get(column)
+  cell.equals_no_case_ascii("n/a") or not cell.chars.any(c => is_in_a_word(c))
 }
 
 // Whether any other cell isn't empty, even one in a column that's ignored.
