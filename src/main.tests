@@ -1482,3 +1482,37 @@ test "a scan's site can't be a dash" with scenarios {
     expect run_command("r.csv s.csv") == refusal("s.csv:3: the site is empty")
   })
 }
+
+test "retired equipment is shown with a sighting that's dated after its retirement" with scenarios {
+  with_tool(() => {
+    write_csv("r.csv", "tag,site,status,serial,retired_on", [
+      "LT1,Leeds,retired,S1,2027-01-05",
+      "LT2,Leeds,retired,S2,2027-01-04",
+    ])
+    write_csv("s.csv", "time,site,serial", [
+      "2027-01-06T00:30:00+09:00,Tokyo,S1",
+      "2027-01-05T20:00:00Z,Leeds,S1",
+      "2027-01-06T00:30:00+09:00,Tokyo,S2",
+      "2027-01-05T20:00:00Z,Leeds,S2",
+    ])
+    expect run_command("r.csv s.csv") == CommandResult {
+      exit_code: 1,
+      stdout: """
+        Sites scanned from 2027-01-05 to 2027-01-06
+          Leeds  1 day  2 sightings
+          Tokyo  1 day  2 sightings
+
+        0 missing, 0 unregistered, 0 relocated, 2 retired in use, 0 unconfirmed, 0 not checked, 0 in order
+
+        Retired, but still seen (2)
+          LT1: retired on 2027-01-05, but seen at Tokyo on 2027-01-06, and last seen at Leeds on 2027-01-05
+            s.csv:2  2027-01-06T00:30:00+09:00  Tokyo  S1  matched by serial
+            s.csv:3  2027-01-05T20:00:00Z       Leeds  S1  matched by serial
+          LT2: retired on 2027-01-04, but last seen at Leeds on 2027-01-05
+            s.csv:4  2027-01-06T00:30:00+09:00  Tokyo  S2  matched by serial
+            s.csv:5  2027-01-05T20:00:00Z       Leeds  S2  matched by serial
+
+        """,
+    }
+  })
+}
