@@ -1,3 +1,4 @@
+import ./drawn { Place }
 import ./examples { day, entry, seen }
 import ./links { Rows }
 import ./scans { Period }
@@ -97,4 +98,42 @@ test "in a tie, equipment is last seen at its registered site" {
   ).contains("A: registered at {home}, and last seen at {home} on 2027-01-04")
   expect report_on([entry("A", "S1", home)], [seen("S1", home), seen("S1", other, "04 00:01")])
     .contains("A: registered at {home}, but last seen at {other} on 2027-01-04")
+}
+
+// The dates aren't in the order of the moments, and some of the moments are the same. The first and
+// the last are outside the period.
+table When     | written: Str {
+  before       | "03"
+  last_day     | "05 09:00"
+  east         | "06T00:30:00+09:00"
+  with_east    | "05T15:30:00Z"
+  last_evening | "05T20:00:00Z"
+  next_day     | "06 01:00"
+  west         | "05T23:00:00-08:00"
+  after        | "21"
+}
+
+type Visits = List<(When, Place)> where it.size <= 6
+
+// Says where and when the latest of these was. A tie goes to the registered site.
+fn place_and_date(sightings: [Sighting]) -> Text {
+  latest = sightings.max_by(
+    each => (each.time.moment, each.site.key == "leeds", each.time.written[..])
+  ) else panic("there's a sighting")
+  "at {latest.site.name} on {latest.time.date}"
+}
+
+test "what's retired but still seen is said to be seen after its retirement" (visits: Visits) {
+  var sightings = visits.map(((when, place)) => seen("S1", place.name, when.written))
+  scans.sort(edit sightings)
+  retired = Entry { ..entry("A", "S1", status: :retired), retired_on: day(5) }
+  text = report_on([retired], sightings)
+  during = sightings.filter(each => day(4) <= each.time.date <= day(20))
+  in_use = during.filter(each => each.time.date > day(5))
+  expect text.contains("Retired, but still seen") == not in_use.is_empty()
+  if in_use.is_empty() { return }
+  (proof_of_use, last) = (place_and_date(in_use), place_and_date(during))
+  first = if proof_of_use == last { "" } else { "seen {proof_of_use}, and " }
+  expect text.lines().first_where(line => line.starts_with("  A:"))
+    == "  A: retired on 2027-01-05, but {first}last seen {last}"
 }
