@@ -97,6 +97,8 @@
   seen, and it's not relocated. Other ties go to the last in order of identifiers, and then of site
   names.
 - Which scan is later goes by the moment, with its offset, and not by the time as it's written.
+- If retired equipment's last sighting isn't dated after its retirement, its finding first names the
+  period's latest one that is. Ties go as they do for the last sighting.
 - If a machine may be several entries, the report names one: by its most trusted identifier, and
   then the last tag.
 - A word in `kind` ends at anything but a letter or a digit, and its case doesn't matter. So "USB-C

@@ -61,6 +61,14 @@ pub fn Audit.last_seen(self, finding: Finding) -> read Sighting? {
   @rows.sightings[try latest(finding.sightings, @entry(finding)?.site, @rows, @period)]
 }
 
+// Returns the last sighting that shows the finding's entry in use. That may not be its last one, as
+// across time zones a later sighting can have an earlier date.
+pub fn Audit.last_in_use(self, finding: Finding) -> read Sighting? {
+  entry = try @entry(finding)
+  in_use = finding.sightings.filter(at => shows_use(entry, @rows.sightings[at], @period))
+  @rows.sightings[try latest(in_use, entry.site, @rows, @period)]
+}
+
 // Returns the last of these sightings in the period. In a tie, the register is believed.
 fn latest(listed: [Size], home: Site?, rows: Rows, period: Period) -> Size? {
   claim (result is not none) == any at in listed { is_during(at, rows, period) }

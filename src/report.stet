@@ -219,7 +219,7 @@ fn subject(audit: Audit, finding: Finding) -> Text {
 
 fn explanation(audit: Audit, finding: Finding) -> Text {
   last_seen = if audit.last_seen(finding) is some(last) {
-    "last seen at {last.site.name} on {last.time.date}"
+    "last seen {place_and_date(last)}"
   } else {
     "not seen"
   }
@@ -231,6 +231,9 @@ fn explanation(audit: Audit, finding: Finding) -> Text {
 
   match finding.verdict {
     :missing => "{standing(entry)}, but no scan in the period found it"
+    :retired_in_use
+      if audit.last_in_use(finding) is some(used) and used != audit.last_seen(finding) =>
+        "{standing(entry)}, but seen {place_and_date(used)}, and {last_seen}"
     :relocated | :retired_in_use => "{standing(entry)}, but {last_seen}"
     :unconfirmed if finding.related.is_empty() =>
       "{standing(entry)}, but was seen only with another name or address"
@@ -243,6 +246,8 @@ fn explanation(audit: Audit, finding: Finding) -> Text {
     :present | :dormant | :unregistered | :unpaired => "{standing(entry)}, and {last_seen}"
   }
 }
+
+fn place_and_date(sighting: Sighting) -> Text { "at {sighting.site.name} on {sighting.time.date}" }
 
 fn standing(entry: Entry) -> Text {
   place = if entry.site is some(site) { " at {site.name}" } else { "" }

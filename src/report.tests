@@ -116,7 +116,7 @@ table When     | written: Str {
 type Visits = List<(When, Place)> where it.size <= 6
 
 // Says where and when the latest of these was. A tie goes to the registered site.
-fn place_and_date(sightings: [Sighting]) -> Text {
+fn latest_of(sightings: [Sighting]) -> Text {
   latest = sightings.max_by(
     each => (each.time.moment, each.site.key == "leeds", each.time.written[..])
   ) else panic("there's a sighting")
@@ -132,7 +132,7 @@ test "what's retired but still seen is said to be seen after its retirement" (vi
   in_use = during.filter(each => each.time.date > day(5))
   expect text.contains("Retired, but still seen") == not in_use.is_empty()
   if in_use.is_empty() { return }
-  (proof_of_use, last) = (place_and_date(in_use), place_and_date(during))
+  (proof_of_use, last) = (latest_of(in_use), latest_of(during))
   first = if proof_of_use == last { "" } else { "seen {proof_of_use}, and " }
   expect text.lines().first_where(line => line.starts_with("  A:"))
     == "  A: retired on 2027-01-05, but {first}last seen {last}"
