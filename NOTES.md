@@ -1,10 +1,9 @@
 # Notes
 
 ## Open questions
-- **Should a site's report have an entry that may have been seen there?** If York's laptop is
-  unconfirmed because only a discounted identifier of its was seen at Leeds, it has no last
-  sighting. So it's in York's report alone, and if it has no site, in none. It could instead be in
-  Leeds's too.
+- **Should a decision still be accepted if its host name is ignored?** An exact value that's a
+  placeholder stops the run, and that covers `MacBook Pro`, `n.a.` and `dhcp10-0-0-5`. So a `guest`
+  or `shared` row with such a name has to be removed. It could instead be listed as unused.
 
 ## Rules that must always hold
 1. Two sightings with different valid serial numbers are never called one machine, even through a
@@ -128,6 +127,8 @@
   A doubtful sighting can be that one, and for a dock, so can a sighting of whatever used it.
 - A check-in at a site counts as being seen there for `--site`, and one with no identifier to trust
   is listed in that site's report.
+- An entry that may only have been seen at another site, under a discounted identifier, isn't in
+  that site's report.
 - A machine that may be an entry goes by where it was seen, and not by that entry's site.
 - A guest that's allowed at one of its sites, but not at another, stands in the reports of both.
 - If the period has no scans at all, the refusal still names the `--site`.

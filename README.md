@@ -255,7 +255,8 @@ The proofs say nothing of a run that panics. Indexes, and a few assumptions that
   covers that too.
 - That the order of the rows and files changes nothing. Whole reports are compared after generated
   rows are shuffled and dealt among up to three files.
-- The `--all` report and the JSON, which are read back and compared with the findings. Their
+- The `--all` report and the JSON, which are read back and compared with the findings. The
+  sightings that a retired entry's sentence names are compared with a slow model. The rest of the
   wording, the "matched by" notes, the sightings shown as another machine's, the choice among
   several entries that a machine may be and the brief report's five sightings have only examples.
 - The exit code.
