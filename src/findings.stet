@@ -114,6 +114,7 @@ pub fn Audit.ignored_values(self) -> List<(Identifier, Int)> {
 pub fn reconcile(take given: Rows, period: Period) -> Audit {
   proved require scans.is_in_time_order(given.sightings)
   claim identical(result.rows, docks.with_learned_addresses(old given)) and result.period == period
+  claim identical(result.rows, Rows { ..old given, entries: result.rows.entries })
   claim machines.is_grouping_of(result.fleet, result.rows)
   claim is_coverage_of(result.scanned, result.rows.sightings, period)
   claim reports_each_once(result.findings, result.rows, period, result.fleet)
