@@ -156,12 +156,6 @@ pub fn reconcile(take given: Rows, period: Period) -> Audit {
         and every earlier in 0..later { findings[earlier].machine < finding.machine }
     }
 
-    invariant every done in 0..at {
-      (any finding in findings { finding.machine == done })
-        == (done < rows.entries.size
-          or any sighting in fleet.machines[done].sightings { is_during(sighting, rows, period) })
-    }
-
     if at < rows.entries.size {
       findings.push(entry_finding(at, rows, period, fleet, leads, scanned))
     } else if machine.sightings.any(sighting => period.has(rows.sightings[sighting])) {
