@@ -251,8 +251,8 @@ The proofs say nothing of a run that panics. Indexes, and a few assumptions that
   second `--site`, and keeping the ignored values, have only examples.
 - Just which identifiers are discounted, and just when one leaves a finding unconfirmed. Both are
   compared with a slow model on generated rows, and so are the doubtful sightings.
-- That the serials which teach a dock nothing are the ones that the report discounts. The slow model
-  covers that too.
+- That a dock's serial is held to be discounted, for learning its addresses, just when the report
+  discounts it. The slow model covers that too.
 - That the order of the rows and files changes nothing. Whole reports are compared after generated
   rows are shuffled and dealt among up to three files.
 - The `--all` report and the JSON, which are read back and compared with the findings. The
