@@ -30,3 +30,26 @@ pub fn Marks.cells(self) -> Text {
     @host.map(n => "pc{n}") else "",
   ].join(",")
 }
+
+// Most of these tie with another, though they're written differently.
+pub table When | written: Str {
+  before       | "2027-01-03"
+  date_only    | "2027-01-04"
+  midnight     | "2027-01-04 00:00"
+  late         | "2027-01-04 23:30"
+  late_in_utc  | "2027-01-04T23:30:00Z"
+  late_in_east | "2027-01-05T00:30:00+01:00"
+}
+
+pub table Where | written: Str {
+  leeds         | "Leeds"
+  shouted       | "LEEDS"
+  york          | "York"
+  bath          | "Bath"
+}
+
+pub data ScanRow { when: When, place: Where, marks: Marks }
+pub type CheckInRows = List<ScanRow> where it.size <= 4
+
+// Gives the time, site, serial, mac and hostname cells.
+pub fn ScanRow.line(self) -> Text { "{@when.written},{@place.written},{@marks.cells()}" }

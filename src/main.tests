@@ -1,26 +1,15 @@
 // These tests run the real main on a simulated machine.
 import json
-import random
 import server/scenarios { CommandResult, run_command, start_command, write_file }
 import ./decided { Decided, Document, decision_heading, with_private_addresses }
-import ./drawn { DrawnEntry, Few, Marks }
+import ./drawn { CheckInRows, DrawnEntry, ScanRow, Where }
 import ./limited
+import ./runs/harness {
+  counts_for, counts_on, example_register, example_scans, refusal, register_heading, scan_heading,
+  with_tool, write_csv,
+}
 
-const example_register: [u8] = embed "../example/register.csv"
-const example_scans: [u8] = embed "../example/scans.csv"
 const example_report: [u8] = embed "../example/report.txt"
-
-fn with_tool(scene: fn()) {
-  scenarios.run(main, autostart: false, () => {
-    write_file("register.csv", example_register)
-    write_file("scans.csv", example_scans)
-    scene()
-  })
-}
-
-fn refusal(message: Str) -> CommandResult {
-  CommandResult { exit_code: 2, stderr: "assetscan: {message}\n" }
-}
 
 test "the example" with scenarios {
   with_tool(() => {
@@ -43,14 +32,6 @@ test "with nothing to attend to, the exit code is 0" with scenarios {
   with_tool(() => {
     result = run_command("register.csv scans.csv --to 2026-12-31")
     expect result.exit_code == 0 and result.stdout.contains("0 missing")
-  })
-}
-
-test "the latest sighting is found whichever file it's in" with scenarios {
-  with_tool(() => {
-    write_file("later.csv", "Date;Location;Serial number\n2027-01-06;Leeds;pf1a03\n")
-    files = each("later.csv scans.csv", "scans.csv later.csv")
-    expect run_command("register.csv {files}").stdout.contains("0 relocated")
   })
 }
 
@@ -101,106 +82,6 @@ test "a reader that goes away ends the tool with 141" with scenarios {
   })
 }
 
-const register_heading = "tag,serial,mac,hostname,site,status,kind"
-const scan_heading = "time,site,serial,mac,hostname"
-
-fn write_csv(name: Str, heading: Str, rows: [Text]) {
-  write_file(name, "{heading}\n{rows.join("\n")}\n")
-}
-
-// Returns the brief, full and JSON reports on these scan files, without the files' names and lines.
-fn reports_on(files: [Text]) -> List<Text> {
-  ["", "--all", "--json"].map(option => {
-    result = run_command("register.csv {files.join(" ")} --from 2027-01-04 {option}")
-    kept = result.stdout.replace(",", ", ")
-      .words()
-      .filter(word => not word.contains(".csv") and not word.starts_with(`"line":`))
-    "{result.exit_code} {kept.join(" ")} {result.stderr}"
-  })
-}
-
-test "two sites on the same day give one answer, in either order and either file" with scenarios {
-  with_tool(() => {
-    write_csv("register.csv", register_heading, ["A,S1,,,Leeds,active,"])
-    (one, other) = each(("York", "Bath"), ("Bath", "York"))
-    rows: List<Text> = ["2027-01-04,{one},S1,,", "2027-01-04,{other},S1,,"]
-    split = each(0..=2)
-    write_csv("a.csv", scan_heading, rows[..split])
-    write_csv("b.csv", scan_heading, rows[split..])
-    expect run_command("register.csv {each("a.csv b.csv", "b.csv a.csv")}").stdout
-      .contains("A: registered at Leeds, but last seen at York on 2027-01-04")
-  })
-}
-
-test "a scan from another time zone is later by its moment, and not by its clock" with scenarios {
-  with_tool(() => {
-    write_csv("register.csv", register_heading, ["A,S1,,,Leeds,active,"])
-    write_csv("leeds.csv", scan_heading, ["2027-01-04T17:00:00Z,Leeds,S1,,"])
-    write_csv("boston.csv", scan_heading, ["2027-01-04T16:00:00-05:00,Boston,S1,,"])
-    expect run_command("register.csv {each("leeds.csv boston.csv", "boston.csv leeds.csv")}").stdout
-      .contains("A: registered at Leeds, but last seen at Boston on 2027-01-04")
-  })
-}
-
-// Most of these tie with another, though they're written differently.
-table When     | written: Str {
-  before       | "2027-01-03"
-  date_only    | "2027-01-04"
-  midnight     | "2027-01-04 00:00"
-  late         | "2027-01-04 23:30"
-  late_in_utc  | "2027-01-04T23:30:00Z"
-  late_in_east | "2027-01-05T00:30:00+01:00"
-}
-
-table Where | written: Str {
-  leeds     | "Leeds"
-  shouted   | "LEEDS"
-  york      | "York"
-  bath      | "Bath"
-}
-
-type ScanRow { when: When, place: Where, marks: Marks }
-type ScanRows = List<ScanRow> where it.size <= 16
-type CheckInRows = List<ScanRow> where it.size <= 4
-type RegisterRows = List<DrawnEntry> where it.size <= 6
-
-fn ScanRow.line(self) -> Text { "{@when.written},{@place.written},{@marks.cells()}" }
-
-test "the order of the rows and of the files changes nothing but a sighting's file and line" (
-  register: RegisterRows,
-  scanned: ScanRows,
-  checked_in: CheckInRows,
-  file_count: Few,
-  seed: u32,
-) with scenarios {
-  with_tool(() => {
-    var entry_rows = List.filled_by(register.size, at => {
-      entry = register[at]
-      kind = if entry.kind == 5 { "dock" } else { "laptop" }
-      "T{at},{entry.marks.cells()},{entry.place.name},{entry.status.name},{kind}"
-    })
-
-    var scan_rows = scanned.map(row => row.line())
-    var check_in_rows = checked_in.map(row => row.line())
-    write_csv("register.csv", register_heading, entry_rows)
-    write_csv("scans.csv", scan_heading, scan_rows)
-    write_csv("a.csv", scan_heading, check_in_rows)
-    expected = reports_on(["scans.csv", "--check-ins a.csv"])
-
-    var rng = random.new(seed), files = List.filled_by(file_count, n => "scan{n}.csv")
-    rng.shuffle(edit entry_rows)
-    rng.shuffle(edit scan_rows)
-    rng.shuffle(edit files)
-    write_csv("register.csv", register_heading, entry_rows)
-    var dealt = List.filled(file_count, List<Text>())
-    for row in scan_rows { dealt[rng.below(file_count)].push(row) }
-    for at, file in files { write_csv(file, scan_heading, dealt[at]) }
-    rng.shuffle(edit check_in_rows)
-    write_csv("z.csv", scan_heading, check_in_rows)
-    expect reports_on(["--check-ins z.csv"] + files) == expected
-  })
-}
-
 test "each kind of finding gives its own exit code, when it's the only one" with scenarios {
   with_tool(() => {
     (registered, scanned, exit_code, line) = each(
@@ -221,20 +102,6 @@ test "each kind of finding gives its own exit code, when it's the only one" with
     result = run_command("register.csv scans.csv --all")
     expect Int(result.exit_code) == exit_code and result.stdout.contains(line)
   })
-}
-
-// Returns the line of the report that counts the findings, without the counts that are 0.
-fn counts_for(arguments: Str) -> Text {
-  line = run_command(arguments).stdout.lines().first_where(line => line.ends_with(" in order"))
-    else panic("the report has a summary")
-  line.split_text(", ").filter(count => not count.starts_with("0 ")).join(", ")
-}
-
-// The period begins on January 4.
-fn counts_on(entry_rows: [Text], scan_rows: [Text]) -> Text {
-  write_csv("register.csv", register_heading, entry_rows)
-  write_csv("scans.csv", scan_heading, scan_rows)
-  counts_for("register.csv scans.csv --from 2027-01-04")
 }
 
 test "a long dash in an empty cell is neither a serial nor a host name" with scenarios {
@@ -528,31 +395,6 @@ test "docks and adapters are read as other tools name them" with scenarios {
 
         Discounted identifiers (1)
           address 80:6d:97:00:00:09 belongs to a registered dock
-
-        """,
-    }
-  })
-}
-
-test "a time may have an offset and no seconds" with scenarios {
-  with_tool(() => {
-    write_csv("r.csv", "tag,serial,site,status", ["LT1,S1,Paris,active"])
-    write_csv("s.csv", "time,site,serial", [
-      "2027-01-05T09:00Z,Leeds,S1", "2027-01-05T09:30+01:00,Paris,S1",
-    ])
-    expect run_command("r.csv s.csv") == CommandResult {
-      exit_code: 1,
-      stdout: """
-        Sites scanned from 2027-01-05 to 2027-01-05
-          Leeds  1 day  1 sighting
-          Paris  1 day  1 sighting
-
-        0 missing, 0 unregistered, 1 relocated, 0 retired in use, 0 unconfirmed, 0 not checked, 0 in order
-
-        Relocated (1)
-          LT1: registered at Paris, but last seen at Leeds on 2027-01-05
-            s.csv:3  2027-01-05T09:30+01:00  Paris  S1  matched by serial
-            s.csv:2  2027-01-05T09:00Z       Leeds  S1  matched by serial
 
         """,
     }
@@ -1480,39 +1322,5 @@ test "a scan's site can't be a dash" with scenarios {
       "2027-01-05,-,S1",
     ])
     expect run_command("r.csv s.csv") == refusal("s.csv:3: the site is empty")
-  })
-}
-
-test "retired equipment is shown with a sighting that's dated after its retirement" with scenarios {
-  with_tool(() => {
-    write_csv("r.csv", "tag,site,status,serial,retired_on", [
-      "LT1,Leeds,retired,S1,2027-01-05",
-      "LT2,Leeds,retired,S2,2027-01-04",
-    ])
-    write_csv("s.csv", "time,site,serial", [
-      "2027-01-06T00:30:00+09:00,Tokyo,S1",
-      "2027-01-05T20:00:00Z,Leeds,S1",
-      "2027-01-06T00:30:00+09:00,Tokyo,S2",
-      "2027-01-05T20:00:00Z,Leeds,S2",
-    ])
-    expect run_command("r.csv s.csv") == CommandResult {
-      exit_code: 1,
-      stdout: """
-        Sites scanned from 2027-01-05 to 2027-01-06
-          Leeds  1 day  2 sightings
-          Tokyo  1 day  2 sightings
-
-        0 missing, 0 unregistered, 0 relocated, 2 retired in use, 0 unconfirmed, 0 not checked, 0 in order
-
-        Retired, but still seen (2)
-          LT1: retired on 2027-01-05, but seen at Tokyo on 2027-01-06, and last seen at Leeds on 2027-01-05
-            s.csv:2  2027-01-06T00:30:00+09:00  Tokyo  S1  matched by serial
-            s.csv:3  2027-01-05T20:00:00Z       Leeds  S1  matched by serial
-          LT2: retired on 2027-01-04, but last seen at Leeds on 2027-01-05
-            s.csv:4  2027-01-06T00:30:00+09:00  Tokyo  S2  matched by serial
-            s.csv:5  2027-01-05T20:00:00Z       Leeds  S2  matched by serial
-
-        """,
-    }
   })
 }
