@@ -66,6 +66,7 @@ pub type Said =
 
 pub type Until = open | last_day | day_before
 pub data Decided { said: Said, until: Until }
+pub type DecidedRows = List<Decided> where it.size <= 16
 
 pub const decision_heading = "decision,tag,serial,mac,hostname,site,until"
 

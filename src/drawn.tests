@@ -49,6 +49,7 @@ pub table Where | written: Str {
 }
 
 pub data ScanRow { when: When, place: Where, marks: Marks }
+pub type FewScanRows = List<ScanRow> where it.size <= 8
 pub type CheckInRows = List<ScanRow> where it.size <= 4
 
 // Gives the time, site, serial, mac and hostname cells.

@@ -1,6 +1,7 @@
 // The tests in this folder run the real main on a simulated machine, with a file for each subject.
 // These are the helpers that they share.
 import server/scenarios { CommandResult, run_command, write_file }
+import ../decided { Decided, decision_heading }
 import ../main
 
 pub const example_register: [u8] = embed "../../example/register.csv"
@@ -38,4 +39,10 @@ pub fn counts_on(entry_rows: [Text], scan_rows: [Text]) -> Text {
   write_csv("register.csv", register_heading, entry_rows)
   write_csv("scans.csv", scan_heading, scan_rows)
   counts_for("register.csv scans.csv --from 2027-01-04")
+}
+
+// Runs on r.csv and s.csv with these decisions. The period is January 4 and 5.
+pub fn run_with(decided: [Decided], option: Str) -> CommandResult {
+  write_csv("d.csv", decision_heading, decided.map(each => each.row()))
+  run_command("r.csv s.csv --from 2027-01-04 --to 2027-01-05 --decisions d.csv {option}")
 }
