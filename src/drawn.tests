@@ -1,13 +1,13 @@
 // Rows for tests to generate. There are few values of each kind, so identifiers are shared and
 // chained far more often than in real life.
-import ./register { Status }
+import ./examples { entry }
+import ./register { Entry, Status }
 import ./scans { Source }
 
 pub type Few = Int where 1 <= it <= 3
 pub type Several = Int where 1 <= it <= 5
 pub type Place = leeds | york
 pub data Marks { serial: Few?, wired: Several?, wireless: Several?, host: Few? }
-pub data DrawnEntry { marks: Marks, place: Place, status: Status, kind: Several }
 pub data DrawnSighting { marks: Marks, place: Place, day: Several, has_time: Bool, source: Source }
 
 // Gives the words that examples.tests reads.
@@ -29,6 +29,31 @@ pub fn Marks.cells(self) -> Text {
     [@wired, @wireless].filter_map(end => end.map(n => n.zero_pad(12))).join(";"),
     @host.map(n => "pc{n}") else "",
   ].join(",")
+}
+
+// An entry is a dock if its `dock_draw` is high enough, so a test can choose how many there are.
+pub data DrawnEntry { marks: Marks, place: Place, status: Status, dock_draw: Several }
+
+pub table Docks | lowest_draw: Several {
+  rare          | 5
+  common        | 2
+}
+
+fn DrawnEntry.is_dock(self, docks: Docks) -> Bool { @dock_draw >= docks.lowest_draw }
+
+// The entry at position 0 has the tag T0, and so on.
+pub fn DrawnEntry.entry(self, at: Size, docks: Docks = :rare) -> Entry {
+  Entry { ..entry("T{at}", @marks.words(), @place.name, @status), is_dock: @is_dock(docks) }
+}
+
+// Gives the tag, serial, mac, hostname, site, status and kind cells.
+pub fn DrawnEntry.row(self, at: Size, site: Str) -> Text {
+  kind = if @is_dock(:rare) { "dock" } else { "laptop" }
+  "T{at},{@marks.cells()},{site},{@status.name},{kind}"
+}
+
+pub fn register_rows(drawn: [DrawnEntry]) -> List<Text> {
+  List.filled_by(drawn.size, at => drawn[at].row(at, drawn[at].place.name))
 }
 
 // Most of these tie with another, though they're written differently.

@@ -1,7 +1,7 @@
 // Compares the audit with a slow model of the rules in README.md. It covers what the proofs
 // leave open: just which identifiers are discounted, and just when a finding is unconfirmed.
-import ./drawn { DrawnEntry, Marks, Place, Several }
-import ./examples { day, entry, seen }
+import ./drawn { Docks, DrawnEntry, Marks, Place, Several }
+import ./examples { day, seen }
 import ./findings { reconcile }
 import ./identifiers { Identifier, Identifiers, Kind }
 import ./links { Rows }
@@ -266,14 +266,10 @@ test "the discounts and the doubts are those of a slow model" (
   ruled: Marks,
 ) {
   ruled_shared = examples.identifiers(each("", ruled.words())).list()
-  first_dock_kind = each(5, 2)  // Docks are either rare or common.
-  entries = List.filled_by(register.size, at => {
-    row = register[at].drawn
-    Entry {
-      ..entry("T{at}", row.marks.words(), row.place.name, row.status),
-      is_dock: row.kind >= first_dock_kind,
-      retired_on: register[at].retired_on.map(n => day(n)),
-    }
+  docks = each(Docks.all)
+  entries = List.filled_by(register.size, at => Entry {
+    ..register[at].drawn.entry(at, docks),
+    retired_on: register[at].retired_on.map(n => day(n)),
   })
 
   var sightings =

@@ -1,7 +1,7 @@
 // Tries the rules in NOTES.md on generated registers and scans.
 import json
 import ./drawn { DrawnEntry, DrawnSighting }
-import ./examples { day, entry, seen }
+import ./examples { day, seen }
 import ./export
 import ./findings { Audit, Finding, Verdict, reconcile }
 import ./identifiers { Identifier }
@@ -12,10 +12,7 @@ import ./scans { Period, Sighting }
 import ./sites { Site }
 
 fn entries_from(drawn: [DrawnEntry]) -> List<Entry> {
-  List.filled_by(drawn.size, at => Entry {
-    ..entry("T{at}", drawn[at].marks.words(), drawn[at].place.name, drawn[at].status),
-    is_dock: drawn[at].kind == 5,
-  })
+  List.filled_by(drawn.size, at => drawn[at].entry(at))
 }
 
 // A sighting's line is its position in `drawn`.

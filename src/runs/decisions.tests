@@ -2,7 +2,7 @@
 import json
 import server/scenarios { CommandResult, run_command }
 import ../decided { DecidedRows, Document, with_private_addresses }
-import ../drawn { DrawnEntry, FewScanRows }
+import ../drawn { DrawnEntry, FewScanRows, register_rows }
 import ./harness { refusal, register_heading, run_with, scan_heading, with_tool, write_csv }
 
 test "a decision about an entry sets aside its own finding, until it lapses" with scenarios {
@@ -222,14 +222,8 @@ test "decisions set aside what a slow model does, and change or lose nothing els
   decided: DecidedRows,
 ) with scenarios {
   with_tool(() => {
-    write_csv("r.csv", register_heading, List.filled_by(register.size, at => {
-      entry = register[at]
-      kind = if entry.kind == 5 { "dock" } else { "laptop" }
-      with_private_addresses(
-        "T{at},{entry.marks.cells()},{entry.place.name},{entry.status.name},{kind}"
-      )
-    }))
-
+    entry_rows = register_rows(register).map(row => with_private_addresses(row))
+    write_csv("r.csv", register_heading, entry_rows)
     scan_rows = scanned.map(row => with_private_addresses(row.line()))
     write_csv("s.csv", scan_heading, scan_rows + ["2027-01-04,Leeds,,,"])
 

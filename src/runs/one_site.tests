@@ -247,8 +247,7 @@ test "a site's report is what a slow model keeps of the whole one" (
   with_tool(() => {
     write_csv("r.csv", register_heading, List.filled_by(register.size, at => {
       PlacedEntry { drawn, place } = register[at]
-      kind = if drawn.kind == 5 { "dock" } else { "laptop" }
-      "T{at},{drawn.marks.cells()},{place?.written else ""},{drawn.status.name},{kind}"
+      drawn.row(at, place?.written else "")
     }))
 
     write_csv("s.csv", scan_heading, scanned.map(row => row.line()) + ["2027-01-05,Leeds,,,"])

@@ -1,7 +1,7 @@
 // Which sighting is the last goes by its time, and never by where its row was written.
 import random
 import server/scenarios { CommandResult, run_command, write_file }
-import ../drawn { CheckInRows, DrawnEntry, Few, ScanRow }
+import ../drawn { CheckInRows, DrawnEntry, Few, ScanRow, register_rows }
 import ./harness { register_heading, scan_heading, with_tool, write_csv }
 
 test "the latest sighting is found whichever file it's in" with scenarios {
@@ -116,12 +116,7 @@ test "the order of the rows and of the files changes nothing but a sighting's fi
   seed: u32,
 ) with scenarios {
   with_tool(() => {
-    var entry_rows = List.filled_by(register.size, at => {
-      entry = register[at]
-      kind = if entry.kind == 5 { "dock" } else { "laptop" }
-      "T{at},{entry.marks.cells()},{entry.place.name},{entry.status.name},{kind}"
-    })
-
+    var entry_rows = register_rows(register)
     var scan_rows = scanned.map(row => row.line())
     var check_in_rows = checked_in.map(row => row.line())
     write_csv("register.csv", register_heading, entry_rows)
