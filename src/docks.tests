@@ -1,6 +1,4 @@
-import ./examples { checked_in, entry, seen }
-
-fn dock(tag: Str, words: Str) -> Entry { Entry { ..entry(tag, words), is_dock: true } }
+import ./examples { checked_in, dock, entry, seen }
 
 fn completed_entries(entries: [Entry], sightings: [Sighting], ruled: Str = "") -> List<Entry> {
   ruled_shared = examples.identifiers(ruled).list()

@@ -1,9 +1,11 @@
-// Builds entries and sightings for tests, from a few words.
+// Builds entries, sightings and audits for tests, from a few words.
 import time
 import unicode
-import ./identifiers { Identifiers }
+import ./findings { Audit }
+import ./identifiers { Identifier, Identifiers }
+import ./links { Rows }
 import ./register { Entry, Status }
-import ./scans { ScanTime, Sighting }
+import ./scans { Period, ScanTime, Sighting }
 import ./sites { Site }
 
 // A word such as S1 is a serial, one such as @1 is an address, and any other is a host name.
@@ -28,6 +30,10 @@ pub fn entry(tag: Str, words: Str, site: Str = "Leeds", status: Status = :active
   }
 }
 
+pub fn dock(tag: Str, words: Str, site: Str = "Leeds") -> Entry {
+  Entry { ..entry(tag, words, site), is_dock: true }
+}
+
 // `at` is a day in January 2027, such as "04" or "04 09:30".
 pub fn seen(words: Str, site: Str = "Leeds", at: Str = "04") -> Sighting {
   Sighting {
@@ -46,3 +52,18 @@ pub fn checked_in(words: Str, site: Str = "Leeds", at: Str = "04") -> Sighting {
 }
 
 pub fn day(n: Int) -> time.Date { time.Date.of(2027, 1, n) else panic("January has that day") }
+
+pub fn days(first: Int, last: Int) -> Period { Period { first: day(first), last: day(last) } }
+
+pub const usual_period: Period = days(4, 8)
+
+pub fn audit_of(
+  entries: [Entry],
+  sightings: [Sighting],
+  period: Period = usual_period,
+  ruled_shared: [Identifier] = [],
+) -> Audit {
+  from sightings, ruled_shared
+
+  findings.reconcile(Rows { entries, sightings, ruled_shared }, period)
+}

@@ -1,12 +1,10 @@
 import ./decisions
-import ./examples { day, entry, seen }
-import ./links { Rows }
-import ./scans { Period }
+import ./examples { audit_of, entry, seen }
 
 test "the JSON has every part of the report" {
   entries = [entry("A", "S1 desk"), entry("B", "S2 localhost", "York")]
   sightings = [seen("S2 @1 desk")]
-  audit = findings.reconcile(Rows { entries, sightings }, Period { first: day(4), last: day(8) })
+  audit = audit_of(entries, sightings)
   sighting = `"file":"scan.csv","line":2,"time":"2027-01-04","in_period":true,"site":"Leeds",`
     + `"serial":"S2","addresses":["00:00:00:00:00:01"],"host":"desk"`
   expect render(audit)
@@ -25,8 +23,8 @@ test "the JSON has every part of the report" {
 }
 
 test "a finding that's set aside keeps its verdict, and gains the lines of its decisions" {
-  rows = Rows { entries: [entry("A", "S1"), entry("B", "S2")], sightings: [seen("")] }
-  audit = findings.reconcile(rows, Period { first: day(4), last: day(8) })
+  sightings = [seen("")]
+  audit = audit_of([entry("A", "S1"), entry("B", "S2")], sightings)
   (more, unused) = each(("", "[]"), ("kept,B\naway,C", "[4,5]"))
   decided = decisions.parse("decision,tag\naway,A\naway,a\n{more}", "d.csv")
   expect render(audit, Outcome(audit, decided))

@@ -1,10 +1,9 @@
-import ./examples { checked_in, day, entry, seen }
+import ./examples { audit_of, checked_in, day, days, dock, entry, seen }
 import ./register { Status }
 
 // The period is January 4 to 8.
 fn verdicts(entries: [Entry], sightings: [Sighting]) -> List<Verdict> {
-  audit = reconcile(Rows { entries, sightings }, Period { first: day(4), last: day(8) })
-  audit.findings.map(finding => finding.verdict)
+  audit_of(entries, sightings).findings.map(finding => finding.verdict)
 }
 
 test "equipment is missing only if its site was scanned during the period" {
@@ -104,45 +103,46 @@ test "so does another entry" {
 }
 
 test "a later sighting that's ruled out doesn't hide an earlier one that isn't" {
-  rows = Rows { entries: [entry("A", "S1 @9")], sightings: [seen("@9"), seen("S2 @9", at: "05")] }
-  expect reconcile(rows, Period { first: day(4), last: day(5) }).findings[0]
+  entries = [entry("A", "S1 @9")]
+  sightings = [seen("@9"), seen("S2 @9", at: "05")]
+  expect audit_of(entries, sightings, days(4, 5)).findings[0]
     == Finding { verdict: :unconfirmed, machine: 0, related: [0] }
-  expect reconcile(rows, Period { first: day(5), last: day(5) }).findings[0]
+  expect audit_of(entries, sightings, days(5, 5)).findings[0]
     == Finding { verdict: :missing, machine: 0, related: [1] }
 }
 
 test "a registered dock is wherever its address is, and is never taken for a laptop" {
-  dock = Entry { ..entry("D", "S9 @9"), is_dock: true }
-  expect verdicts([dock, entry("A", "S1")], [seen("S1 @9")]) == [:present, :present]
-  expect verdicts([dock], [seen("@9"), seen("@9 guest", "York", "05")])
+  registered = dock("D", "S9 @9")
+  expect verdicts([registered, entry("A", "S1")], [seen("S1 @9")]) == [:present, :present]
+  expect verdicts([registered], [seen("@9"), seen("@9 guest", "York", "05")])
     == [:relocated, :unregistered]
-  expect verdicts([dock], [seen("@9", at: "03"), seen("")]) == [:missing]
+  expect verdicts([registered], [seen("@9", at: "03"), seen("")]) == [:missing]
 }
 
 test "a registered dock is missing only from scans that report addresses, or found nothing" {
-  dock = Entry { ..entry("D", "S9 @9 hub"), is_dock: true }
-  expect verdicts([dock], [seen(each("S1", "desk", "S1 desk"))])[0] == :not_scanned
-  expect verdicts([dock], [seen(each("@1", "S1 @1", ""))])[0] == :missing
-  expect verdicts([dock], [seen("S9")]) == [:present]
+  registered = dock("D", "S9 @9 hub")
+  expect verdicts([registered], [seen(each("S1", "desk", "S1 desk"))])[0] == :not_scanned
+  expect verdicts([registered], [seen(each("@1", "S1 @1", ""))])[0] == :missing
+  expect verdicts([registered], [seen("S9")]) == [:present]
 }
 
 test "a dock that's registered with no address is known by one that it was seen with" {
-  dock = Entry { ..entry("D", "S9"), is_dock: true }
-  expect verdicts([dock], [seen("S1 @1")])[0] == :not_scanned
-  expect verdicts([dock], [seen("S9 @9", at: "01"), seen("S1 @1")])[0] == :missing
-  expect verdicts([dock], [seen("")]) == [:missing]
+  registered = dock("D", "S9")
+  expect verdicts([registered], [seen("S1 @1")])[0] == :not_scanned
+  expect verdicts([registered], [seen("S9 @9", at: "01"), seen("S1 @1")])[0] == :missing
+  expect verdicts([registered], [seen("")]) == [:missing]
 }
 
 test "a dock that's registered by name alone is known by its address too" {
-  dock = Entry { ..entry("D", "hub"), is_dock: true }
-  expect verdicts([dock], [seen("@9 hub", at: "01"), seen("S1 @1")])[0] == :missing
+  registered = dock("D", "hub")
+  expect verdicts([registered], [seen("@9 hub", at: "01"), seen("S1 @1")])[0] == :missing
 }
 
 test "a sighting isn't listed both as an entry's own and as possibly its own" {
   retired = Entry { ..entry("A", "S1 @1 desk", status: :retired), retired_on: day(5) }
   entries = [retired, entry("B", "S1"), entry("C", "desk")]
-  rows = Rows { entries, sightings: [seen("S1 @1"), seen("desk", at: "06")] }
-  expect reconcile(rows, Period { first: day(4), last: day(8) }).findings[0]
+  sightings = [seen("S1 @1"), seen("desk", at: "06")]
+  expect audit_of(entries, sightings).findings[0]
     == Finding { verdict: :unconfirmed, machine: 0, sightings: [0], related: [1] }
 }
 
@@ -163,7 +163,7 @@ test "a machine that may be several entries names one, by trust and then by tag"
   ]
   (words, tag) = each(("S1 @1 @9 desk", "B"), ("@1 @9 desk", "D"), ("@1 desk", "F"))
   sightings = [seen(words)]
-  audit = reconcile(Rows { entries, sightings }, Period { first: day(4), last: day(8) })
+  audit = audit_of(entries, sightings)
   expect audit.findings[entries.size].possible_entry is some(at) and entries[at].tag == tag
 }
 
@@ -234,6 +234,6 @@ test "one good sighting confirms an entry, if it's one that shows the entry in u
 }
 
 test "a registered dock's sightings are never doubtful" {
-  dock = Entry { ..entry("D", "S9 @9 hub"), is_dock: true }
-  expect verdicts([dock], [seen("@9 guest")]) == [:present, :unregistered]
+  registered = dock("D", "S9 @9 hub")
+  expect verdicts([registered], [seen("@9 guest")]) == [:present, :unregistered]
 }

@@ -1,4 +1,4 @@
-import ./examples { entry, seen }
+import ./examples { dock, entry, seen }
 import ./register { Entry }
 
 // Gives each machine's tag and sightings, and then the ends of the discounted identifiers.
@@ -156,6 +156,6 @@ test "a laptop's renaming doesn't clear an address that's ruled to be shared" {
 }
 
 test "a ruling leaves alone a registered dock's address, and a value that no row has" {
-  dock = Entry { ..entry("D", "S9 @9"), is_dock: true }
-  expect outline([dock], [seen("S1 @9")], "S9 @9 @8") == "D[] [0] @9=dock S9=ruled_shared"
+  registered = dock("D", "S9 @9")
+  expect outline([registered], [seen("S1 @9")], "S9 @9 @8") == "D[] [0] @9=dock S9=ruled_shared"
 }

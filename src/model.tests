@@ -1,12 +1,10 @@
 // Compares the audit with a slow model of the rules in README.md. It covers what the proofs
 // leave open: just which identifiers are discounted, and just when a finding is unconfirmed.
 import ./drawn { Docks, DrawnEntry, Marks, Place, Several }
-import ./examples { day, seen }
-import ./findings { reconcile }
+import ./examples { audit_of, day, days, seen }
 import ./identifiers { Identifier, Identifiers, Kind }
-import ./links { Rows }
 import ./register { Entry }
-import ./scans { Period, Sighting }
+import ./scans { Sighting }
 import ./sharing { Reason }
 
 // The rows are the entries and then the sightings. Two are one machine if their labels are equal.
@@ -275,11 +273,10 @@ test "the discounts and the doubts are those of a slow model" (
   var sightings =
     scanned.map(row => seen(row.marks.words(), row.place.name, "0{row.day}{row.clock.written}"))
   scans.sort(edit sightings)
-  period = Period { first: day(2), last: day(4) }
-  audit = reconcile(Rows { entries, sightings, ruled_shared }, period)
+  period = days(2, 4)
+  audit = audit_of(entries, sightings, period, ruled_shared)
   completed = Model(entries, sightings, ruled_shared).completed_register()
-  expect audit.findings
-    == reconcile(Rows { entries: completed, sightings, ruled_shared }, period).findings
+  expect audit.findings == audit_of(completed, sightings, period, ruled_shared).findings
   model = Model(completed, sightings, ruled_shared)
   expect Map.of_pairs(
     audit.fleet.discounted.map((identifier, discount) => (identifier, discount.reason))

@@ -1,5 +1,4 @@
-import ./examples { checked_in, day, entry, seen }
-import ./links { Rows }
+import ./examples { audit_of, checked_in, dock, entry, seen, usual_period }
 import ./register { Entry, Status }
 import ./scans { Sighting }
 
@@ -7,9 +6,8 @@ import ./scans { Sighting }
 // 2, and the period is January 4 to 8.
 fn outline(entries: [Entry], sightings: [Sighting], rows: [Str]) -> Text {
   decided = decisions.parse("decision,tag,serial,mac,hostname,site\n{rows.join("\n")}", "d.csv")
-  period = Period { first: day(4), last: day(8) }
-  ruled_shared = decisions.ruled_shared(decided, period)
-  audit = findings.reconcile(Rows { entries, sightings, ruled_shared }, period)
+  ruled_shared = decisions.ruled_shared(decided, usual_period)
+  audit = audit_of(entries, sightings, ruled_shared: ruled_shared)
   outcome = Outcome(audit, decided)
   cited = audit.findings.map(finding => outcome.cited_for(finding).map(decision => decision.line))
   "{cited} unused {outcome.unused().map(decision => decision.line)}"
@@ -89,8 +87,8 @@ test "a machine isn't private if it ever had a serial or another address, or has
   expect outline([], [seen(each("S1 phone", "@1 phone"), at: "01"), phone], phones)
     == "[[]] unused [2]"
   expect outline([], [seen("phone")], phones) == "[[]] unused [2]"
-  dock = Entry { ..entry("D", "@9"), is_dock: true }
-  expect outline([dock], [seen("@9 phone"), phone], phones) == "[[], []] unused [2]"
+  registered = dock("D", "@9")
+  expect outline([registered], [seen("@9 phone"), phone], phones) == "[[], []] unused [2]"
 }
 
 test "a shared value applies if any row has it, and is then no guest's exact value" {

@@ -1,13 +1,9 @@
 import ./drawn { Place }
-import ./examples { day, entry, seen }
-import ./links { Rows }
-import ./scans { Period }
+import ./examples { audit_of, day, days, dock, entry, seen }
+import ./scans
 
 fn report_on(entries: [Entry], sightings: [Sighting], is_full: Bool = false) -> Text {
-  render(
-    findings.reconcile(Rows { entries, sightings }, Period { first: day(4), last: day(20) }),
-    is_full,
-  )
+  render(audit_of(entries, sightings, days(4, 20)), is_full)
 }
 
 test "missing equipment is shown with its nearest sightings, and whatever has its name now" {
@@ -81,8 +77,8 @@ test "ignored values are counted, with the commonest first" {
 }
 
 test "a dock is shown with the sightings of what used it" {
-  dock = Entry { ..entry("D", "@9", "York"), is_dock: true }
-  expect report_on([dock], [seen("S1 @9")]).contains("""
+  registered = dock("D", "@9", "York")
+  expect report_on([registered], [seen("S1 @9")]).contains("""
       D: registered at York, but last seen at Leeds on 2027-01-04
         scan.csv:2  2027-01-04  Leeds  S1 00:00:00:00:00:09  used this dock
 

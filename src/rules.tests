@@ -1,11 +1,10 @@
 // Tries the rules in NOTES.md on generated registers and scans.
 import json
 import ./drawn { DrawnEntry, DrawnSighting }
-import ./examples { day, seen }
+import ./examples { audit_of, days, seen }
 import ./export
-import ./findings { Audit, Finding, Verdict, reconcile }
+import ./findings { Audit, Finding, Verdict }
 import ./identifiers { Identifier }
-import ./links { Rows }
 import ./register { Entry }
 import ./report
 import ./scans { Period, Sighting }
@@ -30,9 +29,7 @@ fn sightings_from(drawn: [DrawnSighting]) -> List<Sighting> {
   sightings
 }
 
-fn audit_of(entries: [Entry], sightings: [Sighting]) -> Audit {
-  reconcile(Rows { entries, sightings }, Period { first: day(2), last: day(4) })
-}
+const period: Period = days(2, 4)
 
 fn is_in_period(sighting: Sighting) -> Bool { sighting.time.date.day is 2..=4 }
 
@@ -42,7 +39,7 @@ test "a machine has one serial and one entry, and a sighting has one machine" (
 ) {
   entries = entries_from(register)
   sightings = sightings_from(scanned)
-  fleet = audit_of(entries, sightings).fleet
+  fleet = audit_of(entries, sightings, period).fleet
   var counted = Set<Size>()
   for at, machine in fleet.machines {
     expect machine.identity.entry == Size.of(if at < entries.size { at } else { -1 })
@@ -77,7 +74,7 @@ test "rows are together exactly when a chain of trusted identifiers joins them" 
 ) {
   entries = entries_from(register)
   sightings = sightings_from(scanned)
-  fleet = audit_of(entries, sightings).fleet
+  fleet = audit_of(entries, sightings, period).fleet
   carried = (entries.map(each => each.identifiers) + sightings.map(each => each.identifiers)).map(
     each => each.list().filter(identifier => not fleet.discounted.has(identifier))
   )
@@ -94,7 +91,7 @@ test "rows are together exactly when a chain of trusted identifiers joins them" 
 
 test "an identifier that goes with two serials is discounted" (scanned: List<DrawnSighting>) {
   sightings = sightings_from(scanned)
-  fleet = audit_of([], sightings).fleet
+  fleet = audit_of([], sightings, period).fleet
   for a in sightings {
     for b in sightings {
       if a.identifiers.serial is some(one)
@@ -114,7 +111,7 @@ test "nothing is missing if its site wasn't scanned, or if its serial was seen" 
 ) {
   entries = entries_from(register)
   sightings = sightings_from(scanned)
-  audit = audit_of(entries, sightings)
+  audit = audit_of(entries, sightings, period)
   during = sightings.filter(sighting => is_in_period(sighting))
   for finding in audit.findings {
     if finding.verdict != :missing { continue }
@@ -133,8 +130,8 @@ test "a check-in counts as a scan row would, except in whether equipment is miss
   entries = entries_from(register)
   as_given = sightings_from(scanned)
   as_scans = as_given.map(sighting => Sighting { ..sighting, source: :scan })
-  expect without_missing(audit_of(entries, as_given))
-    == without_missing(audit_of(entries, as_scans))
+  expect without_missing(audit_of(entries, as_given, period))
+    == without_missing(audit_of(entries, as_scans, period))
 }
 
 fn without_missing(audit: Audit) -> List<Finding> {
@@ -150,7 +147,7 @@ test "nothing is unregistered if the register has its serial" (
 ) {
   entries = entries_from(register)
   sightings = sightings_from(scanned)
-  for finding in audit_of(entries, sightings).findings {
+  for finding in audit_of(entries, sightings, period).findings {
     if finding.verdict != :unregistered { continue }
     for serial in finding.sightings.filter_map(at => sightings[at].identifiers.serial) {
       expect not entries.any(each => each.identifiers.serial == serial)
@@ -164,7 +161,7 @@ test "every entry, and every sighting in the period, is in the full report" (
 ) {
   entries = entries_from(register)
   sightings = sightings_from(scanned)
-  audit = audit_of(entries, sightings)
+  audit = audit_of(entries, sightings, period)
   text = report.render(audit, true)
   document = export.render(audit)
   for each in entries {
@@ -244,7 +241,7 @@ test "each finding is printed once, with its own verdict, tags, last site and si
 ) {
   entries = entries_from(register)
   sightings = sightings_from(scanned)
-  audit = audit_of(entries, sightings)
+  audit = audit_of(entries, sightings, period)
   expected = audit.findings.map(finding => Printed {
     title: title_for(finding.verdict),
     tag: entries.get(finding.machine)?.tag,
@@ -315,6 +312,6 @@ test "the order of the rows doesn't change a finding" (
   scanned: List<DrawnSighting>,
 ) {
   entries = entries_from(register)
-  expect conclusions(audit_of(entries, sightings_from(scanned)))
-    == conclusions(audit_of(entries.reversed(), sightings_from(scanned.reversed())))
+  expect conclusions(audit_of(entries, sightings_from(scanned), period))
+    == conclusions(audit_of(entries.reversed(), sightings_from(scanned.reversed()), period))
 }

@@ -1,14 +1,8 @@
-import ./examples { checked_in, day, entry, seen }
-import ./links { Rows }
+import ./examples { audit_of, checked_in, dock, entry, seen }
 import ./register { Entry }
-import ./scans { Period, Sighting }
+import ./scans { Sighting }
 
-// The period is January 4 to 8.
-fn audit_of(entries: [Entry], sightings: [Sighting]) -> Audit {
-  findings.reconcile(Rows { entries, sightings }, Period { first: day(4), last: day(8) })
-}
-
-// Gives each finding's verdict, and the sites whose reports have it.
+// Gives each finding's verdict, and the sites whose reports have it. The period is January 4 to 8.
 fn outline(entries: [Entry], sightings: [Sighting]) -> Text {
   audit = audit_of(entries, sightings)
   audit.findings
@@ -54,8 +48,9 @@ test "a machine with no entry concerns each site where it was seen" {
 }
 
 test "a dock was last seen wherever it was last used" {
-  dock = Entry { ..entry("D", "@9"), is_dock: true }
-  expect outline([dock], [seen("S1 @9", "York")]) == "relocated: Leeds York, unregistered: York"
+  registered = dock("D", "@9")
+  expect outline([registered], [seen("S1 @9", "York")])
+    == "relocated: Leeds York, unregistered: York"
 }
 
 test "a doubtful sighting says where an entry was last seen, but a possible one doesn't" {

@@ -1,21 +1,15 @@
 // Starts from what really happened to three laptops, and not from the matching rules. Laptop n has
 // the serial Sn and the nth entry. The period is January 4 to 8.
 import ./drawn { Few }
-import ./examples { day, entry, seen }
-import ./findings { Audit, reconcile }
-import ./links { Rows }
+import ./examples { audit_of, day, dock, entry, seen }
 import ./register { Entry, Status }
-import ./scans { Period, Sighting }
+import ./scans { Sighting }
 
 type Day = Int where 2 <= it <= 5
 
 // The sighting's line says which laptop it really was.
 fn sighting_of(laptop: Int, words: Str, on: Int) -> Sighting {
   Sighting { ..seen(words, at: "0{on}"), line: laptop }
-}
-
-fn audit_of(entries: [Entry], sightings: [Sighting]) -> Audit {
-  reconcile(Rows { entries, sightings }, Period { first: day(4), last: day(8) })
 }
 
 type Adapter = wired | wireless
@@ -82,7 +76,7 @@ test "sharing docks makes no laptop unregistered, nor missing unless it's taken 
   }
 }
 
-fn dock_word(dock: Few?) -> Text { dock.map(n => " @9{n}") else "" }
+fn dock_word(number: Few?) -> Text { number.map(n => " @9{n}") else "" }
 
 type Reported { serial: Bool, address: Bool, name: Bool }
 
@@ -146,7 +140,7 @@ test "a registered dock hides none of its users, however its address is known" (
   outside_period = each(1, 9)
   for n in 1..=3 {
     words = if lists_address[n - 1] { "S9{n} @9{n}" } else { "S9{n}" }
-    entries.push(Entry { ..entry("D{n}", words), is_dock: true })
+    entries.push(dock("D{n}", words))
     sightings.push(sighting_of(0, "S9{n} @9{n}", outside_period))
   }
 
