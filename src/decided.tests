@@ -1,43 +1,9 @@
 // A slow model of the decisions, from the ticket's words. It reads the JSON of a run that had only
 // the `shared` ones, and tries each decision on each finding. The period ends on January 5.
-import json { Json }
 import ./drawn { Few, Place, Several }
-import ./findings { Verdict }
+import ./exported { Document, Found }
 import ./identifiers { Kind }
 import ./sharing { Reason }
-
-pub data Document is Json {
-  site: Text?,
-  from: Text,
-  to: Text,
-  scanned_sites: List<Text>,
-  findings: List<Found>,
-  unidentified: List<Seen>,
-  discounted: List<Discounted>,
-  unused_decisions: List<Int>,
-}
-
-pub data Found {
-  verdict: Verdict,
-  tag: Text?,
-  registered_site: Text?,
-  last_seen_site: Text?,
-  possible_tag: Text?,
-  sightings: List<Seen>,
-  related: List<Seen>,
-  set_aside_by: List<Int>?,
-}
-
-pub data Seen {
-  line: Int,
-  in_period: Bool,
-  site: Text,
-  serial: Text?,
-  addresses: List<Text>,
-  host: Text?,
-}
-
-pub data Discounted { kind: Kind, value: Text, reason: Reason }
 
 // The fourth and fifth of the drawn addresses become private ones.
 pub fn with_private_addresses(cells: Str) -> Text {
@@ -101,41 +67,42 @@ fn Guest.cells(self) -> Text {
 
 pub fn Decided.is_shared(self) -> Bool { @said is :shared(_) and @until != :day_before }
 
-fn Found.values(self, kind: Kind) -> List<Text> {
+fn values_of(found: Found, kind: Kind) -> List<Text> {
   match kind {
-    :serial => @sightings.filter_map(seen => seen.serial)
-    :address => @sightings.flat_map(seen => seen.addresses.map(each => each.replace(":", "")))
-    :host => @sightings.filter_map(seen => seen.host)
+    :serial => found.sightings.filter_map(seen => seen.serial)
+    :address => found.sightings.flat_map(seen => seen.addresses.map(each => each.replace(":", "")))
+    :host => found.sightings.filter_map(seen => seen.host)
   }
 }
 
-fn Document.reason_for(self, value: Value) -> Reason? {
-  @discounted.first_where(
+fn reason_for(document: Document, value: Value) -> Reason? {
+  document.discounted.first_where(
     each => each.kind == value.kind and each.value.replace(":", "") == value.text()
   )?.reason
 }
 
-fn Document.matches(self, guest: Guest, found: Found) -> Bool {
+fn matches(document: Document, guest: Guest, found: Found) -> Bool {
   if found.tag is not none { return false }
   if found.possible_tag is not none and guest is not :exact(_) { return false }
   match guest {
-    :exact(value) => found.values(value.kind).has(value.text()) and @reason_for(value) is none
+    :exact(value) =>
+      values_of(found, value.kind).has(value.text()) and reason_for(document, value) is none
     :start(value, size) =>
-      found.values(value.kind).any(each => each.starts_with(value.text().first_bytes(size)))
-    :phone => found.values(:serial).is_empty()
-      and not found.values(:address).is_empty()
-      and found.values(:address).all(each => "26ae".has(each[1]))
+      values_of(found, value.kind).any(each => each.starts_with(value.text().first_bytes(size)))
+    :phone => values_of(found, :serial).is_empty()
+      and not values_of(found, :address).is_empty()
+      and values_of(found, :address).all(each => "26ae".has(each[1]))
   }
 }
 
-fn Document.allows(self, decided: Decided, found: Found, site: Str) -> Bool {
+fn allows(document: Document, decided: Decided, found: Found, site: Str) -> Bool {
   decided.until != :day_before
     and decided.said is :guest(guest, place)
-    and @matches(guest, found)
+    and matches(document, guest, found)
     and (place is none or place?.name == site.lower_ascii())
 }
 
-fn Document.fits(self, decided: Decided, found: Found) -> Bool {
+fn fits(document: Document, decided: Decided, found: Found) -> Bool {
   decided.until != :day_before and match decided.said {
     :away(n) => found.tag == "T{n - 1}" and found.verdict == :missing
     :lent(n, place) => found.tag == "T{n - 1}"
@@ -144,7 +111,7 @@ fn Document.fits(self, decided: Decided, found: Found) -> Bool {
     :kept(n) => found.tag == "T{n - 1}" and found.verdict == :retired_in_use
     :checked(n) => found.tag == "T{n - 1}" and found.verdict == :unconfirmed
     :guest(_, _) =>
-      found.sightings.any(seen => seen.in_period and @allows(decided, found, seen.site))
+      found.sightings.any(seen => seen.in_period and allows(document, decided, found, seen.site))
     :shared(_) => false
   }
 }
@@ -155,23 +122,23 @@ fn lines_where(all: [Decided], is_wanted: fn(Int, Decided) -> Bool) -> List<Int>
 }
 
 // Returns what the JSON should be, once all these decisions are given.
-pub fn Document.after(self, all: [Decided]) -> Document {
-  marked = @findings.map(found => {
-    lines = lines_where(all, (_, decided) => @fits(decided, found))
+pub fn marked_by(document: Document, all: [Decided]) -> Document {
+  marked = document.findings.map(found => {
+    lines = lines_where(all, (_, decided) => fits(document, decided, found))
     is_covered = found.tag is not none
       or found.sightings.all(
-        seen => not seen.in_period or all.any(each => @allows(each, found, seen.site))
+        seen => not seen.in_period or all.any(each => allows(document, each, found, seen.site))
       )
     Found { ..found, set_aside_by: if is_covered and not lines.is_empty() { lines } else { none } }
   })
 
   unused_decisions = lines_where(all, (line, decided) => {
     if decided.is_shared() and decided.said is :shared(value) {
-      return @reason_for(value) != :ruled_shared
+      return reason_for(document, value) != :ruled_shared
     }
 
     not marked.any(found => found.set_aside_by?.has(line) == true)
   })
 
-  Document { ..self, findings: marked, unused_decisions }
+  Document { ..document, findings: marked, unused_decisions }
 }

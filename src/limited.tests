@@ -1,5 +1,5 @@
 // A slow model of --site, from the ticket's words. It cuts down the output of a run without it.
-import ./decided { Document, Found }
+import ./exported { Document, Found }
 
 fn is_same(name: Text?, site: Str) -> Bool { name?.lower_ascii() == site.lower_ascii() }
 

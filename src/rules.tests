@@ -3,6 +3,7 @@ import json
 import ./drawn { DrawnEntry, DrawnSighting }
 import ./examples { audit_of, days, seen }
 import ./export
+import ./exported { Document }
 import ./findings { Audit, Finding, Verdict }
 import ./identifiers { Identifier }
 import ./register { Entry }
@@ -266,7 +267,7 @@ test "each finding is printed once, with its own verdict, tags, last site and si
 
   expect read_back(report.render(audit, true)).sorted_by(each => each.title[..])
     == worded.sorted_by(each => each.title[..])
-  expect json.decode<Exported>(export.render(audit)).findings.map(finding => Printed {
+  expect json.decode<Document>(export.render(audit)).findings.map(finding => Printed {
     title: title_for(finding.verdict),
     tag: finding.tag,
     last_seen_site: finding.last_seen_site,
@@ -278,20 +279,6 @@ test "each finding is printed once, with its own verdict, tags, last site and si
     others: finding.related.map(each => each.line),
   }) == expected
 }
-
-// The parts of the JSON that a finding is checked by.
-data Exported is json.Json { findings: List<ExportedFinding> }
-
-data ExportedFinding {
-  verdict: Verdict,
-  tag: Text?,
-  last_seen_site: Text?,
-  possible_tag: Text?,
-  sightings: List<ExportedLine>,
-  related: List<ExportedLine>,
-}
-
-data ExportedLine { line: Int, in_period: Bool }
 
 // Describes each finding without saying where its sightings were in the file.
 fn conclusions(audit: Audit) -> List<Text> {

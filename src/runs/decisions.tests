@@ -1,8 +1,9 @@
 // What --decisions does to the report, the JSON and the exit code. guests.tests has more on guests.
 import json
 import server/scenarios { CommandResult, run_command }
-import ../decided { DecidedRows, Document, with_private_addresses }
+import ../decided { DecidedRows, marked_by, with_private_addresses }
 import ../drawn { DrawnEntry, FewScanRows, register_rows }
+import ../exported { Document }
 import ./harness { refusal, register_heading, run_with, scan_heading, with_tool, write_csv }
 
 test "a decision about an entry sets aside its own finding, until it lapses" with scenarios {
@@ -228,12 +229,10 @@ test "decisions set aside what a slow model does, and change or lose nothing els
     write_csv("s.csv", scan_heading, scan_rows + ["2027-01-04,Leeds,,,"])
 
     only_shared = decided.filter(each => each.is_shared())
-    expected = json.decode<Document>(run_with(only_shared, "--json").stdout).after(decided)
+    expected = marked_by(json.decode<Document>(run_with(only_shared, "--json").stdout), decided)
     result = run_with(decided, "--json")
     expect json.decode<Document>(result.stdout) == expected
-    expect (result.exit_code == 1) == expected.findings.any(
-      found => found.verdict.needs_attention and found.set_aside_by is none
-    )
+    expect (result.exit_code == 1) == expected.needs_attention()
 
     cited = expected.findings.filter_map(found => found.set_aside_by)
     citations = cited.flat_map(lines => lines.map(line => "    by d.csv:{line}"))

@@ -1,8 +1,9 @@
 // The report on one site, and the names that --site accepts.
 import json
 import server/scenarios { CommandResult, run_command }
-import ../decided { DecidedRows, Document }
+import ../decided { DecidedRows }
 import ../drawn { CheckInRows, DrawnEntry, FewScanRows, Where }
+import ../exported { Document }
 import ../limited
 import ./harness { refusal, register_heading, run_with, scan_heading, with_tool, write_csv }
 
@@ -262,10 +263,8 @@ test "a site's report is what a slow model keeps of the whole one" (
       }
 
       expect json.decode<Document>(result.stdout) == expected
-      needs_attention =
-        expected.findings.any(found => found.verdict.needs_attention and found.set_aside_by is none)
       full = run_with(decided, "--check-ins c.csv --site {site} --all")
-      expect result.exit_code == full.exit_code == if needs_attention { 1 } else { 0 }
+      expect result.exit_code == full.exit_code == if expected.needs_attention() { 1 } else { 0 }
       expect limited.unaligned(full.stdout) == limited.report(whole_report, expected)
     }
   })
