@@ -1,7 +1,7 @@
 // What --decisions does to the report, the JSON and the exit code. guests.tests has more on guests.
 import json
 import server/scenarios { CommandResult, run_command }
-import ../decided { DecidedRows, marked_by, with_private_addresses }
+import ../decisions_model { DecidedRows, marked_by, with_private_addresses }
 import ../drawn { DrawnEntry, FewScanRows, register_rows }
 import ../exported { Document }
 import ./harness { refusal, register_heading, run_with, scan_heading, with_tool, write_csv }

@@ -1,7 +1,7 @@
 // The tests in this folder run the real main on a simulated machine, with a file for each subject.
 // These are the helpers that they share.
 import server/scenarios { CommandResult, run_command, write_file }
-import ../decided { Decided, decision_heading }
+import ../decisions_model { Decided, decision_heading }
 import ../main
 
 pub const example_register: [u8] = embed "../../example/register.csv"

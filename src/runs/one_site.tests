@@ -1,10 +1,10 @@
 // The report on one site, and the names that --site accepts.
 import json
 import server/scenarios { CommandResult, run_command }
-import ../decided { DecidedRows }
+import ../decisions_model { DecidedRows }
 import ../drawn { CheckInRows, DrawnEntry, FewScanRows, Where }
 import ../exported { Document }
-import ../limited
+import ../site_model
 import ./harness { refusal, register_heading, run_with, scan_heading, with_tool, write_csv }
 
 fn with_three_sites(scene: fn()) {
@@ -257,7 +257,7 @@ test "a site's report is what a slow model keeps of the whole one" (
     whole_report = run_with(decided, "--check-ins c.csv --all").stdout
     for site in ["leeds", "YORK", "Bath"] {
       result = run_with(decided, "--check-ins c.csv --site {site} --json")
-      expected = limited.document(whole, site) else {
+      expected = site_model.document(whole, site) else {
         expect result == refusal("there are no scans of \"{site}\" in the period")
         continue
       }
@@ -265,7 +265,7 @@ test "a site's report is what a slow model keeps of the whole one" (
       expect json.decode<Document>(result.stdout) == expected
       full = run_with(decided, "--check-ins c.csv --site {site} --all")
       expect result.exit_code == full.exit_code == if expected.needs_attention() { 1 } else { 0 }
-      expect limited.unaligned(full.stdout) == limited.report(whole_report, expected)
+      expect site_model.unaligned(full.stdout) == site_model.report(whole_report, expected)
     }
   })
 }

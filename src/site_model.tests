@@ -1,4 +1,5 @@
-// A slow model of --site, from the ticket's words. It cuts down the output of a run without it.
+// A slow model of the rules under "One site at a time" in README.md, which runs/one_site.tests
+// compares the program with. It cuts down the output of a run without --site.
 import ./exported { Document, Found }
 
 fn is_same(name: Text?, site: Str) -> Bool { name?.lower_ascii() == site.lower_ascii() }

@@ -1,5 +1,6 @@
-// A slow model of the decisions, from the ticket's words. It reads the JSON of a run that had only
-// the `shared` ones, and tries each decision on each finding. The period ends on January 5.
+// A slow model of the rules under "Decisions" in README.md, which runs/decisions.tests compares the
+// program with. It reads the JSON of a run that had only the `shared` ones, and tries each decision
+// on each finding. The period ends on January 5.
 import ./drawn { Few, Place, Several }
 import ./exported { Document, Found }
 import ./identifiers { Kind }
