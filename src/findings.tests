@@ -167,6 +167,13 @@ test "a machine that may be several entries names one, by trust and then by tag"
   expect audit.findings[entries.size].possible_entry is some(at) and entries[at].tag == tag
 }
 
+test "between two addresses, a machine may be the lower one's entry, whatever their tags" {
+  (words_of_a, words_of_b, expected) = each(("@1", "@2", 0), ("@2", "@1", 1))
+  sightings = [seen("@1 @2 desk")]
+  audit = audit_of([entry("A", words_of_a), entry("B", words_of_b)], sightings)
+  expect audit.findings[2].possible_entry == expected
+}
+
 test "a laptop that was renamed is still found by its address" {
   laptop = [entry("A", "S1 amy")]
   history = [seen("S1 @1 ann", at: "01"), seen("@1 amy", at: "02")]

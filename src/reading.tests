@@ -68,6 +68,11 @@ test "files that look the same are read the same" (disguises: List<Disguise>) {
   expect scans.parse(disguised(sightings, disguises), "a.csv") == scans.parse(sightings, "a.csv")
 }
 
+test "a NUL isn't dropped as invisible" {
+  expect scans.parse("time,site,serial\n2027-01-04,Leeds,S1\u{0}", "a.csv")[0].identifiers.serial
+    == "S1\u{0}"
+}
+
 table Heading  | written: Str  | is_own: Bool {
   wireless     | "Wireless"    | true
   wifi         | "Wi-Fi"       | true

@@ -154,3 +154,44 @@ test "a guest on a stolen laptop's dock doesn't put it in order" with scenarios 
     expect document.at("findings").item(0).at("verdict").text() == "unconfirmed"
   })
 }
+
+test "an unregistered dock and a cloned serial are known by their host names" with scenarios {
+  with_tool(() => {
+    write_csv("r.csv", "tag,hostname,site,status", [
+      "LT1,lt-ann,Leeds,active",
+      "LT2,lt-bob,Leeds,active",
+    ])
+    write_csv("s.csv", scan_heading, [
+      "2027-01-04 09:00,Leeds,,80:6d:97:00:00:09,lt-ann",
+      "2027-01-05 09:00,Leeds,,80:6d:97:00:00:09,lt-bob",
+      "2027-01-05 10:00,Leeds,VM1,00:50:56:00:00:01,web1",
+      "2027-01-05 10:00,Leeds,VM1,00:50:56:00:00:02,web2",
+    ])
+    expect run_command("r.csv s.csv --all") == CommandResult {
+      exit_code: 1,
+      stdout: """
+        Sites scanned from 2027-01-04 to 2027-01-05
+          Leeds  2 days  4 sightings
+
+        0 missing, 2 unregistered, 0 relocated, 0 retired in use, 0 unconfirmed, 0 not checked, 2 in order
+
+        Unregistered (2)
+          address 00:50:56:00:00:01: last seen at Leeds on 2027-01-05
+            s.csv:4  2027-01-05 10:00  Leeds  VM1 00:50:56:00:00:01 web1
+          address 00:50:56:00:00:02: last seen at Leeds on 2027-01-05
+            s.csv:5  2027-01-05 10:00  Leeds  VM1 00:50:56:00:00:02 web2
+
+        In order (2)
+          LT1: registered at Leeds, and last seen at Leeds on 2027-01-04
+            s.csv:2  2027-01-04 09:00  Leeds  80:6d:97:00:00:09 lt-ann  matched by host name
+          LT2: registered at Leeds, and last seen at Leeds on 2027-01-05
+            s.csv:3  2027-01-05 09:00  Leeds  80:6d:97:00:00:09 lt-bob  matched by host name
+
+        Discounted identifiers (2)
+          address 80:6d:97:00:00:09 passed between machines with different host names
+          serial VM1 had two host names at the same moment
+
+        """,
+    }
+  })
+}

@@ -1,6 +1,6 @@
 // Decisions that allow a machine with no entry.
 import server/scenarios { CommandResult, run_command }
-import ./harness { with_tool, write_csv }
+import ./harness { refusal, scan_heading, with_tool, write_csv }
 
 test "a guest is set aside if it's allowed wherever it was seen in the period" with scenarios {
   with_tool(() => {
@@ -118,5 +118,61 @@ test "only an exact value sets aside a machine that may be a registered entry" w
 
         """,
     }
+  })
+}
+
+test "a pattern may be under an adapter's heading, and doesn't reach into a domain" with scenarios {
+  with_tool(() => {
+    write_csv("r.csv", "tag,serial,site,status", [])
+    write_csv("s.csv", scan_heading, [
+      "2027-01-04,Leeds,,da:a1:19:00:00:01,",
+      "2027-01-04,Leeds,,00:50:56:00:00:05,",
+      "2027-01-04,Leeds,VMware-42,,",
+      "2027-01-04,Leeds,,,acme-7.example",
+    ])
+    write_csv("d.csv", "decision,Wi-Fi MAC,serial,hostname", [
+      "guest,Private,,",
+      "guest,00-50-5*,,",
+      "guest,,vmware-*,",
+      "guest,,,acme-7.example*",
+    ])
+    expect run_command("r.csv s.csv --decisions d.csv --all") == CommandResult {
+      exit_code: 1,
+      stdout: """
+        Sites scanned from 2027-01-04 to 2027-01-04
+          Leeds  1 day  4 sightings
+
+        0 missing, 1 unregistered, 0 relocated, 0 retired in use, 0 unconfirmed, 0 not checked, 0 in order, 3 set aside
+
+        Unregistered (1)
+          host name acme-7: last seen at Leeds on 2027-01-04
+            s.csv:5  2027-01-04  Leeds  acme-7
+
+        Set aside (3)
+          address 00:50:56:00:00:05: last seen at Leeds on 2027-01-04
+            by d.csv:3
+            s.csv:3  2027-01-04  Leeds  00:50:56:00:00:05
+          address da:a1:19:00:00:01: last seen at Leeds on 2027-01-04
+            by d.csv:2
+            s.csv:2  2027-01-04  Leeds  da:a1:19:00:00:01
+          serial VMWARE-42: last seen at Leeds on 2027-01-04
+            by d.csv:4
+            s.csv:4  2027-01-04  Leeds  VMWARE-42
+
+        Unused decisions (1)
+          d.csv:5: applies to nothing
+
+        """,
+    }
+  })
+}
+
+test "a guest whose exact host name is ignored stops the run" with scenarios {
+  with_tool(() => {
+    write_csv("r.csv", "tag,serial,site,status", [])
+    write_csv("s.csv", scan_heading, ["2027-01-04,Leeds,,da:a1:19:00:00:01,MacBook Pro"])
+    write_csv("d.csv", "decision,hostname", ["guest,MacBook Pro"])
+    expect run_command("r.csv s.csv --decisions d.csv")
+      == refusal(`d.csv:2: the host name "MacBook Pro" is malformed or a placeholder`)
   })
 }
