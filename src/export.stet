@@ -2,7 +2,7 @@
 // sighting behind one.
 import json { Json }
 import time
-import ./findings { Audit, Finding, Verdict }
+import ./findings { Audit, Finding }
 import ./identifiers { Kind }
 import ./outcome { Outcome }
 import ./scope { Scope }
@@ -21,7 +21,7 @@ data Document is Json {
 }
 
 data ExportedFinding {
-  verdict: Verdict,
+  verdict: Text,  // Its name, without its cause.
   tag: Text?,
   registered_site: Text?,
   last_seen_site: Text?,
@@ -71,7 +71,7 @@ pub fn render(audit: Audit, outcome: Outcome? = none, scope: Scope = Scope {}) -
 fn export_finding(audit: Audit, finding: Finding, outcome: Outcome?) -> ExportedFinding {
   entry = audit.entry(finding)
   ExportedFinding {
-    verdict: finding.verdict,
+    verdict: finding.verdict.name,
     tag: entry?.tag,
     registered_site: entry?.site?.name,
     last_seen_site: audit.last_seen(finding)?.site.name,

@@ -1,7 +1,6 @@
 // The JSON, as the tests read it back. It's declared apart from export.stet's own types, so that a
 // slip in those doesn't change what's expected too.
 import json { Json }
-import ./findings { Verdict }
 import ./identifiers { Kind }
 import ./sharing { Reason }
 
@@ -18,6 +17,19 @@ pub data Document is Json {
 
 pub fn Document.needs_attention(self) -> Bool {
   @findings.any(found => found.verdict.needs_attention and found.set_aside_by is none)
+}
+
+pub table Verdict | needs_attention: Bool {
+  missing         | true
+  unregistered    | true
+  relocated       | true
+  retired_in_use  | true
+  unconfirmed     | true
+  unpaired        | true
+  not_scanned     | false
+  untraceable     | false
+  present         | false
+  dormant         | false
 }
 
 pub data Found {

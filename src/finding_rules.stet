@@ -97,26 +97,21 @@ spec fn counts_for(entry: Entry, at: Size, rows: Rows, period: Period) -> Bool {
       and rows.sightings[at].time.date <= last_day)
 }
 
-// The verdict that an entry's own sightings call for, if nothing leaves a doubt.
-spec fn due_verdict(
-  entry: Entry,
-  listed: [Size],
-  is_findable: Bool,
-  rows: Rows,
-  period: Period,
-) -> Verdict {
-  if any at in listed { counts_for(entry, at, rows, period) } {
-    if entry.status == :retired { return :retired_in_use }
-    if entry.site is none { return :present }
-    if any at in listed {
-      is_latest(at, listed, rows, period) and is_at(entry.site, rows.sightings[at])
-    } {
-      return :present
-    }
-
-    return :relocated
+// The verdict on an entry that its own sightings show in use, if they leave no doubt.
+spec fn due_if_in_use(entry: Entry, listed: [Size], rows: Rows, period: Period) -> Verdict {
+  if entry.status == :retired { return :retired_in_use }
+  if entry.site is none { return :present }
+  if any at in listed {
+    is_latest(at, listed, rows, period) and is_at(entry.site, rows.sightings[at])
+  } {
+    return :present
   }
 
+  :relocated
+}
+
+// The verdict on an entry that nothing shows in use.
+spec fn due_if_unseen(entry: Entry, is_findable: Bool, rows: Rows, period: Period) -> Verdict {
   if entry.status != :active { return :dormant }
   if entry.identifiers.serial is none
       and entry.identifiers.addresses.size == 0
@@ -124,7 +119,13 @@ spec fn due_verdict(
     return :untraceable
   }
 
-  if is_findable { :missing } else { :not_scanned }
+  if is_findable { return :missing }
+  site = entry.site else return :not_scanned(:no_site)
+  if was_scanned(site.key, rows.sightings, period) {
+    :not_scanned(:kinds_not_reported)
+  } else {
+    :not_scanned(:site_not_scanned)
+  }
 }
 
 // The sighting has an identifier that may stand for the entry, and that one is discounted.
@@ -151,18 +152,17 @@ spec fn has_due_verdict(
   period: Period,
   fleet: Fleet,
 ) -> Bool {
-  if any at in finding.sightings { counts_for(entry, at, rows, period) }
-      and not has_good_evidence(finding, rows, period, fleet) {
-    finding.verdict == :unconfirmed and finding.related.size == 0
-  } else if finding.verdict == :unconfirmed {
-    every at in finding.sightings { not counts_for(entry, at, rows, period) }
-      and finding.related.size > 0
-      and every at in finding.related {
-        counts_for(entry, at, rows, period) and shares_discounted(finding.machine, at, rows, fleet)
-      }
+  if has_good_evidence(finding, rows, period, fleet) {
+    finding.verdict == due_if_in_use(entry, finding.sightings, rows, period)
+  } else if any at in finding.sightings { counts_for(entry, at, rows, period) } {
+    finding.verdict == :unconfirmed(:doubtful_sightings) and finding.related.size == 0
+  } else if finding.verdict == :unconfirmed(:discounted_identifier) {
+    finding.related.size > 0 and every at in finding.related {
+      counts_for(entry, at, rows, period) and shares_discounted(finding.machine, at, rows, fleet)
+    }
   } else {
     is_findable = could_be_found(finding.machine, rows, period, fleet)
-    finding.verdict == due_verdict(entry, finding.sightings, is_findable, rows, period)
+    finding.verdict == due_if_unseen(entry, is_findable, rows, period)
   }
 }
 

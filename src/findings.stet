@@ -12,17 +12,29 @@ import ./register { Entry }
 import ./scans { Period, Sighting }
 import ./sites { Site }
 
-pub table Verdict | needs_attention: Bool {
-  missing         | true
-  unregistered    | true
-  relocated       | true
-  retired_in_use  | true
-  unconfirmed     | true   // Only doubtful sightings or discounted identifiers show the entry.
-  unpaired        | true   // The machine may be registered, under a discounted identifier.
-  not_scanned     | false  // No scan of the entry's site could have found it.
-  untraceable     | false  // The entry has no identifier that a scan could find.
-  present         | false
-  dormant         | false  // It's stored or retired, and wasn't seen.
+pub type Verdict =
+  | missing
+  | unregistered
+  | relocated
+  | retired_in_use
+  | unconfirmed(Doubt)
+  | unpaired  // The machine may be registered, under a discounted identifier.
+  | not_scanned(Gap)
+  | untraceable  // The entry has no identifier that a scan could find.
+  | present
+  | dormant  // It's stored or retired, and wasn't seen.
+
+// The only thing that shows an unconfirmed entry in use.
+pub type Doubt = doubtful_sightings | discounted_identifier
+
+// Why no scan could have found an entry.
+pub type Gap = no_site | site_not_scanned | kinds_not_reported
+
+pub fn Verdict.needs_attention(self) -> Bool {
+  match self {
+    :missing | :unregistered | :relocated | :retired_in_use | :unconfirmed(_) | :unpaired => true
+    :not_scanned(_) | :untraceable | :present | :dormant => false
+  }
 }
 
 // Machines, sightings and entries are given by their positions.
@@ -31,8 +43,7 @@ pub data Finding {
   machine: Size,
   // The machine's sightings at any date, and for a dock, those of the machines that used it.
   sightings: List<Size> = [],
-  // Sightings that aren't the machine's, but have its entry's identifiers. An unconfirmed finding
-  // has none just when it's the machine's sightings that are doubtful.
+  // Sightings that aren't the machine's, but have its entry's identifiers.
   related: List<Size> = [],
   possible_entry: Size? = none,
 }
@@ -191,31 +202,29 @@ fn entry_finding(
   machine = fleet.machines[at]
   sightings = if entry.is_dock { dock_sightings(rows, fleet, at) } else { machine.sightings }
   in_use = sightings.filter(sighting => shows_use(entry, rows.sightings[sighting], period))
-  if not in_use.is_empty() and not is_confirmed_by(in_use, at, rows, fleet) {
-    return Finding { verdict: :unconfirmed, machine: at, sightings }
+  if not in_use.is_empty() {
+    verdict: Verdict = if is_confirmed_by(in_use, at, rows, fleet) {
+      judge_in_use(entry, sightings, rows, period)
+    } else {
+      :unconfirmed(:doubtful_sightings)
+    }
+
+    return Finding { verdict, machine: at, sightings }
   }
 
-  clues = if in_use.is_empty() { clues_to(at, rows, fleet) } else { List<Identifier>() }
+  clues = clues_to(at, rows, fleet)
   led_to = leads.possible_sightings(clues, machine.identity.serial)
   possible = led_to.filter(sighting => shows_use(entry, rows.sightings[sighting], period))
-  verdict: Verdict = if possible.is_empty() {
-    judge(at, sightings, rows, period, fleet, scanned)
-  } else {
-    :unconfirmed
+  if not possible.is_empty() {
+    verdict = Verdict.unconfirmed(:discounted_identifier)
+    return Finding { verdict, machine: at, sightings, related: possible }
   }
 
-  prove if verdict == :missing { led_to.size == 0 }
-  related = match verdict {
-    :unconfirmed => possible
-    :missing => leads.last_sightings(clues)
-    else => List<Size>()
-  }
-
-  prove if verdict == :missing { was_really_not_seen(at, rows, period, fleet) } by {
-    unseen_without_a_lead(at, rows, period, fleet, leads)
-  }
-
-  Finding { verdict, machine: at, sightings, related }
+  verdict = judge_unseen(at, rows, period, fleet, scanned)
+  if verdict != :missing { return Finding { verdict, machine: at, sightings } }
+  prove led_to.size == 0
+  proof unseen_without_a_lead(at, rows, period, fleet, leads)
+  Finding { verdict, machine: at, sightings, related: leads.last_sightings(clues) }
 }
 
 // The finding for a machine that has no entry.
@@ -288,9 +297,17 @@ fn sightings_among(carriers: [Size], rows: Rows) -> List<Size> {
 }
 
 // Goes by the entry's own sightings, which may be of any date.
-fn judge(
+fn judge_in_use(entry: Entry, listed: [Size], rows: Rows, period: Period) -> Verdict {
+  proved require any at in listed { counts_for(entry, at, rows, period) }
+  claim result == due_if_in_use(entry, listed, rows, period)
+
+  if entry.status == :retired { return :retired_in_use }
+  if has_moved(entry, listed, rows, period) { :relocated } else { :present }
+}
+
+// The verdict on an entry that nothing shows in use.
+fn judge_unseen(
   at: Size,
-  listed: [Size],
   rows: Rows,
   period: Period,
   fleet: Fleet,
@@ -299,19 +316,18 @@ fn judge(
   proved require is_coverage_of(scanned, rows.sightings, period)
   require at < rows.entries.size and at < fleet.machines.size
   claim result
-    == due_verdict(rows.entries[at], listed, could_be_found(at, rows, period, fleet), rows, period)
+    == due_if_unseen(rows.entries[at], could_be_found(at, rows, period, fleet), rows, period)
 
   entry = rows.entries[at]
-  if is_in_use(entry, listed, rows, period) {
-    if entry.status == :retired { return :retired_in_use }
-    return if has_moved(entry, listed, rows, period) { :relocated } else { :present }
-  }
-
   if entry.status != :active { return :dormant }
   if entry.identifiers.is_empty() { return :untraceable }
-  home = entry.site else return :not_scanned
-  site = scanned.get(home.key) else return :not_scanned
-  if site.could_find(kinds_known_by(at, rows, fleet)) { :missing } else { :not_scanned }
+  home = entry.site else return :not_scanned(:no_site)
+  site = scanned.get(home.key) else return :not_scanned(:site_not_scanned)
+  if site.could_find(kinds_known_by(at, rows, fleet)) {
+    :missing
+  } else {
+    :not_scanned(:kinds_not_reported)
+  }
 }
 
 // Returns the kinds of identifier that a scan could find an entry by. Where a dock is in use, a
@@ -324,13 +340,6 @@ fn kinds_known_by(entry: Size, rows: Rows, fleet: Fleet) -> List<Kind> {
     .filter(identifier => not fleet.discounted.has(identifier))
   kinds = (rows.entries[entry].identifiers.list() + trusted).map(identifier => identifier.kind)
   if rows.entries[entry].is_dock { kinds.filter(kind => kind == :address) } else { kinds }
-}
-
-// Whether any of these sightings is in the period, and after the entry's retirement if it has one.
-fn is_in_use(entry: Entry, listed: [Size], rows: Rows, period: Period) -> Bool {
-  claim result == any at in listed { counts_for(entry, at, rows, period) }
-
-  listed.any(at => shows_use(entry, rows.sightings[at], period))
 }
 
 // Equipment may still be connected on the day that it's retired.

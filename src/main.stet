@@ -153,7 +153,7 @@ fn run(options: Options) -> Bool {
   }
 
   scope.findings(audit)
-    .any(finding => finding.verdict.needs_attention and outcome?.sets_aside(finding) != true)
+    .any(finding => finding.verdict.needs_attention() and outcome?.sets_aside(finding) != true)
 }
 
 fn report_error(exit_code: u8, message: Str) -> u8 {

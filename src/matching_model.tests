@@ -283,7 +283,7 @@ test "the discounts and the doubts are those of a slow model" (
   ) == model.discounted
   for finding in audit.findings {
     if finding.machine < entries.size {
-      expect (finding.verdict == :unconfirmed) == model.is_unconfirmed(finding.machine)
+      expect (finding.verdict is :unconfirmed(_)) == model.is_unconfirmed(finding.machine)
     } else {
       possible = model.possible_entries(finding.sightings[0])
       expect if finding.possible_entry is some(at) { possible.has(at) } else { possible.is_empty() }

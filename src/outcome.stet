@@ -98,8 +98,8 @@ fn ruling_for(finding: Finding, audit: Audit) -> Ruling? {
     :missing => :away(tag)
     :relocated => :lent(tag, try audit.last_seen(finding)?.site.key)
     :retired_in_use => :kept(tag)
-    :unconfirmed => :checked(tag)
-    :unregistered | :unpaired | :not_scanned | :untraceable | :present | :dormant => none
+    :unconfirmed(_) => :checked(tag)
+    :unregistered | :unpaired | :not_scanned(_) | :untraceable | :present | :dormant => none
   }
 }
 

@@ -61,7 +61,7 @@ spec fn fits(ruling: Ruling, finding: Finding, audit: Audit) -> Bool {
       and finding.verdict == :relocated
       and audit.last_seen(finding)?.site.key == site
     :kept(tag) => is_about(tag, finding, audit) and finding.verdict == :retired_in_use
-    :checked(tag) => is_about(tag, finding, audit) and finding.verdict == :unconfirmed
+    :checked(tag) => is_about(tag, finding, audit) and finding.verdict is :unconfirmed(_)
     :guest(pattern, none) => matches(pattern, finding, audit)
     :guest(pattern, some(site)) => matches(pattern, finding, audit) and was_at(site, finding, audit)
     :shared(_) => false

@@ -22,13 +22,13 @@ table Section    | title: Str {
 }
 
 table section_of(verdict: Verdict) -> Section {
-  :missing                     => :missing
-  :unregistered                => :unregistered
-  :relocated                   => :relocated
-  :retired_in_use              => :retired_in_use
-  :unconfirmed or :unpaired    => :unconfirmed
-  :not_scanned or :untraceable => :not_checked
-  :present or :dormant         => :in_order
+  :missing                        => :missing
+  :unregistered                   => :unregistered
+  :relocated                      => :relocated
+  :retired_in_use                 => :retired_in_use
+  :unconfirmed(_) or :unpaired    => :unconfirmed
+  :not_scanned(_) or :untraceable => :not_checked
+  :present or :dormant            => :in_order
 }
 
 type Report {
@@ -235,13 +235,14 @@ fn explanation(audit: Audit, finding: Finding) -> Text {
       if audit.last_in_use(finding) is some(used) and used != audit.last_seen(finding) =>
         "{standing(entry)}, but seen {place_and_date(used)}, and {last_seen}"
     :relocated | :retired_in_use => "{standing(entry)}, but {last_seen}"
-    :unconfirmed if finding.related.is_empty() =>
+    :unconfirmed(:doubtful_sightings) =>
       "{standing(entry)}, but was seen only with another name or address"
-    :unconfirmed => "{standing(entry)}, and only a discounted identifier was seen"
-    :not_scanned if entry.site is none => "has no site in the register, and wasn't seen"
-    :not_scanned if entry.site is some(site) and audit.scanned.has(site.key) =>
+    :unconfirmed(:discounted_identifier) =>
+      "{standing(entry)}, and only a discounted identifier was seen"
+    :not_scanned(:no_site) => "has no site in the register, and wasn't seen"
+    :not_scanned(:site_not_scanned) => "{standing(entry)}, which wasn't scanned"
+    :not_scanned(:kinds_not_reported) =>
       "{standing(entry)}, whose scans don't report its kinds of identifier"
-    :not_scanned => "{standing(entry)}, which wasn't scanned"
     :untraceable => "has no usable serial, address or host name in the register"
     :present | :dormant | :unregistered | :unpaired => "{standing(entry)}, and {last_seen}"
   }

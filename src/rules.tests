@@ -3,8 +3,8 @@ import json
 import ./drawn { DrawnEntry, DrawnSighting }
 import ./examples { audit_of, days, seen }
 import ./export
-import ./exported { Document }
-import ./findings { Audit, Finding, Verdict }
+import ./exported { Document, Verdict }
+import ./findings { Audit, Finding }
 import ./identifiers { Identifier }
 import ./register { Entry }
 import ./report
@@ -137,8 +137,10 @@ test "a check-in counts as a scan row would, except in whether equipment is miss
 
 fn without_missing(audit: Audit) -> List<Finding> {
   audit.findings.map(finding => {
-    if finding.verdict != :missing { return finding }
-    Finding { ..finding, verdict: :not_scanned, related: [] }
+    // A check-in that's taken for a scan can also change why an entry isn't checked.
+    if finding.verdict is not :missing | :not_scanned(_) { return finding }
+    related = if finding.verdict == :missing { List<Size>() } else { finding.related }
+    Finding { ..finding, verdict: :not_scanned(:site_not_scanned), related }
   })
 }
 
@@ -244,7 +246,7 @@ test "each finding is printed once, with its own verdict, tags, last site and si
   sightings = sightings_from(scanned)
   audit = audit_of(entries, sightings, period)
   expected = audit.findings.map(finding => Printed {
-    title: title_for(finding.verdict),
+    title: title_for(Verdict.from_name(finding.verdict.name) else panic("the JSON has that word")),
     tag: entries.get(finding.machine)?.tag,
     last_seen_site: last_site(
       finding.sightings.map(at => sightings[at]),

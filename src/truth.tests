@@ -72,7 +72,8 @@ test "sharing docks makes no laptop unregistered, nor missing unless it's taken 
   for at, sighting in sightings {
     if sighting.time.date < day(4) { continue }
     has_an_entry = audit.fleet.machine_of[at] is some(machine) and machine < entries.size
-    expect has_an_entry or audit.findings[sighting.line - 1].verdict is not :missing | :not_scanned
+    expect has_an_entry
+      or audit.findings[sighting.line - 1].verdict is not :missing | :not_scanned(_)
   }
 }
 
