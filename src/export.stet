@@ -77,7 +77,7 @@ fn export_finding(audit: Audit, finding: Finding, outcome: Outcome?) -> Exported
     last_seen_site: audit.last_seen(finding)?.site.name,
     possible_tag: finding.possible_entry.map(at => audit.rows.entries[at].tag),
     sightings: finding.sightings.map(at => export_sighting(audit, at, finding.machine)),
-    related: finding.related.map(at => export_sighting(audit, at, finding.machine)),
+    related: finding.related().map(at => export_sighting(audit, at, finding.machine)),
     set_aside_by: if outcome is some(decided) and decided.sets_aside(finding) {
       decided.cited_for(finding).map(decision => decision.line)
     } else {

@@ -155,9 +155,9 @@ spec fn has_due_verdict(
   if has_good_evidence(finding, rows, period, fleet) {
     finding.verdict == due_if_in_use(entry, finding.sightings, rows, period)
   } else if any at in finding.sightings { counts_for(entry, at, rows, period) } {
-    finding.verdict == :unconfirmed(:doubtful_sightings) and finding.related.size == 0
+    finding.verdict == :unconfirmed(:doubtful_sightings)
   } else if finding.verdict == :unconfirmed(:discounted_identifier) {
-    finding.related.size > 0 and every at in finding.related {
+    finding.possible_sightings.size > 0 and every at in finding.possible_sightings {
       counts_for(entry, at, rows, period) and shares_discounted(finding.machine, at, rows, fleet)
     }
   } else {
@@ -178,12 +178,19 @@ spec fn is_due_to_stranger(finding: Finding, rows: Rows, fleet: Fleet) -> Bool {
   }
 }
 
+// Sightings that aren't a finding's own are listed only with the verdict that they explain.
+spec fn lists_nothing_stray(finding: Finding) -> Bool {
+  (finding.possible_sightings.size == 0 or finding.verdict == :unconfirmed(:discounted_identifier))
+    and (finding.sightings_of_others.size == 0 or finding.verdict == :missing)
+}
+
 spec fn is_judged_rightly(finding: Finding, rows: Rows, period: Period, fleet: Fleet) -> Bool {
-  if finding.machine < rows.entries.size {
-    has_due_verdict(finding, rows.entries[finding.machine], rows, period, fleet)
-  } else {
-    is_due_to_stranger(finding, rows, fleet)
-  }
+  lists_nothing_stray(finding)
+    and if finding.machine < rows.entries.size {
+      has_due_verdict(finding, rows.entries[finding.machine], rows, period, fleet)
+    } else {
+      is_due_to_stranger(finding, rows, fleet)
+    }
 }
 
 // Nobody is sent to look for equipment that was seen. A sighting in the period never has its

@@ -43,10 +43,15 @@ pub data Finding {
   machine: Size,
   // The machine's sightings at any date, and for a dock, those of the machines that used it.
   sightings: List<Size> = [],
-  // Sightings that aren't the machine's, but have its entry's identifiers.
-  related: List<Size> = [],
+  // If only a discounted identifier shows the entry in use, the sightings that could be of it.
+  possible_sightings: List<Size> = [],
+  // If the entry is missing, the last sightings of other machines that have its identifiers.
+  sightings_of_others: List<Size> = [],
   possible_entry: Size? = none,
 }
+
+// Returns the sightings that are shown with a finding, but aren't its own.
+pub fn Finding.related(self) -> List<Size> { @possible_sightings + @sightings_of_others }
 
 pub data Audit {
   rows: Rows,
@@ -217,14 +222,14 @@ fn entry_finding(
   possible = led_to.filter(sighting => shows_use(entry, rows.sightings[sighting], period))
   if not possible.is_empty() {
     verdict = Verdict.unconfirmed(:discounted_identifier)
-    return Finding { verdict, machine: at, sightings, related: possible }
+    return Finding { verdict, machine: at, sightings, possible_sightings: possible }
   }
 
   verdict = judge_unseen(at, rows, period, fleet, scanned)
   if verdict != :missing { return Finding { verdict, machine: at, sightings } }
   prove led_to.size == 0
   proof unseen_without_a_lead(at, rows, period, fleet, leads)
-  Finding { verdict, machine: at, sightings, related: leads.last_sightings(clues) }
+  Finding { verdict, machine: at, sightings, sightings_of_others: leads.last_sightings(clues) }
 }
 
 // The finding for a machine that has no entry.
@@ -234,7 +239,7 @@ fn stranger_finding(at: Size, rows: Rows, period: Period, fleet: Fleet, leads: L
     and leads.are_complete(rows, fleet, period)
   proved require at >= rows.entries.size
   claim result.machine == at and lists_its_machine(result, rows, fleet)
-  claim is_due_to_stranger(result, rows, fleet)
+  claim is_judged_rightly(result, rows, period, fleet)
   claim if result.verdict == :unregistered { has_no_registered_serial(result, rows) }
 
   machine = fleet.machines[at]

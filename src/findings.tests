@@ -111,9 +111,9 @@ test "a later sighting that's ruled out doesn't hide an earlier one that isn't" 
   entries = [entry("A", "S1 @9")]
   sightings = [seen("@9"), seen("S2 @9", at: "05")]
   expect audit_of(entries, sightings, days(4, 5)).findings[0]
-    == Finding { verdict: only_discounted, machine: 0, related: [0] }
+    == Finding { verdict: only_discounted, machine: 0, possible_sightings: [0] }
   expect audit_of(entries, sightings, days(5, 5)).findings[0]
-    == Finding { verdict: :missing, machine: 0, related: [1] }
+    == Finding { verdict: :missing, machine: 0, sightings_of_others: [1] }
 }
 
 test "a registered dock is wherever its address is, and is never taken for a laptop" {
@@ -149,7 +149,7 @@ test "a sighting isn't listed both as an entry's own and as possibly its own" {
   entries = [retired, entry("B", "S1"), entry("C", "desk")]
   sightings = [seen("S1 @1"), seen("desk", at: "06")]
   expect audit_of(entries, sightings).findings[0]
-    == Finding { verdict: only_discounted, machine: 0, sightings: [0], related: [1] }
+    == Finding { verdict: only_discounted, machine: 0, sightings: [0], possible_sightings: [1] }
 }
 
 test "retired equipment may be in use, though a later sighting was written with an earlier date" {

@@ -100,7 +100,7 @@ fn Report.add_section(edit self, section: Section) {
     @add_line("  {subject(@audit, finding)}: {explanation(@audit, finding)}")
     @add_citations(finding)
     shown = if @is_full { finding.sightings } else { most_telling(@audit, finding.sightings) }
-    rows = (shown + finding.related).sorted()
+    rows = (shown + finding.related()).sorted()
       .map(at => sighting_cells(@audit.rows.sightings[at]) + [note(@audit, finding, at)])
     @add_table("    ", rows)
     @add_rest("    ", finding.sightings.size - shown.size)
@@ -187,10 +187,8 @@ fn sighting_cells(sighting: Sighting) -> List<Text> {
 
 // Says what a sighting has to do with the finding that it's listed under.
 fn note(audit: Audit, finding: Finding, at: Size) -> Text {
-  if finding.related.has(at) {
-    return if finding.verdict == :missing { "another machine" } else { "possibly this one" }
-  }
-
+  if finding.possible_sightings.has(at) { return "possibly this one" }
+  if finding.sightings_of_others.has(at) { return "another machine" }
   var notes = List<Text>()
   if audit.fleet.machine_of[at] != finding.machine {
     notes.push("used this dock")

@@ -139,8 +139,7 @@ fn without_missing(audit: Audit) -> List<Finding> {
   audit.findings.map(finding => {
     // A check-in that's taken for a scan can also change why an entry isn't checked.
     if finding.verdict is not :missing | :not_scanned(_) { return finding }
-    related = if finding.verdict == :missing { List<Size>() } else { finding.related }
-    Finding { ..finding, verdict: :not_scanned(:site_not_scanned), related }
+    Finding { ..finding, verdict: :not_scanned(:site_not_scanned), sightings_of_others: [] }
   })
 }
 
@@ -258,7 +257,7 @@ test "each finding is printed once, with its own verdict, tags, last site and si
       finding.sightings.filter(at => not is_in_period(sightings[at])),
       sightings,
     ),
-    others: lines_of(finding.related, sightings),
+    others: lines_of(finding.possible_sightings + finding.sightings_of_others, sightings),
   })
 
   // The text for an unconfirmed entry gives the doubt in place of a last site.
