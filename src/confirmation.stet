@@ -1,8 +1,8 @@
 // A sighting can be grouped with an entry and still contradict it, as when a guest uses a stolen
 // laptop's dock, or a new PC takes an old one's name. Such a sighting is doubtful.
 import ./identifiers { Identifier, Identifiers, Kind }
-import ./links { Rows }
 import ./machines { Fleet }
+import ./rows { Rows }
 
 spec fn has_trusted(carried: Identifiers, identifier: Identifier, fleet: Fleet) -> Bool {
   carried.has(identifier) and not fleet.discounted.has(identifier)

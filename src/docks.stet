@@ -1,9 +1,9 @@
 // An address that was seen with a registered dock's serial is added to that dock's entry before any
 // matching. So no later rule can tell it from one that the register lists.
 import ./identifiers { Identifier, Identifiers }
-import ./links { Rows }
 import ./machines
 import ./register { Entry }
+import ./rows { Rows }
 import ./scans { Sighting }
 
 spec fn were_seen_together(serial: Text, address: Text, sightings: [Sighting]) -> Bool {

@@ -3,8 +3,8 @@ import time
 import unicode
 import ./findings { Audit }
 import ./identifiers { Identifier, Identifiers }
-import ./links { Rows }
 import ./register { Entry, Status }
+import ./rows { Rows }
 import ./scans { Period, ScanTime, Sighting }
 import ./sites { Site }
 

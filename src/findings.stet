@@ -6,9 +6,9 @@ import ./coverage { ScannedSite, found_nothing, is_coverage_of, reported, was_sc
 import ./docks
 import ./identifiers { Identifier, Kind }
 import ./leads { Leads, clues_to, is_of_an_entry, may_stand_for, serial_behind }
-import ./links { Rows }
 import ./machines { Fleet, are_different, is_ascending, machine_at }
 import ./register { Entry }
+import ./rows { Rows }
 import ./scans { Period, Sighting }
 import ./sites { Site }
 

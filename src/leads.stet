@@ -2,8 +2,8 @@
 // seen may not be missing, and a machine that has an entry's identifier may not be unregistered.
 import time
 import ./identifiers { Identifier }
-import ./links { Rows }
 import ./machines { Fleet, are_different }
+import ./rows { Rows }
 import ./scans { Period }
 
 // Retirement goes by the date that a sighting was written with, so that comes before its position.

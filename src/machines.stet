@@ -3,7 +3,8 @@ part machine_rules
 
 import ./groups { Groups, Identity, are_together, includes, splits, splits_no_group, stay_together }
 import ./identifiers { Identifier, Identifiers, Kind }
-import ./links { Link, Rank, Rows, are_distinct, are_ranked }
+import ./links { Link, Rank, are_distinct, are_ranked }
+import ./rows { Rows }
 import ./scans { Sighting }
 import ./sharing { Evidence, Reason }
 

@@ -9,10 +9,10 @@ import ./coverage
 import ./decisions { Decision }
 import ./export
 import ./findings { Audit }
-import ./links { Rows }
 import ./outcome { Outcome }
 import ./register { Entry }
 import ./report
+import ./rows { Rows }
 import ./scans { Period, Sighting, Source }
 import ./scope { Scope }
 import ./sheet { BadInput }

@@ -1,6 +1,7 @@
 // Evidence that an identifier is shared, for when there are no conflicting serials to show it.
 import ./identifiers { Identifier }
-import ./links { Link, Rows }
+import ./links { Link }
+import ./rows { Rows }
 import ./scans { Sighting }
 
 pub table Reason | text: Str {
