@@ -72,7 +72,7 @@ pub spec fn reports_each_once(
   }
     and every at, machine in fleet.machines {
       (any finding in findings { finding.machine == at })
-        == (at < rows.entries.size
+        == (has_entry(at, rows)
           or any sighting in machine.sightings { is_during(sighting, rows, period) })
     }
 }
@@ -186,7 +186,7 @@ spec fn lists_nothing_stray(finding: Finding) -> Bool {
 
 spec fn is_judged_rightly(finding: Finding, rows: Rows, period: Period, fleet: Fleet) -> Bool {
   lists_nothing_stray(finding)
-    and if finding.machine < rows.entries.size {
+    and if has_entry(finding.machine, rows) {
       has_due_verdict(finding, rows.entries[finding.machine], rows, period, fleet)
     } else {
       is_due_to_stranger(finding, rows, fleet)

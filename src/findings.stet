@@ -8,7 +8,7 @@ import ./identifiers { Identifier, Kind }
 import ./leads { Leads, clues_to, is_of_an_entry, may_stand_for, serial_behind }
 import ./machines { Fleet, are_different, is_ascending, machine_at }
 import ./register { Entry }
-import ./rows { Rows }
+import ./rows { Rows, has_entry }
 import ./scans { Period, Sighting }
 import ./sites { Site }
 
@@ -61,9 +61,8 @@ pub data Audit {
   findings: List<Finding>,
 }
 
-pub fn Audit.entry(self, finding: Finding) -> read Entry? {
-  @rows.entries[try @fleet.machines[finding.machine].identity.entry]
-}
+// Returns none if the finding is about a machine that has no entry.
+pub fn Audit.entry(self, finding: Finding) -> read Entry? { @rows.entries.get(finding.machine) }
 
 // Returns the finding's last sighting during the period.
 pub fn Audit.last_seen(self, finding: Finding) -> read Sighting? {
@@ -172,7 +171,7 @@ pub fn reconcile(take given: Rows, period: Period) -> Audit {
         and every earlier in 0..later { findings[earlier].machine < finding.machine }
     }
 
-    if at < rows.entries.size {
+    if machine.identity.entry is not none {
       findings.push(entry_finding(at, rows, period, fleet, leads, scanned))
     } else if machine.sightings.any(sighting => period.has(rows.sightings[sighting])) {
       findings.push(stranger_finding(at, rows, period, fleet, leads))
@@ -237,7 +236,7 @@ fn stranger_finding(at: Size, rows: Rows, period: Period, fleet: Fleet, leads: L
   proved require machines.is_grouping_of(fleet, rows)
     and leads.are_real(rows, fleet, period)
     and leads.are_complete(rows, fleet, period)
-  proved require at >= rows.entries.size
+  proved require not has_entry(at, rows)
   claim result.machine == at and lists_its_machine(result, rows, fleet)
   claim is_judged_rightly(result, rows, period, fleet)
   claim if result.verdict == :unregistered { has_no_registered_serial(result, rows) }
@@ -255,9 +254,9 @@ fn stranger_finding(at: Size, rows: Rows, period: Period, fleet: Fleet, leads: L
   } by {
     if entry.identifiers.serial is some(value) {
       serial = Identifier { kind: :serial, value }
-      prove rows.carries(row, serial) and rows.carries(rows.entries.size + sighting, serial)
-      prove machine_at(row, rows.entries.size, fleet.machine_of) == row
-        and machine_at(rows.entries.size + sighting, rows.entries.size, fleet.machine_of) == at
+      prove rows.carries(row, serial) and rows.carries(rows.row_of_sighting(sighting), serial)
+      prove machine_at(row, rows, fleet.machine_of) == row
+        and machine_at(rows.row_of_sighting(sighting), rows, fleet.machine_of) == at
       prove fleet.discounted.has(serial) and fleet.discounted[serial].rows.has(row)
     }
   }
@@ -287,18 +286,10 @@ fn dock_sightings(rows: Rows, fleet: Fleet, entry: Size) -> List<Size> {
     }
 
     carriers = fleet.discounted[Identifier { kind: :address, value }].rows
-    found.extend(sightings_among(carriers, rows))
+    found.extend(rows.sightings_among(carriers))
   }
 
   found.keys().sorted()
-}
-
-fn sightings_among(carriers: [Size], rows: Rows) -> List<Size> {
-  claim every at: Size {
-    result.has(at) == any row in carriers { row == rows.entries.size + at }
-  }
-
-  carriers.filter_map(row => Size.of(row - rows.entries.size))
 }
 
 // Goes by the entry's own sightings, which may be of any date.
@@ -394,7 +385,7 @@ proof fn unseen_without_a_lead(
       }
     }
   } by {
-    row = rows.entries.size + at
+    row = rows.row_of_sighting(at)
     prove fleet.discounted.has(identifier) and fleet.discounted[identifier].rows.has(row)
 
     // A shared serial is the serial of both machines, so it can't be what tells them apart.

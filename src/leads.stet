@@ -3,7 +3,7 @@
 import time
 import ./identifiers { Identifier }
 import ./machines { Fleet, are_different }
-import ./rows { Rows }
+import ./rows { Rows, has_entry }
 import ./scans { Period }
 
 // Retirement goes by the date that a sighting was written with, so that comes before its position.
@@ -117,7 +117,7 @@ pub spec fn serial_behind(at: Size, rows: Rows, fleet: Fleet) -> Text? {
 }
 
 pub spec fn is_of_an_entry(at: Size, rows: Rows, fleet: Fleet) -> Bool {
-  (fleet.machine_of.get(at) else none) is some(machine) and machine < rows.entries.size
+  (fleet.machine_of.get(at) else none) is some(machine) and has_entry(machine, rows)
 }
 
 pub spec fn Leads.have_entry(self, identifier: Identifier, serial: Text?) -> Bool {
@@ -137,14 +137,12 @@ pub spec fn Leads.cover(
   fleet: Fleet,
   period: Period,
 ) -> Bool {
-  if row < rows.entries.size {
-    identifier.kind != :serial or @have_entry(identifier, fleet.machines.get(row)?.identity.serial)
-  } else {
-    at = row - rows.entries.size
-    not (at < rows.sightings.size and period.first <= rows.sightings[at].time.date <= period.last)
-      or (identifier.kind != :serial and is_of_an_entry(at, rows, fleet))
-      or @have_sighting(identifier, serial_behind(at, rows, fleet))
-  }
+  at = rows.sighting_at(row) else return identifier.kind != :serial
+    or @have_entry(identifier, fleet.machines.get(row)?.identity.serial)
+
+  not (at < rows.sightings.size and period.first <= rows.sightings[at].time.date <= period.last)
+    or (identifier.kind != :serial and is_of_an_entry(at, rows, fleet))
+    or @have_sighting(identifier, serial_behind(at, rows, fleet))
 }
 
 pub spec fn Leads.are_complete(self, rows: Rows, fleet: Fleet, period: Period) -> Bool {
@@ -173,7 +171,7 @@ pub fn Leads.new(rows: Rows, fleet: Fleet, period: Period) -> Leads {
         leads.cover(identifier, discount.rows[each], rows, fleet, period)
       }
 
-      if row < rows.entries.size {
+      at = rows.sighting_at(row) else {
         // A machine that used a dock isn't that dock.
         if discount.reason == :dock and rows.is_dock(row) { continue }
         undated = Lead { date: period.first, position: row }
@@ -181,7 +179,6 @@ pub fn Leads.new(rows: Rows, fleet: Fleet, period: Period) -> Leads {
         continue
       }
 
-      at = row - rows.entries.size
       identity = if fleet.machine_of[at] is some(machine) {
         fleet.machines[machine].identity
       } else {

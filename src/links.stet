@@ -86,7 +86,7 @@ pub fn find(rows: Rows) -> List<Link> {
 fn rank_of(kind: Kind, carriers: [Size], rows: Rows) -> Rank {
   match kind {
     :serial => :serial
-    :address if carriers.any(row => rows.sighting(row) is none) => :registered_address
+    :address if carriers.any(row => rows.is_entry(row)) => :registered_address
     :address if carriers.any(row => rows.identifiers(row).serial is not none) =>
       :address_with_serial
     :address => :other_address

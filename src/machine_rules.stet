@@ -69,9 +69,9 @@ pub spec fn drops_no_sighting(fleet: Fleet, rows: Rows) -> Bool {
   }
 }
 
-// The machine that an entry or a sighting belongs to.
-pub spec fn machine_at(row: Size, entry_count: Int, machine_of: [Size?]) -> Size? {
-  if row < entry_count { row } else { machine_of.get(row - entry_count) else none }
+// The machine that a row belongs to, given each sighting's.
+pub spec fn machine_at(row: Size, rows: Rows, machine_of: [Size?]) -> Size? {
+  if row < rows.entries.size { row } else { machine_of.get(row - rows.entries.size) else none }
 }
 
 // Rows that share an identifier are one machine, unless that identifier is discounted.
@@ -82,9 +82,8 @@ pub spec fn joins_by_trusted(fleet: Fleet, rows: Rows) -> Bool {
         if not fleet.discounted.has(identifier)
             and rows.carries(a, identifier)
             and rows.carries(b, identifier) {
-          machine_at(a, rows.entries.size, fleet.machine_of) is not none
-            and machine_at(a, rows.entries.size, fleet.machine_of)
-              == machine_at(b, rows.entries.size, fleet.machine_of)
+          machine_at(a, rows, fleet.machine_of) is not none
+            and machine_at(a, rows, fleet.machine_of) == machine_at(b, rows, fleet.machine_of)
         }
       }
     }
@@ -118,8 +117,8 @@ pub spec fn joins_only_by_trusted(fleet: Fleet, rows: Rows) -> Bool {
     if only_discounted_cross(side, fleet.discounted, rows) {
       every a: Size {
         every b: Size {
-          if machine_at(a, rows.entries.size, fleet.machine_of) is some(machine)
-              and machine_at(b, rows.entries.size, fleet.machine_of) == machine {
+          if machine_at(a, rows, fleet.machine_of) is some(machine)
+              and machine_at(b, rows, fleet.machine_of) == machine {
             side.has(a) == side.has(b)
           }
         }
@@ -192,14 +191,14 @@ pub spec fn obeys_rulings(discounted: Map<Identifier, Discount>, rows: Rows) -> 
 // one.
 pub spec fn has_true_identities(fleet: Fleet, rows: Rows) -> Bool {
   every at, machine in fleet.machines {
-    machine.identity.entry == (if at < rows.entries.size { at } else { none })
+    machine.identity.entry == (if has_entry(at, rows) { at } else { none })
       and every row in 0..rows.entries.size + rows.sightings.size {
-        machine_at(row, rows.entries.size, fleet.machine_of) != at
+        machine_at(row, rows, fleet.machine_of) != at
           or includes(machine.identity, rows.identity(row))
       }
       and (machine.identity.serial is none
         or any row in 0..rows.entries.size + rows.sightings.size {
-          machine_at(row, rows.entries.size, fleet.machine_of) == at
+          machine_at(row, rows, fleet.machine_of) == at
             and rows.identity(row).serial == machine.identity.serial
         })
   }

@@ -4,7 +4,7 @@ part machine_rules
 import ./groups { Groups, Identity, are_together, includes, splits, splits_no_group, stay_together }
 import ./identifiers { Identifier, Identifiers, Kind }
 import ./links { Link, Rank, are_distinct, are_ranked }
-import ./rows { Rows }
+import ./rows { Rows, has_entry }
 import ./scans { Sighting }
 import ./sharing { Evidence, Reason }
 
@@ -86,9 +86,9 @@ fn addresses_of_renamed(fleet: Fleet, rows: Rows) -> Set<Identifier> {
   var found = Set<Identifier>()
   for address, discount in fleet.discounted {
     if discount.reason != :passed_around { continue }
-    users = discount.rows
-      .filter(row => rows.sighting(row)?.identifiers.host is not none)
-      .map(row => fleet.machine_of[row - rows.entries.size])
+    users = rows.sightings_among(discount.rows)
+      .filter(at => rows.sightings[at].identifiers.host is not none)
+      .map(at => fleet.machine_of[at])
     if users.all(user => user is not none and user == users[0]) { _ = found.add(address) }
   }
 
@@ -131,7 +131,7 @@ fn group_once(rows: Rows, cleared: Set<Identifier>) -> Fleet {
     follow(candidates, start, end, edit groups, edit discounted)
     start = end
     for at, edit kind in matched_by {
-      if kind is none and groups.identity(rows.entries.size + at).entry is not none {
+      if kind is none and groups.identity(rows.row_of_sighting(at)).entry is not none {
         kind = rank.kind
       }
     }
@@ -215,15 +215,15 @@ fn fleet_of(
 
   is_identified = rows.sightings.map(sighting => has_trusted(sighting.identifiers, discounted))
 
-  prove every row in rows.entries.size..groups.roots.size {
-    if not is_identified[row - rows.entries.size] {
+  prove every row in 0..groups.roots.size {
+    if rows.sighting_at(row) is some(at) and not is_identified[at] {
       every other, root in groups.roots { other == row or root != groups.roots[row] }
     }
   } by {
     untrusted_row_is_alone(row, groups.roots, discounted, rows)
   }
 
-  (machines, machine_of) = list_machines(groups, rows.entries.size, is_identified)
+  (machines, machine_of) = list_machines(groups, rows, is_identified)
   Fleet { machines, machine_of, matched_by, discounted }
 }
 
@@ -425,40 +425,36 @@ fn conflict_in(link: Link, groups: Groups) -> Reason {
 }
 
 // Each listed sighting points back to its machine, which has that sighting's serial.
-spec fn are_listed(
-  machines: [Machine],
-  machine_of: [Size?],
-  own: [Identity],
-  entry_count: Int,
-) -> Bool {
+spec fn are_listed(machines: [Machine], machine_of: [Size?], own: [Identity], rows: Rows) -> Bool {
   every at, machine in machines {
     every sighting in machine.sightings {
       sighting < machine_of.size
         and machine_of[sighting] == at
-        and 0 <= entry_count + sighting < own.size
-        and includes(machine.identity, own[entry_count + sighting])
+        and sighting < rows.sightings.size
+        and rows.row_of_sighting(sighting) < own.size
+        and includes(machine.identity, own[rows.row_of_sighting(sighting)])
     }
   }
 }
 
 fn list_machines(
   groups: Groups,
-  entry_count: Size,
+  rows: Rows,
   is_identified: [Bool],
 ) -> (List<Machine>, List<Size?>) {
-  require groups.own.size == entry_count + is_identified.size
-  claim result.0.size >= entry_count
-  claim every row in 0..entry_count { includes(result.0[row].identity, groups.own[row]) }
+  require groups.own.size == rows.size() and is_identified.size == rows.sightings.size
+  claim result.0.size >= rows.entries.size
+  claim every row in 0..rows.entries.size { includes(result.0[row].identity, groups.own[row]) }
   proved require every row, identity in groups.own {
-    identity.entry == if row < entry_count { row } else { none }
+    identity.entry == if rows.is_entry(row) { row } else { none }
   }
 
-  claim are_listed(result.0, result.1, groups.own, entry_count)
+  claim are_listed(result.0, result.1, groups.own, rows)
   claim lists_its_sightings(result.0, result.1)
   claim every at, machine in result.0 {
-    any row in 0..groups.own.size { machine_at(row, entry_count, result.1) == at }
+    any row in 0..groups.own.size { machine_at(row, rows, result.1) == at }
       and every row in 0..groups.own.size {
-        machine_at(row, entry_count, result.1) != at
+        machine_at(row, rows, result.1) != at
           or machine.identity == groups.nodes[groups.roots[row]].identity
       }
   }
@@ -467,15 +463,15 @@ fn list_machines(
     and every at, machine in result.1 { (machine is not none) == is_identified[at] }
   claim every a in 0..groups.own.size {
     every b in 0..groups.own.size {
-      if machine_at(a, entry_count, result.1) is some(one)
-          and machine_at(b, entry_count, result.1) is some(other) {
+      if machine_at(a, rows, result.1) is some(one)
+          and machine_at(b, rows, result.1) is some(other) {
         (one == other) == (groups.roots[a] == groups.roots[b])
       }
     }
   }
 
   var machines = List<Machine>(), machine_at_root = Map<Size, Size>()
-  for row in 0..entry_count {
+  for row in 0..rows.entries.size {
     invariant machines.size == row and every at, machine in machines {
       machine.sightings.is_empty()
         and machine.identity == groups.nodes[groups.roots[at]].identity
@@ -489,8 +485,7 @@ fn list_machines(
 
   var machine_of = List<Size?>()
   for sighting in 0..is_identified.size {
-    invariant machine_of.size == sighting
-      and are_listed(machines, machine_of, groups.own, entry_count)
+    invariant machine_of.size == sighting and are_listed(machines, machine_of, groups.own, rows)
     invariant every root, at in machine_at_root {
       root < groups.nodes.size
         and at < machines.size
@@ -501,9 +496,9 @@ fn list_machines(
       every b, other in machine_at_root { a == b or one != other }
     }
 
-    invariant every row in 0..entry_count { machine_at_root.get(groups.roots[row]) == row }
+    invariant every row in 0..rows.entries.size { machine_at_root.get(groups.roots[row]) == row }
     invariant every at, machine in machine_of {
-      machine is none or machine_at_root.get(groups.roots[entry_count + at]) == machine
+      machine is none or machine_at_root.get(groups.roots[rows.row_of_sighting(at)]) == machine
     }
 
     if not is_identified[sighting] {
@@ -511,7 +506,7 @@ fn list_machines(
       continue
     }
 
-    root = groups.root(entry_count + sighting)
+    root = groups.root(rows.row_of_sighting(sighting))
     if not machine_at_root.has(root) {
       machine_at_root[root] = machines.size
       machines.push(Machine { identity: groups.nodes[root].identity })

@@ -4,6 +4,7 @@ part outcome_rules
 import ./decisions { Decision, Pattern, Ruling, is_ruled }
 import ./findings { Audit, Finding, is_during }
 import ./identifiers { Identifier, Kind }
+import ./rows { has_entry }
 import ./scans { Period }
 import ./sharing
 
@@ -69,7 +70,7 @@ spec fn Index.allows(self, site: Text?, finding: Finding, audit: Audit) -> Bool 
 }
 
 spec fn Index.covers(self, finding: Finding, audit: Audit) -> Bool {
-  finding.machine < audit.rows.entries.size or @allows(none, finding, audit) or every site: Text {
+  has_entry(finding.machine, audit.rows) or @allows(none, finding, audit) or every site: Text {
     if was_at(site, finding, audit) { @allows(site, finding, audit) }
   }
 }
@@ -83,17 +84,16 @@ fn Index.grounds(self, finding: Finding, audit: Audit) -> List<Ruling> {
   proved require @has_its_patterns()
   claim every ruling: Ruling { result.has(ruling) == @is_ground(ruling, finding, audit) }
 
-  if finding.machine >= audit.rows.entries.size { return @guest_grounds(finding, audit) }
-  ruling = ruling_for(finding, audit) else return []
+  entry = audit.entry(finding) else return @guest_grounds(finding, audit)
+  ruling = ruling_for(entry.tag_key, finding, audit) else return []
   if @positions.has(ruling) { [ruling] } else { [] }
 }
 
-// Returns the one ruling that would fit an entry's finding.
-fn ruling_for(finding: Finding, audit: Audit) -> Ruling? {
-  require finding.machine < audit.rows.entries.size
+// Returns the one ruling that would fit the finding of the entry with this tag.
+fn ruling_for(tag: Text, finding: Finding, audit: Audit) -> Ruling? {
+  proved require is_about(tag, finding, audit)
   claim every ruling: Ruling { (result == ruling) == fits(ruling, finding, audit) }
 
-  tag = audit.rows.entries[finding.machine].tag_key
   match finding.verdict {
     :missing => :away(tag)
     :relocated => :lent(tag, try audit.last_seen(finding)?.site.key)
@@ -104,7 +104,7 @@ fn ruling_for(finding: Finding, audit: Audit) -> Ruling? {
 }
 
 fn Index.guest_grounds(self, finding: Finding, audit: Audit) -> List<Ruling> {
-  proved require @has_its_patterns() and finding.machine >= audit.rows.entries.size
+  proved require @has_its_patterns() and not has_entry(finding.machine, audit.rows)
   claim every ruling: Ruling { result.has(ruling) == @is_ground(ruling, finding, audit) }
 
   patterns = @matching_patterns(finding, audit)
@@ -147,7 +147,7 @@ fn Index.allowing(self, patterns: [Pattern], site: Text?) -> List<Ruling> {
 
 // Returns the guests' patterns that match a machine with no entry.
 fn Index.matching_patterns(self, finding: Finding, audit: Audit) -> List<Pattern> {
-  proved require finding.machine >= audit.rows.entries.size
+  proved require not has_entry(finding.machine, audit.rows)
   claim every pattern in result { matches(pattern, finding, audit) }
   claim if @has_its_patterns() {
     every ruling, _ in @positions {
@@ -273,7 +273,7 @@ pub fn Outcome.sets_aside(self, finding: Finding) -> Bool {
   }
 
   // The company's own equipment is never hidden by a decision that doesn't name it.
-  claim if result and @audit.findings.has(finding) and finding.machine < @audit.rows.entries.size {
+  claim if result and @audit.findings.has(finding) and has_entry(finding.machine, @audit.rows) {
     any decision in @decisions {
       decision.ruling is :away(tag) | :lent(tag, _) | :kept(tag) | :checked(tag)
         and is_about(tag, finding, @audit)

@@ -39,7 +39,7 @@ spec fn had_only_private_addresses(finding: Finding, audit: Audit) -> Bool {
 }
 
 spec fn matches(pattern: Pattern, finding: Finding, audit: Audit) -> Bool {
-  finding.machine >= audit.rows.entries.size and match pattern {
+  not has_entry(finding.machine, audit.rows) and match pattern {
     :exact(identifier) =>
       had(identifier, finding, audit) and not audit.fleet.discounted.has(identifier)
     :prefix(start) => finding.possible_entry is none and any identifier: Identifier {
@@ -83,7 +83,7 @@ spec fn should_be_set_aside(finding: Finding, decisions: [Decision], audit: Audi
   any decision in decisions {
     decision.is_in_force(audit.period) and fits(decision.ruling, finding, audit)
   }
-    and (finding.machine < audit.rows.entries.size or every site: Text {
+    and (has_entry(finding.machine, audit.rows) or every site: Text {
       if was_at(site, finding, audit) { is_allowed_at(site, finding, decisions, audit) }
     })
 }

@@ -18,17 +18,31 @@ pub data Rows {
 
 pub fn Rows.size(self) -> Size { @entries.size + @sightings.size }
 
-pub fn Rows.is_dock(self, row: Size) -> Bool { row < @entries.size and @entries[row].is_dock }
+pub fn Rows.is_entry(self, row: Size) -> Bool { row < @entries.size }
 
-pub fn Rows.sighting(self, row: Size) -> read Sighting? { @sightings.get(row - @entries.size) }
+pub fn Rows.is_dock(self, row: Size) -> Bool { @is_entry(row) and @entries[row].is_dock }
+
+pub fn Rows.row_of_sighting(self, at: Size) -> Size { @entries.size + at }
+
+// Returns the position of a row's sighting, or none if the row is an entry.
+pub fn Rows.sighting_at(self, row: Size) -> Size? { Size.of(row - @entries.size) }
+
+// Returns the positions of the sightings among these rows.
+pub fn Rows.sightings_among(self, found: [Size]) -> List<Size> {
+  claim every at: Size {
+    result.has(at) == any row in found { row == @entries.size + at }
+  }
+
+  found.filter_map(row => @sighting_at(row))
+}
+
+pub fn Rows.sighting(self, row: Size) -> read Sighting? { @sightings.get(try @sighting_at(row)) }
 
 pub fn Rows.identifiers(self, row: Size) -> read Identifiers {
-  if row < @entries.size {
-    @entries[row].identifiers
-  } else {
-    @sightings[row - @entries.size].identifiers
-  }
+  if @sighting_at(row) is some(at) { @sightings[at].identifiers } else { @entries[row].identifiers }
 }
+
+pub spec fn has_entry(machine: Size, rows: Rows) -> Bool { machine < rows.entries.size }
 
 pub spec fn Rows.carries(self, row: Int, identifier: Identifier) -> Bool {
   if row < @entries.size {
@@ -55,5 +69,5 @@ pub fn Rows.identity(self, row: Size) -> Identity {
 
   claim if row < @entries.size { result.entry == row } else { result.entry is none }
 
-  Identity { serial: @identifiers(row).serial, entry: if row < @entries.size { row } else { none } }
+  Identity { serial: @identifiers(row).serial, entry: if @is_entry(row) { row } else { none } }
 }

@@ -2,6 +2,7 @@
 // at one can tell machines apart at another.
 import ./coverage { ScannedSite, is_coverage_of, was_scanned }
 import ./findings { Audit, Finding, is_during }
+import ./rows { has_entry }
 import ./sites { Site }
 
 // With no site, it's the whole audit. A site's name is spelled as under "Sites scanned".
@@ -24,7 +25,7 @@ spec fn is_registered_at(site_key: Text, finding: Finding, audit: Audit) -> Bool
 }
 
 spec fn concerns(site_key: Text, finding: Finding, audit: Audit) -> Bool {
-  if finding.machine < audit.rows.entries.size {
+  if has_entry(finding.machine, audit.rows) {
     is_registered_at(site_key, finding, audit)
       or (audit.last_seen(finding) is some(last) and last.site.key == site_key)
   } else {
@@ -88,7 +89,7 @@ fn Scope.includes(self, finding: Finding, audit: Audit) -> Bool {
   claim if @site is some(site) and was_seen_only_at(site.key, finding, audit) { result }
 
   site = @site else return true
-  if audit.rows.entries.get(finding.machine) is some(entry) {
+  if audit.entry(finding) is some(entry) {
     return entry.site?.key == site.key or audit.last_seen(finding)?.site.key == site.key
   }
 
