@@ -61,14 +61,14 @@ pub fn is_confirmed_by(sightings: [Size], entry: Size, rows: Rows, fleet: Fleet)
   claim result == any at in sightings { not is_doubtful(at, entry, rows, fleet) }
 
   if rows.entries[entry].is_dock { return not sightings.is_empty() }
-  registered = trusted(rows.entries[entry].identifiers, fleet)
+  registered = fleet.trusted(rows.entries[entry].identifiers.list())
 
   // An anchored sighting's identifiers are all the entry's own, which settles most entries quickly.
   if sightings.any(at => has_anchor(rows.sightings[at].identifiers, registered)) { return true }
   own = Own(own_identifiers(entry, rows, fleet))
   for at in sightings {
     seen = rows.sightings[at].identifiers
-    listed = trusted(seen, fleet)
+    listed = fleet.trusted(seen.list())
     proof compares_as_specified(own, :serial, seen, listed, entry, rows, fleet)
     proof compares_as_specified(own, :address, seen, listed, entry, rows, fleet)
     proof compares_as_specified(own, :host, seen, listed, entry, rows, fleet)
@@ -107,7 +107,7 @@ fn own_identifiers(entry: Size, rows: Rows, fleet: Fleet) -> Set<Identifier> {
     result.has(identifier) == is_own(identifier, entry, rows, fleet)
   }
 
-  registered = trusted(rows.entries[entry].identifiers, fleet)
+  registered = fleet.trusted(rows.entries[entry].identifiers.list())
   var own = Set.of(registered)
   for done, sighting in fleet.machines[entry].sightings {
     invariant every identifier: Identifier {
@@ -120,7 +120,7 @@ fn own_identifiers(entry: Size, rows: Rows, fleet: Fleet) -> Set<Identifier> {
     }
 
     seen = rows.sightings[sighting].identifiers
-    if has_anchor(seen, registered) { own.extend(trusted(seen, fleet)) }
+    if has_anchor(seen, registered) { own.extend(fleet.trusted(seen.list())) }
   }
 
   own
@@ -134,14 +134,6 @@ fn has_anchor(seen: Identifiers, registered: [Identifier]) -> Bool {
     :address => seen.addresses.has(identifier.value)
     :host => false
   })
-}
-
-fn trusted(carried: Identifiers, fleet: Fleet) -> List<Identifier> {
-  claim every identifier: Identifier {
-    result.has(identifier) == has_trusted(carried, identifier, fleet)
-  }
-
-  carried.list().filter(identifier => not fleet.discounted.has(identifier))
 }
 
 proof fn compares_as_specified(

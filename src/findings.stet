@@ -332,8 +332,7 @@ fn kinds_known_by(entry: Size, rows: Rows, fleet: Fleet) -> List<Kind> {
   require entry < rows.entries.size and entry < fleet.machines.size
   claim every kind: Kind { result.has(kind) == is_known_by(kind, entry, rows, fleet) }
 
-  trusted = fleet.machines[entry].identifiers(rows.sightings)
-    .filter(identifier => not fleet.discounted.has(identifier))
+  trusted = fleet.trusted(fleet.machines[entry].identifiers(rows.sightings))
   kinds = (rows.entries[entry].identifiers.list() + trusted).map(identifier => identifier.kind)
   if rows.entries[entry].is_dock { kinds.filter(kind => kind == :address) } else { kinds }
 }

@@ -45,6 +45,17 @@ pub data Fleet {
   discounted: Map<Identifier, Discount>,
 }
 
+// Leaves out the identifiers that are discounted, and keeps the order of the others.
+pub fn Fleet.trusted(self, take identifiers: List<Identifier>) -> List<Identifier> {
+  claim every identifier: Identifier {
+    result.has(identifier)
+      == ((old identifiers).has(identifier) and not @discounted.has(identifier))
+  }
+
+  identifiers.retain(identifier => not @discounted.has(identifier))
+  identifiers
+}
+
 // The first `count` links have each been followed or discounted, and nothing else has been.
 spec fn has_followed(
   links: [Link],
@@ -213,7 +224,7 @@ fn fleet_of(
   claim joins_by_trusted(result, rows)
   claim joins_only_by_trusted(result, rows)
 
-  is_identified = rows.sightings.map(sighting => has_trusted(sighting.identifiers, discounted))
+  is_identified = rows.sightings.map(sighting => is_identifiable(sighting.identifiers, discounted))
 
   prove every row in 0..groups.roots.size {
     if rows.sighting_at(row) is some(at) and not is_identified[at] {
@@ -227,7 +238,7 @@ fn fleet_of(
   Fleet { machines, machine_of, matched_by, discounted }
 }
 
-fn has_trusted(carried: Identifiers, discounted: Map<Identifier, Discount>) -> Bool {
+fn is_identifiable(carried: Identifiers, discounted: Map<Identifier, Discount>) -> Bool {
   claim (not result) == are_all_discounted(carried, discounted)
 
   carried.list().any(identifier => not discounted.has(identifier))

@@ -156,9 +156,7 @@ fn Index.matching_patterns(self, finding: Finding, audit: Audit) -> List<Pattern
   }
 
   carried = audit.fleet.machines[finding.machine].identifiers(audit.rows.sightings)
-  var patterns = carried
-    .filter(identifier => not audit.fleet.discounted.has(identifier))
-    .map(identifier => Pattern.exact(identifier))
+  var patterns = audit.fleet.trusted(carried).map(identifier => Pattern.exact(identifier))
 
   // A broad pattern mustn't hide what may be the company's own equipment.
   if finding.possible_entry is none {

@@ -209,8 +209,8 @@ fn subject(audit: Audit, finding: Finding) -> Text {
     }
   }
 
-  best = audit.fleet.machines[finding.machine].identifiers(audit.rows.sightings)
-      .first_where(identifier => not audit.fleet.discounted.has(identifier))
+  carried = audit.fleet.machines[finding.machine].identifiers(audit.rows.sightings)
+  best = audit.fleet.trusted(carried).first()
     else panic("a machine with no entry has an identifier that's trusted")
   "{best}"
 }
