@@ -1,10 +1,6 @@
 // What's claimed of the findings. None of this runs, and none of it uses the code that judges.
 part of findings
 
-pub spec fn is_during(at: Size, rows: Rows, period: Period) -> Bool {
-  at < rows.sightings.size and period.first <= rows.sightings[at].time.date <= period.last
-}
-
 // The entry has an identifier of this kind in the register, or its machine had one on any date that
 // isn't discounted. A dock is known by its addresses alone.
 spec fn is_known_by(kind: Kind, entry: Size, rows: Rows, fleet: Fleet) -> Bool {
@@ -35,7 +31,7 @@ spec fn is_fairly_missing(finding: Finding, rows: Rows, period: Period, fleet: F
   finding.machine < fleet.machines.size
     and could_be_found(finding.machine, rows, period, fleet)
     and every at in fleet.machines[finding.machine].sightings {
-      at < rows.sightings.size and not (period.first <= rows.sightings[at].time.date <= period.last)
+      at < rows.sightings.size and not is_during(at, rows, period)
     }
 }
 
@@ -82,6 +78,12 @@ spec fn is_latest(at: Size, listed: [Size], rows: Rows, period: Period) -> Bool 
   listed.has(at) and is_during(at, rows, period) and every other in listed {
     not is_during(other, rows, period)
       or rows.sightings[other].time.moment <= rows.sightings[at].time.moment
+  }
+}
+
+pub spec fn was_seen_at(site_key: Text, finding: Finding, audit: Audit) -> Bool {
+  any at in finding.sightings {
+    is_during(at, audit.rows, audit.period) and audit.rows.sightings[at].site.key == site_key
   }
 }
 

@@ -8,7 +8,7 @@ import ./identifiers { Identifier, Kind }
 import ./leads { Leads, clues_to, is_of_an_entry, may_stand_for, serial_behind }
 import ./machines { Fleet, are_different, is_ascending, machine_at }
 import ./register { Entry }
-import ./rows { Rows, has_entry }
+import ./rows { Rows, has_entry, is_during }
 import ./scans { Period, Sighting }
 import ./sites { Site }
 

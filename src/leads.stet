@@ -3,7 +3,7 @@
 import time
 import ./identifiers { Identifier }
 import ./machines { Fleet, are_different }
-import ./rows { Rows, has_entry }
+import ./rows { Rows, has_entry, is_during }
 import ./scans { Period }
 
 // Retirement goes by the date that a sighting was written with, so that comes before its position.
@@ -100,8 +100,7 @@ pub spec fn Leads.are_real(self, rows: Rows, fleet: Fleet, period: Period) -> Bo
           or (fleet.discounted.has(identifier) and may_stand_for(identifier, at, rows, fleet)))
         and (not @offer_sighting(identifier, at)
           or (fleet.discounted.has(identifier)
-            and at < rows.sightings.size
-            and period.first <= rows.sightings[at].time.date <= period.last
+            and is_during(at, rows, period)
             and rows.sightings[at].identifiers.has(identifier)))
     }
   }
@@ -140,7 +139,7 @@ pub spec fn Leads.cover(
   at = rows.sighting_at(row) else return identifier.kind != :serial
     or @have_entry(identifier, fleet.machines.get(row)?.identity.serial)
 
-  not (at < rows.sightings.size and period.first <= rows.sightings[at].time.date <= period.last)
+  not is_during(at, rows, period)
     or (identifier.kind != :serial and is_of_an_entry(at, rows, fleet))
     or @have_sighting(identifier, serial_behind(at, rows, fleet))
 }

@@ -2,7 +2,7 @@
 part outcome_rules
 
 import ./decisions { Decision, Pattern, Ruling, is_ruled }
-import ./findings { Audit, Finding, is_during }
+import ./findings { Audit, Finding, was_seen_at }
 import ./identifiers { Identifier, Kind }
 import ./rows { has_entry }
 import ./scans { Period }
@@ -71,7 +71,7 @@ spec fn Index.allows(self, site: Text?, finding: Finding, audit: Audit) -> Bool 
 
 spec fn Index.covers(self, finding: Finding, audit: Audit) -> Bool {
   has_entry(finding.machine, audit.rows) or @allows(none, finding, audit) or every site: Text {
-    if was_at(site, finding, audit) { @allows(site, finding, audit) }
+    if was_seen_at(site, finding, audit) { @allows(site, finding, audit) }
   }
 }
 
@@ -206,7 +206,7 @@ fn are_private(carried: [Identifier]) -> Bool {
 
 // Returns the keys of the sites where the machine was seen in the period.
 fn sites_of(finding: Finding, audit: Audit) -> List<Text> {
-  claim every site: Text { result.has(site) == was_at(site, finding, audit) }
+  claim every site: Text { result.has(site) == was_seen_at(site, finding, audit) }
 
   during = finding.sightings.filter(at => audit.period.has(audit.rows.sightings[at]))
   Set.of(during.map(at => audit.rows.sightings[at].site.key)).keys()

@@ -12,12 +12,6 @@ spec fn had(identifier: Identifier, finding: Finding, audit: Audit) -> Bool {
     }
 }
 
-spec fn was_at(site: Text, finding: Finding, audit: Audit) -> Bool {
-  any at in finding.sightings {
-    is_during(at, audit.rows, audit.period) and audit.rows.sightings[at].site.key == site
-  }
-}
-
 spec fn begins_with(whole: Identifier, start: Identifier) -> Bool {
   whole.kind == start.kind and whole.value.starts_with(start.value)
 }
@@ -63,7 +57,8 @@ spec fn fits(ruling: Ruling, finding: Finding, audit: Audit) -> Bool {
     :kept(tag) => is_about(tag, finding, audit) and finding.verdict == :retired_in_use
     :checked(tag) => is_about(tag, finding, audit) and finding.verdict is :unconfirmed(_)
     :guest(pattern, none) => matches(pattern, finding, audit)
-    :guest(pattern, some(site)) => matches(pattern, finding, audit) and was_at(site, finding, audit)
+    :guest(pattern, some(site)) =>
+      matches(pattern, finding, audit) and was_seen_at(site, finding, audit)
     :shared(_) => false
   }
 }
@@ -84,7 +79,7 @@ spec fn should_be_set_aside(finding: Finding, decisions: [Decision], audit: Audi
     decision.is_in_force(audit.period) and fits(decision.ruling, finding, audit)
   }
     and (has_entry(finding.machine, audit.rows) or every site: Text {
-      if was_at(site, finding, audit) { is_allowed_at(site, finding, decisions, audit) }
+      if was_seen_at(site, finding, audit) { is_allowed_at(site, finding, decisions, audit) }
     })
 }
 

@@ -8,7 +8,7 @@
 import ./groups { Identity }
 import ./identifiers { Identifier, Identifiers }
 import ./register { Entry }
-import ./scans { Sighting }
+import ./scans { Period, Sighting }
 
 pub data Rows {
   entries: List<Entry>,
@@ -43,6 +43,11 @@ pub fn Rows.identifiers(self, row: Size) -> read Identifiers {
 }
 
 pub spec fn has_entry(machine: Size, rows: Rows) -> Bool { machine < rows.entries.size }
+
+// There's a sighting at this position, and it's in the period.
+pub spec fn is_during(at: Size, rows: Rows, period: Period) -> Bool {
+  at < rows.sightings.size and period.first <= rows.sightings[at].time.date <= period.last
+}
 
 pub spec fn Rows.carries(self, row: Int, identifier: Identifier) -> Bool {
   if row < @entries.size {

@@ -1,18 +1,12 @@
 // Which part of an audit is reported. The audit itself is always of every site, since what was seen
 // at one can tell machines apart at another.
 import ./coverage { ScannedSite, is_coverage_of, was_scanned }
-import ./findings { Audit, Finding, is_during }
-import ./rows { has_entry }
+import ./findings { Audit, Finding, was_seen_at }
+import ./rows { has_entry, is_during }
 import ./sites { Site }
 
 // With no site, it's the whole audit. A site's name is spelled as under "Sites scanned".
 pub data Scope { site: Site? = none }
-
-spec fn was_seen_at(site_key: Text, finding: Finding, audit: Audit) -> Bool {
-  any at in finding.sightings {
-    is_during(at, audit.rows, audit.period) and audit.rows.sightings[at].site.key == site_key
-  }
-}
 
 spec fn was_seen_only_at(site_key: Text, finding: Finding, audit: Audit) -> Bool {
   was_seen_at(site_key, finding, audit) and every at in finding.sightings {
