@@ -1,7 +1,7 @@
 // What the team has decided about findings that it has already looked into.
 import time
 import unicode
-import ./identifiers { Identifier }
+import ./identifiers { Identifier, Value }
 import ./scans { Period }
 import ./sheet { Column, Row }
 import ./sites { Site }
@@ -112,26 +112,37 @@ fn parse_tag(row: Row) -> Text { unicode.name_key(row.required(:tag)) }
 const not_one_value = "expected just one serial, address or host name"
 
 fn parse_pattern(row: Row) -> Pattern {
-  parsed = row.identifiers()
-  [value] = (parsed.list() + parsed.ignored) else fail row.problem(not_one_value)
-  [column] =
-    sheet.identifier_columns.filter(each => row.has(each)) else fail row.problem(not_one_value)
+  value = only_value(row) else fail row.problem(not_one_value)
+  if value.kind == :address { address_pattern(value, row) } else { exact_or_prefix(value, row) }
+}
 
-  // The addresses may be in an adapter's column. One that's malformed is still as it was written.
-  written = if column == :mac { value.value[..] } else { row.get(column) }
-  if column == :mac and written.equals_no_case_ascii("private") { return :private_addresses }
-  if written.strip_suffix("*") is some(start) {
+fn only_value(row: Row) -> Value? {
+  match sheet.identifier_columns.filter(column => row.has(column)) {
+    [:serial] => Value.of_serial(row.get(:serial))
+    [:mac] => Value.of_address(row.addresses())
+    [:hostname] => Value.of_host(row.get(:hostname))
+    else => none
+  }
+}
+
+fn address_pattern(value: Value, row: Row) -> Pattern {
+  if value.written.equals_no_case_ascii("private") { return :private_addresses }
+  pattern = exact_or_prefix(value, row)
+
+  // Punctuation is dropped from an address, which would run two prefixes into one.
+  if pattern is :prefix(_) and value.written.count("*") > 1 { fail row.problem(not_one_value) }
+  pattern
+}
+
+fn exact_or_prefix(value: Value, row: Row) -> Pattern {
+  if value.written.strip_suffix("*") is some(start) {
     prefix = Identifier.prefix(value.kind, start)
     if prefix.value.is_empty() { fail row.problem("a * alone would match anything") }
-
-    // Punctuation is dropped from an address, which would run two of these into one.
-    if column == :mac and start.has('*') { fail row.problem(not_one_value) }
     return :prefix(prefix)
   }
 
-  if not parsed.ignored.is_empty() {
-    fail row.problem("the {value.kind.label} \"{written}\" is malformed or a placeholder")
-  }
-
-  :exact(value)
+  spelling = value.spelling else fail row.problem(
+    "the {value.kind.label} \"{value.written}\" is malformed or a placeholder"
+  )
+  :exact(Identifier { kind: value.kind, value: spelling })
 }

@@ -77,6 +77,8 @@ test "a guest needs just one value" {
     ",;,",
     ",000000000001 000000000002,",
     ",000000000001;x,",
+    ",private;private,",
+    "\u{b},,",
   )
   expect ruling_of("guest,,{cells},York,") fails BadInput(e)
     and e == BadInput { line: 2, message: "expected just one serial, address or host name" }
@@ -84,11 +86,21 @@ test "a guest needs just one value" {
     and tagged.message == "guest can't have a tag"
 }
 
+test "a stray separator or a repeated address isn't a second value" {
+  (cell, pattern) = each(
+    ("private;", Pattern.private_addresses),
+    (";0050*", Pattern.prefix(Identifier { kind: :address, value: "00:50" })),
+    ("000000000001 00:00:00:00:00:01", exact(:address, "00:00:00:00:00:01")),
+  )
+  expect ruling_of("guest,,,{cell},,,") == :guest(pattern, none)
+}
+
 test "an exact value can't be malformed or a placeholder, even if the decision has lapsed" {
   (cells, value) = each(
     ("N/A,,", `serial "N/A"`),
     (",00:50:56,", `address "00:50:56"`),
     (",ff:ff:ff:ff:ff:ff,", `address "ff:ff:ff:ff:ff:ff"`),
+    (",\u{b}000000000001,", `address "000000000001"`),
     (",,localhost", `host name "localhost"`),
     (",,MacBook Pro", `host name "MacBook Pro"`),
     (",,dhcp10-0-0-5", `host name "dhcp10-0-0-5"`),

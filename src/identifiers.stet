@@ -44,7 +44,14 @@ pub data Identifiers {
 pub fn Identifiers.parse(serial: Str, addresses: Str, host: Str) -> Identifiers {
   var parsed = Identifiers { serial: parse_serial(serial), host: parse_host(host) }
   if parsed.serial is none { parsed.ignore(:serial, serial) }
-  for part in addresses.split_in(address_separators) { parsed.add_addresses(part.trim()) }
+  each_address(addresses, (written, address) => {
+    if take address is some(value) {
+      parsed.addresses.push(value)
+    } else {
+      parsed.ignore(:address, written)
+    }
+  })
+
   if parsed.host is none { parsed.ignore(:host, host) }
   parsed.addresses.sort()
   parsed.addresses.dedup()
@@ -53,18 +60,16 @@ pub fn Identifiers.parse(serial: Str, addresses: Str, host: Str) -> Identifiers 
 
 const address_separators = ascii_set(",;|\r\n")
 
-// Spaces may separate addresses too, but "not available" should be ignored as one value.
-fn Identifiers.add_addresses(edit self, written: Str) {
-  if parse_address(written) is some(address) { return @addresses.push(address) }
-  if not written.words().any(word => parse_address(word) is not none) {
-    return @ignore(:address, written)
-  }
-
-  for word in written.words() {
-    if parse_address(word) is some(address) {
-      @addresses.push(address)
+// Calls `handle` for each value in a cell of addresses, with the address that it is, if it's one.
+// Spaces may separate addresses too, but "not available" is one value.
+fn each_address(cell: Str, handle: fn(Str, take Text?)) {
+  for part in cell.split_in(address_separators) {
+    written = part.trim()
+    address = parse_address(written)
+    if address is none and written.words().any(word => parse_address(word) is not none) {
+      for word in written.words() { handle(word, parse_address(word)) }
     } else {
-      @ignore(:address, word)
+      handle(written, address)
     }
   }
 }
@@ -72,6 +77,30 @@ fn Identifiers.add_addresses(edit self, written: Str) {
 fn Identifiers.ignore(edit self, kind: Kind, written: Str) {
   value = unicode.trim(written)
   if not value.is_empty() { @ignored.push(Identifier { kind, value }) }
+}
+
+// One of the values in a cell. It has no spelling if it's malformed or a placeholder.
+pub data Value { kind: Kind, written: Text, spelling: Text? }
+
+// Returns the value in a cell for a serial or a host name, or none if it's blank.
+pub fn Value.of_serial(cell: Str) -> Value? { Value.of(:serial, cell, parse_serial(cell)) }
+pub fn Value.of_host(cell: Str) -> Value? { Value.of(:host, cell, parse_host(cell)) }
+
+fn Value.of(kind: Kind, written: Str, take spelling: Text?) -> Value? {
+  if written.is_blank() { none } else { Value { kind, written, spelling } }
+}
+
+// Returns the value in a cell of addresses, or none unless it has just one. An address that's
+// repeated is one value, however it's written.
+pub fn Value.of_address(cell: Str) -> Value? {
+  var values = List<Value>()
+  each_address(cell, (written, address) => {
+    is_repeat = address is not none and address == values.first()?.spelling
+    value = Value.of(:address, unicode.trim(written), address) else return
+    if not is_repeat { values.push(value) }
+  })
+
+  if values.size == 1 { values.pop() } else { none }
 }
 
 pub spec fn Identifiers.has(self, identifier: Identifier) -> Bool {

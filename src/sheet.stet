@@ -71,10 +71,15 @@ pub fn Row.date(self, column: Column) -> time.Date? {
   time.Date.parse(written) else fail @problem("\"{written}\" isn't a date like 2027-01-31")
 }
 
-pub fn Row.identifiers(self) -> Identifiers {
+// Returns the mac and each adapter's cell, as if they were one cell.
+pub fn Row.addresses(self) -> Text {
   var addresses: Text = @get(:mac)
   for at in @layout.adapters { addresses.add(";{@cells[at]}") }
-  Identifiers.parse(@get(:serial), addresses, @get(:hostname))
+  addresses
+}
+
+pub fn Row.identifiers(self) -> Identifiers {
+  Identifiers.parse(@get(:serial), @addresses(), @get(:hostname))
 }
 
 pub fn Row.problem(self, message: Str) -> BadInput { BadInput { line: @line, message } }
