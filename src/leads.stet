@@ -245,7 +245,17 @@ fn index_open_sightings(rows: Rows, fleet: Fleet, period: Period) -> Index<Dated
 
   var index = Index<DatedSighting> {}
   for identifier, discount in fleet.discounted {
-    for row in discount.rows {
+    spec before = index
+    for done, row in discount.rows {
+      invariant are_real_sightings(index, rows, fleet, period)
+      invariant every other: Identifier {
+        every its: Text? { not before.has(other, its) or index.has(other, its) }
+      }
+
+      invariant every each in 0..done {
+        covers_sighting(index, identifier, discount.rows[each], rows, fleet, period)
+      }
+
       at = rows.sighting_at(row) else continue
       if not period.has(rows.sightings[at]) { continue }
       identity = if fleet.machine_of[at] is some(machine) {

@@ -156,14 +156,29 @@ fn Index.matching_patterns(self, finding: Finding, audit: Audit) -> List<Pattern
   }
 
   carried = audit.fleet.machines[finding.machine].identifiers(audit.rows.sightings)
+  prove every identifier: Identifier { carried.has(identifier) == had(identifier, finding, audit) }
   var patterns = audit.fleet.trusted(carried).map(identifier => Pattern.exact(identifier))
 
   // A broad pattern mustn't hide what may be the company's own equipment.
   if finding.possible_entry is none {
-    patterns.append(@prefixes_of(carried).map(start => Pattern.prefix(start)))
+    starts = @prefixes_of(carried)
+    prove every start in starts { matches(:prefix(start), finding, audit) }
+    patterns.append(starts.map(start => Pattern.prefix(start)))
     if are_private(carried) { patterns.push(:private_addresses) }
   }
 
+  prove every identifier: Identifier {
+    if matches(:exact(identifier), finding, audit) { patterns.has(:exact(identifier)) }
+  }
+
+  prove every start: Identifier {
+    if matches(:prefix(start), finding, audit)
+        and @prefix_sizes.has((start.kind, start.value.size)) {
+      patterns.has(:prefix(start))
+    }
+  }
+
+  prove if matches(:private_addresses, finding, audit) { patterns.has(:private_addresses) }
   patterns.filter(pattern => @patterns.has(pattern))
 }
 
