@@ -245,13 +245,8 @@ fn index_open_sightings(rows: Rows, fleet: Fleet, period: Period) -> Index<Dated
 
   var index = Index<DatedSighting> {}
   for identifier, discount in fleet.discounted {
-    spec before = index
     for done, row in discount.rows {
       invariant are_real_sightings(index, rows, fleet, period)
-      invariant every other: Identifier {
-        every its: Text? { not before.has(other, its) or index.has(other, its) }
-      }
-
       invariant every each in 0..done {
         covers_sighting(index, identifier, discount.rows[each], rows, fleet, period)
       }

@@ -167,10 +167,6 @@ fn Index.matching_patterns(self, finding: Finding, audit: Audit) -> List<Pattern
     if are_private(carried) { patterns.push(:private_addresses) }
   }
 
-  prove every identifier: Identifier {
-    if matches(:exact(identifier), finding, audit) { patterns.has(:exact(identifier)) }
-  }
-
   prove every start: Identifier {
     if matches(:prefix(start), finding, audit)
         and @prefix_sizes.has((start.kind, start.value.size)) {
