@@ -72,7 +72,7 @@ These add to README.md, which explains their terms.
 
 ### Findings
 - Sightings outside the period help to tell machines apart, and show when something was last seen.
-  They never make equipment present, unregistered or relocated.
+  They never show equipment in use, or make it unregistered or relocated.
 - An entry is known by its identifiers in the register, discounted or not, and by the undiscounted
   ones that its machine had on any date. A registered dock is known by the addresses among those
   alone, though a sighting of its serial or name shows it in use.

@@ -1,59 +1,152 @@
 # Assets Against the Scan
 
-`assetscan` reconciles an equipment register with discovery scan results. It groups sightings into
-machines, pairs those with register entries, and reports missing, unregistered, relocated and
-supposedly retired equipment, with the sightings behind each finding.
+`assetscan` is a command for an IT team. It compares the equipment that the company owns with what
+has really been connected to its network. It reports what's missing, unregistered, relocated or
+supposedly retired, and shows the evidence for each.
+
+It reads two kinds of CSV file. The **register** says what the company owns, and each of its rows is
+an **entry**. A **scan** file has the results of discovery scans, and each of its rows is a
+**sighting** of something at one site and time. Both describe equipment by its **identifiers**,
+which are its serial number, its adapter (MAC) addresses and its host name.
+
+The program groups the sightings into **machines** by their identifiers, and pairs the machines with
+entries. Names get reused and docks pass between laptops, so an identifier that proves to be shared
+is **discounted**, which means that it no longer joins anything. What the report says about one
+entry, or about a machine that has none, is a **finding**. The days that it covers are the
+**period**.
+
+## An example
+This register is example/register.csv:
+
+    tag,description,serial,mac,hostname,site,status,retired_on
+    LT-01,Ann's laptop,PF1A01,3c:22:fb:00:00:01,lt-ann,Leeds,active,
+    LT-02,Bob's laptop,PF1A02,3c:22:fb:00:00:02,lt-bob,Leeds,active,
+    LT-03,Cat's laptop,PF1A03,3c:22:fb:00:00:03,lt-cat,Leeds,active,
+    LT-04,Spare laptop,PF1A04,,,Leeds,stored,
+    PC-01,Front desk,CZC001,,reception,York,active,
+    PC-02,Old server,CZC002,00:1b:21:00:00:02,files,,retired,2026-11-30
+    PR-01,Printer,VNB001,00:80:77:00:00:01,,Bath,active,
+
+These scans are example/scans.csv:
+
+    time,site,serial,mac,hostname
+    2026-12-14 09:00,York,CZC001,00:1b:21:00:00:01,reception
+    2027-01-04 09:00,Leeds,PF1A01,80:6d:97:00:00:09,lt-ann.corp.example
+    2027-01-04 09:00,Leeds,PF1A03,3C-22-FB-00-00-03,lt-cat.corp.example
+    2027-01-04 09:00,York,CZC777,00:1b:21:00:00:77,reception
+    2027-01-05 09:00,Leeds,,80:6d:97:00:00:09,lt-bob.corp.example
+    2027-01-05 09:00,York,,3c:22:fb:00:00:03,
+    2027-01-05 09:00,York,To Be Filled By O.E.M.,00:1b:21:00:00:02,
+    2027-01-05 14:00,Leeds,,80:6d:97:00:00:09,
+
+From the top of the project, build the program and run it on those files:
 
     stet build -o tmp/assetscan
-    tmp/assetscan example/register.csv example/scans.csv --from 2027-01-01
+    cd example
+    ../tmp/assetscan register.csv scans.csv --from 2027-01-01
 
-[example/report.txt](example/report.txt) is the report on those files.
+It prints this report, and exits with 1 because something needs attention:
 
+    Sites scanned from 2027-01-01 to 2027-01-05
+      Leeds  2 days  4 sightings
+      York   2 days  3 sightings
+
+    1 missing, 1 unregistered, 1 relocated, 1 retired in use, 0 unconfirmed, 1 not checked, 3 in order
+
+    Missing (1)
+      PC-01 (Front desk): registered at York, but no scan in the period found it
+        scans.csv:2  2026-12-14 09:00  York  CZC001 00:1b:21:00:00:01 reception  matched by serial, outside the period
+        scans.csv:5  2027-01-04 09:00  York  CZC777 00:1b:21:00:00:77 reception  another machine
+
+    Unregistered (1)
+      serial CZC777: last seen at York on 2027-01-04
+        scans.csv:5  2027-01-04 09:00  York  CZC777 00:1b:21:00:00:77 reception
+
+    Relocated (1)
+      LT-03 (Cat's laptop): registered at Leeds, but last seen at York on 2027-01-05
+        scans.csv:4  2027-01-04 09:00  Leeds  PF1A03 3c:22:fb:00:00:03 lt-cat  matched by serial
+        scans.csv:7  2027-01-05 09:00  York   3c:22:fb:00:00:03                matched by address
+
+    Retired, but still seen (1)
+      PC-02 (Old server): retired on 2026-11-30, but last seen at York on 2027-01-05
+        scans.csv:8  2027-01-05 09:00  York  00:1b:21:00:00:02  matched by address
+
+    Not checked (1)
+      PR-01 (Printer): registered at Bath, which wasn't scanned
+
+    Sightings with no identifier to trust (1)
+      scans.csv:9  2027-01-05 14:00  Leeds  80:6d:97:00:00:09
+
+    Discounted identifiers (2)
+      address 80:6d:97:00:00:09 passed between machines with different host names
+      host name reception goes with more than one serial
+
+    Ignored as placeholders or malformed (1)
+      serial "To Be Filled By O.E.M.", 1 time
+
+Under each finding are the sightings behind it, each with its file and line. A new PC has taken the
+front desk's name, but it has another serial, so the old one is missing and the new one is
+unregistered. Ann and Bob used the same dock, so its address is discounted, and their laptops are
+found by a serial and by a name. The printer isn't called missing, because nobody scanned Bath.
+
+## Running it
     assetscan REGISTER SCAN... [--check-ins FILE]... [--decisions FILE]
               [--site NAME] [--from DATE] [--to DATE] [--all] [--json]
 
-The period includes both dates, and by default covers every row. A finding lists the period's five
-latest sightings. `--all` lists all of them, and what's in order or set aside too, and `--json`
-prints everything as JSON.
-
-Give `--check-ins` before each file of machines that reported in by themselves. It's written like a
-scan file, and its rows are sightings like any others, but they scan no site. So one laptop that
-reports in from Bath doesn't make the rest of Bath missing.
+- `--from` and `--to` give the period's first and last days. By default, it covers every sighting.
+- `--all` lists all of a finding's sightings, and not just the period's five latest. It also lists
+  the equipment that's in order.
+- `--json` prints everything as JSON.
+- `--check-ins` goes before each file of **check-ins**, which are from machines that reported in by
+  themselves. It's written like a scan file, and its rows are sightings like any others, but they
+  scan no site. So one laptop that reports in from Bath doesn't make the rest of Bath missing.
+- `--decisions` gives a file of **decisions**, which record what you've already looked into. See
+  [Decisions](#decisions).
+- `--site` reports on one site. See [One site at a time](#one-site-at-a-time).
 
 The exit code is 0 if nothing needs attention, 1 if something does, 2 if the input can't be used,
-and 3 if the report couldn't be written. A million sightings take about 7 seconds and 800 MB, or
-1.3 GB as JSON. It can take half as long again if machines were renamed. Thousands of
-decisions add little to that.
+and 3 if the report couldn't be written.
+
+A million sightings take up to about 7 seconds and 800 MB, or 1.3 GB as JSON. It can take half as
+long again if machines were renamed. Thousands of decisions add little to that.
 
 ## The files
-Both kinds are UTF-8 CSV, with headings. Case and punctuation in a heading don't matter, common
-ones such as "Asset tag" and "MAC address" are understood, and other columns are ignored. Each file
-needs at least one of the columns `serial`, `mac` and `hostname`, and a `mac` cell may list several.
-Columns headed Wireless, Wi-Fi, WLAN, Wired, Ethernet or LAN, and then "MAC" or "MAC address", hold
-addresses too, beside `mac` or in its place. Others, such as "Switch MAC", are ignored.
+The register and the scan files are UTF-8 CSV, with headings. Case and punctuation in a heading
+don't matter, common ones such as "Asset tag" and "MAC address" are understood, and other columns
+are ignored.
 
-| File | Column | |
+Each file needs at least one of the columns `serial`, `mac` and `hostname`, and a `mac` cell may
+list several addresses. Columns headed Wireless, Wi-Fi, WLAN, Wired, Ethernet or LAN, and then "MAC"
+or "MAC address", hold addresses too, beside `mac` or in its place. Others, such as "Switch MAC",
+are ignored. These are the remaining columns:
+
+| File | Column | What it holds |
 |-|-|-|
-| Register | `tag` | Unique to the entry |
-| | `site` | May be empty |
+| Register | `tag` | The entry's own label, which no other entry may have |
+| | `site` | Where the equipment should be. It may be empty |
 | | `status` | `active`, `stored` or `retired` |
-| | `retired_on`, `description` | Optional |
-| | `kind` | Optional. The word "dock", "docks" or "docking" marks a dock, which is found wherever its address is, whichever laptop used it. Scans of only serials or names leave it not checked |
+| | `retired_on` | The last day that retired equipment may be connected. It's optional |
+| | `description` | Words to show beside the tag. It's optional |
+| | `kind` | The word "dock", "docks" or "docking" marks a **registered dock**. It's optional |
 | Scan | `time` | `2027-01-04`, `2027-01-04 09:30` or `2027-01-04T09:30:00+01:00`. Seconds and the offset are each optional |
-| | `site` | A row with only a time and a site records a scan that found nothing |
+| | `site` | Where the scan was made |
 
-**Every other cell of such a row has to be empty,** in ignored columns too. Any other row without
-identifiers, such as one with only an IP address, is a sighting with none to trust. Even a remark
-such as "nothing found" has this effect, so equipment that's missing can be left as not checked.
+A scan's row with only a time and a site records a scan that found nothing. **Every other cell of
+such a row has to be empty,** in ignored columns too. Any other row without identifiers, such as one
+with only an IP address, is a sighting with none to trust. Even a remark such as "nothing found" has
+this effect, so equipment that's missing can be left as not checked.
 
 Under the register's `site` and `retired_on`, a cell with no letter or digit, or `N/A` in any case,
-is empty. `NA` is still a site. In a scan or a check-in, such a site is refused as an empty one is.
+is empty. No other word is, so `NA`, `n.a.` and `none` are sites, and stop the run as dates. In a
+scan or a check-in, an empty site stops the run, and so does a dash or `N/A`.
 
 ## Matching
-Identifiers are followed in order of trust: serials, addresses in the register, addresses seen with
-a serial, other addresses, and then host names. Placeholders such as "To Be Filled By O.E.M." and
-"localhost" are ignored. A host name that's a placeholder, with or without a domain, is one whatever
-its case, spaces and punctuation, as `n.a.` and `MacBook Pro` are.
+Identifiers are followed one **rank** at a time, from the most trusted to the least. The ranks are
+serials, addresses in the register, addresses seen with a serial, other addresses, and host names.
+
+A **placeholder** is a value that names no one machine, such as "To Be Filled By O.E.M." or
+"localhost". It's ignored. A host name that's a placeholder, with or without a domain, is one
+whatever its case, spaces and punctuation, as `n.a.` and `MacBook Pro` are.
 
 A host name that's made from an IP address, such as `dhcp10-0-0-5.corp`, is ignored too. That's any
 name with four whole runs of digits in a row, each from 0 to 255, and one dot, dash or underscore
@@ -70,28 +163,34 @@ An identifier is discounted, and joins nothing, if:
 - it's an address that passed between machines with different host names, or a registered dock's
 - a decision says that it's shared.
 
-An address that was seen with a registered dock's serial, on any date, counts just as if the
-register listed it for that dock. That doesn't apply if the serial is discounted, or the register
-gives the address to another entry.
+A registered dock is found wherever its address is, whichever laptop used it, so scans of only
+serials or names leave it not checked. An address that was seen with its serial, on any date, counts
+just as if the register listed it for that dock. That doesn't apply if the serial is discounted, or
+the register gives the address to another entry.
+
+## Findings
+A sighting shows an entry **in use** if it's in the period, and for retired equipment, after
+`retired_on` if that's given. A sighting is **doubtful** if it lacks the entry's own serial, and has
+another name or address than the entry's own. Those are the ones in the register, and the ones seen
+with its registered serial or a registered address. [NOTES.md](NOTES.md) has the exact rule, and the
+other fine points.
 
 | The report says | When |
 |-|-|
 | Missing | Active equipment wasn't seen in the period, though a scan of its site could have found it |
 | Unregistered | A machine that was seen in the period has no entry |
-| Relocated | Its last sighting in the period was at another site |
-| Retired, but still seen | It was seen in the period, and after `retired_on` if that's given |
-| Unconfirmed | A sighting could be the entry's, but only a discounted identifier says so. Or all that show it in use are doubtful |
-| Not checked | It wasn't seen, but its site wasn't scanned, the scans there don't report its kinds of identifier, or it has no usable one |
-
-A sighting is doubtful if it lacks the entry's own serial, and has another name or address than the
-entry's own. Those are the ones in the register, and the ones seen with its registered serial or a
-registered address. NOTES.md has the exact rule.
+| Relocated | The equipment's last sighting in the period was at another site |
+| Retired, but still seen | A sighting shows retired equipment in use |
+| Unconfirmed | A sighting could be the entry's, but only a discounted identifier says so, or all that show it in use are doubtful. A machine that may be the entry is listed here too |
+| Not checked | Active equipment wasn't seen, but it has no site or no usable identifier, its site wasn't scanned, or the scans there don't report its kinds of identifier |
+| In order | None of these applies |
 
 ## Decisions
-`--decisions FILE`, given once at most, records what you've already looked into. It's read like the
-other files, and has a `decision` column and any of `tag`, `serial`, `mac`, `hostname`, `site`,
-`until` and `note`. Words and tags ignore case. Any decision may have a note and an `until` date. It
-lapses, and does nothing, if the period ends after that date.
+`--decisions FILE`, given once at most, records what you've already looked into. Most decisions
+**set aside** a finding, so that it no longer needs attention. The file is read like the others, and
+has a `decision` column and any of `tag`, `serial`, `mac`, `hostname`, `site`, `until` and `note`.
+Words and tags ignore case. Any decision may have a note and an `until` date. It **lapses**, and
+does nothing, if the period ends after that date.
 
     decision,tag,mac,hostname,site,until,note
     away,LT1,,,,2027-03-31,On leave
@@ -156,29 +255,81 @@ only concerns sites with no scan, such as a stranger that checked in from one, i
 Look at the whole report for those.
 
 ## Limits
+The program is known to mislead in these cases.
+
+**Something that needs attention can look in order:**
 - A cloned serial can go unnoticed. Two PCs that have it are one machine, unless they were scanned
   at the very same moment.
 - An unregistered dock still stands for its laptop if its next user gives no name, or if the laptop
-  has no name of its own to compare. So a stolen laptop can be in order. Registering docks by
-  address prevents this, and so does registering them by a serial that's seen with the address.
+  has no name of its own to compare. It can do so too if either laptop was renamed. So a stolen
+  laptop can be in order. Registering docks by address prevents this, and so does registering them
+  by a serial that's seen with the address.
 - A dock that's registered by name alone can still hide its user, whose sightings on its address are
   taken for the dock's own. So can one whose address is seen with its name, but never its serial.
+  Two docks that have one address are both in order on a single sighting.
 - A replacement that takes a PC's name still stands for it if either has no address to compare, and
-  their serials don't tell them apart.
+  their serials don't tell them apart. A stranger with a laptop's name can hide that laptop's move,
+  and a stolen laptop that comes back under another entry's name can be taken for that entry.
+- A host name ends at its first dot, so `j.jones-laptop` puts `j.smith-laptop` in order.
+- A common name that isn't a known placeholder, such as `iMac` or `Galaxy-S21`, joins different
+  machines. A `guest` decision about one of them then sets aside the others.
+- A site's report doesn't name another site's entry that was seen there only under a discounted
+  identifier, and can exit with 0. Look at the whole report too.
+- Other columns are ignored, so a scan's row is a sighting though it says "offline", and a decision
+  whose date is under "Expires" never lapses. An active entry's `retired_on` is ignored too.
+- Two ditto marks (`"`) in one column quote all that's between them, so those rows vanish.
+
+**Equipment that's there can look missing or out of place:**
+- `--check-ins dir/*.csv` takes only the first file for check-ins, and the rest for scans. So one
+  laptop that reports in from Bath makes the rest of Bath missing. Repeat the option for each file.
+- A NUL or another control character that pads a serial or a host name isn't dropped, so that value
+  doesn't match the register's. Nor do `CORP\PC1` and `PC1$` match `pc1`.
+- A junk serial in the register, such as `#REF!`, is taken for a real one. Its PC is then both
+  missing and unregistered, though its address and name match.
+- A PC that takes another entry's name can be missing, while the other is said to be in use.
+- If a file has both "MAC" and "MAC address", only "MAC" is read.
+- A site that's written with an extra space inside its name, or as both "İzmir" and "İZMİR", is two
+  sites. The kind "Laptop (no dock)" marks a dock. A serial looks cloned if one source cuts its host
+  name short and another, at the same moment, doesn't.
+
+**A whole run can go wrong:**
+- Without `--to`, one wrong clock ends the period. A check-in that's dated 2037 lapses every
+  decision with an earlier `until`, and says where its laptop was last seen, which can hide a move.
+- The separator is guessed, and commas or semicolons inside a quoted cell of several lines can spoil
+  the guess in a short file. A valid register is then refused with "there's no tag column".
+- A scan file that's given twice has its sightings counted and listed twice.
+- It's slow if hundreds of docks have one address, or one machine has hundreds of addresses.
 
 ## What's proved and what's tested
-The proofs start from the rows as they were read, and end at the findings that the report is written
-from. Their exact words are in src/machine_rules.stet, src/finding_rules.stet, src/coverage.stet,
-src/confirmation.stet, src/docks.stet, src/outcome_rules.stet and src/scope.stet. They don't show
-that a machine in the report is one real machine: an identifier that's shared, but never proves to
-be, still joins its sightings. NOTES.md has the cases.
+These promises are proved for every register and every set of sightings:
+
+1. Two sightings with different valid serials are never one machine, however the matches chain.
+2. No sighting belongs to two machines.
+3. Each entry has one finding, and so does each other machine that was seen in the period.
+4. Equipment is called missing only if its site was scanned in the period, and never if its
+   registered serial was seen then. A check-in is no scan.
+5. A machine is never called unregistered if the register has its serial.
+6. An entry's finding is set aside only by a decision that names its tag and hasn't lapsed.
+
+**The proofs start from the rows as they were read, and end at the findings that the report is
+written from.** So reading the files, deciding which values are valid, writing the report or the
+JSON, and choosing the exit code are only tested. The proofs don't show that a machine in the report
+is one real machine, since an identifier that's shared, but never proves to be, still joins its
+sightings. "Limits" above has the cases. Nor do they say anything of a run that crashes: indexes,
+and a few assumptions that are written as `require` or `panic`, are checked as the program runs.
+
+`stet prove --thorough` checks the proofs, and `stet test --thorough --scripts` runs the tests. The
+rest of this page gives the details, in which a row is an entry or a sighting.
+
+### What else is proved
+The exact words are in src/machine_rules.stet, src/finding_rules.stet, src/coverage.stet,
+src/confirmation.stet, src/docks.stet, src/outcome_rules.stet and src/scope.stet.
 
 **Proved of the machines:**
 - Before any matching, a dock gains just the addresses that were seen with its registered serial and
   that no entry lists, unless that serial is held to be discounted. Nothing else in the rows
   changes, and all that follows is proved of the register with those addresses in it.
-- No machine has two sightings with different valid serials, however the matches chain.
-- No sighting belongs to two machines. Any that has an identifier left to trust belongs to one.
+- Any sighting that has an identifier left to trust belongs to a machine.
 - Each register entry has a machine to itself, none of whose sightings has a different serial.
 - Rows are one machine exactly when a chain of identifiers that aren't discounted ties them.
 - An identifier that's ruled to be shared is discounted, if any row has it.
@@ -189,28 +340,28 @@ be, still joins its sightings. NOTES.md has the cases.
   - it leads to two serials or two entries, through identifiers of its kind or a more trusted one.
 
 **Proved of the findings:**
-- Each entry has one finding, and so does each other machine that was seen in the period.
 - A finding's own sightings are exactly its machine's, in order of time. A dock's also include every
   sighting of its addresses, though those belong to other machines or to none.
-- Equipment is called missing only if its site was scanned in the period, and those scans reported a
-  kind of identifier that it's known by, or found nothing. A check-in is no scan, and a dock is
-  known by its addresses alone. "Found nothing" means that every row was read as having only a time
-  and a site. Reading that from its cells is only tested.
-- Missing equipment has no sighting of its own in the period, and its registered serial wasn't seen
-  then.
-- If another of its clues was seen then, that sighting went to a machine with another serial or
-  another entry. An entry's clues are its identifiers in the register, and any that it was seen with
-  and lost because another of that rank disagreed. A host name can be all that ties the sighting to
-  the other entry, so a PC that takes another's name can be missing though its address was seen.
-- No entry is reported as present, relocated or retired but still seen unless a sighting that isn't
-  doubtful shows it in use. If some show it in use, it's unconfirmed just when they're all doubtful.
+- Equipment is called missing only if its site's scans in the period reported a kind of identifier
+  that it's known by, or found nothing. It's known by its identifiers in the register, and by the
+  undiscounted ones that it was seen with, but a dock by its addresses alone. "Found nothing" means
+  that every row was read as having only a time and a site. Reading that from its cells is only
+  tested.
+- Missing equipment has no sighting of its own in the period.
+- An entry's **clues** are its identifiers in the register, and any that it was seen with and lost
+  because another of that rank disagreed. If a clue to missing equipment was seen in the period,
+  that sighting went to a machine with another serial or another entry. A host name can be all that
+  ties the sighting to the other entry, so a PC that takes another's name can be missing though its
+  address was seen.
+- No entry is said to be in use, whether in order, relocated or retired, unless a sighting that
+  isn't doubtful shows it so. If some show it in use, it's unconfirmed just when all are doubtful.
 - An entry is missing, relocated, retired but still seen, not checked or in order just when the
-  table above and NOTES.md say, unless it's unconfirmed. If none of its sightings shows it in use,
-  it's unconfirmed only if one of its clues is discounted, and was seen at a time that would show
-  it in use.
+  table under "Findings" and NOTES.md say, unless it's unconfirmed. If none of its sightings shows
+  it in use, it's unconfirmed only if one of its clues is discounted, and was seen at a time that
+  would show it in use. A finding that's unconfirmed or not checked holds the right one of these
+  reasons.
 - A machine with no entry that was seen in the period is unregistered, unless it has a discounted
-  clue to an entry, which the finding then names. It's never unregistered if the register has its
-  serial.
+  clue to an entry, which the finding then names.
 - The period holds just the scans and check-ins from `--from` to `--to`, and there's a period just
   when one of them is a scan. Sorting loses no sighting, and they reach the matching in order of
   their moments.
@@ -219,7 +370,6 @@ be, still joins its sightings. NOTES.md has the cases.
 - A finding is set aside just when a decision that hasn't lapsed fits it, and for a machine with no
   entry, such decisions allow each site where it was seen in the period. It's given all the
   decisions that fit it and haven't lapsed, and no others.
-- An entry's finding is never set aside without a decision that names its tag.
 - The machines and findings are worked out from the rows, the period and the `shared` values that
   haven't lapsed. The other decisions only mark findings afterward, and can't change or remove one.
 - A decision is unused just when it has lapsed or does nothing. A `shared` does nothing if no row
@@ -233,10 +383,12 @@ be, still joins its sightings. NOTES.md has the cases.
   finding's sightings in the period are at the site, and it has some, it's chosen.
 - A site is accepted just when it has a scan in the period.
 
-The proofs say nothing of a run that panics. Indexes, and a few assumptions that are written as
-`require` or `panic`, are checked as the program runs.
+### What's only tested
+Several tests compare the program with a slow model, which is a plain second version of its rules.
+Those are in src/matching_model.tests, src/decisions_model.tests and src/site_model.tests. The tests
+in src/main.tests and src/runs/ run the whole command, and the scripts in test/ run the built
+program.
 
-**Only tested:**
 - Reading the files, including headings, times, which kinds are docks, which serials and host names
   are valid and which site names are the same. So is marking the rows of a `--check-ins` file as
   check-ins, and refusing a file that's given in two roles.

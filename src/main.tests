@@ -8,12 +8,22 @@ import ./runs/harness {
 }
 
 const example_report: [u8] = embed "../example/report.txt"
+const readme: [u8] = embed "../README.md"
 
 test "the example" with scenarios {
   with_tool(() => {
     expect run_command("register.csv scans.csv --from 2027-01-01")
       == CommandResult { exit_code: 1, stdout: example_report.utf8_lossy() }
   })
+}
+
+test "README.md shows the example's files, command and report as they are" {
+  expect readme.contains("    ../tmp/assetscan register.csv scans.csv --from 2027-01-01\n")
+  for file in [example_register, example_scans, example_report] {
+    indented =
+      file.utf8_lossy().lines().map(line => if line.is_empty() { "" } else { "    {line}" })
+    expect readme.contains("\n\n{indented.join("\n")}\n\n")
+  }
 }
 
 test "the example as JSON" with scenarios {
